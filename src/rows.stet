@@ -1,0 +1,8 @@
+// The rows that the server saves. A form shows the message that follows each `where`.
+
+pub type Name = Text
+  where not it.is_blank() and it.char_count() <= 60, "Enter a name of up to 60 characters."
+
+pub type Note = Text where it.char_count() <= 200, "Keep this to 200 characters."
+
+pub data Puppet { name: Name, note: Note }
