@@ -1,8 +1,41 @@
 // Who may do what. Queries and mutations get their rows from these functions, and don't test the
 // user themselves.
+import calls
 import server/backend { User }
+import ./roles { Role }
 import ./rows { Puppet }
 import ./state { State }
 
-// The whole crew sees the whole film, so it's enough to be signed in.
-pub fn puppets(db: State, _user: User) -> Map<Text, Puppet> { db.puppets.all().to_map() }
+pub table Job | refusal: Str {
+  look        | "Only the crew can see this."
+  mend        | "Only the workshop can change puppets, parts and repairs."
+  produce     | "Only a producer can change the schedule or settle a shot."
+  animate     | "Only an animator can start a shot or log its frames."
+}
+
+table does_job(role: Role, job: Job) -> Bool {
+  _         | :look    => true
+  :admin    | _        => true
+  :workshop | :mend    => true
+  :producer | :produce => true
+  :animator | :animate => true
+  _         | _        => false
+}
+
+pub fn may(user: User, job: Job) -> Bool {
+  Role.all.any(role => role.rank() == user.role and does_job(role, job))
+}
+
+pub fn permit(user: User, job: Job) {
+  if not may(user, job) { fail calls.forbidden(job.refusal) }
+}
+
+// A producer can bring in crew, but only an admin can add someone who manages accounts.
+pub fn roles_to_invite(rank: Int) -> List<Role> {
+  Role.all.filter(role => role.rank() < rank or rank == Role.admin.rank())
+}
+
+pub fn puppets(db: State, user: User) -> Map<Text, Puppet> {
+  permit(user, :look)
+  db.puppets.all().to_map()
+}

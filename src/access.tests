@@ -5,52 +5,62 @@ import ./account { joined, signed_in }
 import ./main { play }
 import ./people { invited }
 
-// This fails if a user can see or change what's another's, or use what's only for staff. It finds
-// each export by itself, so keep it when you replace the example. If the app is meant to share
-// something, list that here.
-test "each route keeps users apart" with scenarios {
+// The crew shares everything, so this is about roles. It finds each export by itself, and fails if
+// a role can use one that isn't listed for it below.
+test "each role is kept to its own routes" with scenarios {
   set_time_limit(5m)
-  access_test.run(play, set_up_users, [
-    :shared("/_calls/account/join"),
-    :shared("/_calls/reset/*"),
-    :shared("/_calls/puppets/list"),
-  ])
+  access_test.run(play, set_up_users, [:shared("/*")])
 }
 
 // The test above lets a `:shared` route send anything. This one plays a scene twice, changing only
-// a secret, and fails if any route then sends an outsider something different. Copy it for each
-// thing that your app hides, such as a private title or a bid.
-test "only staff can tell what a member's email address is" with scenarios {
+// a secret, and fails if any route then sends an outsider something different.
+test "only producers and admins can tell what a member's email address is" with scenarios {
   set_time_limit(5m)
   two_worlds.run(play, worlds => {
     (admin, (bo, _)) = (signed_in("admin"), invited("bo"))
     _ = worlds.secretly_either(
       owner: admin,
       outsiders: [bo, anonymous()],
-      () => admin.post_call(Server.people.invite("Ann", "ann@example.com", :member)),
-      () => admin.post_call(Server.people.invite("Ann", "amy@example.com", :member)),
+      () => admin.post_call(Server.people.invite("Ann", "ann@example.com", :animator)),
+      () => admin.post_call(Server.people.invite("Ann", "amy@example.com", :animator)),
     )
   })
 }
 
-// List what a lower role may use after `except`, so that a route that's added later is refused too.
-const only_for_admins = """
-  /_calls/people/* except /_calls/people/list /_calls/people/invite /_calls/people/withdraw
+// What a role may use is listed after `except`, so a route that's added later is refused too.
+const all_but_signing_in = """
+  /_calls/* except /_calls/account/join /_calls/account/sign_in /_calls/reset/* /_calls/session
+  /_calls/sign_out
+  """
+
+const all_but_looking = """
+  /_calls/* except /_calls/account/* /_calls/reset/* /_calls/session /_calls/sign_out
+  /_calls/puppets/list
+  """
+
+const for_producers = """
+  /_calls/people/list /_calls/people/roles_to_invite /_calls/people/invite /_calls/people/withdraw
   /_calls/people/set_disabled
   """
 
-// This is called for each of two users, on one server. If the test can't make an export work, it
-// prints a line to add here, and a release waits for that.
+// This is called for each of two users, on one server.
 fn set_up_users(name: Str) -> Customer {
-  (user, signed_out, admin) = (joined(name), joined("old-{name}"), signed_in("admin"))
+  (animator, signed_out, admin) = (joined(name), joined("old-{name}"), signed_in("admin"))
   expect signed_out.post("/_calls/sign_out", "").status() == 204
-  ((clerk, _), (leaver, leaver_id)) =
-    (invited("clerk-{name}", :staff), invited("left-{name}", :staff))
+  (producer, _) = invited("producer-{name}", :producer)
+  (workshop, _) = invited("workshop-{name}", :workshop)
+  (leaver, leaver_id) = invited("left-{name}", :producer)
+  admin.send(Server.people.set_disabled(leaver_id, true))
   Customer {
-    people: [user],
-    staff: [copy admin, copy clerk],  // They may see every user's data.
+    people: [copy animator, copy workshop],
+    staff: [copy admin, copy producer],
     staff_only: ["/_calls/people/*"],
-    refused: [(signed_out, "/_calls/account/my_name"), (clerk, only_for_admins)],
-    leavers: [(leaver, admin.new_call(Server.people.set_disabled(leaver_id, true)))],
+    refused: [
+      (signed_out, all_but_signing_in),
+      (leaver, all_but_signing_in),
+      (animator, all_but_looking),
+      (workshop, all_but_looking),
+      (producer, "{all_but_looking} {for_producers}"),
+    ],
   }
 }
