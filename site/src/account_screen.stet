@@ -1,19 +1,16 @@
 // A user's own account.
 import ../../src/account
-import ./layout { Field, Layout }
+import ./controls { Field }
+import ./layout { Studio }
 
-view AccountScreen() at "/account" in Layout {
-  live me = await Server.account.me()
+view AccountScreen() at "/account" in Studio {
   var is_changed = false
 
   <title>"Your account"</title>
-  <nav class="row">
-    <a href="/">"Back"</a>
-    if @me.may_invite { <a href="/people">"People"</a> }
-  </nav>
   <h1>"Your account"</h1>
   <form
     class="card"
+    style.max-width="28rem"
     on.submit={
       @is_changed = false
       await Server.account.change_password(form)

@@ -2,7 +2,7 @@
 // import that file here.
 import calls { CallError }
 import site
-import ./layout { Layout }
+import ./layout { Foyer }
 import ./account_screen
 import ./people_screen
 import ./puppets_screen
@@ -14,7 +14,7 @@ const config = site.Config {}
 
 // This takes a screen's place if there's no such address, or if a query that the screen awaits is
 // refused.
-view ErrorPage(error: CallError) at else in Layout {
+view ErrorPage(error: CallError) at else in Foyer {
   // If a session has just ended, the layout is already offering a sign-in.
   if error.kind is :signed_out and not Server.session_ended {
     <SignInForm/>

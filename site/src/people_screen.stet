@@ -1,80 +1,103 @@
-// The staff's list of accounts. For anyone else the query is refused, and they get the error page.
+// The crew's accounts, for producers and admins. For anyone else the query is refused.
+import avatar { Avatar }
+import extra/data_table
+import widgets/menus { MenuItem }
+import widgets/toasts
 import ../../src/account
 import ../../src/people { Person }
 import ../../src/roles { Role }
-import ./layout { Field, Layout }
+import ./controls { Field, MoreMenu }
+import ./layout { Studio }
 
-view PeopleScreen() at "/people" in Layout {
+view PeopleScreen() at "/people" in Studio {
   live everyone = await Server.people.list()
   live offered = await Server.people.roles_to_invite()
   live me = await Server.account.me()
+  live columns = [
+    data_table.column("name", "Name"),
+    data_table.column("email", "Email"),
+    data_table.column("role", "Role"),
+    data_table.actions_column("Actions"),
+  ]
+  live table = data_table.table(
+    @everyone,
+    person => person.id,
+    @columns,
+    default_sort: "name",
+    is_paged: false,
+  )
 
   <title>"People"</title>
-  <nav><a href="/account">"Back"</a></nav>
-  <h1>"People"</h1>
-  <ul class="list">
-    for person in @everyone {
-      <PersonRow person={person} is_admin={@me.may_give_roles}/>
+  <header>
+    <hgroup>
+      <h1>"People"</h1>
+      <p>"The workshop keeps the puppets, producers order the shots, and animators log them."</p>
+    </hgroup>
+  </header>
+  <data_table.Table table={@table} label="People">
+    view cell(person, field) {
+      match field {
+        "name" => <PersonName person={person}/>
+        "actions" => if person.may_change {
+          <PersonMenu person={person} may_give_roles={@me.may_give_roles}/>
+        }
+        else => "{@table.cell_text(person, field)}"
+      }
     }
-  </ul>
-  <h2>"Invite someone"</h2>
+  </data_table.Table>
+  <InviteForm offered={@offered}/>
+}
+
+view PersonName(person: Person) {
+  <span class="row">
+    <Avatar name={person.name}/>
+    {person.name}
+    if person.is_invited { <span class="badge">"Invited"</span> }
+    if person.is_disabled { <span class="badge danger">"Disabled"</span> }
+  </span>
+}
+
+view PersonMenu(person: Person, may_give_roles: Bool) {
+  <MoreMenu subject={person.email}>
+    for role in Role.all.filter(it => may_give_roles and it != person.role) key role {
+      <MenuItem on.click={await Server.people.set_role(person.id, role)}>
+        "Make {role.name}"
+      </MenuItem>
+    }
+    <MenuItem on.click={await Server.people.set_disabled(person.id, not person.is_disabled)}>
+      if person.is_disabled { "Enable" } else { "Disable" }
+    </MenuItem>
+    if person.is_invited {
+      <MenuItem on.click={await Server.people.withdraw(person.id)}>"Withdraw invitation"</MenuItem>
+    }
+  </MoreMenu>
+}
+
+view InviteForm(offered: List<Role>) {
   <form
     class="card"
     on.submit={
       await Server.people.invite(form)
       form.reset()
+      toasts.show("The invitation is on its way.", kind: :success)
     }
   >
-    <Field label="Their name" name="name" required autocomplete="off"/>
-    <Field label="Their email" name="email" type="email" required autocomplete="off"/>
-    <label>
-      "Their role"
-      <select name="role">
-        for role in @offered key role {
-          <option value={role}>{role.name}</option>
-        }
-      </select>
-    </label>
-    if @me.may_give_roles {
-      <p class="muted">"An admin can demote or disable any other admin, including you."</p>
-    }
-    <button class="primary">"Invite"</button>
-  </form>
-}
-
-view PersonRow(person: Person, is_admin: Bool) {
-  <li tabindex="-1">
-    <div>
-      "{person.name} ({person.email})"
-      <small>
-        {person.role.name}
-        if person.is_invited { ", invited" }
-      </small>
+    <h2>"Invite someone"</h2>
+    <div class="fields">
+      <Field label="Their name" name="name" required autocomplete="off"/>
+      <Field label="Their email" name="email" type="email" required autocomplete="off"/>
+      <label>
+        "Their role"
+        <select name="role">
+          for role in offered key role { <option value={role}>{role.name}</option> }
+        </select>
+      </label>
     </div>
-    if person.may_change {
-      for role in Role.all.filter(it => is_admin and it != person.role) key role {
-        <button
-          aria-label="Make {person.email} {role.name}"
-          on.click={await Server.people.set_role(person.id, role)}
-        >
-          "Make {role.name}"
-        </button>
-      }
-      verb = if person.is_disabled { "Enable" } else { "Disable" }
-      <button
-        aria-label="{verb} {person.email}"
-        on.click={await Server.people.set_disabled(person.id, not person.is_disabled)}
-      >
-        {verb}
-      </button>
-      if person.is_invited {
-        <button
-          aria-label="Delete {person.email}"
-          on.click={await Server.people.withdraw(person.id)}
-        >
-          "Delete"
-        </button>
-      }
+    if offered.has(:admin) {
+      <p class="muted">
+        "An admin can do every job, and can demote or disable any other admin, including you."
+      </p>
     }
-  </li>
+    <footer><button class="primary">"Invite"</button></footer>
+  </form>
 }
