@@ -3,8 +3,10 @@
 import server/members
 import server/saved_state
 import server/store
+import ./indexes { PartIndexes, PuppetIndexes, ShotIndexes }
 import ./roles { Role }
-import ./rows { Puppet }
+import ./rows { Part, Puppet, Repair, Shot }
+import ./shot_rules
 
 // A form shows the message that follows each `where`.
 pub type UserName = Text
@@ -13,7 +15,16 @@ pub type UserName = Text
 pub type State {
   // By user id. Show these to others, and not email addresses.
   pub names: store.Table<Text, UserName> = store.Table(),
-  pub puppets: store.Table<Text, Puppet> = store.Table(),  // by id
+
+  // These three are by id.
+  pub puppets: store.Table<Text, Puppet, store.InMemory, PuppetIndexes> = store.Table(),
+  pub parts: store.Table<Text, Part, store.InMemory, PartIndexes> = store.Table(),
+  pub shots: store.Table<Text, Shot, store.InMemory, ShotIndexes> = store.Table(),
+
+  // By the part's id and the break, so a repair can't be within a shot, or be recorded twice. A
+  // break goes by the log number of the shot before it, and the one before all the shots is 0.
+  pub repairs: store.Table<(Text, Int), Repair> = store.Table(),
+  pub last_log_number: Int = 0,
 }
 
 pub State is store.Tables
@@ -39,12 +50,94 @@ pub State is saved_state.Stored {
   // This runs after every change, whichever mutation, job or sign-up made it. If a rule is broken,
   // nothing is saved.
   fn rules(before: State, after: State, edit tx: saved_state.Tx) {
-    State { names, puppets: _ } = after
+    State { names, puppets, parts, shots, repairs, last_log_number } = after
 
     only_own_name = names.all_changes(before.names, (member_id, _, _) => member_id == tx.user_id)
     tx.guard_rule(
       "only a producer or an admin can set someone else's name",
       only_own_name or tx.role >= Role.producer.rank(),
     )
+
+    spares_workshop = puppets.all_changes(before.puppets, (_, _, _) => false)
+      and parts.all_changes(before.parts, (_, _, _) => false)
+      and repairs.all_changes(before.repairs, (_, _, _) => false)
+    by_workshop = acts_as(tx.role, :workshop) or spares_workshop
+    kept_by_workshop =
+      tx.keeps_rule("only the workshop changes puppets, parts and repairs", by_workshop)
+    proved require kept_by_workshop
+
+    by_producer = acts_as(tx.role, :producer)
+      or shots.all_changes(
+        before.shots,
+        (_, was, now) => shot_rules.spares_producers_work(was, now),
+      )
+    kept_by_producer =
+      tx.keeps_rule("only a producer plans, settles or reopens a shot", by_producer)
+    proved require kept_by_producer
+
+    by_animator = acts_as(tx.role, :animator)
+      or shots.all_changes(
+        before.shots,
+        (_, was, now) => not shot_rules.is_animators_work(was, now),
+      )
+    kept_by_animator = tx.keeps_rule("only an animator starts or logs a shot", by_animator)
+    proved require kept_by_animator
+
+    own_counts = shots.all_changes(
+      before.shots,
+      (_, was, now) => shot_rules.keeps_others_counts(was, now, tx.user_id),
+    )
+    kept_own_counts = tx.keeps_rule("nobody logs in someone else's name", own_counts)
+    proved require kept_own_counts
+
+    fixed_plans =
+      shots.all_changes(before.shots, (_, was, now) => shot_rules.keeps_finished_plan(was, now))
+    kept_fixed_plans = tx.keeps_rule("a finished shot isn't edited or removed", fixed_plans)
+    proved require kept_fixed_plans
+
+    logged_once = last_log_number >= before.last_log_number
+      and shots.all_changes(
+        before.shots,
+        (_, was, now) => shot_rules.has_one_place_in_log(was, now, before.last_log_number),
+      )
+    kept_logged_once = tx.keeps_rule("a shot has one place in the log", logged_once)
+    proved require kept_logged_once
+
+    past_breaks = repairs.all_changes(
+      before.repairs,
+      (key, _, repair) => repair is none or key.1 <= before.last_log_number,
+    )
+    kept_past_breaks = tx.keeps_rule("a repair never clears wear that's still to come", past_breaks)
+    proved require kept_past_breaks
+  }
+
+  // No row is left pointing at one that has gone.
+  fn invariants(before: State, after: State, edit checks: saved_state.Checks) {
+    State { puppets, parts, shots, repairs, .. } = after
+
+    have_puppets = parts.all_new_values(before.parts, part => part.puppet_id, id => puppets.has(id))
+      and shots.all_new_values(
+        before.shots,
+        shot => shot.plan.cast,
+        cast => cast.all(id => puppets.has(id)),
+      )
+      and puppets.all_changes(before.puppets, (id, _, puppet) => {
+        puppet is not none
+          or (parts.count_by(it => it.puppet, id) == 0 and shots.count_by(it => it.puppet, id) == 0)
+      })
+
+    checks.guard_rule("the puppets of each part and shot exist", have_puppets)
+
+    have_parts = repairs.all_changes(
+      before.repairs,
+      (key, _, repair) => repair is none or parts.has(key.0),
+    )
+      and parts.all_changes(
+        before.parts,
+        (id, _, part) => part is not none or repairs.count_under(id) == 0,
+      )
+    checks.guard_rule("a repair's part exists", have_parts)
   }
 }
+
+fn acts_as(rank: Int, role: Role) -> Bool { rank == role.rank() or rank == Role.admin.rank() }

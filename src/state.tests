@@ -1,17 +1,112 @@
 // These tests break each rule in `State.rules` on purpose. The mutations never do, so nothing else
 // would notice if a rule were weakened or removed.
+import ./rows { Frames, ShotPlan, Stage, Start }
+import ./shot_log { Count, ShotLog }
 
-// Returns whether the rules let `user_id` make this edit.
-fn is_allowed(user_id: Str, role: Int = 0, make_edit: fn(edit State)) -> Bool {
-  before = State {}
-  var after = copy before, tx = saved_state.fake_tx(user_id, Moment.epoch(), role)
+// The fox has a tail that has been repaired once. Ann has logged shot 010, and 020 is to come.
+fn sample_state() -> State {
+  var sample = State { last_log_number: 1 }
+  sample.puppets.put("fox", Puppet { name: "Fox", note: "" })
+  sample.parts.put("tail", tail_of("fox"))
+  sample.repairs.put(("tail", 0), a_repair())
+  put_shot(edit sample, "010", logged(1, ["ann"]))
+  put_shot(edit sample, "020", :coming)
+  sample
+}
+
+fn tail_of(puppet_id: Str) -> Part {
+  Part { puppet_id, name: "Tail", allowance: 500, earlier_wear: 0 }
+}
+
+fn a_repair() -> Repair {
+  Repair { mender_id: "wen", recorded_at: Moment.epoch(), note: "" }
+}
+
+fn logged(number: Int, animators: [Str], settled: Frames? = none) -> Stage {
+  counts = animators.map(animator_id => Count { animator_id, frames: 100 })
+  :finished(ShotLog { number, logged_at: Moment.epoch(), counts, settled })
+}
+
+fn put_shot(
+  edit db: State,
+  code: Str,
+  stage: Stage,
+  puppet_id: Str = "fox",
+  frames: Frames = 100,
+  position: Int = 0,
+) {
+  db.shots.put(code, Shot {
+    plan: ShotPlan { code, title: "", cast: [puppet_id], frames },
+    position,
+    stage,
+  })
+}
+
+// Returns whether the rules let Bo make this edit to the sample, in this role.
+fn is_allowed(role: Role, make_edit: fn(edit State)) -> Bool {
+  before = sample_state()
+  var after = copy before, tx = saved_state.fake_tx("bo", Moment.epoch(), role.rank())
   make_edit(edit after)
   saved_state.run_rules(before, after, edit tx)
-  tx.broken_rule is none  // It's an Error, whose text() is the rule's message, or else its name.
+  tx.broken_rule is none
+}
+
+fn is_only_for(role: Role, make_edit: fn(edit State)) -> Bool {
+  Role.all.filter(tried => is_allowed(tried, make_edit)) == [role, :admin]
 }
 
 test "only a producer or an admin can set someone else's name" {
-  expect is_allowed("ann", current => current.names.put("ann", "Ann"))
-  expect not is_allowed("bo", current => current.names.put("ann", "Ann"))
-  expect is_allowed("bo", Role.producer.rank(), current => current.names.put("ann", "Ann"))
+  expect is_allowed(:animator, db => db.names.put("bo", "Bo"))
+  expect is_only_for(:producer, db => db.names.put("ann", "Ann"))
+}
+
+test "only the workshop changes puppets, parts and repairs" {
+  expect is_only_for(:workshop, db => db.puppets.put("owl", Puppet { name: "Owl", note: "" }))
+  expect is_only_for(:workshop, db => db.parts.put("tail", Part { ..tail_of("fox"), allowance: 9 }))
+  expect is_only_for(:workshop, db => db.repairs.put(("tail", 1), a_repair()))
+  expect is_only_for(:workshop, db => db.repairs.remove(("tail", 0)))
+}
+
+test "only a producer plans, settles or reopens a shot" {
+  expect is_only_for(:producer, db => put_shot(edit db, "030", :coming))
+  expect is_only_for(:producer, db => put_shot(edit db, "020", :coming, frames: 5))
+  expect is_only_for(:producer, db => put_shot(edit db, "020", :coming, position: 5))
+  expect is_only_for(:producer, db => db.shots.remove("020"))
+  expect is_only_for(:producer, db => put_shot(edit db, "010", logged(1, ["ann"], settled: 90)))
+  expect is_only_for(:producer, db => put_shot(edit db, "010", :coming))
+}
+
+test "only an animator starts or logs a shot" {
+  start = Start { animator_id: "bo", at: Moment.epoch() }
+  expect is_only_for(:animator, db => put_shot(edit db, "020", :on_set(start)))
+  expect is_only_for(:animator, db => put_shot(edit db, "020", logged(2, ["bo"])))
+  expect is_only_for(:animator, db => put_shot(edit db, "010", logged(1, ["ann", "bo"])))
+}
+
+test "nobody logs in someone else's name" {
+  expect not is_allowed(:admin, db => put_shot(edit db, "020", logged(2, ["ann"])))
+  expect not is_allowed(:admin, db => put_shot(edit db, "010", logged(1, ["bo"])))
+}
+
+test "a finished shot isn't edited or removed" {
+  expect not is_allowed(:admin, db => put_shot(edit db, "010", logged(1, ["ann"]), frames: 5))
+  expect not is_allowed(:admin, db => db.shots.remove("010"))
+}
+
+test "a shot has one place in the log" {
+  expect not is_allowed(:admin, db => put_shot(edit db, "010", logged(2, ["ann", "bo"])))
+  expect not is_allowed(:admin, db => put_shot(edit db, "020", logged(1, ["bo"])))
+  expect not is_allowed(:admin, db => { db.last_log_number = 0 })
+}
+
+test "a repair never clears wear that's still to come" {
+  expect not is_allowed(:admin, db => db.repairs.put(("tail", 2), a_repair()))
+}
+
+test "no row is left pointing at one that has gone" {
+  expect not is_allowed(:admin, db => db.parts.put("other", tail_of("owl")))
+  expect not is_allowed(:admin, db => put_shot(edit db, "030", :coming, puppet_id: "owl"))
+  expect not is_allowed(:admin, db => db.repairs.put(("wing", 0), a_repair()))
+  expect not is_allowed(:admin, db => db.puppets.remove("fox"))
+  expect not is_allowed(:admin, db => db.parts.remove("tail"))
 }

@@ -1,0 +1,46 @@
+// How one shot may change, for `State.rules`. A shot is none before it's added and after it's
+// removed.
+import ./rows { Shot }
+import ./shot_log { Count }
+
+// Whether the change leaves alone all that is the producer's: the plan, the order, what has been
+// settled, and that a finished shot stays finished.
+pub fn spares_producers_work(was: Shot?, now: Shot?) -> Bool {
+  (some(earlier), some(later)) = (was, now) else return false
+  earlier.plan == later.plan
+    and earlier.position == later.position
+    and earlier.log()?.settled == later.log()?.settled
+    and (earlier.log() is none or later.log() is not none)
+}
+
+// Whether the change starts the shot, or logs a count for it.
+pub fn is_animators_work(was: Shot?, now: Shot?) -> Bool {
+  match now?.stage {
+    some(:on_set(_)) => was?.stage != now?.stage
+    some(:finished(_)) => counts(was) != counts(now)
+    else => false
+  }
+}
+
+pub fn keeps_others_counts(was: Shot?, now: Shot?, user_id: Str) -> Bool {
+  if now?.log() is none { return true }
+  (earlier, later) = (counts(was), counts(now))
+  later.all(count => count.animator_id == user_id or earlier.has(count))
+    and earlier.all(count => count.animator_id == user_id or later.has(count))
+}
+
+pub fn keeps_finished_plan(was: Shot?, now: Shot?) -> Bool {
+  was?.log() is none or was?.plan == now?.plan
+}
+
+// A shot joins the log at its end, which is after every repair so far, and then keeps that place.
+pub fn has_one_place_in_log(was: Shot?, now: Shot?, last_log_number: Int) -> Bool {
+  log = now?.log() else return true
+  if was?.log() is some(earlier) {
+    log.number == earlier.number
+  } else {
+    log.number > last_log_number
+  }
+}
+
+fn counts(shot: Shot?) -> List<Count> { shot?.log()?.counts else [] }
