@@ -1,0 +1,102 @@
+// Follows each part from its wear today through the shots to come. Every screen's figures come from
+// here, so the screens can't disagree.
+import extra/text_order
+import ./planner { Step }
+import ./rows { Frames, Part, Puppet, Shot }
+import ./state { State }
+import ./wear
+
+pub data ShotLabel { key id: Text, code: Text, title: Text }
+pub data PuppetLabel { key id: Text, name: Text }
+
+// One part in one shot.
+pub data Appearance { shot: ShotLabel, frames: Frames, step: Step }
+
+pub data PartForecast {
+  key id: Text,
+  name: Text,
+  puppet: PuppetLabel,
+  allowance: Frames,
+  wear: Int,
+  on_set: Appearance?,
+  coming: List<Appearance>,
+}
+
+pub fn ShotLabel.new(id: Str, shot: Shot) -> ShotLabel {
+  ShotLabel { id, code: shot.plan.code, title: shot.plan.title }
+}
+
+pub fn PartForecast.next_repair(self) -> ShotLabel? {
+  @coming.first_where(appearance => appearance.step.is_repaired_first)?.shot
+}
+
+// Returns the parts of these puppets, in the order of the puppets' names.
+pub fn of_puppets(db: State, puppets: Map<Text, Puppet>) -> List<PartForecast> {
+  var labels = puppets.map((id, puppet) => PuppetLabel { id, name: puppet.name })
+  text_order.sort_by(edit labels, label => label.name)
+  labels.flat_map(label => of_puppet(db, label))
+}
+
+pub fn of_puppet(db: State, puppet: PuppetLabel) -> List<PartForecast> {
+  shots = shots_with(db, puppet.id)
+  parts = db.parts.all_with_key(it => it.puppet, puppet.id).to_list()
+  parts.map(((id, part)) => of_part(db, puppet, id, part, shots))
+}
+
+// Returns a puppet's shots in running order, whatever stage they're at.
+pub fn shots_with(db: State, puppet_id: Str) -> List<(Text, Shot)> {
+  db.shots
+    .all_with_key(it => it.puppet, puppet_id)
+    .to_list()
+    .sorted_by(((_, shot)) => shot.position)
+}
+
+// Returns the break that the part was last repaired in.
+pub fn last_repair(db: State, part_id: Str) -> Int? {
+  db.repairs.all().under(part_id).keys().last()?.1
+}
+
+fn of_part(
+  db: State,
+  puppet: PuppetLabel,
+  id: Str,
+  part: Part,
+  shots: [(Text, Shot)],
+) -> PartForecast {
+  logs = shots.filter_map(((_, shot)) => shot.log())
+  wear_now = wear.current(logs, last_repair(db, id), part.earlier_wear)
+  on_set = appearance_on_set(wear_now, part.allowance, shots)
+  coming = coming_appearances(on_set?.step.wear_at_end else wear_now, part.allowance, shots)
+  PartForecast {
+    id,
+    name: part.name,
+    puppet,
+    allowance: part.allowance,
+    wear: wear_now,
+    on_set,
+    coming,
+  }
+}
+
+// The break before a shot that's on set has passed, so no repair is called there.
+fn appearance_on_set(worn: Int, allowance: Frames, shots: [(Text, Shot)]) -> Appearance? {
+  (id, shot) = try shots.first_where(row => row.1.stage is :on_set(_))
+  frames = shot.plan.frames
+  step = Step {
+    is_repaired_first: false,
+    is_too_long: frames > allowance,
+    wear_at_break: worn,
+    wear_at_end: worn + frames,
+  }
+
+  Appearance { shot: ShotLabel(id, shot), frames, step }
+}
+
+fn coming_appearances(worn: Int, allowance: Frames, shots: [(Text, Shot)]) -> List<Appearance> {
+  coming = shots.filter(((_, shot)) => shot.stage is :coming)
+  steps = planner.project(worn, allowance, coming.map(((_, shot)) => shot.plan.frames))
+  List.filled_by(coming.size, i => {
+    (id, shot) = coming[i]
+    Appearance { shot: ShotLabel(id, shot), frames: shot.plan.frames, step: steps[i] }
+  })
+}
