@@ -3,7 +3,7 @@
 import calls
 import server/backend { User }
 import ./roles { Role }
-import ./rows { Puppet }
+import ./rows { Part, Puppet }
 import ./state { State }
 
 pub table Job | refusal: Str {
@@ -38,4 +38,14 @@ pub fn roles_to_invite(rank: Int) -> List<Role> {
 pub fn puppets(db: State, user: User) -> Map<Text, Puppet> {
   permit(user, :look)
   db.puppets.all().to_map()
+}
+
+pub fn puppet(db: State, user: User, id: Str, job: Job) -> Puppet {
+  permit(user, job)
+  db.puppets.get(id) else fail calls.not_found("That puppet has been removed.")
+}
+
+pub fn part(db: State, user: User, id: Str, job: Job) -> Part {
+  permit(user, job)
+  db.parts.get(id) else fail calls.not_found("That part has been removed.")
 }

@@ -35,8 +35,10 @@ const all_but_signing_in = """
 
 const all_but_looking = """
   /_calls/* except /_calls/account/* /_calls/reset/* /_calls/session /_calls/sign_out
-  /_calls/puppets/list
+  /_calls/puppets/list /_calls/puppets/one /_calls/parts/of_puppet
   """
+
+const for_workshop = "/_calls/puppets/* /_calls/parts/*"
 
 const for_producers = """
   /_calls/people/list /_calls/people/roles_to_invite /_calls/people/invite /_calls/people/withdraw
@@ -59,7 +61,7 @@ fn set_up_users(name: Str) -> Customer {
       (signed_out, all_but_signing_in),
       (leaver, all_but_signing_in),
       (animator, all_but_looking),
-      (workshop, all_but_looking),
+      (workshop, "{all_but_looking} {for_workshop}"),
       (producer, "{all_but_looking} {for_producers}"),
     ],
   }

@@ -1,10 +1,44 @@
 import test_tabs
 import server/scenarios
 import ./account { signed_in }
+import ./crew { hire }
 import ./main { play }
 
 test "a new studio has no puppets" with scenarios, test_tabs {
   play(() => {
     expect signed_in("admin").open_tab("/").is_visible("No puppets yet")
+  })
+}
+
+test "two puppets can't share a name" with scenarios {
+  play(() => {
+    crew = hire()
+    crew.add_puppet("Liška")
+    expect crew.add_puppet(" LIŠKA") fails e
+      and e.message == "There's already a puppet called Liška."
+  })
+}
+
+test "a double has its own fresh parts" with scenarios {
+  play(() => {
+    crew = hire()
+    fox = crew.add_puppet("Fox")
+    crew.add_part(fox, "Tail", 500, worn: 80)
+    double = crew.workshop.send(Server.puppets.add(PuppetDetails { name: "Fox B", note: "" }, fox))
+    expect crew.wear(fox) == [80] and crew.wear(double) == [0]
+
+    crew.workshop.send(Server.puppets.remove(Seen.of(crew.ann.send(Server.puppets.one(fox)))))
+    expect crew.wear(double) == [0]
+    expect crew.wear(fox) fails e and e.message == "That puppet has been removed."
+  })
+}
+
+test "a puppet isn't removed from a screen that missed its new part" with scenarios {
+  play(() => {
+    crew = hire()
+    seen = crew.workshop.send(Server.puppets.one(crew.add_puppet("Fox")))
+    crew.add_part(seen.id, "Tail", 500)
+    expect crew.workshop.send(Server.puppets.remove(Seen.of(seen))) fails e
+      and e.code == "changed_elsewhere"
   })
 }

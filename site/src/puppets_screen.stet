@@ -9,5 +9,5 @@ view PuppetsScreen() at "/" in Studio {
     <h1>"Puppets"</h1>
   </header>
   if @all.is_empty() { <p class="empty">"No puppets yet"</p> }
-  for name in @all { <p>{name}</p> }
+  for listed in @all key listed.puppet.id { <p>{listed.puppet.details.name}</p> }
 }

@@ -1,0 +1,36 @@
+// A studio's people, and short ways for a scene to have them do their jobs.
+import server/scenarios { TestClient }
+import ./parts { PartDetails }
+import ./people { invited }
+import ./puppets { PuppetDetails }
+
+// Ann and Bo are the animators.
+pub data Crew { workshop: TestClient, producer: TestClient, ann: TestClient, bo: TestClient }
+
+pub fn hire() -> Crew {
+  Crew {
+    workshop: invited("wen", :workshop).0,
+    producer: invited("pia", :producer).0,
+    ann: invited("ann").0,
+    bo: invited("bo").0,
+  }
+}
+
+pub fn Crew.add_puppet(self, name: Str) -> ignorable Text {
+  @workshop.send(Server.puppets.add(PuppetDetails { name, note: "" }, none))
+}
+
+pub fn Crew.add_part(
+  self,
+  puppet_id: Str,
+  name: Str,
+  allowance: Int,
+  worn: Int = 0,
+) -> ignorable Text {
+  @workshop.send(Server.parts.add(puppet_id, PartDetails { name, allowance, earlier_wear: worn }))
+}
+
+// The wear of each of the puppet's parts.
+pub fn Crew.wear(self, puppet_id: Str) -> List<Int> {
+  @workshop.send(Server.parts.of_puppet(puppet_id)).map(listed => listed.forecast.wear)
+}
