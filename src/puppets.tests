@@ -1,4 +1,4 @@
-import test_tabs
+import test_tabs { css }
 import server/scenarios
 import ./account { signed_in }
 import ./crew { hire }
@@ -40,5 +40,41 @@ test "a puppet isn't removed from a screen that missed its new part" with scenar
     crew.add_part(seen.id, "Tail", 500)
     expect crew.workshop.send(Server.puppets.remove(Seen.of(seen))) fails e
       and e.code == "changed_elsewhere"
+  })
+}
+
+test "the workshop adds, renames and removes a puppet" with scenarios, test_tabs {
+  play(() => {
+    tab = hire().workshop.open_tab("/")
+    tab.click("New puppet")
+    tab.type("Name", "Fox")
+    tab.click("Add puppet")
+    tab.click("More for Fox")
+    tab.click("Edit puppet")
+    tab.type("Name", "Vixen")
+    tab.click("Save")
+    expect tab.texts(css("h1")) == ["Vixen"]
+
+    tab.click("More for Vixen")
+    tab.click("Remove puppet")
+    tab.click("Remove")
+    expect tab.is_visible("No puppets yet")
+  })
+}
+
+test "puppets are listed by name with their wear, and found without accents"
+    with scenarios, test_tabs {
+  play(() => {
+    crew = hire()
+    crew.add_part(crew.add_puppet("Liška"), "Tail", 2_000, worn: 500)
+    crew.add_part(crew.add_puppet("Čert"), "Neck", 100, worn: 130)
+    tab = crew.ann.open_tab("/")
+    expect tab.texts(css("article h2")) == ["Čert", "Liška"] and not tab.is_visible("New puppet")
+    expect tab.texts(css(".wear-meter .number")) == ["130 / 100", "500 / 2,000"]
+    expect tab.texts(css(".wear-meter.over .number")) == ["130 / 100"]
+
+    tab.type("Find a puppet", "lisk")
+    expect tab.texts(css("article h2")) == ["Liška"]
+    expect tab.attribute(css(".fill"), "style")?.contains("25%") == true
   })
 }

@@ -5,6 +5,7 @@ import site
 import ./layout { Foyer }
 import ./account_screen
 import ./people_screen
+import ./puppet_screen
 import ./puppets_screen
 import ./reset_screens
 import ./sign_in { SignInForm }

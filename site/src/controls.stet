@@ -1,5 +1,6 @@
 // Small pieces that many screens use.
 import icons { Icon }
+import widgets/dialog
 import widgets/menus
 
 // An input and its label. If what's typed is refused, Stet puts the reason after the label, inside
@@ -23,4 +24,27 @@ pub view MoreMenu(subject: Str, children: view()) {
     view label() { <Icon name={icons.ellipsis}/> }
     children()
   </menus.Menu>
+}
+
+// A click outside doesn't close it, since that would lose what was typed.
+pub view FormDialog(title: Str, children: view(), on.close) {
+  <dialog.AlertDialog class="form-dialog" aria-label={title} on.close={on.close()}>
+    <h2>{title}</h2>
+    children()
+  </dialog.AlertDialog>
+}
+
+pub view FormButtons(submit: Str, on.cancel) {
+  <footer>
+    <button type="button" on.click={on.cancel()}>"Cancel"</button>
+    <button class="primary">{submit}</button>
+  </footer>
+}
+
+pub view Empty(icon: icons.Drawing, title: Str, children: view()) {
+  <div class="empty">
+    <Icon name={icon}/>
+    <h3>{title}</h3>
+    <p>children()</p>
+  </div>
 }
