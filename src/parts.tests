@@ -1,3 +1,4 @@
+import test_tabs { css }
 import server/scenarios
 import ./crew { hire }
 import ./main { play }
@@ -25,5 +26,32 @@ test "an edit from an old screen doesn't undo a newer one" with scenarios {
 
     renaming = Server.parts.update(tail, Edit.of(was, PartDetails { ..was, name: "Brush" }))
     expect crew.workshop.send(renaming) fails e and e.code == "changed_elsewhere"
+  })
+}
+
+test "the workshop adds, edits and removes a part, and is told of its slips"
+    with scenarios, test_tabs {
+  play(() => {
+    crew = hire()
+    tab = crew.workshop.open_tab("/puppets/{crew.add_puppet("Fox")}")
+    tab.type("New part", "Tail")
+    tab.type("Frames it can stand", "0")
+    tab.type("Frames already on it", "120")
+    tab.click("Add part")
+    expect tab.is_visible("Enter a number of frames from 1 to 1,000,000.")
+    tab.type("Frames it can stand", "500")
+    tab.click("Add part")
+    expect tab.is_visible("380 left") and tab.value("New part") == "" and tab.is_focused("New part")
+
+    tab.click("More for Tail")
+    tab.click("Edit part")
+    tab.type("Allowance", "100")
+    tab.click("Save")
+    expect tab.is_visible("20 over")
+
+    tab.click("More for Tail")
+    tab.click("Remove part")
+    tab.click("Remove")
+    expect tab.is_visible("No parts yet")
   })
 }

@@ -1,23 +1,37 @@
 // One puppet, with what lies ahead for each of its parts.
 import calls
+import icons
 import router
 import widgets/dialog
 import widgets/menus { MenuItem }
 import ../../src/account
+import ../../src/parts
 import ../../src/puppets { Puppet }
-import ./controls { MoreMenu }
+import ./controls { Empty, MoreMenu }
 import ./layout { Studio }
+import ./part_card { PartCard }
+import ./part_forms { NewPartForm }
 import ./puppet_forms { EditPuppetDialog }
 
 view PuppetScreen(id: Text) at "/puppets/{id}" in Studio {
   live me = await Server.account.me()
   live puppet = await Server.puppets.one(id)
+  live its_parts = await Server.parts.of_puppet(id)
 
   <title>{@puppet.details.name}</title>
   <header>
     <hgroup><h1>{@puppet.details.name}</h1><p>{@puppet.details.note}</p></hgroup>
     if @me.may_mend { <WorkshopButtons puppet={@puppet}/> }
   </header>
+  if @its_parts.is_empty() {
+    <Empty icon={icons.bone} title="No parts yet">
+      "The workshop lists each joint that tires, with the frames that it can stand."
+    </Empty>
+  }
+  for listed in @its_parts key listed.part.id {
+    <PartCard listed={listed} may_mend={@me.may_mend}/>
+  }
+  if @me.may_mend { <NewPartForm puppet_id={id}/> }
 }
 
 view WorkshopButtons(puppet: Puppet) {
