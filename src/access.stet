@@ -3,7 +3,7 @@
 import calls
 import server/backend { User }
 import ./roles { Role }
-import ./rows { Part, Puppet }
+import ./rows { Part, Puppet, Shot }
 import ./state { State }
 
 pub table Job | refusal: Str {
@@ -48,4 +48,15 @@ pub fn puppet(db: State, user: User, id: Str, job: Job) -> Puppet {
 pub fn part(db: State, user: User, id: Str, job: Job) -> Part {
   permit(user, job)
   db.parts.get(id) else fail calls.not_found("That part has been removed.")
+}
+
+// Returns every shot and its id, in running order.
+pub fn shots(db: State, user: User, job: Job) -> List<(Text, Shot)> {
+  permit(user, job)
+  db.shots.all().to_list().sorted_by(((_, saved)) => saved.position)
+}
+
+pub fn shot(db: State, user: User, id: Str, job: Job) -> Shot {
+  permit(user, job)
+  db.shots.get(id) else fail calls.not_found("That shot has been removed.")
 }

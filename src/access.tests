@@ -42,7 +42,7 @@ const for_workshop = "/_calls/puppets/* /_calls/parts/*"
 
 const for_producers = """
   /_calls/people/list /_calls/people/roles_to_invite /_calls/people/invite /_calls/people/withdraw
-  /_calls/people/set_disabled
+  /_calls/people/set_disabled /_calls/shots/*
   """
 
 // This is called for each of two users, on one server.

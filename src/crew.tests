@@ -3,6 +3,8 @@ import server/scenarios { TestClient }
 import ./parts { PartDetails }
 import ./people { invited }
 import ./puppets { PuppetDetails }
+import ./rows { ShotPlan }
+import ./shots
 
 // Ann and Bo are the animators.
 pub data Crew { workshop: TestClient, producer: TestClient, ann: TestClient, bo: TestClient }
@@ -28,6 +30,16 @@ pub fn Crew.add_part(
   worn: Int = 0,
 ) -> ignorable Text {
   @workshop.send(Server.parts.add(puppet_id, PartDetails { name, allowance, earlier_wear: worn }))
+}
+
+pub fn Crew.add_shot(
+  self,
+  code: Str,
+  cast: List<Text>,
+  frames: Int,
+  title: Str = "",
+) -> ignorable Text {
+  @producer.send(Server.shots.add(ShotPlan { code, title, cast, frames }))
 }
 
 // The wear of each of the puppet's parts.

@@ -7,6 +7,7 @@ import ./parts
 import ./people
 import ./puppets
 import ./reset
+import ./shots
 import ./state { database }
 
 // To keep one user from filling the server, add `calls_per_tenant` (`stet doc OVERLOAD`).
@@ -23,6 +24,7 @@ pub fn add(edit router: backend.Router) {
   people.add_routes(edit router)
   puppets.add_routes(edit router)
   reset.add_routes(edit router)
+  shots.add_routes(edit router)
   backend.add_sign_out(edit router, database)
   router.background(() => account_mail.send_codes(database))
   router.background(() => account_mail.send_links(database))

@@ -1,0 +1,84 @@
+// The producer's work on the shots: adding, editing, ordering and removing them.
+import calls { Edit, Seen }
+import unicode
+import server/backend { Tx, User }
+import ./access
+import ./rows { Shot, ShotPlan }
+import ./state { State }
+
+pub data PlannedShot { key id: Text, plan: ShotPlan }
+
+// A new shot goes to the end of the running order.
+export mutation add(user: User, edit db: State, edit tx: Tx, plan: ShotPlan) -> Text {
+  last_position = access.shots(db, user, :produce).last()?.1.position else 0
+  id = tx.new_id()
+  check_plan(db, id, plan)
+  db.shots.insert(id, Shot { plan, position: last_position + 1 })
+  id
+}
+
+export mutation update(user: User, edit db: State, id: Text, change: Edit<ShotPlan>) -> ShotPlan {
+  shot = access.shot(db, user, id, :produce)
+  if shot.stage is :finished(_) {
+    fail calls.invalid("Shot {shot.plan.code} is finished. Reopen it if you need to change it.")
+  }
+
+  plan = change.over(shot.plan)
+  if shot.stage is :on_set(_) and plan.cast != shot.plan.cast {
+    fail calls.invalid("Shot {shot.plan.code} is on set, so its puppets can't change.")
+  }
+
+  check_plan(db, id, plan)
+  db.shots.put(id, Shot { ..shot, plan })
+  plan
+}
+
+// Puts a coming shot just before another, or last. Going by a neighbor, and not by a whole new
+// order, keeps what someone else has added or moved meanwhile.
+export mutation move(user: User, edit db: State, id: Text, before: Text?) {
+  check_is_coming(access.shot(db, user, id, :produce))
+  var order = access.shots(db, user, :produce).map(row => row.0).filter(other => other != id)
+  if before is some(next_id) {
+    check_is_coming(access.shot(db, user, next_id, :produce))
+    order.insert(order.find(next_id) else return, id)
+  } else {
+    order.push(id)
+  }
+
+  for position, shot_id in order {
+    if db.shots.get(shot_id) is some(shot) and shot.position != position {
+      db.shots.put(shot_id, Shot { ..shot, position })
+    }
+  }
+}
+
+export mutation remove(user: User, edit db: State, seen: Seen<PlannedShot>) {
+  id = seen.value.id
+  shot = access.shot(db, user, id, :produce)
+  check_is_coming(shot)
+  seen.check_unchanged(PlannedShot { id, plan: shot.plan })
+  db.shots.remove(id)
+}
+
+pub fn check_is_coming(shot: Shot) {
+  match shot.stage {
+    :coming => {}
+    :on_set(_) => fail calls.invalid("Shot {shot.plan.code} is already on set.")
+    :finished(_) => fail calls.invalid("Shot {shot.plan.code} is already finished.")
+  }
+}
+
+fn check_plan(db: State, id: Str, plan: ShotPlan) {
+  namesake = db.shots.find(it => it.code, unicode.name_key(plan.code))
+  if namesake is some((other_id, other)) and other_id != id {
+    fail calls.invalid("There's already a shot {other.plan.code}.", field: "code")
+  }
+
+  if Set.of(plan.cast).size < plan.cast.size {
+    fail calls.invalid("A puppet can only be in a shot once.")
+  }
+
+  if not plan.cast.all(puppet_id => db.puppets.has(puppet_id)) {
+    fail calls.invalid("One of those puppets has been removed.")
+  }
+}

@@ -1,0 +1,55 @@
+import server/scenarios
+import ./crew { Crew, hire }
+import ./main { play }
+import ./parts
+import ./puppets
+
+fn order_for(crew: Crew, puppet_id: Str) -> List<Text> {
+  crew.ann.send(Server.parts.of_puppet(puppet_id))[0].forecast.coming.map(it => it.shot.code)
+}
+
+test "a shot moves before another or to the end, and a new one goes last" with scenarios {
+  play(() => {
+    crew = hire()
+    fox = crew.add_puppet("Fox")
+    crew.add_part(fox, "Tail", 500)
+    [a, b, c] = ["A", "B", "C"].map(code => crew.add_shot(code, [fox], 10)) else never
+    crew.producer.send(Server.shots.move(c, a))
+    expect order_for(crew, fox) == ["C", "A", "B"]
+    crew.producer.send(Server.shots.move(a, none))
+    crew.producer.send(Server.shots.move(b, b))
+    crew.add_shot("D", [fox], 10)
+    expect order_for(crew, fox) == ["C", "B", "A", "D"]
+  })
+}
+
+test "a shot needs its own code, and puppets that exist, once each" with scenarios {
+  play(() => {
+    crew = hire()
+    fox = crew.add_puppet("Fox")
+    crew.add_shot("10A", [fox], 10)
+    expect crew.add_shot("10a", [], 10) fails e and e.message == "There's already a shot 10A."
+    expect crew.add_shot("20", [fox, fox], 10) fails e and e.message.contains("once")
+    expect crew.add_shot("20", ["owl"], 10) fails e and e.message.contains("has been removed")
+  })
+}
+
+test "a puppet can't be removed while it's in a shot, or a shot that has changed unseen"
+    with scenarios {
+  play(() => {
+    crew = hire()
+    fox = crew.add_puppet("Fox")
+    removing_fox = Server.puppets.remove(Seen.of(crew.ann.send(Server.puppets.one(fox))))
+    plan = ShotPlan { code: "10", title: "", cast: [fox], frames: 10 }
+    id = crew.producer.send(Server.shots.add(plan))
+    expect crew.workshop.send(removing_fox) fails e
+      and e.message == "Fox is in a shot, so can't be removed."
+
+    longer =
+      crew.producer.send(Server.shots.update(id, Edit.of(plan, ShotPlan { ..plan, frames: 99 })))
+    expect crew.producer.send(Server.shots.remove(Seen.of(PlannedShot { id, plan }))) fails e
+      and e.code == "changed_elsewhere"
+    crew.producer.send(Server.shots.remove(Seen.of(PlannedShot { id, plan: longer })))
+    crew.workshop.send(removing_fox)
+  })
+}
