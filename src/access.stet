@@ -60,3 +60,18 @@ pub fn shot(db: State, user: User, id: Str, job: Job) -> Shot {
   permit(user, job)
   db.shots.get(id) else fail calls.not_found("That shot has been removed.")
 }
+
+// One animator can't take another's shot off the set.
+pub fn may_put_back(user: User, saved: Shot) -> Bool {
+  is_anothers = saved.stage is :on_set(start) and start.animator_id != user.id
+  may(user, :produce) or (may(user, :animate) and not is_anothers)
+}
+
+pub fn shot_to_put_back(db: State, user: User, id: Str) -> Shot {
+  saved = shot(db, user, id, :look)
+  if not may_put_back(user, saved) {
+    fail calls.forbidden("Only a producer, or the animator who started it, can put a shot back.")
+  }
+
+  saved
+}

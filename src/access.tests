@@ -38,11 +38,13 @@ const all_but_looking = """
   /_calls/puppets/list /_calls/puppets/one /_calls/parts/of_puppet
   """
 
+const for_animators = "/_calls/filming/* /_calls/counts/log"
 const for_workshop = "/_calls/puppets/* /_calls/parts/*"
 
 const for_producers = """
   /_calls/people/list /_calls/people/roles_to_invite /_calls/people/invite /_calls/people/withdraw
-  /_calls/people/set_disabled /_calls/shots/*
+  /_calls/people/set_disabled /_calls/shots/* /_calls/filming/put_back /_calls/counts/settle
+  /_calls/counts/reopen
   """
 
 // This is called for each of two users, on one server.
@@ -60,7 +62,7 @@ fn set_up_users(name: Str) -> Customer {
     refused: [
       (signed_out, all_but_signing_in),
       (leaver, all_but_signing_in),
-      (animator, all_but_looking),
+      (animator, "{all_but_looking} {for_animators}"),
       (workshop, "{all_but_looking} {for_workshop}"),
       (producer, "{all_but_looking} {for_producers}"),
     ],

@@ -1,5 +1,8 @@
 // A studio's people, and short ways for a scene to have them do their jobs.
+import calls { Seen }
 import server/scenarios { TestClient }
+import ./counts { Filmed, Tally }
+import ./filming { Readiness }
 import ./parts { PartDetails }
 import ./people { invited }
 import ./puppets { PuppetDetails }
@@ -40,6 +43,21 @@ pub fn Crew.add_shot(
   title: Str = "",
 ) -> ignorable Text {
   @producer.send(Server.shots.add(ShotPlan { code, title, cast, frames }))
+}
+
+pub fn starting(id: Str, at_risk: List<Text> = []) -> calls.ExportCall<()> {
+  Server.filming.start(Seen.of(Readiness { id, at_risk }))
+}
+
+pub fn logging(id: Str, cast: List<Text>, frames: Int) -> calls.ExportCall<Tally> {
+  Server.counts.log(Seen.of(Filmed { id, cast }), frames)
+}
+
+// Adds a fox whose tail stands 500 frames, and its shot 010 of 100 frames. Returns both ids.
+pub fn Crew.add_fox_and_shot(self) -> (Text, Text) {
+  fox = @add_puppet("Fox")
+  @add_part(fox, "Tail", 500)
+  (fox, @add_shot("010", [fox], 100))
 }
 
 // The wear of each of the puppet's parts.

@@ -43,6 +43,10 @@ pub fn of_puppet(db: State, puppet: PuppetLabel) -> List<PartForecast> {
   parts.map(((id, part)) => of_part(db, puppet, id, part, shots))
 }
 
+pub fn cast_of(db: State, shot: Shot) -> List<PuppetLabel> {
+  db.puppets.get_all(shot.plan.cast).map(((id, puppet)) => PuppetLabel { id, name: puppet.name })
+}
+
 // Returns a puppet's shots in running order, whatever stage they're at.
 pub fn shots_with(db: State, puppet_id: Str) -> List<(Text, Shot)> {
   db.shots

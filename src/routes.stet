@@ -3,6 +3,8 @@ import server/backend
 import server/http
 import ./account
 import ./account_mail
+import ./counts
+import ./filming
 import ./parts
 import ./people
 import ./puppets
@@ -20,6 +22,8 @@ pub fn config() -> http.Config {
 // A file's add_routes serves its queries and mutations.
 pub fn add(edit router: backend.Router) {
   account.add_routes(edit router)
+  counts.add_routes(edit router)
+  filming.add_routes(edit router)
   parts.add_routes(edit router)
   people.add_routes(edit router)
   puppets.add_routes(edit router)

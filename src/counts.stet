@@ -1,0 +1,86 @@
+// Logging a finished shot's frames, and putting the log right.
+import calls { Seen }
+import server/backend { Now, User }
+import ./access
+import ./account
+import ./rows { Frames, Shot }
+import ./shot_log { Count, ShotLog }
+import ./state { State }
+
+// The puppets that an animator means to put the wear on.
+pub data Filmed { key id: Text, cast: List<Text> }
+
+pub data NamedCount { animator: Text, frames: Frames }
+
+// A finished shot's counts, and the `frames` that they come to.
+pub data Tally {
+  key id: Text,
+  logged_at: Moment,
+  counts: List<NamedCount>,
+  frames: Frames,
+  is_disputed: Bool,
+  is_settled: Bool,
+}
+
+pub fn tally(db: State, id: Str, saved: ShotLog) -> Tally {
+  Tally {
+    id,
+    logged_at: saved.logged_at,
+    counts: saved.counts.map(count => NamedCount {
+      animator: account.name_of(db, count.animator_id),
+      frames: count.frames,
+    }),
+    frames: saved.frames(),
+    is_disputed: saved.is_disputed(),
+    is_settled: saved.settled is not none,
+  }
+}
+
+// This takes any number of frames, however worn the parts are, since the filming has happened.
+export mutation log(
+  user: User,
+  edit db: State,
+  now: Now,
+  seen: Seen<Filmed>,
+  frames: Frames,
+) -> Tally {
+  id = seen.value.id
+  shot = access.shot(db, user, id, :animate)
+  seen.check_unchanged(
+    Filmed { id, cast: shot.plan.cast },
+    message: "This shot's puppets have changed. Check them before you log it.",
+  )
+  if shot.log()?.settled is some(settled) {
+    fail calls.invalid("A producer has already settled this shot at {settled} frames.")
+  }
+
+  count = Count { animator_id: user.id, frames }
+  saved = if shot.log() is some(earlier) {
+    earlier.with_count(count)
+  } else {
+    db.last_log_number += 1
+    ShotLog { number: db.last_log_number, logged_at: now, counts: [count] }
+  }
+
+  db.shots.put(id, Shot { ..shot, stage: :finished(saved) })
+  tally(db, id, saved)
+}
+
+export mutation settle(user: User, edit db: State, seen: Seen<Tally>, frames: Frames) {
+  shot = access.shot(db, user, seen.value.id, :produce)
+  settled = ShotLog { ..log_as_seen(db, shot, seen), settled: frames }
+  db.shots.put(seen.value.id, Shot { ..shot, stage: :finished(settled) })
+}
+
+// For a shot that was logged by mistake. It loses its counts, and is to come again.
+export mutation reopen(user: User, edit db: State, seen: Seen<Tally>) {
+  shot = access.shot(db, user, seen.value.id, :produce)
+  _ = log_as_seen(db, shot, seen)
+  db.shots.put(seen.value.id, Shot { ..shot, stage: :coming })
+}
+
+fn log_as_seen(db: State, shot: Shot, seen: Seen<Tally>) -> ShotLog {
+  saved = shot.log() else fail calls.invalid("Shot {shot.plan.code} has been reopened.")
+  seen.check_unchanged(tally(db, seen.value.id, saved))
+  saved
+}

@@ -1,0 +1,59 @@
+// Taking a shot on set, and off again if it isn't going to be filmed after all.
+import calls { Seen }
+import server/backend { Now, User }
+import ./access
+import ./account
+import ./forecast
+import ./rows { Shot, Start }
+import ./shots
+import ./state { State }
+
+// What an animator has to know before they start. `at_risk` names the parts that wouldn't last the
+// shot if it were filmed now, which may be sooner than the running order has it.
+pub data Readiness { key id: Text, at_risk: List<Text> }
+
+pub data OnSet { key id: Text, animator: Text, since: Moment }
+
+pub fn readiness(db: State, id: Str, shot: Shot) -> Readiness {
+  parts = forecast.cast_of(db, shot).flat_map(puppet => forecast.of_puppet(db, puppet))
+  weak = parts.filter(part => part.wear + shot.plan.frames > part.allowance)
+  Readiness { id, at_risk: weak.map(part => "{part.puppet.name}: {part.name}") }
+}
+
+pub fn on_set(db: State, id: Str, shot: Shot) -> OnSet? {
+  :on_set(began) = shot.stage else return none
+  OnSet { id, animator: account.name_of(db, began.animator_id), since: began.at }
+}
+
+// The animator may take the risk, but only one that they've been shown.
+export mutation start(user: User, edit db: State, now: Now, seen: Seen<Readiness>) {
+  id = seen.value.id
+  shot = access.shot(db, user, id, :animate)
+  shots.check_is_coming(shot)
+  check_cast_is_free(db, shot)
+  seen.check_unchanged(
+    readiness(db, id, shot),
+    message: "The wear on these puppets has changed. Look again before you start.",
+  )
+  db.shots.put(id, Shot { ..shot, stage: :on_set(Start { animator_id: user.id, at: now }) })
+}
+
+// The shot goes back to its place in the running order, and adds no wear.
+export mutation put_back(user: User, edit db: State, seen: Seen<OnSet>) {
+  id = seen.value.id
+  shot = access.shot_to_put_back(db, user, id)
+  seen.check_unchanged(
+    on_set(db, id, shot) else fail calls.invalid("Shot {shot.plan.code} is no longer on set.")
+  )
+  db.shots.put(id, Shot { ..shot, stage: :coming })
+}
+
+fn check_cast_is_free(db: State, shot: Shot) {
+  for puppet in forecast.cast_of(db, shot) {
+    if db.shots.find(it => it.puppet_on_set, puppet.id) is some((_, other)) {
+      fail calls.invalid(
+        "{puppet.name} is on set in shot {other.plan.code}, which has to be logged first."
+      )
+    }
+  }
+}

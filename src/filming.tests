@@ -1,0 +1,47 @@
+import calls { Edit }
+import tasks
+import server/scenarios
+import ./crew { hire, logging, starting }
+import ./main { play }
+import ./rows { ShotPlan }
+
+test "of two animators who reach for one puppet at once, one gets it" with scenarios {
+  play(() => {
+    crew = hire()
+    (fox, first) = crew.add_fox_and_shot()
+    tries = [(copy crew.ann, first), (copy crew.bo, crew.add_shot("020", [fox], 100))]
+    simulate(only: [], () => {
+      replies = tasks.map_index(2, i => tries[i].0.post_call(starting(tries[i].1)))
+      expect replies.count(reply => reply.status() == 200) == 1
+      expect replies.any(reply => reply.contains("Fox is on set in shot"))
+    })
+  })
+}
+
+test "a shot that a part won't last only starts for an animator who has been told" with scenarios {
+  play(() => {
+    crew = hire()
+    (fox, first) = crew.add_fox_and_shot()
+    second = crew.add_shot("020", [fox], 100)
+    _ = crew.bo.send(logging(first, [fox], 401))
+    expect crew.ann.send(starting(second)) fails e and e.message.contains("Look again")
+    crew.ann.send(starting(second, at_risk: ["Fox: Tail"]))
+    expect crew.ann.send(starting(first)) fails e and e.message == "Shot 010 is already finished."
+  })
+}
+
+test "a shot that's on set can grow, but can't move, go or change its puppets" with scenarios {
+  play(() => {
+    crew = hire()
+    (fox, id) = crew.add_fox_and_shot()
+    crew.ann.send(starting(id))
+    plan = ShotPlan { code: "010", title: "", cast: [fox], frames: 100 }
+    expect crew.producer.send(Server.shots.move(id, none)) fails e
+      and e.message == "Shot 010 is already on set."
+    removing = Server.shots.remove(Seen.of(shots.PlannedShot { id, plan }))
+    expect crew.producer.send(removing) fails e and e.message == "Shot 010 is already on set."
+    recasting = Server.shots.update(id, Edit.of(plan, ShotPlan { ..plan, cast: [] }))
+    expect crew.producer.send(recasting) fails e and e.message.contains("its puppets can't change")
+    _ = crew.producer.send(Server.shots.update(id, Edit.of(plan, ShotPlan { ..plan, frames: 200 })))
+  })
+}
