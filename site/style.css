@@ -19,6 +19,27 @@ h1, h2, h3 { overflow-wrap: anywhere }
 .whoami a { flex: 1; min-width: 0; color: inherit; line-height: 1.25; text-decoration: none }
 .whoami small { display: block; color: var(--muted-foreground); text-transform: capitalize }
 
+/* A shot's code, on a little clapperboard */
+.slate {
+  display: inline-block;
+  flex: none;
+  min-width: 3.25rem;
+  padding: .75rem .45rem .25rem;
+  border-radius: 4px;
+  background: repeating-linear-gradient(115deg, #f4efe6 0 6px, #2b2825 6px 12px) 0 2px / 100% 6px no-repeat #2b2825;
+  box-shadow: inset 0 0 0 1px #57514b;
+  color: #f4efe6;
+  font: 600 .85rem/1.4 ui-monospace, "DejaVu Sans Mono", monospace;
+  text-align: center;
+  print-color-adjust: exact;
+}
+
+/* The running order */
+.shots { display: grid; gap: 0; padding: 0; list-style: none; border: 1px solid var(--border); border-radius: var(--radius) }
+.shots > li { display: flex; padding: .65rem .9rem; border: 0; border-radius: 0 }
+.shots > li + li { border-top: 1px solid var(--border) }
+.shots.on-set { border-color: var(--ring); background: var(--selected) }
+
 /* Forms */
 .field { display: grid; gap: .25rem; align-content: start }
 .fields { display: grid; gap: 1rem; grid-template-columns: repeat(auto-fit, minmax(10rem, 1fr)); align-items: start }

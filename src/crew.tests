@@ -64,3 +64,27 @@ pub fn Crew.add_fox_and_shot(self) -> (Text, Text) {
 pub fn Crew.wear(self, puppet_id: Str) -> List<Int> {
   @workshop.send(Server.parts.of_puppet(puppet_id)).map(listed => listed.forecast.wear)
 }
+
+pub data Film { fox: Text, owl: Text, tail: Text, wing: Text, shots: List<Text> }
+
+// The wear at the end of each shot is as below, and * marks a repair before it.
+//
+//   Shot  Frames  Fox's tail (500)  Fox's neck (2,000)  Owl's wing (200)
+//   now           100               0                   60
+//   010   300     400               300
+//   020   150                                           *150
+//   030   250     *250              550                 *250, too long
+//   040   200     450               750
+pub fn Crew.add_film(self) -> Film {
+  (owl, fox) = (@add_puppet("Owl"), @add_puppet("Fox"))
+  (tail, wing) = (@add_part(fox, "Tail", 500, worn: 100), @add_part(owl, "Wing", 200, worn: 60))
+  @add_part(fox, "Neck", 2_000)
+  shot_ids: List<Text> = [
+    @add_shot("010", [fox], 300),
+    @add_shot("020", [owl], 150),
+    @add_shot("030", [fox, owl], 250),
+    @add_shot("040", [fox], 200),
+  ]
+
+  Film { fox, owl, tail, wing, shots: shot_ids }
+}

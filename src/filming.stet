@@ -15,8 +15,7 @@ pub data Readiness { key id: Text, at_risk: List<Text> }
 pub data OnSet { key id: Text, animator: Text, since: Moment }
 
 pub fn readiness(db: State, id: Str, shot: Shot) -> Readiness {
-  parts = forecast.cast_of(db, shot).flat_map(puppet => forecast.of_puppet(db, puppet))
-  weak = parts.filter(part => part.wear + shot.plan.frames > part.allowance)
+  weak = forecast.of_cast(db, shot).filter(part => part.wear + shot.plan.frames > part.allowance)
   Readiness { id, at_risk: weak.map(part => "{part.puppet.name}: {part.name}") }
 }
 

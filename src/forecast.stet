@@ -26,6 +26,12 @@ pub fn ShotLabel.new(id: Str, shot: Shot) -> ShotLabel {
   ShotLabel { id, code: shot.plan.code, title: shot.plan.title }
 }
 
+pub fn PartForecast.appearances(self) -> List<Appearance> {
+  var all = copy @coming
+  if @on_set is some(current) { all.insert(0, current) }
+  all
+}
+
 pub fn PartForecast.next_repair(self) -> ShotLabel? {
   @coming.first_where(appearance => appearance.step.is_repaired_first)?.shot
 }
@@ -35,6 +41,10 @@ pub fn of_puppets(db: State, puppets: Map<Text, Puppet>) -> List<PartForecast> {
   var labels = puppets.map((id, puppet) => PuppetLabel { id, name: puppet.name })
   text_order.sort_by(edit labels, label => label.name)
   labels.flat_map(label => of_puppet(db, label))
+}
+
+pub fn of_cast(db: State, shot: Shot) -> List<PartForecast> {
+  cast_of(db, shot).flat_map(puppet => of_puppet(db, puppet))
 }
 
 pub fn of_puppet(db: State, puppet: PuppetLabel) -> List<PartForecast> {

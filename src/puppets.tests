@@ -6,7 +6,7 @@ import ./main { play }
 
 test "a new studio has no puppets" with scenarios, test_tabs {
   play(() => {
-    expect signed_in("admin").open_tab("/").is_visible("No puppets yet")
+    expect signed_in("admin").open_tab("/puppets").is_visible("No puppets yet")
   })
 }
 
@@ -45,7 +45,7 @@ test "a puppet isn't removed from a screen that missed its new part" with scenar
 
 test "the workshop adds, renames and removes a puppet" with scenarios, test_tabs {
   play(() => {
-    tab = hire().workshop.open_tab("/")
+    tab = hire().workshop.open_tab("/puppets")
     tab.click("New puppet")
     tab.type("Name", "Fox")
     tab.click("Add puppet")
@@ -68,7 +68,7 @@ test "puppets are listed by name with their wear, and found without accents"
     crew = hire()
     crew.add_part(crew.add_puppet("Liška"), "Tail", 2_000, worn: 500)
     crew.add_part(crew.add_puppet("Čert"), "Neck", 100, worn: 130)
-    tab = crew.ann.open_tab("/")
+    tab = crew.ann.open_tab("/puppets")
     expect tab.texts(css("article h2")) == ["Čert", "Liška"] and not tab.is_visible("New puppet")
     expect tab.texts(css(".wear-meter .number")) == ["130 / 100", "500 / 2,000"]
     expect tab.texts(css(".wear-meter.over .number")) == ["130 / 100"]

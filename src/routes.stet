@@ -9,6 +9,7 @@ import ./parts
 import ./people
 import ./puppets
 import ./reset
+import ./schedule
 import ./shots
 import ./state { database }
 
@@ -28,6 +29,7 @@ pub fn add(edit router: backend.Router) {
   people.add_routes(edit router)
   puppets.add_routes(edit router)
   reset.add_routes(edit router)
+  schedule.add_routes(edit router)
   shots.add_routes(edit router)
   backend.add_sign_out(edit router, database)
   router.background(() => account_mail.send_codes(database))

@@ -8,6 +8,7 @@ import ./people_screen
 import ./puppet_screen
 import ./puppets_screen
 import ./reset_screens
+import ./schedule_screen
 import ./sign_in { SignInForm }
 
 // The page's settings, which an ordinary app leaves as they are.
@@ -21,6 +22,6 @@ view ErrorPage(error: CallError) at else in Foyer {
     <SignInForm/>
   } else {
     <h1>{error.message}</h1>
-    <a href="/">"Back to the start"</a>
+    <a href="/">"Back to the schedule"</a>
   }
 }

@@ -39,7 +39,10 @@ pub view Studio(children: view()) in Layout {
     <header>
       <a class="brand" href="/"><Icon name={icons.drama}/>"Repair Calls"</a>
       <nav>
-        <NavLink href="/" section=""><Icon name={icons.person_standing}/>"Puppets"</NavLink>
+        <NavLink href="/" section=""><Icon name={icons.clapperboard}/>"Schedule"</NavLink>
+        <NavLink href="/puppets" section="puppets">
+          <Icon name={icons.person_standing}/>"Puppets"
+        </NavLink>
         if @me.may_invite {
           <NavLink href="/people" section="people"><Icon name={icons.users}/>"People"</NavLink>
         }

@@ -43,7 +43,7 @@ view WorkshopButtons(puppet: Puppet) {
     detail = "Its parts and their repairs go with it."
     if await dialog.confirm(question, detail: detail, accept: "Remove", is_destructive: true) {
       await Server.puppets.remove(@decision.seen)
-      router.push("/")
+      router.push("/puppets")
     }
   }
 

@@ -9,7 +9,7 @@ import ./layout { Studio }
 import ./puppet_forms { NewPuppetDialog }
 import ./wear_meter { WearMeter }
 
-view PuppetsScreen(edit search: Text = "") at "/" in Studio {
+view PuppetsScreen(edit search: Text = "") at "/puppets" in Studio {
   live me = await Server.account.me()
   live all = await Server.puppets.list()
   live found = @all.filter(listed => text_search.contains(listed.puppet.details.name, @search))

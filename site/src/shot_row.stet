@@ -1,0 +1,67 @@
+// A shot in the running order, under the repairs that have to come before it.
+import icons { Icon }
+import locale
+import widgets/relative_time { RelativeTime }
+import ../../src/schedule { PartInShot, ScheduledShot }
+
+pub view ShotRow(shot: ScheduledShot) {
+  live repairs = shot.parts.filter(part => part.step.is_repaired_first)
+
+  <div class="shot-row">
+    if not @repairs.is_empty() { <RepairBreak code={shot.plan.code} repairs={@repairs}/> }
+    <div class="shot">
+      <a
+        class="shot-name"
+        href="/shots/{shot.id}"
+        aria-label="Shot {shot.plan.code} {shot.plan.title}"
+        draggable="false"
+      >
+        <span class="slate">{shot.plan.code}</span>
+        <span>
+          <strong>{shot.plan.title}</strong>
+          <small class="cast">
+            if shot.cast.is_empty() {
+              "No puppets"
+            } else {
+              {locale.list(shot.cast.map(puppet => puppet.name))}
+            }
+          </small>
+        </span>
+      </a>
+      if shot.on_set is some(on_set) {
+        <small class="muted">
+          "{on_set.animator} started " <RelativeTime at={on_set.since} is_past={true}/>
+        </small>
+      }
+      <span class="number frames">{shot.plan.frames.with_noun("frame", "frames")}</span>
+    </div>
+    <Flags shot={shot}/>
+  </div>
+}
+
+view RepairBreak(code: Str, repairs: List<PartInShot>) {
+  <div class="repair-break">
+    <strong><Icon name={icons.wrench}/>"Repair before {code}"</strong>
+    for part in repairs {
+      <a href="/puppets/{part.puppet.id}" draggable="false">"{part.puppet.name}: {part.name}"</a>
+    }
+  </div>
+}
+
+// The parts that won't last the shot, even if every call is followed.
+pub view Flags(shot: ScheduledShot) {
+  for part in shot.parts if part.step.wear_at_end > part.allowance {
+    <p class="flag">
+      <Icon name={icons.triangle_alert}/>
+      <span>
+        if part.step.is_too_long {
+          <strong>"Too long. "</strong>
+          "{part.puppet.name}: {part.name} stands only {part.allowance.with_noun("frame", "frames")}, even when fresh."
+        } else {
+          <strong>"At risk. "</strong>
+          "{part.puppet.name}: {part.name} will go {(part.step.wear_at_end - part.allowance).with_noun("frame", "frames")} over its allowance."
+        }
+      </span>
+    </p>
+  }
+}
