@@ -36,11 +36,14 @@ pub fn PartForecast.next_repair(self) -> ShotLabel? {
   @coming.first_where(appearance => appearance.step.is_repaired_first)?.shot
 }
 
-// Returns the parts of these puppets, in the order of the puppets' names.
-pub fn of_puppets(db: State, puppets: Map<Text, Puppet>) -> List<PartForecast> {
+pub fn labels_by_name(puppets: Map<Text, Puppet>) -> List<PuppetLabel> {
   var labels = puppets.map((id, puppet) => PuppetLabel { id, name: puppet.name })
   text_order.sort_by(edit labels, label => label.name)
-  labels.flat_map(label => of_puppet(db, label))
+  labels
+}
+
+pub fn of_puppets(db: State, puppets: Map<Text, Puppet>) -> List<PartForecast> {
+  labels_by_name(puppets).flat_map(label => of_puppet(db, label))
 }
 
 pub fn of_cast(db: State, shot: Shot) -> List<PartForecast> {

@@ -28,6 +28,10 @@ export query list(user: User, db: State) -> List<ListedPuppet> {
   everyone
 }
 
+export query labels(user: User, db: State) -> List<PuppetLabel> {
+  forecast.labels_by_name(access.puppets(db, user))
+}
+
 export query one(user: User, db: State, id: Text) -> Puppet {
   shown(db, id, access.puppet(db, user, id, :look))
 }

@@ -1,5 +1,5 @@
-import test_tabs { BrowserTab, css }
-import server/scenarios { becomes_true }
+import test_tabs { BrowserTab, css, role }
+import server/scenarios { becomes_true, wait }
 import ./crew { hire, logging, starting }
 import ./main { play }
 
@@ -48,5 +48,41 @@ test "a shot that was started without its repair is at risk, and gets no call"
     expect tab.texts(css(".on-set .slate")) == ["020"] and breaks(tab)[0] == "Repair before 030"
     expect tab.texts(css(".on-set .flag"))
       == ["At risk. Owl: Wing will go 10 frames over its allowance."]
+  })
+}
+
+test "a producer adds a shot, and is told if its number is taken" with scenarios, test_tabs {
+  play(() => {
+    crew = hire()
+    _ = crew.add_fox_and_shot()
+    tab = crew.producer.open_tab("/")
+    tab.click("New shot")
+    tab.type("Shot number", "010")
+    tab.type("Planned frames", "401")
+    tab.type("Puppets in the shot", "fo")
+    tab.click(role(:option, "Fox"))
+    tab.press_in("Shot number", "enter")
+    expect tab.is_visible("There's already a shot 010.")
+    tab.type("Shot number", "020")
+    tab.click("Add shot")
+    expect breaks(tab) == ["Repair before 020", "Fox: Tail"]
+  })
+}
+
+test "a producer moves a shot, which shows at once, and the repairs follow"
+    with scenarios, test_tabs {
+  play(() => {
+    crew = hire()
+    _ = crew.add_film()
+    tab = crew.producer.open_tab("/")
+    tab.set_network(:late_request(3s))
+    tab.press_in("Move shot 030", "space")
+    for key in ["up", "up", "space"] { tab.press(key) }
+    expect tab.texts(css(".slate")) == ["030", "010", "020", "040"]
+    wait(15s)
+    expect breaks(tab) == [
+      "Repair before 030", "Owl: Wing", "Repair before 010", "Fox: Tail", "Repair before 020",
+      "Owl: Wing",
+    ]
   })
 }

@@ -1,9 +1,12 @@
 // The running order, with each repair in the break that it's called for.
-import icons
+import icons { Icon }
+import extra/sortable { Sortable }
 import ../../src/account
 import ../../src/schedule { ScheduledShot }
+import ../../src/shots
 import ./controls { Empty }
 import ./layout { Studio }
+import ./shot_forms { NewShotDialog }
 import ./shot_row { ShotRow }
 
 view ScheduleScreen() at "/" in Studio {
@@ -11,6 +14,7 @@ view ScheduleScreen() at "/" in Studio {
   live order = await Server.schedule.running_order()
   live on_set = @order.filter(shot => shot.on_set is not none)
   live coming = @order.filter(shot => shot.on_set is none)
+  var is_adding = false
 
   <title>"Schedule"</title>
   <header>
@@ -18,7 +22,13 @@ view ScheduleScreen() at "/" in Studio {
       <h1>"Schedule"</h1>
       <p>"Each repair is called in the last break before its part would give out."</p>
     </hgroup>
+    if @me.may_produce {
+      <button class="primary" on.click={@is_adding = true}>
+        <Icon name={icons.plus}/>"New shot"
+      </button>
+    }
   </header>
+  if @is_adding { <NewShotDialog on.close={@is_adding = false}/> }
   if @order.is_empty() {
     <Empty icon={icons.clapperboard} title="No shots to come">
       "First the workshop "
@@ -36,10 +46,39 @@ view ScheduleScreen() at "/" in Studio {
   }
   if not @coming.is_empty() {
     <h2>"Coming up"</h2>
-    <ul class="shots coming">
-      for shot in @coming { <li><ShotRow shot={shot}/></li> }
-    </ul>
+    if @me.may_produce {
+      <SortableShots saved={@coming}/>
+    } else {
+      <ul class="shots">
+        for shot in @coming { <li><ShotRow shot={shot}/></li> }
+      </ul>
+    }
   }
+}
+
+view SortableShots(saved: List<ScheduledShot>) {
+  live moves = Server.shots.move.pending.map(call => (call.args.id, call.args.before))
+
+  <Sortable
+    class="shots"
+    items={after_moves(saved, @moves)}
+    id={shot => shot.id}
+    name={shot => "shot {shot.plan.code}"}
+    label="Coming shots"
+    on.move={Server.shots.move(value.id, value.before)}
+  >
+    view row(shot) { <ShotRow shot={shot}/> }
+  </Sortable>
+}
+
+// A shot stays where it was dropped while the move is on its way to the server.
+fn after_moves(take order: List<ScheduledShot>, moves: [(Text, Text?)]) -> List<ScheduledShot> {
+  for (id, before) in moves {
+    moved = order.remove(order.find_where(shot => shot.id == id) else continue)
+    order.insert(order.find_where(shot => shot.id == before) else order.size, moved)
+  }
+
+  order
 }
 
 view Totals(order: List<ScheduledShot>) {

@@ -1,0 +1,76 @@
+// The dialogs that add and edit a shot.
+import editing { Draft }
+import text_search
+import widgets/combobox { MultiSelect, Option }
+import widgets/toasts
+import ../../src/puppets
+import ../../src/rows { ShotPlan }
+import ../../src/schedule { ScheduledShot }
+import ../../src/shots
+import ./controls { Field, FormButtons, FormDialog }
+
+pub view NewShotDialog(on.close) {
+  var draft = Draft<ShotPlan>.blank()
+
+  <FormDialog title="Add a shot" on.close={on.close()}>
+    <form
+      edits={edit @draft}
+      key={1}
+      on.submit={
+        _ = await Server.shots.add(form)
+        toasts.show("The shot is at the end of the schedule.", kind: :success)
+        on.close()
+      }
+    >
+      <ShotFields plan={edit @draft}/>
+      <CastField cast={edit @draft.cast}/>
+      <FormButtons submit="Add shot" on.cancel={on.close()}/>
+    </form>
+  </FormDialog>
+}
+
+pub view EditShotDialog(shot: ScheduledShot, on.close) {
+  var draft = Draft.of(shot.plan)
+
+  <FormDialog title="Edit this shot" on.close={on.close()}>
+    <form
+      edits={edit @draft}
+      key={shot.id}
+      on.submit={
+        await Server.shots.update(shot.id, form)
+        on.close()
+      }
+    >
+      <ShotFields plan={edit @draft}/>
+      if shot.on_set is none { <CastField cast={edit @draft.cast}/> }
+      <FormButtons submit="Save" on.cancel={on.close()}/>
+    </form>
+  </FormDialog>
+}
+
+view ShotFields(edit plan: Draft<ShotPlan>) {
+  <div class="fields">
+    <Field label="Shot number" value={edit @plan.code} required autofocus autocomplete="off"/>
+    <Field label="Planned frames" inputmode="numeric" value={edit @plan.frames} required/>
+  </div>
+  <Field label="What happens" value={edit @plan.title} autocomplete="off"/>
+}
+
+view CastField(edit cast: Draft<List<Text>>) {
+  live labels = Server.puppets.labels()
+  live all = (@labels else []).map(puppet => Option { value: puppet.id, label: puppet.name })
+  live chosen =
+    (@cast.value() else []).filter_map(id => @all.first_where(option => option.value == id))
+  var typed = ""
+
+  <div class="field">
+    <label for="cast">"Puppets in the shot"</label>
+    <MultiSelect
+      id="cast"
+      chosen={@chosen}
+      options={@all.filter(option => text_search.contains(option.label, @typed))}
+      on.search={@typed = value}
+      on.change={@cast.set(value.map(option => option.value))}
+    />
+  </div>
+}
