@@ -1,5 +1,6 @@
 import tasks
-import server/scenarios { kill, start }
+import test_tabs { css }
+import server/scenarios { becomes_true, kill, start, wait }
 import ./crew { hire, logging }
 import ./main { play }
 
@@ -64,5 +65,44 @@ test "wear isn't put on puppets that the animator didn't see in the shot" with s
     (_, shot) = crew.add_fox_and_shot()
     expect crew.ann.send(logging(shot, [], 120)) fails e
       and e.message.contains("puppets have changed")
+  })
+}
+
+test "two animators disagree, and the producer settles it" with scenarios, test_tabs {
+  play(() => {
+    crew = hire()
+    (fox, shot) = crew.add_fox_and_shot()
+    (ann, bo) = (crew.ann.open_tab("/shots/{shot}"), crew.bo.open_tab("/shots/{shot}"))
+    bo.type("Actual frames", "110")
+    ann.type("Actual frames", "130")
+    ann.click("Log frames")
+    expect ann.is_visible("Logged 130 frames.")
+    expect becomes_true(15s, () => bo.is_visible("130 frames counted"))
+    bo.click("Log frames")
+    expect bo.is_visible("The counts differ, so it's 130 frames until a producer settles it.")
+    expect bo.texts(css(".tally li > div, .tally .number"))
+      == ["ann", "130 frames", "bo", "110 frames"]
+
+    office = crew.producer.open_tab("/shots/{shot}")
+    expect not office.is_visible("Log frames") and not ann.is_visible("Settle")
+    office.type("Final count", "110")
+    office.click("Settle")
+    expect office.is_visible("110 frames counted") and crew.wear(fox) == [110]
+    office.click("Reopen shot")
+    office.click("Reopen")
+    expect office.is_visible("Coming up · 100 frames planned")
+  })
+}
+
+test "a shot counts once, whatever the network does" with scenarios, test_tabs {
+  play(() => {
+    crew = hire()
+    (fox, shot) = crew.add_fox_and_shot()
+    tab = crew.ann.open_tab("/shots/{shot}")
+    tab.type("Actual frames", "120")
+    tab.set_network(each(:lost_request(1), :lost_reply(1), :repeat(5s)))
+    tab.click("Log frames")
+    wait(45s)
+    expect crew.wear(fox) == [120] and tab.count(css(".tally li")) == 1
   })
 }

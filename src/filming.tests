@@ -1,9 +1,11 @@
 import calls { Edit }
 import tasks
+import test_tabs { css }
 import server/scenarios
 import ./crew { hire, logging, starting }
 import ./main { play }
 import ./rows { ShotPlan }
+import ./schedule
 
 test "of two animators who reach for one puppet at once, one gets it" with scenarios {
   play(() => {
@@ -43,5 +45,27 @@ test "a shot that's on set can grow, but can't move, go or change its puppets" w
     recasting = Server.shots.update(id, Edit.of(plan, ShotPlan { ..plan, cast: [] }))
     expect crew.producer.send(recasting) fails e and e.message.contains("its puppets can't change")
     _ = crew.producer.send(Server.shots.update(id, Edit.of(plan, ShotPlan { ..plan, frames: 200 })))
+  })
+}
+
+test "an animator is warned before starting, and only they or a producer can put it back"
+    with scenarios, test_tabs {
+  play(() => {
+    crew = hire()
+    id = copy crew.add_film().shots[1]
+    tab = crew.ann.open_tab("/shots/{id}")
+    tab.click("Start filming")
+    expect tab.has_text(css("dialog"), "more than is left in Owl: Wing.")
+    tab.click("Start anyway")
+    expect tab.is_visible("On set with ann · 150 frames planned")
+
+    sheet = crew.bo.send(Server.schedule.sheet(id))
+    putting_back = Server.filming.put_back(Seen.of(sheet.shot.on_set else never))
+    expect not sheet.may_put_back
+    expect crew.bo.send(putting_back) fails e and e.kind is :forbidden
+    tab.click("Put back in the schedule")
+    tab.click("Put back")
+    expect tab.is_visible("Start filming")
+    expect crew.producer.send(putting_back) fails e and e.message == "Shot 020 is no longer on set."
   })
 }

@@ -1,3 +1,4 @@
+import test_tabs { css }
 import server/scenarios
 import ./crew { Crew, hire }
 import ./main { play }
@@ -51,5 +52,27 @@ test "a puppet can't be removed while it's in a shot, or a shot that has changed
       and e.code == "changed_elsewhere"
     crew.producer.send(Server.shots.remove(Seen.of(PlannedShot { id, plan: longer })))
     crew.workshop.send(removing_fox)
+  })
+}
+
+test "a shot's screen projects each part, and follows the producer's edit"
+    with scenarios, test_tabs {
+  play(() => {
+    crew = hire()
+    tab = crew.producer.open_tab("/shots/{crew.add_film().shots[2]}")
+    expect tab.texts(css(".wear-meter .number")) == ["250 / 500", "550 / 2,000", "250 / 200"]
+    expect tab.is_visible("Needs a repair first, since it arrives with 400")
+      and tab.count(css(".flag")) == 1
+
+    tab.click("Edit shot")
+    tab.type("Planned frames", "100")
+    tab.click("Save")
+    expect tab.texts(css(".wear-meter .number")) == ["500 / 500", "400 / 2,000", "100 / 200"]
+    expect tab.count(css(".flag, .over")) == 0
+
+    tab.click("More for shot 030")
+    tab.click("Remove shot")
+    tab.click("Remove")
+    expect tab.texts(css(".slate")) == ["010", "020", "040"]
   })
 }

@@ -9,6 +9,7 @@ import ./puppet_screen
 import ./puppets_screen
 import ./reset_screens
 import ./schedule_screen
+import ./shot_screen
 import ./sign_in { SignInForm }
 
 // The page's settings, which an ordinary app leaves as they are.

@@ -1,0 +1,116 @@
+// Logging a shot's frames, and what has been logged for it.
+import avatar { Avatar }
+import calls
+import locale
+import widgets/dialog
+import widgets/toasts
+import ../../src/counts { Filmed, Tally }
+import ../../src/forecast { PuppetLabel }
+import ../../src/schedule { ScheduledShot }
+import ./controls { Field }
+
+pub view LogForm(shot: ScheduledShot, is_logged: Bool) {
+  live decision = calls.deciding_on(Filmed { id: shot.id, cast: shot.plan.cast })
+
+  <form
+    class="card"
+    on.submit={
+      tally = await Server.counts.log(@decision.seen, form)
+      form.reset()
+      toasts.show(outcome(tally), kind: if tally.is_disputed { :warning } else { :success })
+    }
+  >
+    <h2>
+      if is_logged { "Your count" } else { "Finished filming?" }
+    </h2>
+    <p class="muted">
+      if is_logged {
+        "You can add your own count, or correct it. The shot still counts once."
+      } else {
+        "Log every frame that the puppets were moved for, including retakes."
+      }
+    </p>
+    <Field label="Actual frames" name="frames" inputmode="numeric" required autocomplete="off"/>
+    <button class.primary={shot.on_set is not none}>"Log frames"</button>
+  </form>
+}
+
+fn outcome(tally: Tally) -> Text {
+  frames = tally.frames.with_noun("frame", "frames")
+  if tally.is_disputed {
+    return "The counts differ, so it's {frames} until a producer settles it."
+  }
+
+  if tally.counts.size > 1 {
+    return "Someone else logged this too. It counts once, as {frames}."
+  }
+
+  "Logged {frames}."
+}
+
+pub view TallyCard(tally: Tally, cast: List<PuppetLabel>, may_produce: Bool) {
+  <article class="card stack tally">
+    <hgroup>
+      <h2>"{tally.frames.with_noun("frame", "frames")} counted"</h2>
+      <p>
+        "Logged {locale.date_time(tally.logged_at)}"
+        for puppet in cast { " · " <a href="/puppets/{puppet.id}">{puppet.name}</a> }
+      </p>
+    </hgroup>
+    if tally.is_disputed {
+      <p class="alert warning">
+        "The counts differ. The highest is used until a producer settles it."
+      </p>
+    } else if tally.is_settled {
+      <p class="alert success">"A producer has settled this count."</p>
+    }
+    <ul class="list">
+      for i, count in tally.counts key i {
+        <li>
+          <Avatar name={count.animator}/>
+          <div>{count.animator}</div>
+          <span class="number">{count.frames.with_noun("frame", "frames")}</span>
+        </li>
+      }
+    </ul>
+  </article>
+  if may_produce { <Corrections tally={tally}/> }
+}
+
+view Corrections(tally: Tally) {
+  live decision = calls.deciding_on(tally)
+
+  fn reopen() {
+    detail = "Its counts are dropped, and it goes back in the schedule. When it's logged again, it counts as filmed after every repair so far."
+    if await dialog.confirm(
+      "Reopen this shot?",
+      detail: detail,
+      accept: "Reopen",
+      is_destructive: true,
+    ) {
+      await Server.counts.reopen(@decision.seen)
+    }
+  }
+
+  <form
+    class="card"
+    on.submit={
+      await Server.counts.settle(@decision.seen, form)
+      form.reset()
+    }
+  >
+    <h2>"Put it right"</h2>
+    <Field
+      label="Final count"
+      hint="Once it's settled, animators can't change it."
+      name="frames"
+      inputmode="numeric"
+      value={tally.frames}
+      required
+    />
+    <footer>
+      <button type="button" class="ghost" on.click={await reopen()}>"Reopen shot"</button>
+      <button class.primary={tally.is_disputed}>"Settle"</button>
+    </footer>
+  </form>
+}

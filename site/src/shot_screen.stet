@@ -1,0 +1,81 @@
+// One shot: what it will do to each part, and where it's started and logged.
+import ../../src/account
+import ../../src/schedule { PartInShot, ScheduledShot }
+import ./layout { Studio }
+import ./shot_actions { PutBackButton, ShotMenu, StartButton }
+import ./shot_counts { LogForm, TallyCard }
+import ./shot_row { Flags }
+import ./wear_meter { WearMeter }
+
+view ShotScreen(id: Text) at "/shots/{id}" in Studio {
+  live me = await Server.account.me()
+  live sheet = await Server.schedule.sheet(id)
+  live shot = @sheet.shot
+  live plan = @shot.plan
+
+  <title>"Shot {@plan.code}"</title>
+  <header>
+    <span class="slate">{@plan.code}</span>
+    <hgroup>
+      <h1>
+        if @plan.title.is_blank() { "Shot {@plan.code}" } else { {@plan.title} }
+      </h1>
+      <p class="summary">
+        if @shot.on_set is some(on_set) {
+          "On set with {on_set.animator}"
+        } else if @sheet.tally is none {
+          "Coming up"
+        } else {
+          "Finished"
+        }
+        " · {@plan.frames.with_noun("frame", "frames")} planned"
+      </p>
+    </hgroup>
+    if @me.may_animate and @sheet.readiness is some(readiness) {
+      <StartButton readiness={readiness}/>
+    }
+    if @sheet.may_put_back and @shot.on_set is some(on_set) { <PutBackButton on_set={on_set}/> }
+    if @me.may_produce and @sheet.tally is none { <ShotMenu shot={@shot}/> }
+  </header>
+  <Flags shot={@shot}/>
+  <div class="sheet">
+    <div class="stack">
+      if @sheet.tally is some(tally) {
+        <TallyCard tally={tally} cast={@shot.cast} may_produce={@me.may_produce}/>
+      } else {
+        <ProjectedWear shot={@shot}/>
+      }
+    </div>
+
+    // This stays when someone else logs the shot, so a second animator keeps what they've typed.
+    if @me.may_animate and @sheet.tally?.is_settled != true {
+      <LogForm shot={@shot} is_logged={@sheet.tally is not none}/>
+    }
+  </div>
+}
+
+view ProjectedWear(shot: ScheduledShot) {
+  if shot.cast.is_empty() {
+    <p class="empty">"No puppets are in this shot, so it wears nothing."</p>
+  }
+  for puppet in shot.cast {
+    <article class="card stack">
+      <hgroup>
+        <h2><a href="/puppets/{puppet.id}">{puppet.name}</a></h2>
+        <small class="muted">"Wear at the end of this shot, if all goes to schedule"</small>
+      </hgroup>
+      for part in shot.parts if part.puppet.id == puppet.id { <ProjectedPart part={part}/> }
+    </article>
+  }
+}
+
+view ProjectedPart(part: PartInShot) {
+  <div>
+    <WearMeter name={part.name} wear={part.step.wear_at_end} allowance={part.allowance}/>
+    if part.step.is_repaired_first {
+      <small class="warning">
+        "Needs a repair first, since it arrives with {part.step.wear_at_break.with_commas()}"
+      </small>
+    }
+  </div>
+}
