@@ -36,11 +36,11 @@ const all_but_signing_in = """
 const all_but_looking = """
   /_calls/* except /_calls/account/* /_calls/reset/* /_calls/session /_calls/sign_out
   /_calls/puppets/list /_calls/puppets/one /_calls/parts/of_puppet /_calls/schedule/running_order
-  /_calls/schedule/sheet /_calls/puppets/labels
+  /_calls/schedule/sheet /_calls/puppets/labels /_calls/repairs/of_puppet
   """
 
 const for_animators = "/_calls/filming/* /_calls/counts/log"
-const for_workshop = "/_calls/puppets/* /_calls/parts/*"
+const for_workshop = "/_calls/puppets/* /_calls/parts/* /_calls/repairs/*"
 
 const for_producers = """
   /_calls/people/list /_calls/people/roles_to_invite /_calls/people/invite /_calls/people/withdraw

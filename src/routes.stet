@@ -8,6 +8,7 @@ import ./filming
 import ./parts
 import ./people
 import ./puppets
+import ./repairs
 import ./reset
 import ./schedule
 import ./shots
@@ -28,6 +29,7 @@ pub fn add(edit router: backend.Router) {
   parts.add_routes(edit router)
   people.add_routes(edit router)
   puppets.add_routes(edit router)
+  repairs.add_routes(edit router)
   reset.add_routes(edit router)
   schedule.add_routes(edit router)
   shots.add_routes(edit router)

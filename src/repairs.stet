@@ -1,0 +1,138 @@
+// Recording the repairs that the workshop has made.
+import calls { Seen }
+import fields
+import server/backend { Now, User }
+import ./access
+import ./account
+import ./forecast
+import ./rows { Note, Part, Repair }
+import ./state { State }
+
+// A break that has passed. `next_shot` is the code of the puppet's shot that was logged after it,
+// and `wear_since` is what a part that was repaired in it has taken since.
+pub data PastBreak { key number: Int, next_shot: Text?, wear_since: Int }
+
+// What the workshop is asked as it records a repair. The latest break is first.
+pub data RepairChoices { part_id: Text, title: Text, shot_on_set: Text?, breaks: List<PastBreak> }
+
+pub data RecordedRepair {
+  part_id: Text,
+  break_number: Int,
+  part: Text,
+  after_shot: Text?,
+  mender: Text,
+  recorded_at: Moment,
+  note: Text,
+}
+
+pub RecordedRepair is fields.Fields
+
+export query choices(user: User, db: State, part_id: Text) -> RepairChoices {
+  part = access.part(db, user, part_id, :mend)
+  breaks = breaks_since_repair(db, part_id, part)
+  if breaks.is_empty() { fail already_recorded(part) }
+  RepairChoices {
+    part_id,
+    title: "{access.puppet(db, user, part.puppet_id, :mend).name}: {part.name}",
+    shot_on_set: db.shots
+      .find(it => it.puppet_on_set, part.puppet_id)
+      .map(((_, shot)) => Text(shot.plan.code)),
+    breaks,
+  }
+}
+
+// The caller names the break. If this took the latest, a repair that was recorded late, or whose
+// request was slow, would clear the wear of shots that were filmed after it.
+export mutation record(
+  user: User,
+  edit db: State,
+  now: Now,
+  part_id: Text,
+  break_number: Int,
+  note: Note,
+) {
+  part = access.part(db, user, part_id, :mend)
+  if not (0 <= break_number <= db.last_log_number) {
+    fail calls.invalid("A repair can only be recorded in a break that has already come.")
+  }
+
+  if forecast.last_repair(db, part_id) is some(last) and last >= break_number {
+    fail already_recorded(part)
+  }
+
+  if not breaks_since_repair(db, part_id, part).any(it => it.number == break_number) {
+    fail calls.invalid(
+      "The shot before that break is no longer in this puppet's log. Close this, and begin again."
+    )
+  }
+
+  db.repairs.insert((part_id, break_number), Repair { mender_id: user.id, recorded_at: now, note })
+}
+
+export query of_puppet(user: User, db: State, id: Text) -> List<RecordedRepair> {
+  _ = access.puppet(db, user, id, :look)
+  history(db, id)
+}
+
+// For a repair that was recorded by mistake. The wear that it cleared comes back.
+export mutation take_back(user: User, edit db: State, seen: Seen<RecordedRepair>) {
+  RecordedRepair { part_id, break_number, .. } = seen.value
+  part = access.part(db, user, part_id, :mend)
+  current = history(db, part.puppet_id)
+    .first_where(it => it.part_id == part_id and it.break_number == break_number)
+  seen.check_unchanged(
+    current else fail calls.not_found("That repair has already been taken back.")
+  )
+  db.repairs.remove((part_id, break_number))
+}
+
+fn already_recorded(part: Part) -> calls.CallError {
+  calls.invalid(
+    "That repair of {part.name} has already been recorded. If the puppet has been filmed since, the shot has to be logged first."
+  )
+}
+
+data LoggedShot { number: Int, code: Text, frames: Int }
+
+// Returns a puppet's finished shots, the latest first.
+fn logged_shots(db: State, puppet_id: Str) -> List<LoggedShot> {
+  logged = forecast.shots_with(db, puppet_id).filter_map(((_, shot)) => {
+    shot.log()
+      .map(log => LoggedShot { number: log.number, code: shot.plan.code, frames: log.frames() })
+  })
+
+  logged.sorted_by(shot => -shot.number)
+}
+
+fn breaks_since_repair(db: State, part_id: Str, part: Part) -> List<PastBreak> {
+  var breaks = List<PastBreak>(), next_shot: Text? = none, wear_since = 0
+  for shot in logged_shots(db, part.puppet_id) {
+    breaks.push(PastBreak { number: shot.number, next_shot, wear_since })
+    next_shot = shot.code
+    wear_since += shot.frames
+  }
+
+  breaks.push(PastBreak { number: 0, next_shot, wear_since })
+  if forecast.last_repair(db, part_id) is some(last) { breaks.retain(it => it.number > last) }
+  breaks
+}
+
+fn history(db: State, puppet_id: Str) -> List<RecordedRepair> {
+  logged = logged_shots(db, puppet_id)
+  var recorded = List<RecordedRepair>()
+  for (part_id, part) in db.parts.all_with_key(it => it.puppet, puppet_id).to_list() {
+    for ((_, break_number), repair) in db.repairs.all().under(part_id).to_list() {
+      recorded.push(RecordedRepair {
+        part_id,
+        break_number,
+        part: part.name,
+        after_shot: logged.first_where(shot => shot.number <= break_number)?.code,
+        mender: account.name_of(db, repair.mender_id),
+        recorded_at: repair.recorded_at,
+        note: repair.note,
+      })
+    }
+  }
+
+  recorded
+}

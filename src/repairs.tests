@@ -1,0 +1,83 @@
+import tasks
+import server/scenarios
+import ./crew { hire, logging, starting }
+import ./main { play }
+import ./people
+import ./parts
+
+test "a repair that's recorded late leaves the wear of the shots since" with scenarios {
+  play(() => {
+    crew = hire()
+    film = crew.add_film()
+    _ = crew.ann.send(logging(film.shots[3], [film.fox], 210))
+    _ = crew.ann.send(logging(film.shots[1], [film.owl], 150))
+    _ = crew.ann.send(logging(film.shots[0], [film.fox], 320))
+    breaks = crew.workshop.send(Server.repairs.choices(film.tail)).breaks
+    expect breaks.map(it => it.wear_since) == [0, 320, 530] and breaks[1].next_shot == "010"
+
+    crew.workshop.send(Server.repairs.record(film.tail, breaks[1].number, ""))
+    expect crew.wear(film.fox) == [320, 530]
+    expect crew.ann.send(Server.repairs.of_puppet(film.fox))[0].after_shot == "040"
+    expect crew.workshop.send(Server.repairs.choices(film.tail)).breaks == breaks[..1]
+  })
+}
+
+test "a second count of a shot doesn't put its wear on a part that was repaired since"
+    with scenarios {
+  play(() => {
+    crew = hire()
+    film = crew.add_film()
+    _ = crew.ann.send(logging(film.shots[0], [film.fox], 300))
+    crew.workshop.send(Server.repairs.record(film.tail, 1, ""))
+    _ = crew.bo.send(logging(film.shots[0], [film.fox], 310))
+    expect crew.wear(film.fox) == [0, 310]
+  })
+}
+
+test "a repair that's recorded during a shot falls before it" with scenarios {
+  play(() => {
+    crew = hire()
+    film = crew.add_film()
+    crew.ann.send(starting(film.shots[0]))
+    expect crew.workshop.send(Server.repairs.choices(film.tail)).shot_on_set == "010"
+    crew.workshop.send(Server.repairs.record(film.tail, 0, ""))
+    _ = crew.ann.send(logging(film.shots[0], [film.fox], 300))
+    expect crew.wear(film.fox) == [300, 300]
+  })
+}
+
+test "a repair can't be put in a break that the puppet hasn't had" with scenarios {
+  play(() => {
+    crew = hire()
+    film = crew.add_film()
+    _ = crew.ann.send(logging(film.shots[1], [film.owl], 150))
+    for number in [-1, 1, 2] {
+      expect crew.workshop.send(Server.repairs.record(film.tail, number, "")) fails e
+        and e.kind is :invalid
+    }
+  })
+}
+
+test "two people record one repair at once, and the second is told" with scenarios {
+  play(() => {
+    crew = hire()
+    recording = Server.repairs.record(crew.add_film().tail, 0, "")
+    menders = [copy crew.workshop, people.invited("wyn", :workshop).0]
+    simulate(only: [], () => {
+      replies = tasks.map_index(2, i => menders[i].post_call(recording))
+      expect replies.count(reply => reply.status() == 200) == 1
+      expect replies.any(reply => reply.contains("has already been recorded"))
+    })
+  })
+}
+
+test "a part's repairs are removed with it" with scenarios {
+  play(() => {
+    crew = hire()
+    film = crew.add_film()
+    crew.workshop.send(Server.repairs.record(film.wing, 0, ""))
+    wing = copy crew.workshop.send(Server.parts.of_puppet(film.owl))[0].part
+    crew.workshop.send(Server.parts.remove(Seen.of(wing)))
+    expect crew.ann.send(Server.repairs.of_puppet(film.owl)).is_empty()
+  })
+}
