@@ -1,5 +1,6 @@
 import tasks
-import server/scenarios
+import test_tabs { css }
+import server/scenarios { becomes_true }
 import ./crew { hire, logging, starting }
 import ./main { play }
 import ./people
@@ -79,5 +80,26 @@ test "a part's repairs are removed with it" with scenarios {
     wing = copy crew.workshop.send(Server.parts.of_puppet(film.owl))[0].part
     crew.workshop.send(Server.parts.remove(Seen.of(wing)))
     expect crew.ann.send(Server.repairs.of_puppet(film.owl)).is_empty()
+  })
+}
+
+test "a repair is recorded while a shot is being logged, and then taken back"
+    with scenarios, test_tabs {
+  play(() => {
+    crew = hire()
+    film = crew.add_film()
+    _ = crew.ann.send(logging(film.shots[0], [film.fox], 300))
+    tab = crew.workshop.open_tab("/puppets/{film.fox}")
+    tab.click("Record a repair of Tail")
+    tab.type("What was done", "New wire")
+    _ = crew.ann.send(logging(film.shots[3], [film.fox], 40))
+    expect becomes_true(15s, () => tab.texts(css(".wear-meter .number"))[0] == "440 / 500")
+    tab.click("Record repair")
+    expect tab.texts(css(".wear-meter .number")) == ["40 / 500", "340 / 2,000"]
+    expect tab.texts(css("tbody td"))[..4] == ["Tail", "010", "New wire", "wen"]
+
+    tab.click("Take back the repair of Tail")
+    tab.click("Take back")
+    expect tab.texts(css(".wear-meter .number"))[0] == "440 / 500"
   })
 }

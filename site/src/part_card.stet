@@ -1,5 +1,6 @@
 // One part on its puppet's screen.
 import calls
+import icons { Icon }
 import widgets/dialog
 import widgets/menus { MenuItem }
 import ../../src/parts { ListedPart, Part }
@@ -7,7 +8,7 @@ import ./controls { MoreMenu }
 import ./part_forms { EditPartDialog }
 import ./wear_meter { WearMeter }
 
-pub view PartCard(listed: ListedPart, may_mend: Bool) {
+pub view PartCard(listed: ListedPart, may_mend: Bool, on.repair) {
   live part = listed.forecast
   live left = @part.allowance - @part.wear
   live verdict: Text = if @left < 0 {
@@ -23,6 +24,17 @@ pub view PartCard(listed: ListedPart, may_mend: Bool) {
         if may_mend { <div class="end"><PartMenu part={listed.part}/></div> }
       </div>
       <WearMeter name={@verdict} wear={@part.wear} allowance={@part.allowance}/>
+      if may_mend and @part.wear > 0 {
+        <div>
+          <button
+            class="small"
+            aria-label="Record a repair of {@part.name}"
+            on.click={await on.repair()}
+          >
+            <Icon name={icons.wrench}/>"Record a repair"
+          </button>
+        </div>
+      }
     </div>
   </article>
 }

@@ -7,16 +7,21 @@ import widgets/menus { MenuItem }
 import ../../src/account
 import ../../src/parts
 import ../../src/puppets { Puppet }
+import ../../src/repairs { RepairChoices }
 import ./controls { Empty, MoreMenu }
 import ./layout { Studio }
 import ./part_card { PartCard }
 import ./part_forms { NewPartForm }
 import ./puppet_forms { EditPuppetDialog }
+import ./repair_form { RepairDialog }
+import ./repair_history { RepairHistory }
 
 view PuppetScreen(id: Text) at "/puppets/{id}" in Studio {
   live me = await Server.account.me()
   live puppet = await Server.puppets.one(id)
   live its_parts = await Server.parts.of_puppet(id)
+  live recorded = await Server.repairs.of_puppet(id)
+  var repairing: RepairChoices? = none
 
   <title>{@puppet.details.name}</title>
   <header>
@@ -29,9 +34,19 @@ view PuppetScreen(id: Text) at "/puppets/{id}" in Studio {
     </Empty>
   }
   for listed in @its_parts key listed.part.id {
-    <PartCard listed={listed} may_mend={@me.may_mend}/>
+    <PartCard
+      listed={listed}
+      may_mend={@me.may_mend}
+      on.repair={@repairing = await Server.repairs.choices(listed.part.id)}
+    />
   }
   if @me.may_mend { <NewPartForm puppet_id={id}/> }
+  if not @recorded.is_empty() {
+    <RepairHistory recorded={@recorded} may_mend={@me.may_mend}/>
+  }
+  if @repairing is some(choices) {
+    <RepairDialog choices={choices} on.close={@repairing = none}/>
+  }
 }
 
 view WorkshopButtons(puppet: Puppet) {
