@@ -3,6 +3,7 @@ import server/backend
 import server/http
 import ./account
 import ./account_mail
+import ./call_sheet
 import ./counts
 import ./filming
 import ./parts
@@ -24,6 +25,7 @@ pub fn config() -> http.Config {
 // A file's add_routes serves its queries and mutations.
 pub fn add(edit router: backend.Router) {
   account.add_routes(edit router)
+  call_sheet.add_routes(edit router)
   counts.add_routes(edit router)
   filming.add_routes(edit router)
   parts.add_routes(edit router)

@@ -4,6 +4,7 @@ import calls { CallError }
 import site
 import ./layout { Foyer }
 import ./account_screen
+import ./calls_screen
 import ./people_screen
 import ./puppet_screen
 import ./puppets_screen

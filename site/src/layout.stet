@@ -40,6 +40,7 @@ pub view Studio(children: view()) in Layout {
       <a class="brand" href="/"><Icon name={icons.drama}/>"Repair Calls"</a>
       <nav>
         <NavLink href="/" section=""><Icon name={icons.clapperboard}/>"Schedule"</NavLink>
+        <NavLink href="/calls" section="calls"><Icon name={icons.wrench}/>"Repairs"</NavLink>
         <NavLink href="/puppets" section="puppets">
           <Icon name={icons.person_standing}/>"Puppets"
         </NavLink>

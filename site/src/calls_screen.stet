@@ -1,0 +1,118 @@
+// The workshop's call sheet: which parts to repair, and before which shot.
+import icons { Icon }
+import ../../src/account
+import ../../src/call_sheet { Break, Call }
+import ../../src/forecast { PuppetLabel }
+import ../../src/repairs { RepairChoices }
+import ./controls { Empty }
+import ./layout { Studio }
+import ./repair_form { RepairDialog }
+import ./wear_meter { WearMeter }
+
+view CallsScreen() at "/calls" in Studio {
+  live me = await Server.account.me()
+  live sheet = await Server.call_sheet.current()
+  var repairing: RepairChoices? = none
+
+  fn begin_repair(part_id: Text) { @repairing = await Server.repairs.choices(part_id) }
+
+  <title>"Repair calls"</title>
+  <header>
+    <hgroup>
+      <h1>"Repair calls"</h1>
+      <p>"What the workshop has to repair, in the order that it's needed."</p>
+    </hgroup>
+    <button class="wide-only" on.click={Window.print()}><Icon name={icons.printer}/>"Print"</button>
+  </header>
+  if @sheet.breaks.is_empty() {
+    <Empty icon={icons.wrench} title="No repairs are called">
+      "A call appears here as soon as a coming shot needs a worn part to be repaired first."
+    </Empty>
+  }
+  for pause in @sheet.breaks key pause.before.id {
+    <article class="card stack break">
+      <BreakHeading pause={pause}/>
+      <ul>
+        for call in pause.calls key call.part.id {
+          <CallRow
+            call={call}
+            may_mend={@me.may_mend}
+            on.repair={await begin_repair(call.part.id)}
+          />
+        }
+      </ul>
+    </article>
+  }
+  if not @sheet.worn_out.is_empty() {
+    <article class="card stack worn-out">
+      <h2>"Worn out, with no shot to come"</h2>
+      <ul>
+        for part in @sheet.worn_out {
+          <li>
+            <PartName puppet={part.puppet} part={part.name}/>
+            <WearMeter name="Now" wear={part.wear} allowance={part.allowance}/>
+            <div class="when">
+              if @me.may_mend {
+                <RepairButton
+                  puppet={part.puppet}
+                  part={part.name}
+                  on.click={await begin_repair(part.id)}
+                />
+              }
+            </div>
+          </li>
+        }
+      </ul>
+    </article>
+  }
+  if @repairing is some(choices) {
+    <RepairDialog choices={choices} on.close={@repairing = none}/>
+  }
+}
+
+view BreakHeading(pause: Break) {
+  <div class="row">
+    <h2>"Before"</h2>
+    <a class="slate" href="/shots/{pause.before.id}">{pause.before.code}</a>
+    <span>{pause.before.title}</span>
+    if pause.frames_ahead == 0 {
+      <span class="due badge warning end">"Next shot"</span>
+    } else {
+      <small class="due muted end">"{pause.frames_ahead.with_noun("frame", "frames")} away"</small>
+    }
+  </div>
+}
+
+view CallRow(call: Call, may_mend: Bool, on.repair) {
+  live part = call.part
+
+  <li>
+    <div>
+      <PartName puppet={@part.puppet} part={@part.name}/>
+      if @part.step.is_too_long {
+        <small class="danger">"The shot is too long even for a fresh one"</small>
+      }
+    </div>
+    <WearMeter name="By then" wear={@part.step.wear_at_break} allowance={@part.allowance}/>
+    <div class="when">
+      if call.waits_for is some(shot) {
+        <span class="status">"After {shot.code}"</span>
+      } else {
+        <span class="status success">"Free now"</span>
+        if may_mend {
+          <RepairButton puppet={@part.puppet} part={@part.name} on.click={await on.repair()}/>
+        }
+      }
+    </div>
+  </li>
+}
+
+view PartName(puppet: PuppetLabel, part: Str) {
+  <a class="part-name" href="/puppets/{puppet.id}">"{puppet.name}: " <strong>{part}</strong></a>
+}
+
+view RepairButton(puppet: PuppetLabel, part: Str, ...button) {
+  <button class="small" aria-label="Record a repair of {puppet.name}: {part}" ...>
+    <Icon name={icons.wrench}/>"Record"
+  </button>
+}

@@ -1,0 +1,48 @@
+import test_tabs { css }
+import server/scenarios
+import ./crew { hire, logging, starting }
+import ./main { play }
+
+test "the call sheet lists each break's repairs, and one that's recorded leaves it"
+    with scenarios, test_tabs {
+  play(() => {
+    crew = hire()
+    _ = crew.add_film()
+    tab = crew.workshop.open_tab("/calls")
+    expect tab.texts(css(".slate")) == ["020", "030"]
+    expect tab.texts(css(".due")) == ["300 frames away", "450 frames away"]
+    expect tab.texts(css(".part-name")) == ["Owl: Wing", "Fox: Tail", "Owl: Wing"]
+    expect tab.texts(css(".wear-meter .number")) == ["60 / 200", "400 / 500", "150 / 200"]
+    expect tab.texts(css(".status")) == ["Free now", "After 010", "After 020"]
+    expect not crew.ann.open_tab("/calls").is_visible("Record a repair of Owl: Wing")
+
+    tab.click("Record a repair of Owl: Wing")
+    tab.click("Record repair")
+    expect tab.texts(css(".slate")) == ["030"]
+  })
+}
+
+test "a puppet that's on set isn't offered for repair" with scenarios, test_tabs {
+  play(() => {
+    crew = hire()
+    crew.ann.send(starting(crew.add_film().shots[3]))
+    tab = crew.workshop.open_tab("/calls")
+    expect tab.texts(css(".slate"))[0] == "010" and tab.texts(css(".status"))[0] == "After 040"
+    expect tab.texts(css(".due"))[0] == "200 frames away"
+  })
+}
+
+test "a worn-out part is listed even if no shot needs it" with scenarios, test_tabs {
+  play(() => {
+    crew = hire()
+    fox = crew.add_puppet("Fox")
+    crew.add_part(fox, "Tail", 500, worn: 500)
+    crew.add_part(fox, "Neck", 500, worn: 499)
+    tab = crew.workshop.open_tab("/calls")
+    expect tab.texts(css(".worn-out .part-name")) == ["Fox: Tail"]
+
+    crew.add_shot("010", [fox], 1)
+    tab.reload()
+    expect tab.texts(css(".due")) == ["Next shot"] and tab.count(css(".worn-out")) == 0
+  })
+}
