@@ -37,7 +37,7 @@ const all_but_looking = """
   /_calls/* except /_calls/account/* /_calls/reset/* /_calls/session /_calls/sign_out
   /_calls/puppets/list /_calls/puppets/one /_calls/parts/of_puppet /_calls/schedule/running_order
   /_calls/schedule/sheet /_calls/puppets/labels /_calls/repairs/of_puppet
-  /_calls/call_sheet/current
+  /_calls/call_sheet/current /_calls/finished/list /_calls/finished/disputed
   """
 
 const for_animators = "/_calls/filming/* /_calls/counts/log"

@@ -6,6 +6,7 @@ import ./account_mail
 import ./call_sheet
 import ./counts
 import ./filming
+import ./finished
 import ./parts
 import ./people
 import ./puppets
@@ -28,6 +29,7 @@ pub fn add(edit router: backend.Router) {
   call_sheet.add_routes(edit router)
   counts.add_routes(edit router)
   filming.add_routes(edit router)
+  finished.add_routes(edit router)
   parts.add_routes(edit router)
   people.add_routes(edit router)
   puppets.add_routes(edit router)

@@ -5,6 +5,7 @@ import site
 import ./layout { Foyer }
 import ./account_screen
 import ./calls_screen
+import ./log_screen
 import ./people_screen
 import ./puppet_screen
 import ./puppets_screen

@@ -44,6 +44,7 @@ pub view Studio(children: view()) in Layout {
         <NavLink href="/puppets" section="puppets">
           <Icon name={icons.person_standing}/>"Puppets"
         </NavLink>
+        <NavLink href="/log" section="log"><Icon name={icons.film}/>"Shot log"</NavLink>
         if @me.may_invite {
           <NavLink href="/people" section="people"><Icon name={icons.users}/>"People"</NavLink>
         }

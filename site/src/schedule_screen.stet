@@ -2,6 +2,7 @@
 import icons { Icon }
 import extra/sortable { Sortable }
 import ../../src/account
+import ../../src/finished
 import ../../src/schedule { ScheduledShot }
 import ../../src/shots
 import ./controls { Empty }
@@ -12,6 +13,7 @@ import ./shot_row { ShotRow }
 view ScheduleScreen() at "/" in Studio {
   live me = await Server.account.me()
   live order = await Server.schedule.running_order()
+  live disputed = await Server.finished.disputed()
   live on_set = @order.filter(shot => shot.on_set is not none)
   live coming = @order.filter(shot => shot.on_set is none)
   var is_adding = false
@@ -29,6 +31,12 @@ view ScheduleScreen() at "/" in Studio {
     }
   </header>
   if @is_adding { <NewShotDialog on.close={@is_adding = false}/> }
+  if @me.may_produce and not @disputed.is_empty() {
+    <p class="alert warning row">
+      "Animators have logged different counts for {@disputed.size.with_noun("shot", "shots")}."
+      for shot in @disputed { <a href="/shots/{shot.id}">"Settle {shot.code}"</a> }
+    </p>
+  }
   if @order.is_empty() {
     <Empty icon={icons.clapperboard} title="No shots to come">
       "First the workshop "

@@ -10,24 +10,12 @@ pub view ShotRow(shot: ScheduledShot) {
   <div class="shot-row">
     if not @repairs.is_empty() { <RepairBreak code={shot.plan.code} repairs={@repairs}/> }
     <div class="shot">
-      <a
-        class="shot-name"
-        href="/shots/{shot.id}"
-        aria-label="Shot {shot.plan.code} {shot.plan.title}"
-        draggable="false"
-      >
-        <span class="slate">{shot.plan.code}</span>
-        <span>
-          <strong>{shot.plan.title}</strong>
-          <small class="cast">
-            if shot.cast.is_empty() {
-              "No puppets"
-            } else {
-              {locale.list(shot.cast.map(puppet => puppet.name))}
-            }
-          </small>
-        </span>
-      </a>
+      <ShotLink
+        id={shot.id}
+        code={shot.plan.code}
+        title={shot.plan.title}
+        cast={locale.list(shot.cast.map(puppet => puppet.name))}
+      />
       if shot.on_set is some(on_set) {
         <small class="muted">
           "{on_set.animator} started " <RelativeTime at={on_set.since} is_past={true}/>
@@ -37,6 +25,18 @@ pub view ShotRow(shot: ScheduledShot) {
     </div>
     <Flags shot={shot}/>
   </div>
+}
+
+pub view ShotLink(id: Str, code: Str, title: Str, cast: Str) {
+  <a class="shot-name" href="/shots/{id}" draggable="false">
+    <span class="slate">{code}</span>
+    <span>
+      <strong>{title}</strong>
+      <small class="cast">
+        if cast.is_empty() { "No puppets" } else { {cast} }
+      </small>
+    </span>
+  </a>
 }
 
 view RepairBreak(code: Str, repairs: List<PartInShot>) {
