@@ -55,3 +55,19 @@ test "the workshop adds, edits and removes a part, and is told of its slips"
     expect tab.is_visible("No parts yet")
   })
 }
+
+test "a part's chart has a bar for each of its shots, and the repair between two"
+    with scenarios, test_tabs {
+  play(() => {
+    crew = hire()
+    tab = crew.ann.open_tab("/puppets/{crew.add_film().fox}")
+    tail = ".part-card:first-of-type"
+    expect tab.texts(css("{tail} .code")) == ["Now", "010", "030", "040"]
+    expect tab.texts(css("{tail} .total")) == ["100", "400", "250", "450"]
+    expect tab.texts(css(".repair + li .code")) == ["030"]
+
+    // The line is at 80%, so 400 of 500 frames is at 64%, and 100 at 16%.
+    expect tab.attribute(css("{tail} li:nth-child(2) .whole"), "style")?.contains("64%") == true
+    expect tab.attribute(css("{tail} li:nth-child(2) .carried"), "style")?.contains("16%") == true
+  })
+}

@@ -6,6 +6,7 @@ import widgets/menus { MenuItem }
 import ../../src/parts { ListedPart, Part }
 import ./controls { MoreMenu }
 import ./part_forms { EditPartDialog }
+import ./wear_chart { WearChart }
 import ./wear_meter { WearMeter }
 
 pub view PartCard(listed: ListedPart, may_mend: Bool, on.repair) {
@@ -36,6 +37,11 @@ pub view PartCard(listed: ListedPart, may_mend: Bool, on.repair) {
         </div>
       }
     </div>
+    if @part.on_set is none and @part.coming.is_empty() {
+      <p class="muted">"No coming shot has this puppet."</p>
+    } else {
+      <WearChart part={@part}/>
+    }
   </article>
 }
 

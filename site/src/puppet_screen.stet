@@ -15,6 +15,7 @@ import ./part_forms { NewPartForm }
 import ./puppet_forms { EditPuppetDialog }
 import ./repair_form { RepairDialog }
 import ./repair_history { RepairHistory }
+import ./wear_chart { ChartKey }
 
 view PuppetScreen(id: Text) at "/puppets/{id}" in Studio {
   live me = await Server.account.me()
@@ -32,6 +33,8 @@ view PuppetScreen(id: Text) at "/puppets/{id}" in Studio {
     <Empty icon={icons.bone} title="No parts yet">
       "The workshop lists each joint that tires, with the frames that it can stand."
     </Empty>
+  } else if @puppet.shot_count > 0 {
+    <ChartKey/>
   }
   for listed in @its_parts key listed.part.id {
     <PartCard
