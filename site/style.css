@@ -11,7 +11,9 @@
 h1 { font-size: 2rem }
 h2 { font-size: 1.3rem }
 h3 { font-size: 1.15rem }
-h1, h2, h3 { overflow-wrap: anywhere }
+h1, h2, h3 { font-family: var(--font-heading); overflow-wrap: anywhere }
+.alert, form.card { max-width: none }
+.list > li { align-items: center }
 
 /* The frame */
 .brand, .wordmark { font-family: var(--font-heading); font-size: 1.2rem; font-weight: 700 }
@@ -35,14 +37,17 @@ h1, h2, h3 { overflow-wrap: anywhere }
 }
 
 /* The running order */
-.shots { display: grid; gap: 0; padding: 0; list-style: none; border: 1px solid var(--border); border-radius: var(--radius) }
-.shots > li { display: flex; padding: .65rem .9rem; border: 0; border-radius: 0 }
-.shots > li + li { border-top: 1px solid var(--border) }
+.shots { display: grid; gap: 0; padding: 0; list-style: none; background: var(--card); border: 1px solid var(--border); border-radius: var(--radius) }
+.shots > li { display: flex; padding: .65rem .9rem; border: 0; border-radius: var(--radius) }
+.shots > li + li { border-top: 1px solid var(--border); border-start-start-radius: 0; border-start-end-radius: 0 }
 .shots.on-set { border-color: var(--ring); background: var(--selected) }
+.shots.on-set > li { flex-wrap: wrap; gap: .5rem 1rem; align-items: center }
 
 /* Forms */
 .field { display: grid; gap: .25rem; align-content: start }
 .fields { display: grid; gap: 1rem; grid-template-columns: repeat(auto-fit, minmax(10rem, 1fr)); align-items: start }
+.one-line { display: flex; flex-flow: row wrap; gap: 1rem; align-items: end }
+.one-line > .fields { flex: 1 1 30rem }
 
 /* Signing in */
 .foyer { max-width: 28rem; padding-top: 12vh }

@@ -36,7 +36,7 @@ test "the workshop adds, edits and removes a part, and is told of its slips"
     tab = crew.workshop.open_tab("/puppets/{crew.add_puppet("Fox")}")
     tab.type("New part", "Tail")
     tab.type("Frames it can stand", "0")
-    tab.type("Frames already on it", "120")
+    tab.type("Earlier wear in frames", "120")
     tab.click("Add part")
     expect tab.is_visible("Enter a number of frames from 1 to 1,000,000.")
     tab.type("Frames it can stand", "500")
@@ -64,6 +64,7 @@ test "a part's chart has a bar for each of its shots, and the repair between two
     tail = ".part-card:first-of-type"
     expect tab.texts(css("{tail} .code")) == ["Now", "010", "030", "040"]
     expect tab.texts(css("{tail} .total")) == ["100", "400", "250", "450"]
+    expect tab.texts(css(".next-repair")) == ["Repair before 030"]
     expect tab.texts(css(".repair + li .code")) == ["030"]
 
     // The line is at 80%, so 400 of 500 frames is at 64%, and 100 at 16%.

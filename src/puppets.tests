@@ -1,7 +1,7 @@
 import test_tabs { css }
 import server/scenarios
 import ./account { signed_in }
-import ./crew { hire }
+import ./crew { hire, starting }
 import ./main { play }
 
 test "a new studio has no puppets" with scenarios, test_tabs {
@@ -76,5 +76,16 @@ test "puppets are listed by name with their wear, and found without accents"
     tab.type("Find a puppet", "lisk")
     expect tab.texts(css("article h2")) == ["Liška"]
     expect tab.attribute(css(".fill"), "style")?.contains("25%") == true
+  })
+}
+
+test "a puppet's card says where it is, and the shot that each repair has to come before"
+    with scenarios, test_tabs {
+  play(() => {
+    crew = hire()
+    crew.ann.send(starting(crew.add_film().shots[0]))
+    tab = crew.ann.open_tab("/puppets")
+    expect tab.texts(css("article .badge, article .warning"))
+      == ["On set in 010", "Repair before 030", "Repair before 020"]
   })
 }

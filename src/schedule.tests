@@ -22,7 +22,7 @@ test "the schedule shows each repair in its break, and flags the long shot"
     expect breaks(tab)
       == ["Repair before 020", "Owl: Wing", "Repair before 030", "Fox: Tail", "Owl: Wing"]
     expect tab.texts(css(".flag"))
-      == ["Too long. Owl: Wing stands only 200 frames, even when fresh."]
+      == ["Too long. Owl: Wing can stand only 200 frames, even when fresh."]
     expect tab.texts(css(".stats dd")) == ["4", "900", "3", "1"]
   })
 }

@@ -22,7 +22,9 @@ pub view Layout(children: view()) {
 }
 
 // Goes around the screens that a visitor can see.
-pub view Foyer(children: view()) in Layout {
+pub view Foyer(children: view()) in Layout { <TitleCard>children()</TitleCard> }
+
+pub view TitleCard(children: view()) {
   <main class="flow narrow foyer">
     <p class="wordmark"><Icon name={icons.drama}/>"Puppet Repair Calls"</p>
     children()

@@ -25,6 +25,9 @@ pub view PartCard(listed: ListedPart, may_mend: Bool, on.repair) {
         if may_mend { <div class="end"><PartMenu part={listed.part}/></div> }
       </div>
       <WearMeter name={@verdict} wear={@part.wear} allowance={@part.allowance}/>
+      if @part.coming.first_where(it => it.step.is_repaired_first) is some(due) {
+        <small class="warning next-repair">"Repair before {due.shot.code}"</small>
+      }
       if may_mend and @part.wear > 0 {
         <div>
           <button

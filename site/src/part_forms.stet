@@ -8,7 +8,7 @@ pub view NewPartForm(puppet_id: Text) {
   var draft = Draft<PartDetails>.blank()
 
   <form
-    class="card new-part"
+    class="card one-line"
     edits={edit @draft}
     key={puppet_id}
     on.submit={
@@ -32,13 +32,16 @@ pub view NewPartForm(puppet_id: Text) {
         required
       />
       <Field
-        label="Frames already on it"
+        label="Earlier wear in frames"
         inputmode="numeric"
         value={edit @draft.earlier_wear}
         required
       />
     </div>
-    <footer><button class="primary">"Add part"</button></footer>
+    <button class="primary">"Add part"</button>
+    <small class="muted">
+      "A part begins with its earlier wear, plus the frames of any shots that are already logged for this puppet."
+    </small>
   </form>
 }
 

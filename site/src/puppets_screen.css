@@ -1,10 +1,11 @@
-.search { width: 12rem }
+.search { flex: 0 1 12rem }
 .puppet-cards { display: grid; gap: 1rem; grid-template-columns: repeat(auto-fill, minmax(min(19rem, 100%), 1fr)) }
 
 article { position: relative; align-content: start }
 article:hover { border-color: var(--ring) }
-.heading { display: flex; gap: .75rem; align-items: start }
-hgroup { flex: 1; min-width: 0 }
+.heading { display: flex; gap: .75rem; align-items: center }
+.heading + small { margin-top: -.5rem }
+h2 { flex: 1; min-width: 0 }
 
 /* The name's link covers the whole card. */
 h2 a { color: inherit; text-decoration: none }

@@ -22,13 +22,14 @@ view PuppetsScreen(edit search: Text = "") at "/puppets" in Studio {
       <p>"The frames on each part since its last repair, out of those that it can stand."</p>
     </hgroup>
     if not @all.is_empty() {
-      <input
-        class="search"
-        type="search"
-        aria-label="Find a puppet"
-        placeholder="Find a puppet"
-        value={edit @search}
-      />
+      <div class="search">
+        <input
+          type="search"
+          aria-label="Find a puppet"
+          placeholder="Find a puppet"
+          value={edit @search}
+        />
+      </div>
     }
     if @me.may_mend {
       <button class="primary" on.click={@is_adding = true}>
@@ -57,12 +58,10 @@ view PuppetCard(listed: ListedPuppet) {
   <article class="card stack">
     <div class="heading">
       <Avatar name={@details.name}/>
-      <hgroup>
-        <h2><a href="/puppets/{listed.puppet.id}">{@details.name}</a></h2>
-        <small class="muted">{@details.note}</small>
-      </hgroup>
+      <h2><a href="/puppets/{listed.puppet.id}">{@details.name}</a></h2>
       if listed.on_set is some(shot) { <span class="badge primary">"On set in {shot.code}"</span> }
     </div>
+    if not @details.note.is_blank() { <small class="muted">{@details.note}</small> }
     if listed.parts.is_empty() {
       <p class="muted">"No parts are listed, so no repairs are called."</p>
     }

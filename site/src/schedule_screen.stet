@@ -49,7 +49,14 @@ view ScheduleScreen() at "/" in Studio {
   if not @on_set.is_empty() {
     <h2>"On set now"</h2>
     <ul class="shots on-set">
-      for shot in @on_set { <li><ShotRow shot={shot}/></li> }
+      for shot in @on_set {
+        <li>
+          <ShotRow shot={shot}/>
+          if @me.may_animate {
+            <a class="button primary" href="/shots/{shot.id}">"Log {shot.plan.code}"</a>
+          }
+        </li>
+      }
     </ul>
   }
   if not @coming.is_empty() {

@@ -1,4 +1,4 @@
-.shot-row { display: grid; flex: 1; gap: .5rem; min-width: 0 }
+.shot-row { display: grid; flex: 1 1 16rem; gap: .5rem; min-width: 0 }
 .shot { display: flex; flex-wrap: wrap; gap: .25rem 1.25rem; align-items: center }
 .shot-name { display: flex; flex: 1 1 11rem; gap: .9rem; align-items: center; min-width: 0; color: inherit; text-decoration: none; overflow-wrap: anywhere }
 .shot-name:hover strong { text-decoration: underline }
@@ -22,6 +22,6 @@
 .repair-break a { padding: .1rem .6rem; border-radius: 1rem; background: var(--card); color: inherit; text-decoration: none }
 .repair-break a:hover { text-decoration: underline }
 
-.flag { display: flex; gap: .4rem; margin: 0; padding: .4rem .75rem; border-radius: var(--radius); background: var(--destructive-soft); font-size: .9rem }
+.flag { display: flex; gap: .4rem; max-width: none; margin: 0; padding: .4rem .75rem; border-radius: var(--radius); background: var(--destructive-soft); font-size: .9rem }
 .flag strong, .flag :global(svg) { color: var(--destructive) }
 .flag :global(svg) { flex: none; margin-top: .15em }

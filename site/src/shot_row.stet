@@ -56,7 +56,7 @@ pub view Flags(shot: ScheduledShot) {
       <span>
         if part.step.is_too_long {
           <strong>"Too long. "</strong>
-          "{part.puppet.name}: {part.name} stands only {part.allowance.with_noun("frame", "frames")}, even when fresh."
+          "{part.puppet.name}: {part.name} can stand only {part.allowance.with_noun("frame", "frames")}, even when fresh."
         } else {
           <strong>"At risk. "</strong>
           "{part.puppet.name}: {part.name} will go {(part.step.wear_at_end - part.allowance).with_noun("frame", "frames")} over its allowance."

@@ -1,9 +1,9 @@
-header > .slate { flex: none; margin: 0; zoom: 1.5 }
+header > .slate { flex: none; margin: 0 .35rem 0 0; zoom: 1.5 }
 header > hgroup { flex: 1 1 12rem }
 h2 a { color: inherit; text-decoration: none }
 h2 a:hover { text-decoration: underline }
 
 /* On a phone, the animator's form comes first. */
-.sheet { display: flex; flex-wrap: wrap-reverse; gap: 1rem; align-items: start }
+.sheet { display: flex; flex-wrap: wrap-reverse; gap: 1rem; align-items: flex-end }
 .sheet > .stack { flex: 2 1 24rem }
 .sheet > :global(form) { flex: 1 1 16rem }

@@ -37,9 +37,9 @@ view ShotScreen(id: Text) at "/shots/{id}" in Studio {
     if @sheet.may_put_back and @shot.on_set is some(on_set) { <PutBackButton on_set={on_set}/> }
     if @me.may_produce and @sheet.tally is none { <ShotMenu shot={@shot}/> }
   </header>
-  <Flags shot={@shot}/>
   <div class="sheet">
     <div class="stack">
+      <Flags shot={@shot}/>
       if @sheet.tally is some(tally) {
         <TallyCard tally={tally} cast={@shot.cast} may_produce={@me.may_produce}/>
       } else {

@@ -30,6 +30,8 @@ pub view SignInForm() {
       <button on.click={@is_joining = not @is_joining}>
         if @is_joining { "Back" } else { "Create an account" }
       </button>
+    } else {
+      <small class="muted">"New to the studio? Ask your producer for an invitation."</small>
     }
   </div>
 }
