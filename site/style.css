@@ -47,7 +47,10 @@ h1, h2, h3 { font-family: var(--font-heading); overflow-wrap: anywhere }
 .field { display: grid; gap: .25rem; align-content: start }
 .fields { display: grid; gap: 1rem; grid-template-columns: repeat(auto-fit, minmax(10rem, 1fr)); align-items: start }
 .one-line { display: flex; flex-flow: row wrap; gap: 1rem; align-items: end }
+.one-line > button { align-self: end }
 .one-line > .fields { flex: 1 1 30rem }
+
+.dead-end { display: grid; gap: 1rem; justify-items: center; padding: 15vh 1rem; text-align: center }
 
 /* Signing in */
 .foyer { max-width: 28rem; padding-top: 12vh }

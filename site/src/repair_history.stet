@@ -10,8 +10,8 @@ import ./controls { IconButton }
 pub view RepairHistory(recorded: List<RecordedRepair>, may_mend: Bool) {
   live columns = [
     data_table.column("part", "Part"),
-    data_table.column("after_shot", "After shot"),
-    data_table.column("note", "What was done", cell_class: "wrap"),
+    data_table.column("after_shot", "After shot", width: 120),
+    data_table.column("note", "What was done", width: 280, cell_class: "wrap"),
     data_table.column("mender", "By"),
     data_table.column("recorded_at", "Recorded"),
     data_table.actions_column("Actions"),
