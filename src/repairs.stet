@@ -8,9 +8,9 @@ import ./forecast
 import ./rows { Note, Part, Repair }
 import ./state { State }
 
-// A break that has passed. `next_shot` is the code of the puppet's shot that was logged after it,
-// and `wear_since` is what a part that was repaired in it has taken since.
-pub data PastBreak { key number: Int, next_shot: Text?, wear_since: Int }
+// A break that has passed. `after_shot` is the code of the puppet's shot before it, and
+// `wear_since` is what a part that was repaired in it has taken since.
+pub data PastBreak { key number: Int, after_shot: Text?, wear_since: Int }
 
 // What the workshop is asked as it records a repair. The latest break is first.
 pub data RepairChoices { part_id: Text, title: Text, shot_on_set: Text?, breaks: List<PastBreak> }
@@ -62,7 +62,7 @@ export mutation record(
 
   if not breaks_since_repair(db, part_id, part).any(it => it.number == break_number) {
     fail calls.invalid(
-      "The shot before that break is no longer in this puppet's log. Close this, and begin again."
+      "As the log stands now, {part.name} had no such break to be repaired in. Close this, and begin again."
     )
   }
 
@@ -104,15 +104,18 @@ fn logged_shots(db: State, puppet_id: Str) -> List<LoggedShot> {
   logged.sorted_by(shot => -shot.number)
 }
 
+// Returns the breaks since the part's last repair in which it had any wear, the latest first.
 fn breaks_since_repair(db: State, part_id: Str, part: Part) -> List<PastBreak> {
-  var breaks = List<PastBreak>(), next_shot: Text? = none, wear_since = 0
+  var breaks = List<PastBreak>(), wear_since = 0
   for shot in logged_shots(db, part.puppet_id) {
-    breaks.push(PastBreak { number: shot.number, next_shot, wear_since })
-    next_shot = shot.code
+    breaks.push(PastBreak { number: shot.number, after_shot: shot.code, wear_since })
     wear_since += shot.frames
   }
 
-  breaks.push(PastBreak { number: 0, next_shot, wear_since })
+  if part.earlier_wear > 0 {
+    breaks.push(PastBreak { number: 0, after_shot: none, wear_since })
+  }
+
   if forecast.last_repair(db, part_id) is some(last) { breaks.retain(it => it.number > last) }
   breaks
 }

@@ -14,7 +14,7 @@ test "a repair that's recorded late leaves the wear of the shots since" with sce
     _ = crew.ann.send(logging(film.shots[1], [film.owl], 150))
     _ = crew.ann.send(logging(film.shots[0], [film.fox], 320))
     breaks = crew.workshop.send(Server.repairs.choices(film.tail)).breaks
-    expect breaks.map(it => it.wear_since) == [0, 320, 530] and breaks[1].next_shot == "010"
+    expect breaks.map(it => it.wear_since) == [0, 320, 530] and breaks[1].after_shot == "040"
 
     crew.workshop.send(Server.repairs.record(film.tail, breaks[1].number, ""))
     expect crew.wear(film.fox) == [320, 530]
@@ -59,6 +59,14 @@ test "a repair can't be put in a break that the puppet hasn't had" with scenario
   })
 }
 
+test "a part that has never been worn can't be repaired" with scenarios {
+  play(() => {
+    crew = hire()
+    tail = crew.add_part(crew.add_puppet("Fox"), "Tail", 500)
+    expect crew.workshop.send(Server.repairs.record(tail, 0, "")) fails e and e.kind is :invalid
+  })
+}
+
 test "two people record one repair at once, and the second is told" with scenarios {
   play(() => {
     crew = hire()
@@ -91,6 +99,8 @@ test "a repair is recorded while a shot is being logged, and then taken back"
     _ = crew.ann.send(logging(film.shots[0], [film.fox], 300))
     tab = crew.workshop.open_tab("/puppets/{film.fox}")
     tab.click("Record a repair of Tail")
+    expect tab.texts(css("option"))
+      == ["After shot 010, so it's fresh", "Before its first shot, with 300 frames since"]
     tab.type("What was done", "New wire")
     _ = crew.ann.send(logging(film.shots[3], [film.fox], 40))
     expect becomes_true(15s, () => tab.texts(css(".wear-meter .number"))[0] == "440 / 500")

@@ -31,6 +31,12 @@ pub view RepairDialog(choices: RepairChoices, on.close) {
 }
 
 fn describe(past: PastBreak) -> Text {
-  code = past.next_shot else return "After all its logged shots, so it's fresh"
-  "Before shot {code}, with {past.wear_since.with_noun("frame", "frames")} since"
+  when: Text = if past.after_shot is some(code) {
+    "After shot {code}"
+  } else {
+    "Before its first shot"
+  }
+
+  if past.wear_since == 0 { return "{when}, so it's fresh" }
+  "{when}, with {past.wear_since.with_noun("frame", "frames")} since"
 }
