@@ -1,9 +1,15 @@
+import calls { Edit, Seen }
 import server/access_test { Customer }
-import server/scenarios { anonymous }
+import server/scenarios { TestClient, anonymous }
 import server/two_worlds
 import ./account { joined, signed_in }
+import ./crew { Crew, logging, starting }
 import ./main { play }
 import ./people { invited }
+import ./rows { ShotPlan }
+import ./puppets
+import ./shots
+import ./repairs
 
 // The crew shares everything, so this is about roles. It finds each export by itself, and fails if
 // a role can use one that isn't listed for it below.
@@ -20,11 +26,38 @@ test "only producers and admins can tell what a member's email address is" with 
     (admin, (bo, _)) = (signed_in("admin"), invited("bo"))
     _ = worlds.secretly_either(
       owner: admin,
-      outsiders: [bo, anonymous()],
+      outsiders: [copy bo, anonymous()],
       () => admin.post_call(Server.people.invite("Ann", "ann@example.com", :animator)),
       () => admin.post_call(Server.people.invite("Ann", "amy@example.com", :animator)),
     )
+    for outsider in [copy bo, anonymous()] { try_to_plan(outsider) }
   })
+}
+
+test "a visitor can't tell anything about the film" with scenarios {
+  set_time_limit(5m)
+  two_worlds.run(play, worlds => {
+    admin = signed_in("admin")
+    _ = worlds.secretly(owner: admin, outsiders: [anonymous()], () => {
+      fox = admin.send(Server.puppets.add(puppets.PuppetDetails { name: "Fox", note: "" }, none))
+      admin.post_call(Server.shots.add(ShotPlan {
+        code: "010",
+        title: "The ending",
+        cast: [fox],
+        frames: 9,
+      }))
+    })
+
+    try_to_plan(anonymous())
+  })
+}
+
+// These tests can't make up a valid plan by themselves.
+fn try_to_plan(outsider: TestClient) {
+  plan = ShotPlan { code: "010", title: "", cast: [], frames: 9 }
+  expect outsider.send(Server.shots.add(plan)) fails e and e.kind is :forbidden | :signed_out
+  expect outsider.send(Server.shots.update("1", Edit.of(plan, plan))) fails e
+    and e.kind is :forbidden | :signed_out
 }
 
 // What a role may use is listed after `except`, so a route that's added later is refused too.
@@ -57,6 +90,7 @@ fn set_up_users(name: Str) -> Customer {
   (workshop, _) = invited("workshop-{name}", :workshop)
   (leaver, leaver_id) = invited("left-{name}", :producer)
   admin.send(Server.people.set_disabled(leaver_id, true))
+  work_a_little(Crew { workshop, producer, ann: animator, bo: admin }, name)
   Customer {
     people: [copy animator, copy workshop],
     staff: [copy admin, copy producer],
@@ -69,4 +103,19 @@ fn set_up_users(name: Str) -> Customer {
       (producer, "{all_but_looking} {for_producers}"),
     ],
   }
+}
+
+// Leaves shots at each stage and a repair, so that every route has something to be tried on.
+fn work_a_little(crew: Crew, name: Str) {
+  puppet = crew.add_puppet(name)
+  part = crew.add_part(puppet, name, 500, worn: 10)
+  crew.workshop.send(Server.repairs.record(part, 0, name))
+  _ = crew.ann.send(logging(crew.add_shot("{name} 1", [puppet], 10), [puppet], 10))
+  disputed = crew.add_shot("{name} 2", [puppet], 10)
+  _ = crew.ann.send(logging(disputed, [puppet], 10))
+  _ = crew.bo.send(logging(disputed, [puppet], 11))
+  crew.ann.send(starting(crew.add_shot("{name} 3", [puppet], 10)))
+  plan = ShotPlan { code: "{name} 4", title: "", cast: [puppet], frames: 490 }
+  id = crew.producer.send(Server.shots.add(plan))
+  _ = crew.producer.send(Server.shots.update(id, Edit.of(plan, ShotPlan { ..plan, title: name })))
 }
