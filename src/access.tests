@@ -10,6 +10,7 @@ import ./rows { ShotPlan }
 import ./puppets
 import ./shots
 import ./repairs
+import ./reset
 
 // The crew shares everything, so this is about roles. It finds each export by itself, and fails if
 // a role can use one that isn't listed for it below.
@@ -30,7 +31,7 @@ test "only producers and admins can tell what a member's email address is" with 
       () => admin.post_call(Server.people.invite("Ann", "ann@example.com", :animator)),
       () => admin.post_call(Server.people.invite("Ann", "amy@example.com", :animator)),
     )
-    for outsider in [copy bo, anonymous()] { try_to_plan(outsider) }
+    for outsider in [copy bo, anonymous()] { try_guarded_routes(outsider) }
   })
 }
 
@@ -48,13 +49,16 @@ test "a visitor can't tell anything about the film" with scenarios {
       }))
     })
 
-    try_to_plan(anonymous())
+    try_guarded_routes(anonymous())
   })
 }
 
-// These tests can't make up a valid plan by themselves.
-fn try_to_plan(outsider: TestClient) {
+// These tests can't make up valid arguments for these routes by themselves.
+fn try_guarded_routes(outsider: TestClient) {
   plan = ShotPlan { code: "010", title: "", cast: [], frames: 9 }
+  expect outsider.send(Server.reset.set_password("a-wrong-code", "a-password")) fails _
+  expect outsider.send(Server.repairs.record("1", 0, "")) fails e
+    and e.kind is :forbidden | :signed_out
   expect outsider.send(Server.shots.add(plan)) fails e and e.kind is :forbidden | :signed_out
   expect outsider.send(Server.shots.update("1", Edit.of(plan, plan))) fails e
     and e.kind is :forbidden | :signed_out
@@ -109,6 +113,9 @@ fn set_up_users(name: Str) -> Customer {
 fn work_a_little(crew: Crew, name: Str) {
   puppet = crew.add_puppet(name)
   part = crew.add_part(puppet, name, 500, worn: 10)
+  _ = crew.workshop.send(
+    Server.puppets.add(puppets.PuppetDetails { name: "{name} B", note: "" }, puppet)
+  )
   crew.workshop.send(Server.repairs.record(part, 0, name))
   _ = crew.ann.send(logging(crew.add_shot("{name} 1", [puppet], 10), [puppet], 10))
   disputed = crew.add_shot("{name} 2", [puppet], 10)
@@ -116,6 +123,8 @@ fn work_a_little(crew: Crew, name: Str) {
   _ = crew.bo.send(logging(disputed, [puppet], 11))
   crew.ann.send(starting(crew.add_shot("{name} 3", [puppet], 10)))
   plan = ShotPlan { code: "{name} 4", title: "", cast: [puppet], frames: 490 }
+  dropped = shots.PlannedShot { id: crew.producer.send(Server.shots.add(plan)), plan }
+  crew.producer.send(Server.shots.remove(Seen.of(dropped)))
   id = crew.producer.send(Server.shots.add(plan))
   _ = crew.producer.send(Server.shots.update(id, Edit.of(plan, ShotPlan { ..plan, title: name })))
 }
