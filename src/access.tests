@@ -38,7 +38,7 @@ test "only producers and admins can tell what a member's email address is" with 
 test "a visitor can't tell anything about the film" with scenarios {
   set_time_limit(5m)
   two_worlds.run(play, worlds => {
-    admin = signed_in("admin")
+    (admin, _) = invited("ada", :admin)
     _ = worlds.secretly(owner: admin, outsiders: [anonymous()], () => {
       fox = admin.send(Server.puppets.add(puppets.PuppetDetails { name: "Fox", note: "" }, none))
       admin.post_call(Server.shots.add(ShotPlan {
