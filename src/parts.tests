@@ -72,3 +72,17 @@ test "a part's chart has a bar for each of its shots, and the repair between two
     expect tab.attribute(css("{tail} li:nth-child(2) .carried"), "style")?.contains("16%") == true
   })
 }
+
+test "a long chart is drawn in stretches, but names a repair beyond the first"
+    with scenarios, test_tabs {
+  play(() => {
+    crew = hire()
+    fox = crew.add_puppet("Fox")
+    crew.add_part(fox, "Tail", 410)
+    for number in 1..=42 { crew.add_shot("{number}", [fox], 10) }
+    tab = crew.ann.open_tab("/puppets/{fox}")
+    expect tab.count(css("a.code")) == 40 and tab.is_visible("Repair before 42")
+    tab.click("Later shots for Tail")
+    expect tab.count(css("a.code")) == 42 and not tab.is_visible("Later shots for Tail")
+  })
+}

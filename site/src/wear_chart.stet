@@ -5,7 +5,13 @@ import ../../src/forecast { Appearance, PartForecast }
 // The chart is this many percent of the allowance high, which leaves room for a bar that goes over.
 const ceiling = 125
 
+// A hero may be in a thousand shots, and to draw them all for every part takes seconds.
+const shots_at_once = 40
+
 pub view WearChart(part: PartForecast) {
+  var limit = shots_at_once
+  live shown = min(@limit, part.coming.size)
+
   <div class="wear-chart">
     <ol aria-label="Projected wear of {part.name}">
       <li>
@@ -16,7 +22,7 @@ pub view WearChart(part: PartForecast) {
       if part.on_set is some(appearance) {
         <ShotColumn appearance={appearance} allowance={part.allowance}/>
       }
-      for appearance in part.coming key appearance.shot.id {
+      for appearance in part.coming[..@shown] key appearance.shot.id {
         if appearance.step.is_repaired_first {
           <li class="repair" data-tip="Repair before {appearance.shot.code}">
             <Icon name={icons.wrench}/>
@@ -24,6 +30,17 @@ pub view WearChart(part: PartForecast) {
           </li>
         }
         <ShotColumn appearance={appearance} allowance={part.allowance}/>
+      }
+      if @shown < part.coming.size {
+        <li class="more">
+          <button
+            class="small"
+            aria-label="Later shots for {part.name}"
+            on.click={@limit += shots_at_once}
+          >
+            "Later"
+          </button>
+        </li>
       }
     </ol>
   </div>
