@@ -69,3 +69,12 @@ test "an animator is warned before starting, and only they or a producer can put
     expect crew.producer.send(putting_back) fails e and e.message == "Shot 020 is no longer on set."
   })
 }
+
+test "a shot that takes a part just to its allowance has no warning or flag" with scenarios {
+  play(() => {
+    crew = hire()
+    id = crew.add_shot("020", [crew.add_fox_and_shot().0], 500)
+    crew.ann.send(starting(id))
+    expect crew.ann.send(Server.schedule.running_order())[1].parts.is_empty()
+  })
+}

@@ -1,6 +1,6 @@
 import test_tabs { css }
 import server/scenarios
-import ./crew { Crew, hire }
+import ./crew { Crew, hire, logging }
 import ./main { play }
 import ./parts
 import ./puppets
@@ -74,5 +74,24 @@ test "a shot's screen projects each part, and follows the producer's edit"
     tab.click("Remove shot")
     tab.click("Remove")
     expect tab.texts(css(".slate")) == ["010", "020", "040"]
+  })
+}
+
+test "a finished shot can't be edited, moved or removed, even from an old screen" with scenarios {
+  play(() => {
+    crew = hire()
+    (fox, id) = crew.add_fox_and_shot()
+    plan = ShotPlan { code: "010", title: "", cast: [fox], frames: 100 }
+    _ = crew.ann.send(logging(id, [fox], 120))
+    recasting = Server.shots.update(id, Edit.of(plan, ShotPlan { ..plan, cast: [] }))
+    expect crew.producer.send(recasting) fails e and e.message.contains("Reopen it")
+    later = crew.add_shot("020", [fox], 100)
+    for call in [
+      Server.shots.move(id, none),
+      Server.shots.move(later, id),
+      Server.shots.remove(Seen.of(PlannedShot { id, plan })),
+    ] {
+      expect crew.producer.send(call) fails e and e.message == "Shot 010 is already finished."
+    }
   })
 }
