@@ -51,3 +51,10 @@ test "a shot that's on set comes first, and its repair waits until it's over" {
   expect tail.wear == 180 and tail.on_set?.step.wear_at_end == 530
   expect tail.on_set?.step.is_repaired_first == false and tail.next_repair()?.code == "c"
 }
+
+test "a shot that's too long is still flagged once it's on set" {
+  var db = sample_state()
+  frames = each(500, 501)
+  add_shot(edit db, "a", "fox", frames, :on_set(Start { animator_id: "ann", at: Moment.epoch() }))
+  expect tail_in(db).on_set?.step.is_too_long == (frames == 501)
+}
