@@ -25,4 +25,17 @@ Wear and repairs:
 - A finished shot can't be edited or removed, and a puppet that's in a shot can't be removed.
 
 ## Other rules
-- Frames are whole numbers from 1 to 1,000,000.
+- Frames are whole numbers from 1 to 1,000,000. A part's earlier wear may also be 0.
+- A part begins with its earlier wear, plus any shots that were logged for its puppet before the part was listed.
+- A repair makes a part fresh. A fresh part gets no call, and no repair can be recorded for it.
+- The workshop says which break a repair was made in, so one that's recorded late doesn't clear the shots since. It has to be later than the part's last repair.
+- A repair that's recorded while the puppet is on set counts as made before that shot.
+- Taking back a repair brings back the wear that it cleared. Removing a part removes its repairs.
+- A part with nothing left and no coming shot is listed on the call sheet as worn out.
+- Starting a shot is optional. Any shot can be started or logged out of order, and logging is never refused because of wear.
+- An animator can start a shot that a part won't last, once they've been warned. It's then flagged as at risk.
+- A shot on set is projected before all the coming ones. It can't be moved, removed or given other puppets, but its animator or a producer can put it back, with no wear.
+- An animator who logs a shot again replaces their own count. Once a producer has settled it, no more counts are taken.
+- A reopened shot loses its counts and returns to the running order. When it's logged again, it counts as filmed after every repair so far.
+- Shot numbers, puppets' names, and the names of one puppet's parts are unique, whatever their case.
+- A producer can invite or disable animators and workshop people. Only an admin invites producers and admins, or changes the role of someone who has joined.
