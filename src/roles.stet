@@ -12,6 +12,11 @@ pub table Role.rank(self) -> Int {
   :admin    => 5
 }
 
+// The rules tell roles apart by their ranks.
+claim every a: Role {
+  every b: Role { a == b or a.rank() != b.rank() }
+}
+
 pub fn with_rank(rank: Int) -> Role {
   Role.all.filter(role => role.rank() <= rank).max_by(role => role.rank()) else :animator
 }

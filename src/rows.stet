@@ -33,6 +33,9 @@ pub type Stage = coming | on_set(Start) | finished(ShotLog)
 pub data Shot { plan: ShotPlan, position: Int, stage: Stage = :coming }
 
 pub fn Shot.log(self) -> ShotLog? {
+  // The rules and the mutations both call this, so only this claim would notice a slip in it.
+  claim if @stage is :finished(saved) { result == saved } else { result is none }
+
   :finished(log) = @stage else return none
   log
 }
