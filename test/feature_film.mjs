@@ -1,32 +1,9 @@
 #!/usr/bin/env node
 // Plans a feature-length film on the built server, and checks its calls against a sum done by hand.
 import assert from "node:assert/strict";
-import { spawn } from "node:child_process";
-import { setTimeout as sleep } from "node:timers/promises";
+import { admin, adminSettings, newClient, withServer } from "./built_server.mjs";
 
-const { PROGRAM, URL } = process.env;
-const admin = { email: "admin@example.com", password: "a-long-enough-password" };
-let cookie = "";
-
-async function call(path, args = {}) {
-  const reply = await fetch(`${URL}/_calls/${path}`, {
-    method: "POST",
-    headers: { "content-type": "application/json", origin: URL, cookie },
-    body: JSON.stringify(args),
-  });
-  const text = await reply.text();
-  assert(reply.ok, `${path}: ${reply.status} ${text}`);
-  cookie ||= reply.headers.getSetCookie().map((line) => line.split(";")[0]).join("; ");
-  return text && JSON.parse(text);
-}
-
-async function waitForServer() {
-  for (let tries = 0; tries < 300; tries++) {
-    if (await fetch(`${URL}/healthz`).then((reply) => reply.ok, () => false)) return;
-    await sleep(100);
-  }
-  assert.fail("the server didn't start");
-}
+const call = newClient();
 
 // Each of 61 puppets has 8 parts that stand 1,000 frames. The hero is in all 1,500 shots of 100
 // frames, and each of the others is in 25.
@@ -44,10 +21,7 @@ async function planFilm() {
   }
 }
 
-const env = { ...process.env, ADMIN_EMAIL: admin.email, ADMIN_PASSWORD: admin.password };
-const server = spawn(PROGRAM, { env, stdio: "ignore", timeout: 300_000 });
-try {
-  await waitForServer();
+await withServer([process.env.PROGRAM], adminSettings, async () => {
   await call("account/sign_in", admin);
   await planFilm();
 
@@ -57,6 +31,4 @@ try {
   assert.equal(breaks.flatMap((each) => each.calls).length, expected);
   const order = await call("schedule/running_order");
   assert.equal(order.flatMap((shot) => shot.parts).length, expected);
-} finally {
-  server.kill();
-}
+});
