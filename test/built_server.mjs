@@ -6,7 +6,7 @@ import { setTimeout as sleep } from "node:timers/promises";
 
 const { PATH, PORT, URL } = process.env;
 
-export const admin = { email: "admin@example.com", password: "a-long-enough-password" };
+export const admin = { email: "owner@example.com", password: "a-long-enough-password" };
 export const adminSettings = { ADMIN_EMAIL: admin.email, ADMIN_PASSWORD: admin.password };
 
 // Returns a function that calls an export, and keeps its cookies as one person's browser would.
