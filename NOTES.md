@@ -15,6 +15,10 @@ Who may do what:
 - Only an animator starts a shot or logs its frames, and never in someone else's name.
 - An admin may do all of these jobs.
 
+Getting in:
+- Following "Starting it" in README.md exactly, with no mail relay, is enough to invite someone and have them sign in.
+- A server that's set to send mail through a relay never prints a password link in its log.
+
 Wear and repairs:
 - A part's wear is the logged frames of its puppet's shots since the part's last repair.
 - A shot's wear counts once, however many animators log it, and however often.

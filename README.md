@@ -8,13 +8,30 @@ A planner for a stop-motion studio. It counts the frames on each part of each pu
 - **Admins** can do all of that, and give roles. Any admin can demote or disable another.
 
 ## Starting it
+You need no mail relay for this. Put in your own address, and in place of the `…` a password of at least 8 characters that isn't a common one.
 
     stet build
-    ADMIN_EMAIL=you@example.com ADMIN_PASSWORD=… tmp/main    # then open http://127.0.0.1:8080
+    SMTP=log ADMIN_EMAIL=you@example.com ADMIN_PASSWORD='…' tmp/main
 
-Sign in, and invite the crew from People. With no mail settings, each invitation is printed in the server's log. The server also starts with no settings at all, but nobody can sign in until it has been given an admin.
+Open http://127.0.0.1:8080, sign in with that address and password, and invite the crew from People.
 
-`stet test` runs the tests, which need Node 22.15 or later and Chromium, and `stet prove` checks the proofs.
+With `SMTP=log`, no mail is sent. Each invitation's link appears in the server's log instead, which is what it prints in the terminal where you started it (its standard error). Look for two lines that end like these:
+
+    mail: not sent, to "animator@example.com": "You're invited"
+    mail:   "http://127.0.0.1:8080/reset#…"
+
+1. Copy the whole link, without its quotes, and give it privately to the person whose address is on the line above it.
+2. They open it in a browser on this machine, choose a password, and sign in with their address and that password. The link works once, within a week. If it's lost or has expired, invite them again.
+3. Someone who forgets their password asks for a link under "Forgot your password?". It appears in the same log, as "Reset your password". Hand it over in the same way. It works once, within an hour.
+
+**Whoever reads the log can use these links,** and so choose that person's password and sign in as them. They can also ask for a link to anyone's account, even an admin's. So keep the terminal, and any copy of the log, from everyone you wouldn't make an admin.
+
+Started like this, the server serves only this machine, and `SMTP=log` doesn't work on one that other machines can reach. For the crew to use their own computers or phones, you need a mail relay, as in "Putting it online".
+
+Without `SMTP`, the server starts, but nobody can be invited or reset a password. Until it has been given an admin, nobody can sign in.
+
+## Testing it
+`stet test` runs the tests, which need Node 22.15 or later and Chromium, and `stet prove` checks the proofs. After a change to "Starting it" or to the mail settings, also run `slow/starting_it.sh`, which follows those instructions on what `stet build` makes.
 
 ## Reading it
 [NOTES.md](NOTES.md) has the rules and the open questions. The heart is three small files in src/: `shot_log.stet` counts a shot once, `wear.stet` adds up a part's wear, and `planner.stet` places its repairs. `forecast.stet` feeds them the saved rows, `state.stet` has the rules for every change, and `access.stet` says who may do what. The page is in site/src/.
@@ -39,6 +56,7 @@ For every change that the server can make, where an admin counts as any role:
 - That the calls are as few as they can be.
 - That each mutation saves what was asked, also when two people act at once, a reply is lost or the server crashes.
 - That visitors see nothing of the film, and that only producers and admins see email addresses. The crew shares every other row, so no table is private.
+- That the commands under "Starting it" are enough for someone of each role to be invited, sign in and reset their password.
 - Everything on the page.
 
 The store checks on every change that names are unique, that a puppet is on one set at a time, and that no row points at one that has gone.
@@ -54,4 +72,4 @@ For a hosting service, run `stet release --verify --target x86_64-linux-gnu` and
 - STET_BEHIND_PROXY=https says that a proxy in front of it handles TLS. With no proxy, as on a local network, set it to `none`. Passwords and cookies then travel unencrypted.
 - DATA is the folder that it saves in, which has to be on a disk that lasts. After the first start, set DATA_THERE=1, so that it won't start empty if that disk is missing. Back it up with `out/backup --from FOLDER --to NEW_FOLDER`, and never with cp.
 - ADMIN_EMAIL and ADMIN_PASSWORD add an admin. Use an address that's yours, since its mail can reset the password. If no admin can sign in, a new address adds another.
-- SMTP is the mail relay's HOST:PORT, and SMTP_LOGIN is user:password@HOST if it needs a login. MAIL_FROM is the sender's address, and SITE_URL is where a mail's links lead.
+- SMTP is the mail relay's HOST:PORT, and SMTP_LOGIN is user:password@HOST if it needs a login. MAIL_FROM is the sender's address, and SITE_URL is where a mail's links lead. Nobody can be invited or reset a password until SMTP, MAIL_FROM and SITE_URL are all set, and `SMTP=log` won't do here.
