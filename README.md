@@ -57,6 +57,7 @@ For every change that the server can make, where an admin counts as any role:
 - That each mutation saves what was asked, also when two people act at once, a reply is lost or the server crashes.
 - That visitors see nothing of the film, and that only producers and admins see email addresses. The crew shares every other row, so no table is private.
 - That the commands under "Starting it" are enough for someone of each role to be invited, sign in and reset their password.
+- That a server with a mail relay prints no password link in its log, even when the relay fails or a mail setting is missing.
 - Everything on the page.
 
 The store checks on every change that names are unique, that a puppet is on one set at a time, and that no row points at one that has gone.
