@@ -34,7 +34,7 @@ Without `SMTP`, the server starts, but nobody can be invited or reset a password
 `stet test` runs the tests, which need Node 22.15 or later and Chromium, and `stet prove` checks the proofs. After a change to "Starting it" or to the mail settings, also run `slow/starting_it.sh`, which follows those instructions on what `stet build` makes.
 
 ## Reading it
-[NOTES.md](NOTES.md) has the rules and the open questions. The heart is three small files in src/: `shot_log.stet` counts a shot once, `wear.stet` adds up a part's wear, and `planner.stet` places its repairs. `forecast.stet` feeds them the saved rows, `state.stet` has the rules for every change, and `access.stet` says who may do what. The page is in site/src/.
+[NOTES.md](NOTES.md) has the rules. The heart is three small files in src/: `shot_log.stet` counts a shot once, `wear.stet` adds up a part's wear, and `planner.stet` places its repairs. `forecast.stet` feeds them the saved rows, `state.stet` has the rules for every change, and `access.stet` says who may do what. The page is in site/src/.
 
 ## What's proved
 Given a part's wear and the lengths of its coming shots:
