@@ -22,13 +22,30 @@ pub fn ShotLog.frames(self) -> Frames {
 }
 
 pub fn ShotLog.is_disputed(self) -> Bool {
+  claim result
+    == (@settled is none and any a in @counts {
+      any b in @counts { a.frames != b.frames }
+    })
+
   @settled is none and @counts.any(count => count.frames != @counts[0].frames)
+}
+
+pub spec fn ShotLog.has_one_count_each(self) -> Bool {
+  every j in 0..@counts.size {
+    every i in 0..j { @counts[i].animator_id != @counts[j].animator_id }
+  }
 }
 
 // An animator who logs a shot again is correcting their own count.
 pub fn ShotLog.with_count(self, count: Count) -> ShotLog {
   // The shot keeps its place in the log, so its wear can't come back after a repair.
   claim result.number == @number and result.settled == @settled
+
+  // The new count is kept, and is that animator's only one. Everyone else's stay as they were.
+  claim result.counts.filter(it => it.animator_id == count.animator_id) == [count]
+  claim result.counts.filter(it => it.animator_id != count.animator_id)
+    == @counts.filter(it => it.animator_id != count.animator_id)
+  claim if @has_one_count_each() { result.has_one_count_each() }
 
   // Logging the frames that already count adds nothing.
   claim if count.frames == @frames() { result.frames() == @frames() }

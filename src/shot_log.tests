@@ -18,6 +18,13 @@ test "an animator's second count replaces their first" {
   expect log.frames() == 120 and log.counts.size == 1
 }
 
+test "a correction ends a dispute, and leaves the other animator's count" {
+  (bos, anns) =
+    (Count { animator_id: "bo", frames: 120 }, Count { animator_id: "ann", frames: 120 })
+  log = logged_by_ann(1200).with_count(bos).with_count(anns)
+  expect log.counts == [bos, anns] and not log.is_disputed()
+}
+
 test "a settled count stands" {
   var log = logged_by_ann(120).with_count(Count { animator_id: "bo", frames: 130 })
   log.settled = 110
