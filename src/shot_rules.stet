@@ -22,6 +22,22 @@ pub fn is_animators_work(was: Shot?, now: Shot?) -> Bool {
   }
 }
 
+pub fn starts_in_own_name(was: Shot?, now: Shot?, user_id: Str) -> Bool {
+  some(:on_set(start)) = now?.stage else return true
+  was?.stage == now?.stage or start.animator_id == user_id
+}
+
+// If the change ends an animator's time on set without logging the shot, returns their id.
+pub fn taken_off_set(was: Shot?, now: Shot?) -> Text? {
+  some(:on_set(start)) = was?.stage else return none
+  if now?.stage == was?.stage or now?.log() is not none { return none }
+  start.animator_id
+}
+
+pub fn keeps_cast_on_set(was: Shot?, now: Shot?) -> Bool {
+  was?.stage is not some(:on_set(_)) or was?.plan.cast == now?.plan.cast
+}
+
 pub fn keeps_others_counts(was: Shot?, now: Shot?, user_id: Str) -> Bool {
   if now?.log() is none { return true }
   (earlier, later) = (counts(was), counts(now))

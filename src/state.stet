@@ -82,6 +82,28 @@ pub State is saved_state.Stored {
     kept_by_animator = tx.keeps_rule("only an animator starts or logs a shot", by_animator)
     proved require kept_by_animator
 
+    own_starts = shots.all_changes(
+      before.shots,
+      (_, was, now) => shot_rules.starts_in_own_name(was, now, tx.user_id),
+    )
+    kept_own_starts = tx.keeps_rule("nobody starts a shot in someone else's name", own_starts)
+    proved require kept_own_starts
+
+    may_put_back = acts_as(tx.role, :producer) or shots.all_changes(before.shots, (_, was, now) => {
+      animator_id = shot_rules.taken_off_set(was, now) else return true
+      animator_id == tx.user_id and acts_as(tx.role, :animator)
+    })
+
+    kept_may_put_back =
+      tx.keeps_rule("only a producer or its own animator puts a shot back", may_put_back)
+    proved require kept_may_put_back
+
+    fixed_casts =
+      shots.all_changes(before.shots, (_, was, now) => shot_rules.keeps_cast_on_set(was, now))
+    kept_fixed_casts =
+      tx.keeps_rule("a shot on set isn't removed or given other puppets", fixed_casts)
+    proved require kept_fixed_casts
+
     own_counts = shots.all_changes(
       before.shots,
       (_, was, now) => shot_rules.keeps_others_counts(was, now, tx.user_id),

@@ -3,7 +3,8 @@
 import ./rows { Frames, ShotPlan, Stage, Start }
 import ./shot_log { Count, ShotLog }
 
-// The fox has a tail that has been repaired once. Ann has logged shot 010, and 020 is to come.
+// The fox has a tail that has been repaired once. Ann has logged shot 010, and 020 is to come. Ann
+// and Bo each have a shot on set, which goes by their name.
 fn sample_state() -> State {
   var sample = State { last_log_number: 1 }
   sample.puppets.put("fox", Puppet { name: "Fox", note: "" })
@@ -11,7 +12,18 @@ fn sample_state() -> State {
   sample.repairs.put(("tail", 0), a_repair())
   put_shot(edit sample, "010", logged(1, ["ann"]))
   put_shot(edit sample, "020", :coming)
+  for (animator_id, puppet_id) in [("ann", "hare"), ("bo", "mole")] {
+    sample.puppets.put(puppet_id, Puppet { name: puppet_id, note: "" })
+    put_shot(edit sample, animator_id, started_by(animator_id), puppet_id: puppet_id)
+  }
+
   sample
+}
+
+fn started_by(animator_id: Str) -> Stage { :on_set(Start { animator_id, at: Moment.epoch() }) }
+
+fn set_stage(edit db: State, code: Str, stage: Stage) {
+  expect db.shots.update(code, shot => { shot.stage = stage })
 }
 
 fn tail_of(puppet_id: Str) -> Part {
@@ -77,10 +89,36 @@ test "only a producer plans, settles or reopens a shot" {
 }
 
 test "only an animator starts or logs a shot" {
-  start = Start { animator_id: "bo", at: Moment.epoch() }
-  expect is_only_for(:animator, db => put_shot(edit db, "020", :on_set(start)))
+  expect is_only_for(:animator, db => put_shot(edit db, "020", started_by("bo")))
   expect is_only_for(:animator, db => put_shot(edit db, "020", logged(2, ["bo"])))
   expect is_only_for(:animator, db => put_shot(edit db, "010", logged(1, ["ann", "bo"])))
+}
+
+test "nobody starts a shot in someone else's name" {
+  expect not is_allowed(:admin, db => set_stage(edit db, "020", started_by("ann")))
+  expect not is_allowed(:admin, db => set_stage(edit db, "bo", started_by("ann")))
+}
+
+test "only a producer or its own animator puts a shot back" {
+  expect is_only_for(:producer, db => set_stage(edit db, "ann", :coming))
+  expect not is_allowed(:animator, db => set_stage(edit db, "ann", started_by("bo")))
+
+  // Bo may have been given another role since he started his shot.
+  role = each(Role.all)
+  expect is_allowed(role, db => set_stage(edit db, "bo", :coming)) == (role != :workshop)
+}
+
+test "any animator may log a shot that another has on set" {
+  expect is_only_for(:animator, db => set_stage(edit db, "ann", logged(2, ["bo"])))
+}
+
+test "a shot on set isn't removed or given other puppets" {
+  expect not is_allowed(:admin, db => db.shots.remove("bo"))
+  expect not is_allowed(:admin, db => put_shot(edit db, "bo", started_by("bo"), puppet_id: "fox"))
+  expect is_only_for(
+    :producer,
+    db => put_shot(edit db, "ann", started_by("ann"), puppet_id: "hare", frames: 5),
+  )
 }
 
 test "nobody logs in someone else's name" {
