@@ -30,7 +30,7 @@ pub fn ShotLog.is_disputed(self) -> Bool {
   @settled is none and @counts.any(count => count.frames != @counts[0].frames)
 }
 
-pub spec fn ShotLog.has_one_count_each(self) -> Bool {
+pub fn ShotLog.has_one_count_each(self) -> Bool {
   every j in 0..@counts.size {
     every i in 0..j { @counts[i].animator_id != @counts[j].animator_id }
   }

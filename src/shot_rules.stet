@@ -45,17 +45,26 @@ pub fn keeps_others_counts(was: Shot?, now: Shot?, user_id: Str) -> Bool {
     and earlier.all(count => count.animator_id == user_id or later.has(count))
 }
 
+// A proof starts from any saved row, so this lets off one that already had two.
+pub fn keeps_one_count_each(was: Shot?, now: Shot?) -> Bool {
+  was?.log()?.has_one_count_each() == false or now?.log()?.has_one_count_each() != false
+}
+
+pub fn keeps_settled_counts(was: Shot?, now: Shot?) -> Bool {
+  was?.log()?.settled is none or now?.log() is none or counts(was) == counts(now)
+}
+
 pub fn keeps_finished_plan(was: Shot?, now: Shot?) -> Bool {
   was?.log() is none or was?.plan == now?.plan
 }
 
 // A shot joins the log at its end, which is after every repair so far, and then keeps that place.
-pub fn has_one_place_in_log(was: Shot?, now: Shot?, last_log_number: Int) -> Bool {
+pub fn has_one_place_in_log(was: Shot?, now: Shot?, last_before: Int, last_after: Int) -> Bool {
   log = now?.log() else return true
   if was?.log() is some(earlier) {
     log.number == earlier.number
   } else {
-    log.number > last_log_number
+    last_before < log.number <= last_after
   }
 }
 

@@ -111,6 +111,16 @@ pub State is saved_state.Stored {
     kept_own_counts = tx.keeps_rule("nobody logs in someone else's name", own_counts)
     proved require kept_own_counts
 
+    one_count =
+      shots.all_changes(before.shots, (_, was, now) => shot_rules.keeps_one_count_each(was, now))
+    kept_one_count = tx.keeps_rule("an animator has one count of a shot", one_count)
+    proved require kept_one_count
+
+    last_word =
+      shots.all_changes(before.shots, (_, was, now) => shot_rules.keeps_settled_counts(was, now))
+    kept_last_word = tx.keeps_rule("a settled shot takes no more counts", last_word)
+    proved require kept_last_word
+
     fixed_plans =
       shots.all_changes(before.shots, (_, was, now) => shot_rules.keeps_finished_plan(was, now))
     kept_fixed_plans = tx.keeps_rule("a finished shot isn't edited or removed", fixed_plans)
@@ -119,7 +129,9 @@ pub State is saved_state.Stored {
     logged_once = last_log_number >= before.last_log_number
       and shots.all_changes(
         before.shots,
-        (_, was, now) => shot_rules.has_one_place_in_log(was, now, before.last_log_number),
+        (_, was, now) => shot_rules.has_one_place_in_log(
+          was, now, before.last_log_number, last_log_number,
+        ),
       )
     kept_logged_once = tx.keeps_rule("a shot has one place in the log", logged_once)
     proved require kept_logged_once

@@ -3,13 +3,14 @@
 import ./rows { Frames, ShotPlan, Stage, Start }
 import ./shot_log { Count, ShotLog }
 
-// The fox has a tail that has been repaired once. Ann has logged shot 010, and 020 is to come. Ann
-// and Bo each have a shot on set, which goes by their name.
+// The fox has a tail that has been repaired once. Shot 005 is settled, Ann has logged 010, and 020
+// is to come. Ann and Bo each have a shot on set, which goes by their name.
 fn sample_state() -> State {
   var sample = State { last_log_number: 1 }
   sample.puppets.put("fox", Puppet { name: "Fox", note: "" })
   sample.parts.put("tail", tail_of("fox"))
   sample.repairs.put(("tail", 0), a_repair())
+  put_shot(edit sample, "005", logged(0, ["ann"], settled: 90))
   put_shot(edit sample, "010", logged(1, ["ann"]))
   put_shot(edit sample, "020", :coming)
   for (animator_id, puppet_id) in [("ann", "hare"), ("bo", "mole")] {
@@ -24,6 +25,12 @@ fn started_by(animator_id: Str) -> Stage { :on_set(Start { animator_id, at: Mome
 
 fn set_stage(edit db: State, code: Str, stage: Stage) {
   expect db.shots.update(code, shot => { shot.stage = stage })
+}
+
+// Puts the shot at the end of the log, with a count from each of these animators.
+fn log_next(edit db: State, code: Str, animators: [Str]) {
+  db.last_log_number += 1
+  set_stage(edit db, code, logged(db.last_log_number, animators))
 }
 
 fn tail_of(puppet_id: Str) -> Part {
@@ -90,7 +97,7 @@ test "only a producer plans, settles or reopens a shot" {
 
 test "only an animator starts or logs a shot" {
   expect is_only_for(:animator, db => put_shot(edit db, "020", started_by("bo")))
-  expect is_only_for(:animator, db => put_shot(edit db, "020", logged(2, ["bo"])))
+  expect is_only_for(:animator, db => log_next(edit db, "020", ["bo"]))
   expect is_only_for(:animator, db => put_shot(edit db, "010", logged(1, ["ann", "bo"])))
 }
 
@@ -109,7 +116,7 @@ test "only a producer or its own animator puts a shot back" {
 }
 
 test "any animator may log a shot that another has on set" {
-  expect is_only_for(:animator, db => set_stage(edit db, "ann", logged(2, ["bo"])))
+  expect is_only_for(:animator, db => log_next(edit db, "ann", ["bo"]))
 }
 
 test "a shot on set isn't removed or given other puppets" {
@@ -122,8 +129,22 @@ test "a shot on set isn't removed or given other puppets" {
 }
 
 test "nobody logs in someone else's name" {
-  expect not is_allowed(:admin, db => put_shot(edit db, "020", logged(2, ["ann"])))
+  expect not is_allowed(:admin, db => log_next(edit db, "020", ["ann"]))
   expect not is_allowed(:admin, db => put_shot(edit db, "010", logged(1, ["bo"])))
+}
+
+test "an animator has one count of a shot" {
+  expect not is_allowed(:admin, db => log_next(edit db, "020", ["bo", "bo"]))
+  expect not is_allowed(:admin, db => set_stage(edit db, "010", logged(1, ["bo", "ann", "bo"])))
+}
+
+test "a settled shot takes no more counts" {
+  expect not is_allowed(
+    :admin,
+    db => set_stage(edit db, "005", logged(0, ["ann", "bo"], settled: 90)),
+  )
+  expect is_only_for(:producer, db => set_stage(edit db, "005", logged(0, ["ann"], settled: 95)))
+  expect is_only_for(:producer, db => set_stage(edit db, "005", :coming))
 }
 
 test "a finished shot isn't edited or removed" {
@@ -132,8 +153,9 @@ test "a finished shot isn't edited or removed" {
 }
 
 test "a shot has one place in the log" {
-  expect not is_allowed(:admin, db => put_shot(edit db, "010", logged(2, ["ann", "bo"])))
+  expect not is_allowed(:admin, db => log_next(edit db, "010", ["ann", "bo"]))
   expect not is_allowed(:admin, db => put_shot(edit db, "020", logged(1, ["bo"])))
+  expect not is_allowed(:admin, db => put_shot(edit db, "020", logged(2, ["bo"])))
   expect not is_allowed(:admin, db => { db.last_log_number = 0 })
 }
 
