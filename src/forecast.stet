@@ -1,6 +1,9 @@
 // Follows each part from its wear today through the shots to come. Every screen's figures come from
 // here, so the screens can't disagree.
+part proofs/forecast
+
 import extra/text_order
+import ./forecast_spec { is_repaired_after, shots_of, wear_from, wear_of }
 import ./planner { Step }
 import ./rows { Frames, Part, Puppet, Shot }
 import ./state { State }
@@ -62,14 +65,30 @@ pub fn cast_of(db: State, shot: Shot) -> List<PuppetLabel> {
 
 // Returns a puppet's shots in running order, whatever stage they're at.
 pub fn shots_with(db: State, puppet_id: Str) -> List<(Text, Shot)> {
-  db.shots
-    .all_with_key(it => it.puppet, puppet_id)
-    .to_list()
-    .sorted_by(((_, shot)) => shot.position)
+  claim is_permutation(result, shots_of(db, puppet_id))
+  claim every (id, shot) in result { db.shots.row(id) == shot and shot.plan.cast.has(puppet_id) }
+  claim result.all_distinct(row => row.0)
+  claim every j in 0..result.size {
+    every i in 0..j { result[i].1.position <= result[j].1.position }
+  }
+
+  found = db.shots.all_with_key(it => it.puppet, puppet_id).to_list()
+  spec wanted = shots_of(db, puppet_id)
+  prove every row in found { wanted.has(row) }
+  prove every row in wanted { found.has(row) }
+  prove wanted.strictly_sorted((a, b) => a.0 < b.0)
+  prove found.strictly_sorted((a, b) => a.0 < b.0)
+  proof same_members_sorted(found, wanted, (a, b) => a.0 < b.0)
+  found.sorted_by(((_, shot)) => shot.position)
 }
 
 // Returns the break that the part was last repaired in.
 pub fn last_repair(db: State, part_id: Str) -> Int? {
+  claim if result is some(last) { db.repairs.row((part_id, last)) is not none }
+  claim every number: Int {
+    if db.repairs.row((part_id, number)) is not none { result is some(last) and number <= last }
+  }
+
   db.repairs.all().under(part_id).keys().last()?.1
 }
 
@@ -80,8 +99,10 @@ fn of_part(
   part: Part,
   shots: [(Text, Shot)],
 ) -> PartForecast {
-  logs = shots.filter_map(((_, shot)) => shot.log())
-  wear_now = wear.current(logs, last_repair(db, id), part.earlier_wear)
+  proved require is_permutation(shots, shots_of(db, part.puppet_id))
+  claim result.wear == wear_of(db, id, part)
+
+  wear_now = wear_so_far(db, id, part, shots)
   on_set = appearance_on_set(wear_now, part.allowance, shots)
   coming = coming_appearances(on_set?.step.wear_at_end else wear_now, part.allowance, shots)
   PartForecast {
@@ -93,6 +114,21 @@ fn of_part(
     on_set,
     coming,
   }
+}
+
+fn wear_so_far(db: State, id: Str, part: Part, shots: [(Text, Shot)]) -> Int {
+  proved require is_permutation(shots, shots_of(db, part.puppet_id))
+  claim result == wear_of(db, id, part)
+
+  logs = shots.filter_map(((_, shot)) => shot.log())
+  last = last_repair(db, id)
+  prove every number: Int {
+    is_repaired_after(db, id, number) == (last is some(n) and number <= n)
+  }
+
+  proof logs_add_up(db, id, shots)
+  proof permutation_sum(shots, shots_of(db, part.puppet_id), row => wear_from(db, id, row.1))
+  wear.current(logs, last, part.earlier_wear)
 }
 
 // The break before a shot that's on set has passed, so no repair is called there.
