@@ -3,7 +3,10 @@
 part proofs/forecast
 
 import extra/text_order
-import ./forecast_spec { is_repaired_after, shots_of, wear_from, wear_of }
+import ./forecast_spec {
+  are_coming_shots, has_parts_of, is_in_shot, is_repaired_after, is_right, is_shot_on_set,
+  places_repairs, runs_on, shots_of, wear_from, wear_of,
+}
 import ./planner { Step }
 import ./rows { Frames, Part, Puppet, Shot }
 import ./state { State }
@@ -40,37 +43,56 @@ pub fn PartForecast.next_repair(self) -> ShotLabel? {
 }
 
 pub fn labels_by_name(puppets: Map<Text, Puppet>) -> List<PuppetLabel> {
+  claim every id, _ in puppets {
+    any label in result { label.id == id }
+  }
+
   var labels = puppets.map((id, puppet) => PuppetLabel { id, name: puppet.name })
   text_order.sort_by(edit labels, label => label.name)
   labels
 }
 
 pub fn of_puppets(db: State, puppets: Map<Text, Puppet>) -> List<PartForecast> {
+  claim every it in result { is_right(db, it) }
+  claim every id, _ in puppets { has_parts_of(db, id, result) }
+
   labels_by_name(puppets).flat_map(label => of_puppet(db, label))
 }
 
 pub fn of_cast(db: State, shot: Shot) -> List<PartForecast> {
+  claim every it in result { is_right(db, it) and shot.plan.cast.has(it.puppet.id) }
+  claim every id in shot.plan.cast {
+    if db.puppets.has(id) { has_parts_of(db, id, result) }
+  }
+
   cast_of(db, shot).flat_map(puppet => of_puppet(db, puppet))
 }
 
 pub fn of_puppet(db: State, puppet: PuppetLabel) -> List<PartForecast> {
+  claim every it in result { it.puppet == puppet and is_right(db, it) }
+  claim has_parts_of(db, puppet.id, result)
+  claim result.all_distinct(it => it.id)
+
   shots = shots_with(db, puppet.id)
   parts = db.parts.all_with_key(it => it.puppet, puppet.id).to_list()
   parts.map(((id, part)) => of_part(db, puppet, id, part, shots))
 }
 
 pub fn cast_of(db: State, shot: Shot) -> List<PuppetLabel> {
+  claim every label in result { shot.plan.cast.has(label.id) }
+  claim every id in shot.plan.cast {
+    if db.puppets.has(id) {
+      any label in result { label.id == id }
+    }
+  }
+
   db.puppets.get_all(shot.plan.cast).map(((id, puppet)) => PuppetLabel { id, name: puppet.name })
 }
 
 // Returns a puppet's shots in running order, whatever stage they're at.
 pub fn shots_with(db: State, puppet_id: Str) -> List<(Text, Shot)> {
   claim is_permutation(result, shots_of(db, puppet_id))
-  claim every (id, shot) in result { db.shots.row(id) == shot and shot.plan.cast.has(puppet_id) }
-  claim result.all_distinct(row => row.0)
-  claim every j in 0..result.size {
-    every i in 0..j { result[i].1.position <= result[j].1.position }
-  }
+  claim are_shots_in_order(db, puppet_id, result)
 
   found = db.shots.all_with_key(it => it.puppet, puppet_id).to_list()
   spec wanted = shots_of(db, puppet_id)
@@ -80,6 +102,27 @@ pub fn shots_with(db: State, puppet_id: Str) -> List<(Text, Shot)> {
   prove found.strictly_sorted((a, b) => a.0 < b.0)
   proof same_members_sorted(found, wanted, (a, b) => a.0 < b.0)
   found.sorted_by(((_, shot)) => shot.position)
+}
+
+// Whether these are all of the puppet's shots and no others, once each, in running order.
+spec fn are_shots_in_order(db: State, puppet_id: Text, shots: [(Text, Shot)]) -> Bool {
+  has_no_others = every (id, shot) in shots {
+    db.shots.row(id) == shot and shot.plan.cast.has(puppet_id)
+  }
+
+  has_all = every id: Text {
+    if is_in_shot(db, puppet_id, id) {
+      any row in shots { row.0 == id }
+    }
+  }
+
+  is_in_order = every j in 0..shots.size {
+    every i in 0..j {
+      shots[i].0 != shots[j].0 and shots[i].1.position <= shots[j].1.position
+    }
+  }
+
+  has_no_others and has_all and is_in_order
 }
 
 // Returns the break that the part was last repaired in.
@@ -100,11 +143,16 @@ fn of_part(
   shots: [(Text, Shot)],
 ) -> PartForecast {
   proved require is_permutation(shots, shots_of(db, part.puppet_id))
-  claim result.wear == wear_of(db, id, part)
+  proved require are_shots_in_order(db, part.puppet_id, shots)
+  proved require db.parts.row(id) == part and part.puppet_id == puppet.id
+  claim result.id == id and result.puppet == puppet and is_right(db, result)
 
   wear_now = wear_so_far(db, id, part, shots)
   on_set = appearance_on_set(wear_now, part.allowance, shots)
-  coming = coming_appearances(on_set?.step.wear_at_end else wear_now, part.allowance, shots)
+  to_come = shots.filter(((_, shot)) => shot.stage is :coming)
+  coming = coming_appearances(on_set?.step.wear_at_end else wear_now, part.allowance, to_come)
+  prove is_shot_on_set(db, part.puppet_id, on_set)
+  prove are_coming_shots(db, part.puppet_id, coming)
   PartForecast {
     id,
     name: part.name,
@@ -133,6 +181,13 @@ fn wear_so_far(db: State, id: Str, part: Part, shots: [(Text, Shot)]) -> Int {
 
 // The break before a shot that's on set has passed, so no repair is called there.
 fn appearance_on_set(worn: Int, allowance: Frames, shots: [(Text, Shot)]) -> Appearance? {
+  claim runs_on(worn, allowance, result)
+  claim if result is some(current) {
+    any row in shots { row.1.stage is :on_set(_) and shows(current, row) }
+  } else {
+    every row in shots { row.1.stage is not :on_set(_) }
+  }
+
   (id, shot) = try shots.first_where(row => row.1.stage is :on_set(_))
   frames = shot.plan.frames
   step = Step {
@@ -145,11 +200,17 @@ fn appearance_on_set(worn: Int, allowance: Frames, shots: [(Text, Shot)]) -> App
   Appearance { shot: ShotLabel(id, shot), frames, step }
 }
 
-fn coming_appearances(worn: Int, allowance: Frames, shots: [(Text, Shot)]) -> List<Appearance> {
-  coming = shots.filter(((_, shot)) => shot.stage is :coming)
+fn coming_appearances(worn: Int, allowance: Frames, coming: [(Text, Shot)]) -> List<Appearance> {
+  claim places_repairs(worn, allowance, result)
+  claim result.size == coming.size and every i, it in result { shows(it, coming[i]) }
+
   steps = planner.project(worn, allowance, coming.map(((_, shot)) => shot.plan.frames))
   List.filled_by(coming.size, i => {
     (id, shot) = coming[i]
     Appearance { shot: ShotLabel(id, shot), frames: shot.plan.frames, step: steps[i] }
   })
+}
+
+spec fn shows(appearance: Appearance, row: (Text, Shot)) -> Bool {
+  appearance.shot == ShotLabel(row.0, row.1) and appearance.frames == row.1.plan.frames
 }

@@ -1,7 +1,30 @@
 // What a forecast has to say, given the saved rows. Only claims use this. It reads whole tables,
 // and uses none of the indexes, sorts or sums that forecast.stet does.
+import ./forecast { Appearance, PartForecast, ShotLabel }
 import ./rows { Part, Shot }
 import ./state { State }
+
+// Whether this follows a saved part from its wear today, through its shot on set, and then through
+// its coming shots.
+pub spec fn is_right(db: State, shown: PartForecast) -> Bool {
+  opaque
+
+  part = db.parts.row(shown.id) else return false
+  shown.puppet.id == part.puppet_id
+    and shown.name == part.name
+    and shown.allowance == part.allowance
+    and shown.wear == wear_of(db, shown.id, part)
+    and is_shot_on_set(db, part.puppet_id, shown.on_set)
+    and are_coming_shots(db, part.puppet_id, shown.coming)
+    and runs_on(shown.wear, part.allowance, shown.on_set)
+    and places_repairs(shown.on_set?.step.wear_at_end else shown.wear, part.allowance, shown.coming)
+}
+
+pub spec fn has_parts_of(db: State, puppet_id: Text, shown: [PartForecast]) -> Bool {
+  every id: Text {
+    if db.parts.row(id)?.puppet_id == puppet_id { any it in shown { it.id == id } }
+  }
+}
 
 // Whether the part was repaired in some break after the shot that has this place in the log.
 pub spec fn is_repaired_after(db: State, part_id: Text, log_number: Int) -> Bool {
@@ -22,4 +45,73 @@ pub spec fn wear_of(db: State, part_id: Text, part: Part) -> Int {
   is_repaired = any number: Int { db.repairs.row((part_id, number)) is not none }
   logged = shots_of(db, part.puppet_id).sum(row => wear_from(db, part_id, row.1))
   if is_repaired { logged } else { part.earlier_wear + logged }
+}
+
+// Whether this is a saved shot of the puppet, with its own number, title and planned frames.
+pub spec fn is_as_planned(db: State, puppet_id: Text, shown: Appearance) -> Bool {
+  plan = db.shots.row(shown.shot.id)?.plan else return false
+  plan.cast.has(puppet_id)
+    and shown.frames == plan.frames
+    and shown.shot.code == plan.code
+    and shown.shot.title == plan.title
+}
+
+pub spec fn is_coming(db: State, shot_id: Text) -> Bool {
+  db.shots.row(shot_id) is some(shot) and shot.stage is :coming
+}
+
+pub spec fn is_on_set(db: State, shot_id: Text) -> Bool {
+  db.shots.row(shot_id) is some(shot) and shot.stage is :on_set(_)
+}
+
+pub spec fn is_in_shot(db: State, puppet_id: Text, shot_id: Text) -> Bool {
+  db.shots.row(shot_id) is some(shot) and shot.plan.cast.has(puppet_id)
+}
+
+// The store keeps a puppet to one set at a time, so there's no other to choose.
+pub spec fn is_shot_on_set(db: State, puppet_id: Text, on_set: Appearance?) -> Bool {
+  if on_set is some(current) {
+    is_as_planned(db, puppet_id, current) and is_on_set(db, current.shot.id)
+  } else {
+    every id: Text { not (is_in_shot(db, puppet_id, id) and is_on_set(db, id)) }
+  }
+}
+
+pub spec fn position_of(db: State, shot_id: Text) -> Int { db.shots.row(shot_id)?.position else 0 }
+
+// Whether these are all of the puppet's coming shots and no others, once each, in running order.
+pub spec fn are_coming_shots(db: State, puppet_id: Text, coming: [Appearance]) -> Bool {
+  has_no_others = every it in coming { is_as_planned(db, puppet_id, it) and is_coming(db, it.shot.id) }
+  has_all = every id: Text {
+    if is_in_shot(db, puppet_id, id) and is_coming(db, id) { any it in coming { it.shot.id == id } }
+  }
+
+  is_in_order = every j in 0..coming.size {
+    every i in 0..j {
+      coming[i].shot.id != coming[j].shot.id
+        and position_of(db, coming[i].shot.id) <= position_of(db, coming[j].shot.id)
+    }
+  }
+
+  has_no_others and has_all and is_in_order
+}
+
+// A shot that's on set runs on from today's wear, with no repair before it.
+pub spec fn runs_on(worn: Int, allowance: Int, on_set: Appearance?) -> Bool {
+  current = on_set else return true
+  not current.step.is_repaired_first
+    and current.step.wear_at_break == worn
+    and current.step.wear_at_end == worn + current.frames
+    and current.step.is_too_long == (current.frames > allowance)
+}
+
+// A used part is repaired in the last break before it would go over its allowance, and in no other.
+pub spec fn places_repairs(worn: Int, allowance: Int, coming: [Appearance]) -> Bool {
+  every i, it in coming {
+    carried = if i == 0 { worn } else { coming[i - 1].step.wear_at_end }
+    it.step.wear_at_break == carried
+      and it.step.is_repaired_first == (carried > 0 and carried + it.frames > allowance)
+      and it.step.wear_at_end == it.frames + (if it.step.is_repaired_first { 0 } else { carried })
+      and it.step.is_too_long == (it.frames > allowance)
+  }
 }
