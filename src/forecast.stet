@@ -4,7 +4,7 @@ part proofs/forecast
 
 import extra/text_order
 import ./forecast_spec {
-  are_coming_shots, has_parts_of, is_in_shot, is_repaired_after, is_right, is_shot_on_set,
+  are_coming_shots, has_parts_of, is_in_running_order, is_in_shot, is_repaired_after, is_right, is_shot_on_set,
   places_repairs, runs_on, shots_of, wear_from, wear_of,
 }
 import ./planner { Step }
@@ -116,13 +116,7 @@ spec fn are_shots_in_order(db: State, puppet_id: Text, shots: [(Text, Shot)]) ->
     }
   }
 
-  is_in_order = every j in 0..shots.size {
-    every i in 0..j {
-      shots[i].0 != shots[j].0 and shots[i].1.position <= shots[j].1.position
-    }
-  }
-
-  has_no_others and has_all and is_in_order
+  has_no_others and has_all and is_in_running_order(shots)
 }
 
 // Returns the break that the part was last repaired in.

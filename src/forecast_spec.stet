@@ -26,6 +26,12 @@ pub spec fn has_parts_of(db: State, puppet_id: Text, shown: [PartForecast]) -> B
   }
 }
 
+// Whether this has the right forecast for each part of each puppet.
+pub spec fn is_whole_forecast(db: State, parts: [PartForecast]) -> Bool {
+  (every part in parts { is_right(db, part) })
+    and (every id: Text { if db.puppets.has(id) { has_parts_of(db, id, parts) } })
+}
+
 // Whether the part was repaired in some break after the shot that has this place in the log.
 pub spec fn is_repaired_after(db: State, part_id: Text, log_number: Int) -> Bool {
   any number: Int { number >= log_number and db.repairs.row((part_id, number)) is not none }
@@ -74,6 +80,12 @@ pub spec fn is_shot_on_set(db: State, puppet_id: Text, on_set: Appearance?) -> B
     is_as_planned(db, puppet_id, current) and is_on_set(db, current.shot.id)
   } else {
     every id: Text { not (is_in_shot(db, puppet_id, id) and is_on_set(db, id)) }
+  }
+}
+
+pub spec fn is_in_running_order(shots: [(Text, Shot)]) -> Bool {
+  every j in 0..shots.size {
+    every i in 0..j { shots[i].0 != shots[j].0 and shots[i].1.position <= shots[j].1.position }
   }
 }
 
