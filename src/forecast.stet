@@ -4,7 +4,7 @@ part proofs/forecast
 
 import extra/text_order
 import ./forecast_spec {
-  are_coming_shots, has_parts_of, is_in_running_order, is_in_shot, is_repaired_after, is_right, is_shot_on_set,
+  appearances_of, are_coming_shots, has_parts_of, is_in_running_order, is_in_shot, is_repaired_after, is_right, is_shot_on_set,
   places_repairs, runs_on, shots_of, wear_from, wear_of,
 }
 import ./planner { Step }
@@ -33,6 +33,8 @@ pub fn ShotLabel.new(id: Str, shot: Shot) -> ShotLabel {
 }
 
 pub fn PartForecast.appearances(self) -> List<Appearance> {
+  claim result == appearances_of(self)
+
   var all = copy @coming
   if @on_set is some(current) { all.insert(0, current) }
   all

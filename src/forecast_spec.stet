@@ -20,6 +20,17 @@ pub spec fn is_right(db: State, shown: PartForecast) -> Bool {
     and places_repairs(shown.on_set?.step.wear_at_end else shown.wear, part.allowance, shown.coming)
 }
 
+// If the calls are followed, a part only goes over its allowance in a coming shot that's too long
+// for a fresh one, and just those shots are flagged.
+pub proof fn only_long_shots_go_over(db: State, part: PartForecast) {
+  require is_right(db, part)
+  claim every it in part.coming {
+    it.step.is_too_long == (it.frames > part.allowance) and it.step.is_too_long == (it.step.wear_at_end > part.allowance)
+  }
+
+  prove every i in 0..part.coming.size { part.coming[i].step.wear_at_break >= 0 }
+}
+
 pub spec fn has_parts_of(db: State, puppet_id: Text, shown: [PartForecast]) -> Bool {
   every id: Text {
     if db.parts.row(id)?.puppet_id == puppet_id { any it in shown { it.id == id } }
@@ -30,6 +41,10 @@ pub spec fn has_parts_of(db: State, puppet_id: Text, shown: [PartForecast]) -> B
 pub spec fn is_whole_forecast(db: State, parts: [PartForecast]) -> Bool {
   (every part in parts { is_right(db, part) })
     and (every id: Text { if db.puppets.has(id) { has_parts_of(db, id, parts) } })
+}
+
+pub spec fn appearances_of(part: PartForecast) -> [Appearance] {
+  if part.on_set is some(current) { [current] + part.coming } else { part.coming }
 }
 
 // Whether the part was repaired in some break after the shot that has this place in the log.
@@ -48,6 +63,8 @@ pub spec fn shots_of(db: State, puppet_id: Text) -> [(Text, Shot)] {
 }
 
 pub spec fn wear_of(db: State, part_id: Text, part: Part) -> Int {
+  claim result >= 0
+
   is_repaired = any number: Int { db.repairs.row((part_id, number)) is not none }
   logged = shots_of(db, part.puppet_id).sum(row => wear_from(db, part_id, row.1))
   if is_repaired { logged } else { part.earlier_wear + logged }

@@ -1,9 +1,14 @@
 // The forecast shot by shot, for the running order and for one shot's sheet.
+part proofs/schedule
+
 import server/backend { User }
 import ./access
 import ./counts { Tally }
 import ./filming { OnSet, Readiness }
-import ./forecast { PartForecast, PuppetLabel }
+import ./forecast { Appearance, PartForecast, PuppetLabel }
+import ./forecast_spec {
+  appearances_of, position_of, is_coming, is_on_set, is_right, is_whole_forecast, has_parts_of,
+}
 import ./planner { Step }
 import ./rows { Shot, ShotPlan }
 import ./state { State }
@@ -27,11 +32,37 @@ pub fn PartInShot.new(part: PartForecast, step: Step) -> PartInShot {
 
 // Returns the unfinished shots, each with just the parts that need a repair or won't last.
 export query running_order(user: User, db: State) -> List<ScheduledShot> {
-  by_shot = parts_by_shot(forecast.of_puppets(db, access.puppets(db, user)))
+  claim succeeds == access.may(user, :look)
+  claim if succeeds { lists_unfinished_shots(db, result) }
+  claim if succeeds {
+    any right: List<PartForecast> {
+      is_whole_forecast(db, right)
+        and every shot in result { has_calls_and_flags(right, shot.id, shot.parts) }
+    }
+  }
+
+  // The harm to avoid is a part that gives out on camera with nobody warned.
+  claim if succeeds {
+    every shot in result {
+      if shot.on_set is none { has_warnings(db, shot) }
+    }
+  }
+
+  parts = forecast.of_puppets(db, access.puppets(db, user))
+  by_shot = parts_by_shot(parts)
   var order = List<ScheduledShot>()
   for (id, saved) in access.shots(db, user, :look) {
     if saved.stage is :finished(_) { continue }
     order.push(scheduled(db, id, saved, by_shot.get(id)?.filter(needs_attention) else []))
+  }
+
+  prove is_whole_forecast(db, parts)
+  prove every shot in order { has_calls_and_flags(parts, shot.id, shot.parts) }
+  prove lists_unfinished_shots(db, order)
+  prove every shot in order {
+    if shot.on_set is none { has_warnings(db, shot) }
+  } by {
+    forecast_gives_warnings(db, parts, shot)
   }
 
   order
@@ -49,6 +80,14 @@ export query sheet(user: User, db: State, id: Text) -> ShotSheet {
 }
 
 fn parts_by_shot(parts: [PartForecast]) -> Map<Text, List<PartInShot>> {
+  claim every id, listed in result {
+    every shown in listed { is_forecast_for(parts, id, shown) }
+  }
+
+  claim every part in parts {
+    every it in appearances_of(part) { is_filed(result, part, it) }
+  }
+
   var by_shot = Map<Text, List<PartInShot>>()
   for part in parts {
     for appearance in part.appearances() {
@@ -71,4 +110,79 @@ fn scheduled(db: State, id: Str, saved: Shot, parts: [PartInShot]) -> ScheduledS
     on_set: filming.on_set(db, id, saved),
     parts,
   }
+}
+
+// Whether these are the shots that are coming or on set, once each, in running order.
+spec fn lists_unfinished_shots(db: State, order: [ScheduledShot]) -> Bool {
+  has_no_others = every shot in order {
+    db.shots.row(shot.id)?.plan == shot.plan
+      and if shot.on_set is none { is_coming(db, shot.id) } else { is_on_set(db, shot.id) }
+  }
+
+  has_all = every id: Text {
+    if is_coming(db, id) or is_on_set(db, id) {
+      any shot in order { shot.id == id }
+    }
+  }
+
+  is_in_order = every j in 0..order.size {
+    every i in 0..j {
+      order[i].id != order[j].id and position_of(db, order[i].id) <= position_of(db, order[j].id)
+    }
+  }
+
+  has_no_others and has_all and is_in_order
+}
+
+// Whether the shot is flagged for each saved part that couldn't stand it even when fresh, and takes
+// no other part over its allowance.
+spec fn has_warnings(db: State, shot: ScheduledShot) -> Bool {
+  is_flagged = every id: Text {
+    if is_too_long_for(db, shot.plan, id) {
+      any it in shot.parts {
+        it.id == id and it.step.is_too_long and it.step.wear_at_end > it.allowance
+      }
+    }
+  }
+
+  is_flagged and every it in shot.parts {
+    if it.step.is_too_long or it.step.wear_at_end > it.allowance {
+      db.parts.row(it.id) is some(part) and shot.plan.frames > part.allowance
+    }
+  }
+}
+
+spec fn is_too_long_for(db: State, plan: ShotPlan, part_id: Text) -> Bool {
+  part = db.parts.row(part_id) else return false
+  db.puppets.has(part.puppet_id) and plan.cast.has(part.puppet_id) and plan.frames > part.allowance
+}
+
+// Whether `listed` is the parts that this forecast repairs before the shot, or takes over their
+// allowance in it.
+spec fn has_calls_and_flags(parts: [PartForecast], shot_id: Text, listed: [PartInShot]) -> Bool {
+  has_no_others = every shown in listed {
+    is_forecast_for(parts, shot_id, shown)
+      and (shown.step.is_repaired_first or shown.step.wear_at_end > shown.allowance)
+  }
+
+  has_all = every part in parts {
+    every it in appearances_of(part) {
+      if it.shot.id == shot_id
+          and (it.step.is_repaired_first or it.step.wear_at_end > part.allowance) {
+        listed.has(PartInShot(part, it.step))
+      }
+    }
+  }
+
+  has_no_others and has_all
+}
+
+spec fn is_forecast_for(parts: [PartForecast], shot_id: Text, shown: PartInShot) -> Bool {
+  any part in parts {
+    any it in appearances_of(part) { it.shot.id == shot_id and shown == PartInShot(part, it.step) }
+  }
+}
+
+spec fn is_filed(by_shot: Map<Text, List<PartInShot>>, part: PartForecast, it: Appearance) -> Bool {
+  by_shot.get(it.shot.id) is some(listed) and listed.has(PartInShot(part, it.step))
 }
