@@ -54,8 +54,18 @@ pub fn part(db: State, user: User, id: Str, job: Job) -> Part {
 // Returns every shot and its id, in running order.
 pub fn shots(db: State, user: User, job: Job) -> List<(Text, Shot)> {
   claim succeeds == may(user, job)
-  claim if succeeds { every row in result { db.shots.row(row.0) == row.1 } }
-  claim if succeeds { every id: Text { if db.shots.has(id) { any row in result { row.0 == id } } } }
+  claim if succeeds {
+    every row in result { db.shots.row(row.0) == row.1 }
+  }
+
+  claim if succeeds {
+    every id: Text {
+      if db.shots.has(id) {
+        any row in result { row.0 == id }
+      }
+    }
+  }
+
   claim if succeeds { forecast_spec.is_in_running_order(result) }
 
   permit(user, job)

@@ -3,8 +3,9 @@ import calls { Seen }
 import server/backend { Now, User }
 import ./access
 import ./account
-import ./forecast
-import ./rows { Shot, Start }
+import ./forecast { PartForecast }
+import ./forecast_spec { wear_of }
+import ./rows { Shot, ShotPlan, Start }
 import ./shots
 import ./state { State }
 
@@ -15,7 +16,15 @@ pub data Readiness { key id: Text, at_risk: List<Text> }
 pub data OnSet { key id: Text, animator: Text, since: Moment }
 
 pub fn readiness(db: State, id: Str, shot: Shot) -> Readiness {
-  weak = forecast.of_cast(db, shot).filter(part => part.wear + shot.plan.frames > part.allowance)
+  claim result.at_risk.is_empty() == every part_id: Text { lasts(db, part_id, shot.plan) }
+
+  parts = forecast.of_cast(db, shot)
+  weak = parts.filter(part => part.wear + shot.plan.frames > part.allowance)
+  prove every part in parts {
+    lasts(db, part.id, shot.plan) == (part.wear + shot.plan.frames <= part.allowance)
+  }
+
+  prove if weak.size > 0 { not lasts(db, weak[0].id, shot.plan) }
   Readiness { id, at_risk: weak.map(part => "{part.puppet.name}: {part.name}") }
 }
 
@@ -26,6 +35,11 @@ pub fn on_set(db: State, id: Str, shot: Shot) -> OnSet? {
 
 // The animator may take the risk, but only one that they've been shown.
 export mutation start(user: User, edit db: State, now: Now, seen: Seen<Readiness>) {
+  claim if succeeds and seen.value.at_risk.is_empty() {
+    (old db).shots.row(seen.value.id) is some(saved)
+      and every part_id: Text { lasts(old db, part_id, saved.plan) }
+  }
+
   id = seen.value.id
   shot = access.shot(db, user, id, :animate)
   shots.check_is_coming(shot)
@@ -54,5 +68,13 @@ fn check_cast_is_free(db: State, shot: Shot) {
         "{puppet.name} is on set in shot {other.plan.code}, which has to be logged first."
       )
     }
+  }
+}
+
+// Whether the part would be within its allowance after this shot, or isn't in it at all.
+spec fn lasts(db: State, part_id: Text, plan: ShotPlan) -> Bool {
+  part = db.parts.row(part_id) else return true
+  if db.puppets.has(part.puppet_id) and plan.cast.has(part.puppet_id) {
+    wear_of(db, part_id, part) + plan.frames <= part.allowance
   }
 }

@@ -4,8 +4,9 @@ part proofs/forecast
 
 import extra/text_order
 import ./forecast_spec {
-  appearances_of, are_coming_shots, has_parts_of, is_in_running_order, is_in_shot, is_repaired_after, is_right, is_shot_on_set,
-  places_repairs, runs_on, shots_of, wear_from, wear_of,
+  appearances_of, are_coming_shots, has_parts_of, is_forecast_of_cast, is_in_running_order,
+  is_in_shot, is_repaired_after, is_right, is_shot_on_set, places_repairs, runs_on, shots_of,
+  wear_from, wear_of,
 }
 import ./planner { Step }
 import ./rows { Frames, Part, Puppet, Shot }
@@ -62,10 +63,7 @@ pub fn of_puppets(db: State, puppets: Map<Text, Puppet>) -> List<PartForecast> {
 }
 
 pub fn of_cast(db: State, shot: Shot) -> List<PartForecast> {
-  claim every it in result { is_right(db, it) and shot.plan.cast.has(it.puppet.id) }
-  claim every id in shot.plan.cast {
-    if db.puppets.has(id) { has_parts_of(db, id, result) }
-  }
+  claim is_forecast_of_cast(db, shot.plan.cast, result)
 
   cast_of(db, shot).flat_map(puppet => of_puppet(db, puppet))
 }
@@ -81,7 +79,7 @@ pub fn of_puppet(db: State, puppet: PuppetLabel) -> List<PartForecast> {
 }
 
 pub fn cast_of(db: State, shot: Shot) -> List<PuppetLabel> {
-  claim every label in result { shot.plan.cast.has(label.id) }
+  claim every label in result { shot.plan.cast.has(label.id) and db.puppets.has(label.id) }
   claim every id in shot.plan.cast {
     if db.puppets.has(id) {
       any label in result { label.id == id }

@@ -25,7 +25,8 @@ pub spec fn is_right(db: State, shown: PartForecast) -> Bool {
 pub proof fn only_long_shots_go_over(db: State, part: PartForecast) {
   require is_right(db, part)
   claim every it in part.coming {
-    it.step.is_too_long == (it.frames > part.allowance) and it.step.is_too_long == (it.step.wear_at_end > part.allowance)
+    it.step.is_too_long == (it.frames > part.allowance)
+      and it.step.is_too_long == (it.step.wear_at_end > part.allowance)
   }
 
   prove every i in 0..part.coming.size { part.coming[i].step.wear_at_break >= 0 }
@@ -33,14 +34,28 @@ pub proof fn only_long_shots_go_over(db: State, part: PartForecast) {
 
 pub spec fn has_parts_of(db: State, puppet_id: Text, shown: [PartForecast]) -> Bool {
   every id: Text {
-    if db.parts.row(id)?.puppet_id == puppet_id { any it in shown { it.id == id } }
+    if db.parts.row(id)?.puppet_id == puppet_id {
+      any it in shown { it.id == id }
+    }
   }
 }
 
 // Whether this has the right forecast for each part of each puppet.
 pub spec fn is_whole_forecast(db: State, parts: [PartForecast]) -> Bool {
   (every part in parts { is_right(db, part) })
-    and (every id: Text { if db.puppets.has(id) { has_parts_of(db, id, parts) } })
+    and (every id: Text {
+      if db.puppets.has(id) { has_parts_of(db, id, parts) }
+    })
+}
+
+// The same, for just these puppets.
+pub spec fn is_forecast_of_cast(db: State, cast: [Text], parts: [PartForecast]) -> Bool {
+  (every part in parts {
+    is_right(db, part) and cast.has(part.puppet.id) and db.puppets.has(part.puppet.id)
+  })
+    and (every id in cast {
+      if db.puppets.has(id) { has_parts_of(db, id, parts) }
+    })
 }
 
 pub spec fn appearances_of(part: PartForecast) -> [Appearance] {
@@ -49,7 +64,9 @@ pub spec fn appearances_of(part: PartForecast) -> [Appearance] {
 
 // Whether the part was repaired in some break after the shot that has this place in the log.
 pub spec fn is_repaired_after(db: State, part_id: Text, log_number: Int) -> Bool {
-  any number: Int { number >= log_number and db.repairs.row((part_id, number)) is not none }
+  any number: Int {
+    number >= log_number and db.repairs.row((part_id, number)) is not none
+  }
 }
 
 // Only a finished shot wears a part, and only until the part's next repair.
@@ -102,7 +119,9 @@ pub spec fn is_shot_on_set(db: State, puppet_id: Text, on_set: Appearance?) -> B
 
 pub spec fn is_in_running_order(shots: [(Text, Shot)]) -> Bool {
   every j in 0..shots.size {
-    every i in 0..j { shots[i].0 != shots[j].0 and shots[i].1.position <= shots[j].1.position }
+    every i in 0..j {
+      shots[i].0 != shots[j].0 and shots[i].1.position <= shots[j].1.position
+    }
   }
 }
 
@@ -110,9 +129,14 @@ pub spec fn position_of(db: State, shot_id: Text) -> Int { db.shots.row(shot_id)
 
 // Whether these are all of the puppet's coming shots and no others, once each, in running order.
 pub spec fn are_coming_shots(db: State, puppet_id: Text, coming: [Appearance]) -> Bool {
-  has_no_others = every it in coming { is_as_planned(db, puppet_id, it) and is_coming(db, it.shot.id) }
+  has_no_others = every it in coming {
+    is_as_planned(db, puppet_id, it) and is_coming(db, it.shot.id)
+  }
+
   has_all = every id: Text {
-    if is_in_shot(db, puppet_id, id) and is_coming(db, id) { any it in coming { it.shot.id == id } }
+    if is_in_shot(db, puppet_id, id) and is_coming(db, id) {
+      any it in coming { it.shot.id == id }
+    }
   }
 
   is_in_order = every j in 0..coming.size {

@@ -29,7 +29,9 @@ pub data ShotIndexes {
 
 pub ShotIndexes is store.Indexes<Text, Shot> {
   fn add_keys(edit self, _id: Text, shot: Shot) {
-    claim every id: Text { @puppet.has(id) == ((old @puppet).has(id) or shot.plan.cast.has(id)) }
+    claim every id: Text {
+      @puppet.has(id) == ((old @puppet).has(id) or shot.plan.cast.has(id))
+    }
 
     @code.add_unique(unicode.name_key(shot.plan.code))
     for puppet_id in shot.plan.cast {

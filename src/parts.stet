@@ -4,6 +4,7 @@ import unicode
 import server/backend { Tx, User }
 import ./access
 import ./forecast { PartForecast, PuppetLabel }
+import ./forecast_spec { is_right }
 import ./rows { EarlierWear, Frames, Name }
 import ./state { State }
 
@@ -12,6 +13,19 @@ pub data Part { key id: Text, details: PartDetails, repair_count: Int }
 pub data ListedPart { part: Part, forecast: PartForecast }
 
 export query of_puppet(user: User, db: State, id: Text) -> List<ListedPart> {
+  claim succeeds == (access.may(user, :look) and db.puppets.has(id))
+  claim if succeeds {
+    every it in result {
+      it.part.id == it.forecast.id and it.forecast.puppet.id == id and is_right(db, it.forecast)
+    }
+  }
+
+  claim every part_id: Text {
+    if succeeds and db.parts.row(part_id)?.puppet_id == id {
+      any it in result { it.part.id == part_id }
+    }
+  }
+
   puppet = PuppetLabel { id, name: access.puppet(db, user, id, :look).name }
   var listed = List<ListedPart>()
   for found in forecast.of_puppet(db, puppet) {

@@ -4,7 +4,8 @@ import unicode
 import extra/text_order
 import server/backend { Tx, User }
 import ./access
-import ./forecast { PuppetLabel, ShotLabel }
+import ./forecast { PartForecast, PuppetLabel, ShotLabel }
+import ./forecast_spec { is_coming, is_right }
 import ./parts
 import ./rows { Name, Note, Part }
 import ./state { State }
@@ -23,6 +24,17 @@ pub data PartSummary {
 pub data ListedPuppet { puppet: Puppet, parts: List<PartSummary>, on_set: ShotLabel? }
 
 export query list(user: User, db: State) -> List<ListedPuppet> {
+  claim succeeds == access.may(user, :look)
+  claim if succeeds {
+    every it in result { sums_up_parts(db, it.puppet.id, it.parts) }
+  }
+
+  claim every id: Text {
+    if succeeds and db.puppets.has(id) {
+      any it in result { it.puppet.id == id }
+    }
+  }
+
   var everyone = access.puppets(db, user).map((id, saved) => listed(db, id, saved))
   text_order.sort_by(edit everyone, it => it.puppet.details.name)
   everyone
@@ -103,6 +115,8 @@ fn shown(db: State, id: Str, saved: rows.Puppet) -> Puppet {
 }
 
 fn listed(db: State, id: Str, saved: rows.Puppet) -> ListedPuppet {
+  claim result.puppet.id == id and sums_up_parts(db, id, result.parts)
+
   summaries = forecast.of_puppet(db, PuppetLabel { id, name: saved.name }).map(part => PartSummary {
     id: part.id,
     name: part.name,
@@ -114,4 +128,22 @@ fn listed(db: State, id: Str, saved: rows.Puppet) -> ListedPuppet {
   on_set =
     db.shots.find(it => it.puppet_on_set, id).map(((shot_id, shot)) => ShotLabel(shot_id, shot))
   ListedPuppet { puppet: shown(db, id, saved), parts: summaries, on_set }
+}
+
+// Whether these are just the puppet's parts, each with its wear and the first repair that's due.
+spec fn sums_up_parts(db: State, puppet_id: Text, summaries: [PartSummary]) -> Bool {
+  has_all = every id: Text {
+    if db.parts.row(id)?.puppet_id == puppet_id {
+      any it in summaries { it.id == id }
+    }
+  }
+
+  has_all and every it in summaries {
+    any part: PartForecast {
+      is_right(db, part)
+        and part.puppet.id == puppet_id
+        and (it.id, it.allowance, it.wear) == (part.id, part.allowance, part.wear)
+        and it.next_repair == part.coming.first_where(shot => shot.step.is_repaired_first)?.shot
+    }
+  }
 }

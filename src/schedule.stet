@@ -7,7 +7,7 @@ import ./counts { Tally }
 import ./filming { OnSet, Readiness }
 import ./forecast { Appearance, PartForecast, PuppetLabel }
 import ./forecast_spec {
-  appearances_of, position_of, is_coming, is_on_set, is_right, is_whole_forecast, has_parts_of,
+  appearances_of, is_coming, is_forecast_of_cast, is_on_set, is_whole_forecast, position_of,
 }
 import ./planner { Step }
 import ./rows { Shot, ShotPlan }
@@ -69,8 +69,18 @@ export query running_order(user: User, db: State) -> List<ScheduledShot> {
 }
 
 export query sheet(user: User, db: State, id: Text) -> ShotSheet {
+  claim succeeds == (access.may(user, :look) and db.shots.has(id))
+  claim if succeeds {
+    db.shots.row(id)?.plan == result.shot.plan and any right: List<PartForecast> {
+      is_forecast_of_cast(db, result.shot.plan.cast, right)
+        and has_every_part(right, id, result.shot.parts)
+    }
+  }
+
   saved = access.shot(db, user, id, :look)
-  parts = parts_by_shot(forecast.of_cast(db, saved)).get(id) else []
+  forecasts = forecast.of_cast(db, saved)
+  parts = parts_by_shot(forecasts).get(id) else []
+  prove has_every_part(forecasts, id, parts)
   ShotSheet {
     shot: scheduled(db, id, saved, parts),
     readiness: if saved.stage is :coming { filming.readiness(db, id, saved) } else { none },
@@ -175,6 +185,16 @@ spec fn has_calls_and_flags(parts: [PartForecast], shot_id: Text, listed: [PartI
   }
 
   has_no_others and has_all
+}
+
+spec fn has_every_part(parts: [PartForecast], shot_id: Text, listed: [PartInShot]) -> Bool {
+  has_all = every part in parts {
+    every it in appearances_of(part) {
+      if it.shot.id == shot_id { listed.has(PartInShot(part, it.step)) }
+    }
+  }
+
+  has_all and every shown in listed { is_forecast_for(parts, shot_id, shown) }
 }
 
 spec fn is_forecast_for(parts: [PartForecast], shot_id: Text, shown: PartInShot) -> Bool {
