@@ -1,0 +1,237 @@
+// A studio that keeps a paper diary and counts one frame at a time. It's written from NOTES.md, and
+// uses none of the server's code.
+
+// There are two puppets. The first has parts 0 and 1, and the second has part 2.
+pub const puppet_of = [0, 0, 1]
+
+pub type PartNumber = Int where 0 <= it <= 2
+pub type ShotNumber = Int where 0 <= it <= 4
+pub type RepairNumber = Int where 0 <= it <= 1
+pub type FewFrames = Int where 1 <= it <= 12
+pub type LittleWear = Int where 0 <= it <= 12
+pub type Animator = ann | bo
+pub type Person = animator(Animator) | workshop | producer
+pub type Cast = first | second | both | neither
+
+pub fn Cast.puppets(self) -> List<Int> {
+  match self {
+    :first => [0]
+    :second => [1]
+    :both => [0, 1]
+    :neither => []
+  }
+}
+
+pub data Plan { cast: Cast, frames: FewFrames }
+pub data Limits { allowance: FewFrames, earlier_wear: LittleWear }
+
+pub type Event =
+  | add_shot(ShotNumber, Plan)
+  | edit_shot(ShotNumber, Plan)
+  | remove_shot(ShotNumber)
+  | move(ShotNumber, ShotNumber?)  // before that shot, or else last
+  | start(ShotNumber, Animator)
+  | put_back(ShotNumber, Person)
+  | log(ShotNumber, Animator, FewFrames)
+  | settle(ShotNumber, FewFrames)
+  | reopen(ShotNumber)
+  | add_part(PartNumber, Limits)
+  | edit_part(PartNumber, Limits)
+  | remove_part(PartNumber)
+  | repair(PartNumber, ShotNumber?)  // after that shot, or else before them all
+  | take_back(PartNumber, RepairNumber)
+
+pub type Answer = done | invalid | forbidden | not_found
+
+pub const first_day: List<Event> = [
+  :add_part(0, Limits { allowance: 10, earlier_wear: 0 }),
+  :add_part(1, Limits { allowance: 12, earlier_wear: 9 }),
+  :add_part(2, Limits { allowance: 6, earlier_wear: 0 }),
+  :add_shot(0, Plan { cast: :first, frames: 4 }),
+  :add_shot(1, Plan { cast: :both, frames: 6 }),
+  :add_shot(2, Plan { cast: :second, frames: 3 }),
+  :add_shot(3, Plan { cast: :both, frames: 7 }),
+  :add_shot(4, Plan { cast: :first, frames: 5 }),
+]
+
+pub type Entry = filmed(Int) | repaired(Int)
+
+pub data Diary {
+  // What has happened, in the order that it did.
+  entries: List<Entry> = [],
+  // In the order that they were listed.
+  parts: Map<Int, Limits> = Map(),
+  plans: Map<Int, Plan> = Map(),
+  order: List<Int> = [],
+  on_set: Map<Int, Animator> = Map(),
+  counted: Map<(Int, Animator), Int> = Map(),
+  settled: Map<Int, Int> = Map(),
+}
+
+// Returns what the server should answer. An event that it should refuse changes nothing.
+pub fn Diary.note(edit self, event: Event) -> Answer {
+  if @is_about_nothing(event) { return :not_found }
+  match event {
+    :add_shot(shot, plan) if not @plans.has(shot) => {
+      @plans[shot] = plan
+      @order.push(shot)
+    }
+    :edit_shot(shot, plan)
+      if @is_coming(shot) or (@on_set.has(shot) and plan.cast == @plans[shot].cast) =>
+        @plans[shot] = plan
+    :remove_shot(shot) if @is_coming(shot) => {
+      @plans.retain((other, _) => other != shot)
+      @order.retain(other => other != shot)
+    }
+    :move(shot, before) if @is_coming(shot) => return @move(shot, before)
+    :start(shot, animator)
+      if @is_coming(shot) and @plans[shot].cast.puppets().all(it => @shot_on_set(it) is none) =>
+        @on_set[shot] = animator
+    :put_back(shot, person) => return @put_back(shot, person)
+    :log(shot, animator, frames) if not @settled.has(shot) => {
+      @counted[(shot, animator)] = frames
+      @on_set.retain((other, _) => other != shot)
+      if not @is_filmed(shot) { @entries.push(:filmed(shot)) }
+    }
+    :settle(shot, frames) if @is_filmed(shot) => @settled[shot] = frames
+    :reopen(shot) if @is_filmed(shot) => {
+      @entries.retain(entry => entry != :filmed(shot))
+      @counted.retain((key, _) => key.0 != shot)
+      @settled.retain((other, _) => other != shot)
+    }
+    :add_part(part, limits) if not @parts.has(part) => @parts[part] = limits
+    :edit_part(part, limits) => @parts[part] = limits
+    :remove_part(part) => {
+      @parts.retain((other, _) => other != part)
+      @entries.retain(entry => entry != :repaired(part))
+    }
+    :repair(part, after) if @break_after(part, after) is some(at) =>
+      @entries.insert(at, :repaired(part))
+    :take_back(part, nth) => @entries.remove(@repairs_of(part).get(nth) else return :not_found)
+    else => return :invalid
+  }
+
+  :done
+}
+
+fn Diary.is_about_nothing(self, event: Event) -> Bool {
+  match event {
+    :add_shot(_, _) | :add_part(_, _) => false
+    :edit_part(part, _) | :remove_part(part) | :repair(part, _) | :take_back(part, _) =>
+      not @parts.has(part)
+    :edit_shot(shot, _)
+      | :remove_shot(shot)
+      | :move(shot, _)
+      | :start(shot, _)
+      | :put_back(shot, _)
+      | :log(shot, _, _)
+      | :settle(shot, _)
+      | :reopen(shot) => not @plans.has(shot)
+  }
+}
+
+fn Diary.move(edit self, shot: Int, before: ShotNumber?) -> Answer {
+  if before is some(next) {
+    if not @plans.has(next) { return :not_found }
+    if not @is_coming(next) { return :invalid }
+  }
+
+  var moved = List<Int>()
+  for other in @order {
+    if before is some(next) and other == next { moved.push(shot) }
+    if other != shot { moved.push(other) }
+  }
+
+  if before is none { moved.push(shot) }
+  @order = moved
+  :done
+}
+
+fn Diary.put_back(edit self, shot: Int, person: Person) -> Answer {
+  if person == :workshop { return :forbidden }
+  starter = @on_set.get(shot) else return :invalid
+  if person != :producer and person != :animator(starter) { return :forbidden }
+  @on_set.retain((other, _) => other != shot)
+  :done
+}
+
+// Returns where a repair after this shot would be written, or none if there can't be one.
+pub fn Diary.break_after(self, part: Int, after: ShotNumber?) -> Int? {
+  var at = 0
+  if after is some(shot) {
+    at = (try @entries.find(:filmed(shot))) + 1
+    if not @is_in(puppet_of[part], shot) { return none }
+  }
+
+  if @wear_by(part, at) == 0 or @entries[at..].has(:repaired(part)) { return none }
+  at
+}
+
+// Returns where the part's repairs are written.
+pub fn Diary.repairs_of(self, part: Int) -> List<Int> {
+  List.filled_by(@entries.size, at => Int(at)).filter(at => @entries[at] == :repaired(part))
+}
+
+pub fn Diary.parts_of(self, puppet: Int) -> List<Int> {
+  @parts.keys().filter(part => puppet_of[part] == puppet)
+}
+
+pub fn Diary.is_filmed(self, shot: Int) -> Bool { @entries.has(:filmed(shot)) }
+
+pub fn Diary.is_coming(self, shot: Int) -> Bool { not @is_filmed(shot) and not @on_set.has(shot) }
+
+pub fn Diary.is_in(self, puppet: Int, shot: Int) -> Bool { @plans[shot].cast.puppets().has(puppet) }
+
+fn Diary.shot_on_set(self, puppet: Int) -> Int? {
+  @order.first_where(shot => @on_set.has(shot) and @is_in(puppet, shot))
+}
+
+pub fn Diary.counts(self, shot: Int) -> List<Int> {
+  Animator.all.filter_map(animator => @counted.get((shot, animator)))
+}
+
+pub fn Diary.actual_frames(self, shot: Int) -> Int {
+  @settled.get(shot) else @counts(shot).max() else panic("it hasn't been logged")
+}
+
+pub fn Diary.wear(self, part: Int) -> Int { @wear_by(part, @entries.size) }
+
+fn Diary.wear_by(self, part: Int, at: Int) -> Int {
+  var total: Int = @parts[part].earlier_wear
+  for entry in @entries[..at] {
+    if entry == :repaired(part) { total = 0 }
+    if entry is :filmed(shot) and @is_in(puppet_of[part], shot) { total += @actual_frames(shot) }
+  }
+
+  total
+}
+
+// How a part would get through one shot.
+pub data Rehearsal { shot: Int, is_repaired_first: Bool, is_too_long: Bool, wear_at_end: Int }
+
+// Goes through the shot on set, and then the coming ones. If a used part gives out in one of those,
+// the shot is begun again with a fresh one.
+pub fn Diary.rehearse(self, part: Int) -> List<Rehearsal> {
+  ahead = @order.filter(shot => @on_set.has(shot)) + @order.filter(shot => @is_coming(shot))
+  var total = @wear(part), rehearsals = List<Rehearsal>()
+  for shot in ahead.filter(it => @is_in(puppet_of[part], it)) {
+    is_repaired_first = @is_coming(shot) and total > 0 and @gives_out(part, total, shot)
+    if is_repaired_first { total = 0 }
+    total += @plans[shot].frames
+    is_too_long = @gives_out(part, 0, shot)
+    rehearsals.push(Rehearsal { shot, is_repaired_first, is_too_long, wear_at_end: total })
+  }
+
+  rehearsals
+}
+
+// Films the shot a frame at a time, with a part that begins with this wear.
+pub fn Diary.gives_out(self, part: Int, worn: Int, shot: Int) -> Bool {
+  var left = @parts[part].allowance - worn
+  for _ in 0..@plans[shot].frames {
+    if left <= 0 { return true }
+    left -= 1
+  }
+
+  false
+}
