@@ -1,26 +1,183 @@
-// Compares the server with a studio that keeps a paper diary and counts one frame at a time.
+// Compares the server with the paper diary: its answer to each event, and then all that it shows.
 import server/scenarios
 import ./call_sheet
+import ./finished
 import ./main { play }
-import ./paper_diary { Diary, Event, first_day }
-import ./studio { open_studio }
+import ./paper_diary { Diary, Event, Rehearsal, ShotNumber, first_day, puppet_of }
+import ./parts
+import ./planner { Step }
+import ./repairs { PastBreak }
+import ./schedule
+import ./studio { Studio, details, open_studio }
 
 test "the server agrees with the diary after every event" (events: List<Event>) with scenarios {
   set_time_limit(5m)
+  compare_after_each(events)
+}
+
+fn compare_after_each(events: [Event]) {
   play(() => {
     var studio = open_studio(), diary = Diary {}
-    for event in first_day + events {
-      expect studio.answer_to(event) == diary.note(event)
-      for puppet, id in studio.puppet_ids {
-        expect studio.crew.wear(id) == diary.parts_of(puppet).map(part => diary.wear(part))
-      }
-
-      breaks = studio.crew.ann.send(Server.call_sheet.current()).breaks
-      for part, _ in diary.parts {
-        called = breaks.filter(it => it.calls.any(call => call.part.id == studio.part_ids[part]))
-        due = diary.rehearse(part).filter(it => it.is_repaired_first)
-        expect called.map(it => it.before.code) == due.map(it => "{it.shot}")
-      }
+    for event in first_day { expect studio.answer_to(event) == diary.note(event) }
+    compare(studio, diary)
+    for event in events {
+      expect (event, studio.answer_to(event)) == (event, diary.note(event))
+      compare(studio, diary)
     }
   })
+}
+
+fn compare(studio: Studio, diary: Diary) {
+  for puppet in 0..2 {
+    compare_parts(studio, diary, puppet)
+    compare_repairs(studio, diary, puppet)
+  }
+
+  for part, _ in diary.parts { compare_offered_breaks(studio, diary, part) }
+  for shot in diary.order { compare_sheet(studio, diary, shot) }
+  compare_running_order(studio, diary)
+  compare_call_sheet(studio, diary)
+  compare_log(studio, diary)
+}
+
+fn compare_parts(studio: Studio, diary: Diary, puppet: Int) {
+  listed = studio.crew.ann.send(Server.parts.of_puppet(studio.puppet_ids[puppet]))
+  own = diary.parts_of(puppet)
+  expect listed.map(it => it.part.details) == own.map(part => details(part, diary.parts[part]))
+  for i, part in own {
+    expect listed[i].forecast.wear == diary.wear(part)
+    expect listed[i].forecast.appearances().map(it => as_rehearsal(it.shot.code, it.step))
+      == diary.rehearse(part)
+  }
+}
+
+fn compare_repairs(studio: Studio, diary: Diary, puppet: Int) {
+  var expected = List<(Text, Text?)>()
+  for part in diary.parts_of(puppet) {
+    var last_shot: Text? = none
+    for entry in diary.entries {
+      if entry is :filmed(shot) and diary.is_in(puppet, shot) { last_shot = "{shot}" }
+      if entry == :repaired(part) { expected.push(("{part}", last_shot)) }
+    }
+  }
+
+  history = studio.crew.ann.send(Server.repairs.of_puppet(studio.puppet_ids[puppet]))
+  expect history.map(it => (it.part, it.after_shot)) == expected
+}
+
+// The workshop is offered just the breaks that it can use, each with the wear that it would leave.
+fn compare_offered_breaks(studio: Studio, diary: Diary, part: Int) {
+  var expected = List<PastBreak>()
+  choices: List<ShotNumber?> = [none, 0, 1, 2, 3, 4]
+  for after in choices {
+    var tried = copy diary
+    if tried.note(:repair(part, after)) != :done { continue }
+    expected.push(PastBreak {
+      number: after.map(shot => studio.break_after(shot)) else 0,
+      after_shot: after.map(shot => "{shot}"),
+      wear_since: tried.wear(part),
+    })
+  }
+
+  asking = Server.repairs.choices(studio.part_ids[part])
+  if expected.is_empty() {
+    expect studio.crew.workshop.send(asking) fails e and e.kind is :invalid
+  } else {
+    expect studio.crew.workshop.send(asking).breaks == expected.sorted_by(it => -it.number)
+  }
+}
+
+fn compare_sheet(studio: Studio, diary: Diary, shot: Int) {
+  sheet = studio.sheet(shot) else panic("shot {shot} has gone")
+  expect sheet.shot.plan == studio.written(shot, diary.plans[shot])
+  expect sheet.shot.on_set?.animator == diary.on_set.get(shot).map(animator => Text(animator.name))
+  expect sheet.shot.parts.map(it => (it.name, as_rehearsal("{shot}", it.step)))
+    == named(parts_in(diary, shot))
+
+  weak = parts_in(diary, shot).filter(((part, _)) => diary.gives_out(part, diary.wear(part), shot))
+  at_risk = weak.map(((part, _)) => "{puppet_of[part]}: {part}")
+  expect sheet.readiness?.at_risk == if diary.is_coming(shot) { some(at_risk) } else { none }
+}
+
+fn compare_running_order(studio: Studio, diary: Diary) {
+  order = studio.crew.ann.send(Server.schedule.running_order())
+  unfinished = diary.order.filter(shot => not diary.is_filmed(shot))
+  expect order.map(it => Text(it.plan.code)) == unfinished.map(shot => "{shot}")
+  for i, shot in unfinished {
+    marked = parts_in(diary, shot).filter(
+      ((part, it)) => it.is_repaired_first
+        or it.is_too_long
+        or it.wear_at_end > diary.parts[part].allowance
+    )
+    expect order[i].parts.map(it => (it.name, as_rehearsal("{shot}", it.step))) == named(marked)
+  }
+}
+
+data CalledRepair { before: Text, frames_ahead: Int, part: Text, waits_for: Text? }
+
+fn compare_call_sheet(studio: Studio, diary: Diary) {
+  var expected = List<CalledRepair>()
+  var frames_ahead = diary.on_set.keys().sum(shot => Int(diary.plans[shot].frames))
+  for shot in diary.order.filter(it => diary.is_coming(it)) {
+    for (part, rehearsal) in parts_in(diary, shot) {
+      if not rehearsal.is_repaired_first { continue }
+      expected.push(CalledRepair {
+        before: "{shot}",
+        frames_ahead,
+        part: "{part}",
+        waits_for: shot_before(diary, part, shot),
+      })
+    }
+
+    frames_ahead += diary.plans[shot].frames
+  }
+
+  sheet = studio.crew.ann.send(Server.call_sheet.current())
+  called = sheet.breaks.flat_map(it => it.calls.map(call => CalledRepair {
+    before: it.before.code,
+    frames_ahead: it.frames_ahead,
+    part: call.part.name,
+    waits_for: call.waits_for?.code,
+  }))
+
+  expect called == expected and sheet.breaks.all(it => not it.calls.is_empty())
+
+  worn_out = all_parts(diary).filter(
+    part => diary.wear(part) >= diary.parts[part].allowance
+      and not diary.rehearse(part).any(it => diary.is_coming(it.shot))
+  )
+  expect sheet.worn_out.map(it => it.name) == worn_out.map(part => "{part}")
+}
+
+fn compare_log(studio: Studio, diary: Diary) {
+  filmed = diary.order.filter(shot => diary.is_filmed(shot))
+  disputed =
+    filmed.filter(shot => not diary.settled.has(shot) and Set.of(diary.counts(shot)).size > 1)
+  expect studio.crew.ann.send(Server.finished.list())
+      .map(it => (it.code, it.actual, it.is_disputed))
+    == filmed.map(shot => ("{shot}", diary.actual_frames(shot), disputed.has(shot)))
+  expect studio.crew.ann.send(Server.finished.disputed()).map(it => it.code)
+    == disputed.map(shot => "{shot}")
+}
+
+// Screens list parts puppet by puppet.
+fn all_parts(diary: Diary) -> List<Int> { diary.parts_of(0) + diary.parts_of(1) }
+
+fn parts_in(diary: Diary, shot: Int) -> List<(Int, Rehearsal)> {
+  all_parts(diary)
+    .filter_map(part => (part, try diary.rehearse(part).first_where(it => it.shot == shot)))
+}
+
+fn named(rehearsals: [(Int, Rehearsal)]) -> List<(Text, Rehearsal)> {
+  rehearsals.map(((part, rehearsal)) => ("{part}", rehearsal))
+}
+
+fn shot_before(diary: Diary, part: Int, shot: Int) -> Text? {
+  ahead = diary.rehearse(part).map(it => it.shot)
+  "{try ahead.get((try ahead.find(shot)) - 1)}"
+}
+
+fn as_rehearsal(code: Str, step: Step) -> Rehearsal {
+  Step { is_repaired_first, is_too_long, wear_at_end, .. } = step
+  Rehearsal { shot: code.to_int() else never, is_repaired_first, is_too_long, wear_at_end }
 }
