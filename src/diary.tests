@@ -15,7 +15,7 @@ test "the server agrees with the diary after every event" (events: List<Event>) 
   compare_after_each(events)
 }
 
-fn compare_after_each(events: [Event]) {
+pub fn compare_after_each(events: [Event]) {
   play(() => {
     var studio = open_studio(), diary = Diary {}
     for event in first_day { expect studio.answer_to(event) == diary.note(event) }

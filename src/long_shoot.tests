@@ -1,0 +1,83 @@
+// Generated lists of events are short, and seldom get as far as a part's second repair. So these
+// compare the server with the diary over long shoots too.
+import random { Rng }
+import server/scenarios
+import ./diary { compare_after_each }
+import ./paper_diary {
+  Animator, Answer, Cast, Diary, Event, Limits, Person, Plan, ShotNumber, first_day,
+}
+
+const seeds = [1, 2, 3, 4]
+
+test "the server agrees with the diary all through a long shoot" with scenarios {
+  set_time_limit(5m)
+  compare_after_each(long_shoot(each(seeds)).map(((_, event)) => event))
+}
+
+test "the long shoots get every answer that each kind of event can have" {
+  var answered = Set<(Kind, Answer)>()
+  for seed in seeds {
+    var diary = Diary {}
+    for event in first_day { _ = diary.note(event) }
+    for (kind, event) in long_shoot(seed) { answered.add((kind, diary.note(event))) }
+  }
+
+  for kind in Kind.all {
+    expect (kind, Answer.all.count(answer => answered.has((kind, answer))))
+      == (kind, kind.answer_count)
+  }
+}
+
+// Removing is rare, so that the film stays full.
+table Kind    | weight: Int | answer_count: Int {
+  add_shot    | 3           | 2
+  edit_shot   | 3           | 3
+  remove_shot | 1           | 3
+  move        | 4           | 3
+  start       | 5           | 3
+  put_back    | 4           | 4
+  log         | 5           | 3
+  settle      | 2           | 3
+  reopen      | 7           | 3
+  add_part    | 4           | 2
+  edit_part   | 2           | 2
+  remove_part | 1           | 2
+  repair      | 10          | 3
+  take_back   | 3           | 2
+}
+
+fn long_shoot(seed: Int) -> List<(Kind, Event)> {
+  kinds = Kind.all.flat_map(kind => List.filled(kind.weight, kind))
+  var rng = random.new(seed), events = List<(Kind, Event)>()
+  for _ in 0..250 {
+    kind = kinds[rng.below(kinds.size)]
+    events.push((kind, draw(edit rng, kind)))
+  }
+
+  events
+}
+
+fn draw(edit rng: Rng, kind: Kind) -> Event {
+  (shot, part, frames) = (rng.below(5), rng.below(3), 1 + rng.below(12))
+  other_shot = ShotNumber.of(rng.below(6))
+  animator = Animator.all[rng.below(2)]
+  people: List<Person> = [:animator(:ann), :animator(:bo), :workshop, :producer]
+  plan = Plan { cast: Cast.all[rng.below(4)], frames }
+  limits = Limits { allowance: frames, earlier_wear: 3 * rng.below(4) }
+  match kind {
+    :add_shot => :add_shot(shot, plan)
+    :edit_shot => :edit_shot(shot, plan)
+    :remove_shot => :remove_shot(shot)
+    :move => :move(shot, other_shot)
+    :start => :start(shot, animator)
+    :put_back => :put_back(shot, people[rng.below(4)])
+    :log => :log(shot, animator, frames)
+    :settle => :settle(shot, frames)
+    :reopen => :reopen(shot)
+    :add_part => :add_part(part, limits)
+    :edit_part => :edit_part(part, limits)
+    :remove_part => :remove_part(part)
+    :repair => :repair(part, other_shot)
+    :take_back => :take_back(part, rng.below(2))
+  }
+}
