@@ -44,6 +44,21 @@ export mutation log(
   seen: Seen<Filmed>,
   frames: Frames,
 ) -> Tally {
+  // The animator's count is saved in that shot's one log, and no other shot changes.
+  claim if succeeds {
+    db.shots.differs_only_at(old db.shots, seen.value.id)
+      and db.shots.row(seen.value.id)?.log() is some(kept)
+      and kept.counts.filter(it => it.animator_id == user.id)
+        == [Count { animator_id: user.id, frames }]
+  }
+
+  // Nothing else can stop a shot from being logged, and least of all a worn part.
+  claim succeeds
+    == (access.may(user, :animate)
+      and (old db).shots.row(seen.value.id) is some(found)
+      and found.plan.cast == seen.value.cast
+      and found.log()?.settled is none)
+
   id = seen.value.id
   shot = access.shot(db, user, id, :animate)
   seen.check_unchanged(

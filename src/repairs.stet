@@ -5,7 +5,8 @@ import server/backend { Now, User }
 import ./access
 import ./account
 import ./forecast
-import ./rows { Note, Part, Repair }
+import ./forecast_spec { is_repaired_after, shots_of, wear_of }
+import ./rows { Note, Part, Repair, Shot }
 import ./state { State }
 
 // A break that has passed. `after_shot` is the code of the puppet's shot before it, and
@@ -51,6 +52,13 @@ export mutation record(
   break_number: Int,
   note: Note,
 ) {
+  // The part is left with the wear of just the shots that were logged after that break.
+  claim if succeeds {
+    db.parts.row(part_id) is some(saved)
+      and wear_of(db, part_id, saved)
+        == shots_of(old db, saved.puppet_id).sum(row => frames_since(break_number, row.1))
+  }
+
   part = access.part(db, user, part_id, :mend)
   if not (0 <= break_number <= db.last_log_number) {
     fail calls.invalid("A repair can only be recorded in a break that has already come.")
@@ -67,6 +75,13 @@ export mutation record(
   }
 
   db.repairs.insert((part_id, break_number), Repair { mender_id: user.id, recorded_at: now, note })
+  prove every number: Int {
+    is_repaired_after(db, part_id, number) == (number <= break_number)
+  }
+}
+
+spec fn frames_since(break_number: Int, shot: Shot) -> Int {
+  if shot.stage is :finished(log) and log.number > break_number { log.frames() } else { 0 }
 }
 
 export query of_puppet(user: User, db: State, id: Text) -> List<RecordedRepair> {
