@@ -15,6 +15,32 @@ test "the server agrees with the diary after every event" (events: List<Event>) 
   compare_after_each(events)
 }
 
+test "either of a part's two repairs is taken back, and the other stays" with scenarios {
+  compare_after_each([
+    :log(0, :ann, 4),
+    :log(1, :bo, 7),
+    :log(4, :ann, 2),
+    :repair(1, 0),
+    :repair(1, 1),
+    :take_back(1, each(0, 1)),
+    :take_back(1, 0),
+  ])
+}
+
+test "repairs outlast the shots that they followed, which are then filmed again" with scenarios {
+  compare_after_each([
+    :log(0, :ann, 4),
+    :repair(1, 0),
+    :log(1, :bo, 7),
+    :repair(1, 1),
+    :reopen(0),
+    :reopen(1),
+    :log(0, :bo, 3),
+    :take_back(1, 1),
+    :take_back(1, 0),
+  ])
+}
+
 pub fn compare_after_each(events: [Event]) {
   play(() => {
     var studio = open_studio(), diary = Diary {}
