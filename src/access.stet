@@ -24,6 +24,19 @@ table does_job(role: Role, job: Job) -> Bool {
 }
 
 pub fn may(user: User, job: Job) -> Bool {
+  // Claims say who gets an answer by calling this, so they'd all pass if it refused everyone.
+  claim every role: Role {
+    if role.rank() == user.role {
+      result
+        == (role == :admin or match job {
+          :look => true
+          :mend => role == :workshop
+          :produce => role == :producer
+          :animate => role == :animator
+        })
+    }
+  }
+
   Role.all.any(role => role.rank() == user.role and does_job(role, job))
 }
 

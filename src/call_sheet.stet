@@ -25,7 +25,9 @@ export query current(user: User, db: State) -> CallSheet {
 
   // The workshop is never sent to a break that has passed, as the one before a shot on set has.
   claim if succeeds {
-    every it in result.breaks { is_coming(db, it.before.id) }
+    every it in result.breaks {
+      is_coming(db, it.before.id) and db.shots.row(it.before.id)?.plan.code == it.before.code
+    }
   }
 
   parts = forecast.of_puppets(db, access.puppets(db, user))
@@ -45,8 +47,9 @@ export query current(user: User, db: State) -> CallSheet {
 
 fn breaks_with(by_shot: Map<Text, List<Call>>, shots: [(Text, Shot)]) -> List<Break> {
   claim every it in result {
-    by_shot.get(it.before.id) == it.calls
-      and any row in shots { row.0 == it.before.id and row.1.stage is :coming }
+    by_shot.get(it.before.id) == it.calls and any row in shots {
+      it.before == ShotLabel(row.0, row.1) and row.1.stage is :coming
+    }
   }
 
   claim every (id, shot) in shots {

@@ -30,6 +30,8 @@ pub data PartForecast {
 }
 
 pub fn ShotLabel.new(id: Str, shot: Shot) -> ShotLabel {
+  claim result.id == id and result.code == shot.plan.code and result.title == shot.plan.title
+
   ShotLabel { id, code: shot.plan.code, title: shot.plan.title }
 }
 
@@ -95,6 +97,8 @@ pub fn shots_with(db: State, puppet_id: Str) -> List<(Text, Shot)> {
   claim are_shots_in_order(db, puppet_id, result)
 
   found = db.shots.all_with_key(it => it.puppet, puppet_id).to_list()
+
+  // The index gives the rows that a search of the whole table would.
   spec wanted = shots_of(db, puppet_id)
   prove every row in found { wanted.has(row) }
   prove every row in wanted { found.has(row) }

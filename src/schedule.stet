@@ -27,6 +27,10 @@ pub data ScheduledShot {
 pub data ShotSheet { shot: ScheduledShot, readiness: Readiness?, tally: Tally?, may_put_back: Bool }
 
 pub fn PartInShot.new(part: PartForecast, step: Step) -> PartInShot {
+  // The claims and the code both call this, so only these would notice a slip in it.
+  claim (result.id, result.name, result.puppet) == (part.id, part.name, part.puppet)
+  claim result.allowance == part.allowance and result.step == step
+
   PartInShot { id: part.id, name: part.name, puppet: part.puppet, allowance: part.allowance, step }
 }
 
