@@ -10,6 +10,7 @@ Who may do what:
 - Only the workshop lists puppets and parts, and records or takes back repairs.
 - Only a producer adds, edits, orders or removes shots, settles a count, or reopens a finished shot.
 - Only an animator starts a shot or logs its frames, and never in someone else's name.
+- Only a producer, or the animator who started it, puts a shot back.
 - An admin may do all of these jobs.
 
 Getting in:
@@ -39,7 +40,7 @@ Wear and repairs:
 - A part with nothing left and no coming shot is listed on the call sheet as worn out.
 - Starting a shot is optional. Any shot can be started or logged out of order, and logging is never refused because of wear.
 - An animator can start a shot that a part won't last, once they've been warned. It's then flagged as at risk.
-- A shot on set is projected before all the coming ones. It can't be moved, removed or given other puppets, but its animator or a producer can put it back, with no wear.
+- A shot on set is projected before all the coming ones. It can't be moved, removed or given other puppets. If it's put back, it returns to its place in the running order, with no wear.
 - An animator who logs a shot again replaces their own count. Once a producer has settled it, no more counts are taken.
 - A reopened shot loses its counts and returns to the running order. When it's logged again, it counts as filmed after every repair so far.
 - Shot numbers, puppets' names, and the names of one puppet's parts are unique, whatever their case.

@@ -34,33 +34,48 @@ Without `SMTP`, the server starts, but nobody can be invited or reset a password
 `stet test` runs the tests, which need Node 22.15 or later and Chromium, and `stet prove` checks the proofs. After a change to "Starting it" or to the mail settings, also run `slow/starting_it.sh`, which follows those instructions on what `stet build` makes.
 
 ## Reading it
-[NOTES.md](NOTES.md) has the rules. The heart is three small files in src/: `shot_log.stet` counts a shot once, `wear.stet` adds up a part's wear, and `planner.stet` places its repairs. `forecast.stet` feeds them the saved rows, `state.stet` has the rules for every change, and `access.stet` says who may do what. The page is in site/src/.
+[NOTES.md](NOTES.md) has the rules. The heart is three small files in src/: `shot_log.stet` counts a shot once, `wear.stet` adds up a part's wear, and `planner.stet` places its repairs. `forecast.stet` feeds them the saved rows, `forecast_spec.stet` says what its answers have to be, `state.stet` has the rules for every change, and `access.stet` says who may do what. The page is in site/src/.
 
 ## What's proved
-Given a part's wear and the lengths of its coming shots:
-- A used part's repair is called in the last break before it would go over its allowance, and in no other.
-- A shot is flagged just when it's too long for a fresh part. In every other one, the part stays within its allowance if the calls are followed.
+Of each part's forecast, whatever rows are saved:
+- Its wear is the frames of its puppet's finished shots since its latest repair, or if it has had none, all of them and its earlier wear. Each shot counts once, at its settled count or else its highest.
+- It goes through its puppet's shot on set, with no repair before that, and then through just that puppet's coming shots, once each and in running order.
+- Among those, a used part's repair is called in the last break before it would go over its allowance, and in no other.
+- A shot is flagged as too long just when a fresh part couldn't stand it. In every other coming shot, the part stays within its allowance if the calls are followed.
 
-Given a puppet's logged shots and a part's latest repair:
-- A shot counts as one number, which is the settled count or else the highest. Logging that number again changes no wear.
-- The part's wear is the sum of those numbers since that repair, or if it has had none, all of them and its earlier wear.
+Of what the server answers from those rows:
+- The call sheet has each repair in those forecasts, in its own break, and no other. None is before a shot that's on set or finished.
+- The running order has each unfinished shot once, in order, with just the parts that are repaired before it or go over their allowance in it.
+- A shot's sheet has each part's forecast for that shot, and a puppet's screen has the forecast of each of its parts. The list of puppets has each part's wear and next repair.
+- Nobody in the crew is refused any of those, unless they ask for a shot or a puppet that isn't there.
+
+Of what people send it:
+- A shot only starts with no warning if every part in it would last it, as they're worn today.
+- An animator's count is only refused if the shot has gone, has been settled, or has other puppets than they saw. Otherwise it's saved as their only count of that shot, and no other shot changes. Logging the number that already counts leaves that number as it is.
+- A recorded repair leaves its part with the wear of just the shots that were logged after its break.
 
 For every change that the server can make, where an admin counts as any role:
-- Only the workshop changes puppets, parts and repairs. Only a producer plans, orders, settles or reopens a shot. Only an animator starts or logs one.
-- Nobody adds, changes or removes someone else's count, except by reopening the shot.
+- Only the workshop changes puppets, parts and repairs. Only a producer plans, orders, settles or reopens a shot. Only an animator starts or logs one, and never in someone else's name.
+- Only a producer, or the animator who started it, puts a shot back. While it's on set, it can't be removed or given other puppets.
+- Nobody adds, changes or removes someone else's count, except by reopening the shot. No animator gets two counts of one shot, and a settled shot takes no more.
 - While a shot is finished, its plan can't change, it can't be removed, and it keeps its place in the log.
 - A repair is never recorded in a break that comes after a shot that's still to be logged.
 
+The proofs stop at the value that a query or a mutation returns, so they don't cover signing in, sending that value or drawing it. They take Stet's store at its word, and say nothing of a call that panics. The rules about changes don't cover rows that an earlier release saved.
+
+## What's checked as it runs
+The store checks on every change that names are unique, that a puppet is on one set at a time, that no row points at one that has gone, and that only a producer or an admin sets someone else's name. The forecasts rely on two of those, since they'd leave out a puppet's second shot on set, or a part whose puppet had gone.
+
 ## What's only tested
-- Finding the shots and the latest repair to give those sums, putting them in order, and allowing for a shot that's on set. `diary.tests` compares all of that with a plain model.
+- That the other valid requests about shots, parts and repairs are accepted, and the rest refused. `diary.tests` and `long_shoot.tests` compare the server's answer to each, and then its wear, calls and flags, with a plain model in `paper_diary.tests`.
+- That no screen lists a part or a break twice, and the order of those. The call sheet's worn-out parts, how far off each break is, and which shot a repair waits for.
+- Which parts a warning names, which breaks the workshop is offered, and the lists of past repairs and finished shots.
 - That the calls are as few as they can be.
 - That each mutation saves what was asked, also when two people act at once, a reply is lost or the server crashes.
 - That visitors see nothing of the film, and that only producers and admins see email addresses. The crew shares every other row, so no table is private.
 - That the commands under "Starting it" are enough for someone of each role to be invited, sign in and reset their password.
 - That a server with a mail relay prints no password link in its log, even when the relay fails or a mail setting is missing.
 - Everything on the page.
-
-The store checks on every change that names are unique, that a puppet is on one set at a time, and that no row points at one that has gone.
 
 ## Parts of the page
 It uses Stet's look, sortable, data_table, MultiSelect, dialog, menus, toasts, tooltips and icons. The wear charts are drawn by hand, since there's no part for charts. The call sheet doesn't use data_table's groups, since it's a list of cards whose order is the schedule's and mustn't be sorted. Tabs were left out because each screen has an address.
