@@ -7,7 +7,8 @@ import ./counts { Tally }
 import ./filming { OnSet, Readiness }
 import ./forecast { Appearance, PartForecast, PuppetLabel }
 import ./forecast_spec {
-  appearances_of, is_coming, is_forecast_of_cast, is_on_set, is_whole_forecast, position_of,
+  appearances_of, is_coming, is_forecast_of_cast, is_in_running_order, is_on_set, is_whole_forecast,
+  position_of,
 }
 import ./planner { Step }
 import ./rows { Shot, ShotPlan }
@@ -54,10 +55,14 @@ export query running_order(user: User, db: State) -> List<ScheduledShot> {
 
   parts = forecast.of_puppets(db, access.puppets(db, user))
   by_shot = parts_by_shot(parts)
-  var order = List<ScheduledShot>()
-  for (id, saved) in access.shots(db, user, :look) {
-    if saved.stage is :finished(_) { continue }
-    order.push(scheduled(db, id, saved, by_shot.get(id)?.filter(needs_attention) else []))
+  unfinished = access.shots(db, user, :look).filter(((_, saved)) => saved.stage is not :finished(_))
+  order = unfinished.map(((id, saved)) => {
+    scheduled(db, id, saved, by_shot.get(id)?.filter(needs_attention) else [])
+  })
+
+  prove is_in_running_order(unfinished)
+  prove every i, shot in order {
+    shot.id == unfinished[i].0 and db.shots.row(shot.id) == unfinished[i].1
   }
 
   prove is_whole_forecast(db, parts)
