@@ -46,3 +46,21 @@ test "a worn-out part is listed even if no shot needs it" with scenarios, test_t
     expect tab.texts(css(".due")) == ["Next shot"] and tab.count(css(".worn-out")) == 0
   })
 }
+
+test "a worn-out part waits for its puppet's last shot to come off the set"
+    with scenarios, test_tabs {
+  play(() => {
+    crew = hire()
+    fox = crew.add_puppet("Fox")
+    crew.add_part(fox, "Tail", 500, worn: 500)
+    shot = crew.add_shot("010", [fox], 100)
+    crew.ann.send(starting(shot, at_risk: ["Fox: Tail"]))
+    tab = crew.workshop.open_tab("/calls")
+    expect not tab.is_visible("Record a repair of Fox: Tail")
+    expect tab.texts(css(".worn-out .part-name, .worn-out .status")) == ["Fox: Tail", "After 010"]
+
+    _ = crew.ann.send(logging(shot, [fox], 100))
+    tab.reload()
+    expect tab.is_visible("Record a repair of Fox: Tail")
+  })
+}
