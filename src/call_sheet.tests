@@ -1,7 +1,10 @@
 import test_tabs { css }
 import server/scenarios
 import ./crew { hire, logging, starting }
+import ./long_shoot
 import ./main { play }
+import ./paper_diary { Diary, first_day, puppet_of }
+import ./studio { open_studio }
 
 test "the call sheet lists each break's repairs, and one that's recorded leaves it"
     with scenarios, test_tabs {
@@ -62,5 +65,25 @@ test "a worn-out part waits for its puppet's last shot to come off the set"
     _ = crew.ann.send(logging(shot, [fox], 100))
     tab.reload()
     expect tab.is_visible("Record a repair of Fox: Tail")
+  })
+}
+
+test "all through a shoot, the workshop is offered just the repairs that are due and can be made now"
+    with scenarios, test_tabs {
+  set_time_limit(5m)
+  events = first_day + long_shoot.events_of(each(long_shoot.seeds))
+  play(() => {
+    var studio = open_studio(), diary = Diary {}
+    tab = studio.crew.workshop.open_tab("/calls")
+    for event in events {
+      answer = diary.note(event)
+      expect studio.answer_to(event) == answer
+      if answer != :done { continue }
+      tab.reload()
+      for part, _ in diary.parts {
+        is_offered = tab.is_visible("Record a repair of {puppet_of[part]}: {part}")
+        expect (event, part, is_offered) == (event, part, diary.is_for_the_bench(part))
+      }
+    }
   })
 }

@@ -7,11 +7,11 @@ import ./paper_diary {
   Animator, Answer, Cast, Diary, Event, Limits, Person, Plan, ShotNumber, first_day,
 }
 
-const seeds = [1, 2, 3, 4]
+pub const seeds = [1, 2, 3, 4]
 
 test "the server agrees with the diary all through a long shoot" with scenarios {
   set_time_limit(5m)
-  compare_after_each(long_shoot(each(seeds)).map(((_, event)) => event))
+  compare_after_each(events_of(each(seeds)))
 }
 
 test "the long shoots get every answer that each kind of event can have" {
@@ -45,6 +45,8 @@ table Kind    | weight: Int | answer_count: Int {
   repair      | 10          | 3
   take_back   | 3           | 2
 }
+
+pub fn events_of(seed: Int) -> List<Event> { long_shoot(seed).map(((_, event)) => event) }
 
 fn long_shoot(seed: Int) -> List<(Kind, Event)> {
   kinds = Kind.all.flat_map(kind => List.filled(kind.weight, kind))

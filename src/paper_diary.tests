@@ -225,6 +225,13 @@ pub fn Diary.rehearse(self, part: Int) -> List<Rehearsal> {
   rehearsals
 }
 
+// Whether the part's puppet is between shots, and it's to be repaired before the next or is used
+// up.
+pub fn Diary.is_for_the_bench(self, part: Int) -> Bool {
+  if @shot_on_set(puppet_of[part]) is not none { return false }
+  @rehearse(part).first()?.is_repaired_first else (@wear(part) >= @parts[part].allowance)
+}
+
 // Films the shot a frame at a time, with a part that begins with this wear.
 pub fn Diary.gives_out(self, part: Int, worn: Int, shot: Int) -> Bool {
   var left = @parts[part].allowance - worn
