@@ -37,7 +37,7 @@ Wear and repairs:
 - The workshop says which break a repair was made in, so one that's recorded late doesn't clear the shots since. It has to be later than the part's last repair.
 - A repair that's recorded while the puppet is on set counts as made before that shot.
 - Taking back a repair brings back the wear that it cleared. Removing a part removes its repairs.
-- A part with nothing left and no coming shot is listed on the call sheet as worn out.
+- A part with nothing left and no coming shot is listed on the call sheet as worn out. If its puppet is on set, it waits for that shot.
 - Starting a shot is optional. Any shot can be started or logged out of order, and logging is never refused because of wear.
 - An animator can start a shot that a part won't last, once they've been warned. It's then flagged as at risk.
 - A shot on set is projected before all the coming ones. It can't be moved, removed or given other puppets. If it's put back, it returns to its place in the running order, with no wear.

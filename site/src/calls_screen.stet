@@ -2,7 +2,7 @@
 import icons { Icon }
 import ../../src/account
 import ../../src/call_sheet { Break, Call }
-import ../../src/forecast { PuppetLabel }
+import ../../src/forecast { PuppetLabel, ShotLabel }
 import ../../src/repairs { RepairChoices }
 import ./controls { Empty }
 import ./layout { Studio }
@@ -51,15 +51,13 @@ view CallsScreen() at "/calls" in Studio {
           <li>
             <PartName puppet={part.puppet} part={part.name}/>
             <WearMeter name="Now" wear={part.wear} allowance={part.allowance}/>
-            <div class="when">
-              if @me.may_mend {
-                <RepairButton
-                  puppet={part.puppet}
-                  part={part.name}
-                  on.click={await begin_repair(part.id)}
-                />
-              }
-            </div>
+            <RepairTime
+              puppet={part.puppet}
+              part={part.name}
+              waits_for={part.on_set?.shot}
+              may_mend={@me.may_mend}
+              on.repair={await begin_repair(part.id)}
+            />
           </li>
         }
       </ul>
@@ -94,16 +92,13 @@ view CallRow(call: Call, may_mend: Bool, on.repair) {
       }
     </div>
     <WearMeter name="By then" wear={@part.step.wear_at_break} allowance={@part.allowance}/>
-    <div class="when">
-      if call.waits_for is some(shot) {
-        <span class="status">"After {shot.code}"</span>
-      } else {
-        <span class="status success">"Free now"</span>
-        if may_mend {
-          <RepairButton puppet={@part.puppet} part={@part.name} on.click={await on.repair()}/>
-        }
-      }
-    </div>
+    <RepairTime
+      puppet={@part.puppet}
+      part={@part.name}
+      waits_for={call.waits_for}
+      may_mend={may_mend}
+      on.repair={await on.repair()}
+    />
   </li>
 }
 
@@ -111,8 +106,22 @@ view PartName(puppet: PuppetLabel, part: Str) {
   <a class="part-name" href="/puppets/{puppet.id}">"{puppet.name}: " <strong>{part}</strong></a>
 }
 
-view RepairButton(puppet: PuppetLabel, part: Str, ...button) {
-  <button class="small" aria-label="Record a repair of {puppet.name}: {part}" ...>
-    <Icon name={icons.wrench}/>"Record"
-  </button>
+// The shot that a repair has to wait for, or if there's none, the button that records it.
+view RepairTime(puppet: PuppetLabel, part: Str, waits_for: ShotLabel?, may_mend: Bool, on.repair) {
+  <div class="when">
+    if waits_for is some(shot) {
+      <span class="status">"After {shot.code}"</span>
+    } else {
+      <span class="status success">"Free now"</span>
+      if may_mend {
+        <button
+          class="small"
+          aria-label="Record a repair of {puppet.name}: {part}"
+          on.click={await on.repair()}
+        >
+          <Icon name={icons.wrench}/>"Record"
+        </button>
+      }
+    }
+  </div>
 }
