@@ -1,7 +1,7 @@
 import calls { Edit }
 import tasks
 import test_tabs { css }
-import server/scenarios
+import server/scenarios { wait }
 import ./crew { hire, logging, starting }
 import ./main { play }
 import ./rows { ShotPlan }
@@ -76,5 +76,25 @@ test "a shot that takes a part just to its allowance has no warning or flag" wit
     id = crew.add_shot("020", [crew.add_fox_and_shot().0], 500)
     crew.ann.send(starting(id))
     expect crew.ann.send(Server.schedule.running_order())[1].parts.is_empty()
+  })
+}
+
+test "a shot that's given other puppets while its start is on the way doesn't start"
+    with scenarios, test_tabs {
+  play(() => {
+    crew = hire()
+    ((fox, id), owl) = (crew.add_fox_and_shot(), crew.add_puppet("Owl"))
+    tab = crew.ann.open_tab("/shots/{id}")
+    tab.set_network(:late_request(5s))
+    tab.click("Start filming")
+    plan = ShotPlan { code: "010", title: "", cast: [fox], frames: 100 }
+    _ = crew.producer.send(Server.shots.update(id, Edit.of(plan, ShotPlan { ..plan, cast: [owl] })))
+    tab.set_network(:ok)
+    wait(10s)
+    expect tab.is_visible("Coming up · 100 frames planned")
+    expect tab.screen().contains("This shot's puppets have changed.")
+
+    tab.click("Start filming")
+    expect tab.is_visible("On set with ann · 100 frames planned")
   })
 }
