@@ -4,8 +4,10 @@ import test_tabs { css }
 import server/scenarios { wait }
 import ./crew { hire, logging, starting }
 import ./main { play }
+import ./paper_diary { Cast, Plan }
 import ./rows { ShotPlan }
 import ./schedule
+import ./studio { open_studio }
 
 test "of two animators who reach for one puppet at once, one gets it" with scenarios {
   play(() => {
@@ -96,5 +98,24 @@ test "a shot that's given other puppets while its start is on the way doesn't st
 
     tab.click("Start filming")
     expect tab.is_visible("On set with ann · 100 frames planned")
+  })
+}
+
+test "a shot is started or logged just if it has the puppets that the animator saw" with scenarios {
+  play(() => {
+    var studio = open_studio()
+    (seen, saved) = (each(Cast.all), each(Cast.all))
+    expect studio.answer_to(:add_shot(0, Plan { cast: seen, frames: 4 })) == :done
+    sheet = studio.sheet(0) else never
+    expect studio.answer_to(:edit_shot(0, Plan { cast: saved, frames: 5 })) == :done
+
+    ann = studio.crew.ann
+    for reply in [
+      ann.post_call(Server.filming.start(Seen.of(sheet.readiness else never))),
+      ann.post_call(logging(sheet.shot.id, sheet.shot.plan.cast, 5)),
+    ] {
+      expect (reply.status() == 200) == (seen == saved)
+      expect reply.contains("puppets have changed") == (seen != saved)
+    }
   })
 }
