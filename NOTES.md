@@ -39,6 +39,7 @@ Wear and repairs:
 - Taking back a repair brings back the wear that it cleared. Removing a part removes its repairs.
 - A part with nothing left and no coming shot is listed on the call sheet as worn out. If its puppet is on set, it waits for that shot.
 - Starting a shot is optional. Any shot can be started or logged out of order, and logging is never refused because of wear.
+- A shot isn't started or logged if its puppets have changed since the animator saw it. They're told, and can try again.
 - An animator can start a shot that a part won't last, once they've been warned. It's then flagged as at risk.
 - A shot on set is projected before all the coming ones. It can't be moved, removed or given other puppets. If it's put back, it returns to its place in the running order, with no wear.
 - An animator who logs a shot again replaces their own count. Once a producer has settled it, no more counts are taken.

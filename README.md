@@ -50,7 +50,7 @@ Of what the server answers from those rows:
 - Nobody in the crew is refused any of those, unless they ask for a shot or a puppet that isn't there.
 
 Of what people send it:
-- A shot only starts with no warning if every part in it would last it, as they're worn today.
+- A shot only starts with the puppets that its animator saw. It only starts with no warning if every part in it would last it, as they're worn today.
 - An animator's count is only refused if the shot has gone, has been settled, or has other puppets than they saw. Otherwise it's saved as their only count of that shot, and no other shot changes. Logging the number that already counts leaves that number as it is.
 - A recorded repair leaves its part with the wear of just the shots that were logged after its break.
 

@@ -121,7 +121,7 @@ fn work_a_little(crew: Crew, name: Str) {
   disputed = crew.add_shot("{name} 2", [puppet], 10)
   _ = crew.ann.send(logging(disputed, [puppet], 10))
   _ = crew.bo.send(logging(disputed, [puppet], 11))
-  crew.ann.send(starting(crew.add_shot("{name} 3", [puppet], 10)))
+  crew.ann.send(starting(crew.add_shot("{name} 3", [puppet], 10), [puppet]))
   plan = ShotPlan { code: "{name} 4", title: "", cast: [puppet], frames: 490 }
   dropped = shots.PlannedShot { id: crew.producer.send(Server.shots.add(plan)), plan }
   crew.producer.send(Server.shots.remove(Seen.of(dropped)))

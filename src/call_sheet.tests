@@ -28,7 +28,8 @@ test "the call sheet lists each break's repairs, and one that's recorded leaves 
 test "a puppet that's on set isn't offered for repair" with scenarios, test_tabs {
   play(() => {
     crew = hire()
-    crew.ann.send(starting(crew.add_film().shots[3]))
+    film = crew.add_film()
+    crew.ann.send(starting(film.shots[3], [film.fox]))
     tab = crew.workshop.open_tab("/calls")
     expect tab.texts(css(".slate"))[0] == "010" and tab.texts(css(".status"))[0] == "After 040"
     expect tab.texts(css(".due"))[0] == "200 frames away"
@@ -57,7 +58,7 @@ test "a worn-out part waits for its puppet's last shot to come off the set"
     fox = crew.add_puppet("Fox")
     crew.add_part(fox, "Tail", 500, worn: 500)
     shot = crew.add_shot("010", [fox], 100)
-    crew.ann.send(starting(shot, at_risk: ["Fox: Tail"]))
+    crew.ann.send(starting(shot, [fox], at_risk: ["Fox: Tail"]))
     tab = crew.workshop.open_tab("/calls")
     expect not tab.is_visible("Record a repair of Fox: Tail")
     expect tab.texts(css(".worn-out .part-name, .worn-out .status")) == ["Fox: Tail", "After 010"]

@@ -45,8 +45,8 @@ pub fn Crew.add_shot(
   @producer.send(Server.shots.add(ShotPlan { code, title, cast, frames }))
 }
 
-pub fn starting(id: Str, at_risk: List<Text> = []) -> calls.ExportCall<()> {
-  Server.filming.start(Seen.of(Readiness { id, at_risk }))
+pub fn starting(id: Str, cast: List<Text>, at_risk: List<Text> = []) -> calls.ExportCall<()> {
+  Server.filming.start(Seen.of(Readiness { id, cast, at_risk }))
 }
 
 pub fn logging(id: Str, cast: List<Text>, frames: Int) -> calls.ExportCall<Tally> {

@@ -4,18 +4,19 @@ import server/backend { Now, User }
 import ./access
 import ./account
 import ./forecast { PartForecast }
-import ./forecast_spec { wear_of }
+import ./forecast_spec { is_on_set, wear_of }
 import ./rows { Shot, ShotPlan, Start }
 import ./shots
 import ./state { State }
 
 // What an animator has to know before they start. `at_risk` names the parts that wouldn't last the
 // shot if it were filmed now, which may be sooner than the running order has it.
-pub data Readiness { key id: Text, at_risk: List<Text> }
+pub data Readiness { key id: Text, cast: List<Text>, at_risk: List<Text> }
 
 pub data OnSet { key id: Text, animator: Text, since: Moment }
 
 pub fn readiness(db: State, id: Str, shot: Shot) -> Readiness {
+  claim result.cast == shot.plan.cast
   claim result.at_risk.is_empty() == every part_id: Text { lasts(db, part_id, shot.plan) }
 
   parts = forecast.of_cast(db, shot)
@@ -25,7 +26,11 @@ pub fn readiness(db: State, id: Str, shot: Shot) -> Readiness {
   }
 
   prove if weak.size > 0 { not lasts(db, weak[0].id, shot.plan) }
-  Readiness { id, at_risk: weak.map(part => "{part.puppet.name}: {part.name}") }
+  Readiness {
+    id,
+    cast: shot.plan.cast,
+    at_risk: weak.map(part => "{part.puppet.name}: {part.name}"),
+  }
 }
 
 pub fn on_set(db: State, id: Str, shot: Shot) -> OnSet? {
@@ -40,14 +45,22 @@ export mutation start(user: User, edit db: State, now: Now, seen: Seen<Readiness
       and every part_id: Text { lasts(old db, part_id, saved.plan) }
   }
 
+  // The puppets that go on set, and so take the wear, are those that the animator saw.
+  claim if succeeds {
+    is_on_set(db, seen.value.id) and db.shots.row(seen.value.id)?.plan.cast == seen.value.cast
+  }
+
   id = seen.value.id
   shot = access.shot(db, user, id, :animate)
   shots.check_is_coming(shot)
   check_cast_is_free(db, shot)
-  seen.check_unchanged(
-    readiness(db, id, shot),
-    message: "The wear on these puppets has changed. Look again before you start.",
-  )
+  news = if seen.value.cast == shot.plan.cast {
+    "The wear on these puppets has changed."
+  } else {
+    "This shot's puppets have changed."
+  }
+
+  seen.check_unchanged(readiness(db, id, shot), message: "{news} Look again before you start.")
   db.shots.put(id, Shot { ..shot, stage: :on_set(Start { animator_id: user.id, at: now }) })
 }
 

@@ -15,7 +15,7 @@ test "of two animators who reach for one puppet at once, one gets it" with scena
     (fox, first) = crew.add_fox_and_shot()
     tries = [(copy crew.ann, first), (copy crew.bo, crew.add_shot("020", [fox], 100))]
     simulate(only: [], () => {
-      replies = tasks.map_index(2, i => tries[i].0.post_call(starting(tries[i].1)))
+      replies = tasks.map_index(2, i => tries[i].0.post_call(starting(tries[i].1, [fox])))
       expect replies.count(reply => reply.status() == 200) == 1
       expect replies.any(reply => reply.contains("Fox is on set in shot"))
     })
@@ -28,9 +28,10 @@ test "a shot that a part won't last only starts for an animator who has been tol
     (fox, first) = crew.add_fox_and_shot()
     second = crew.add_shot("020", [fox], 100)
     _ = crew.bo.send(logging(first, [fox], 401))
-    expect crew.ann.send(starting(second)) fails e and e.message.contains("Look again")
-    crew.ann.send(starting(second, at_risk: ["Fox: Tail"]))
-    expect crew.ann.send(starting(first)) fails e and e.message == "Shot 010 is already finished."
+    expect crew.ann.send(starting(second, [fox])) fails e and e.message.contains("Look again")
+    crew.ann.send(starting(second, [fox], at_risk: ["Fox: Tail"]))
+    expect crew.ann.send(starting(first, [fox])) fails e
+      and e.message == "Shot 010 is already finished."
   })
 }
 
@@ -38,7 +39,7 @@ test "a shot that's on set can grow, but can't move, go or change its puppets" w
   play(() => {
     crew = hire()
     (fox, id) = crew.add_fox_and_shot()
-    crew.ann.send(starting(id))
+    crew.ann.send(starting(id, [fox]))
     plan = ShotPlan { code: "010", title: "", cast: [fox], frames: 100 }
     expect crew.producer.send(Server.shots.move(id, none)) fails e
       and e.message == "Shot 010 is already on set."
@@ -75,8 +76,9 @@ test "an animator is warned before starting, and only they or a producer can put
 test "a shot that takes a part just to its allowance has no warning or flag" with scenarios {
   play(() => {
     crew = hire()
-    id = crew.add_shot("020", [crew.add_fox_and_shot().0], 500)
-    crew.ann.send(starting(id))
+    (fox, _) = crew.add_fox_and_shot()
+    id = crew.add_shot("020", [fox], 500)
+    crew.ann.send(starting(id, [fox]))
     expect crew.ann.send(Server.schedule.running_order())[1].parts.is_empty()
   })
 }

@@ -83,7 +83,8 @@ test "a puppet's card says where it is, and the shot that each repair has to com
     with scenarios, test_tabs {
   play(() => {
     crew = hire()
-    crew.ann.send(starting(crew.add_film().shots[0]))
+    film = crew.add_film()
+    crew.ann.send(starting(film.shots[0], [film.fox]))
     tab = crew.ann.open_tab("/puppets")
     expect tab.texts(css("article .badge, article .warning"))
       == ["On set in 010", "Repair before 030", "Repair before 020"]

@@ -39,7 +39,7 @@ test "a repair that's recorded during a shot falls before it" with scenarios {
   play(() => {
     crew = hire()
     film = crew.add_film()
-    crew.ann.send(starting(film.shots[0]))
+    crew.ann.send(starting(film.shots[0], [film.fox]))
     expect crew.workshop.send(Server.repairs.choices(film.tail)).shot_on_set == "010"
     crew.workshop.send(Server.repairs.record(film.tail, 0, ""))
     _ = crew.ann.send(logging(film.shots[0], [film.fox], 300))

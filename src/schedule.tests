@@ -43,7 +43,8 @@ test "a shot that was started without its repair is at risk, and gets no call"
     with scenarios, test_tabs {
   play(() => {
     crew = hire()
-    crew.ann.send(starting(crew.add_film().shots[1], at_risk: ["Owl: Wing"]))
+    film = crew.add_film()
+    crew.ann.send(starting(film.shots[1], [film.owl], at_risk: ["Owl: Wing"]))
     tab = crew.workshop.open_tab("/")
     expect tab.texts(css(".on-set .slate")) == ["020"] and breaks(tab)[0] == "Repair before 030"
     expect tab.texts(css(".on-set .flag"))

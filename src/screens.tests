@@ -49,7 +49,7 @@ pub fn busy_studio() -> BusyStudio {
   _ = crew.bo.send(logging(shots[2], [vodnik], 321))
   elbow = copy crew.ann.send(Server.parts.of_puppet(vodnik))[2].part.id
   crew.workshop.send(Server.repairs.record(elbow, 1, "New wire, twisted double"))
-  crew.bo.send(starting(shots[3]))
+  crew.bo.send(starting(shots[3], [liska]))
   wait(2h)
   BusyStudio { crew, vodnik, shots }
 }

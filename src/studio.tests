@@ -55,7 +55,8 @@ fn Studio.send(edit self, event: Event) {
     :move(shot, before) =>
       producer.send(Server.shots.move(@shot_ids[shot], before.map(next => copy @shot_ids[next])))
     :start(shot, animator) => {
-      seen = Seen.of(@sheet(shot)?.readiness else Readiness { id: @shot_ids[shot], at_risk: [] })
+      seen = Seen.of(@sheet(shot)?.readiness
+        else Readiness { id: @shot_ids[shot], cast: [], at_risk: [] })
       @client(:animator(animator)).send(Server.filming.start(seen))
     }
     :put_back(shot, person) => @client(person).send(Server.filming.put_back(Seen.of(@on_set(shot))))
