@@ -1,7 +1,8 @@
 import test_tabs { css }
-import server/scenarios
+import server/scenarios { wait }
 import ./crew { hire }
 import ./main { play }
+import ./repairs
 
 test "a part's name is only unique within its puppet" with scenarios {
   play(() => {
@@ -84,5 +85,23 @@ test "a long chart is drawn in stretches, but names a repair beyond the first"
     expect tab.count(css("a.code")) == 40 and tab.is_visible("Repair before 42")
     tab.click("Later shots for Tail")
     expect tab.count(css("a.code")) == 42 and not tab.is_visible("Later shots for Tail")
+  })
+}
+
+test "earlier wear can still be typed, if the part's first repair is recorded meanwhile"
+    with scenarios, test_tabs {
+  play(() => {
+    crew = hire()
+    film = crew.add_film()
+    tab = crew.workshop.open_tab("/puppets/{film.fox}")
+    tab.click("More for Tail")
+    tab.click("Edit part")
+    tab.type("Allowance", "300")
+    tab.type("Earlier wear", "")
+    crew.workshop.send(Server.repairs.record(film.tail, 0, ""))
+    wait(15s)
+    tab.type("Earlier wear", "90")
+    tab.click("Save")
+    expect tab.is_visible("300 left")
   })
 }

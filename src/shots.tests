@@ -1,6 +1,6 @@
-import test_tabs { css }
-import server/scenarios
-import ./crew { Crew, hire, logging }
+import test_tabs { css, role }
+import server/scenarios { wait }
+import ./crew { Crew, hire, logging, starting }
 import ./main { play }
 import ./parts
 import ./puppets
@@ -93,5 +93,44 @@ test "a finished shot can't be edited, moved or removed, even from an old screen
     ] {
       expect crew.producer.send(call) fails e and e.message == "Shot 010 is already finished."
     }
+  })
+}
+
+test "a puppet that's removed while it's in a new shot's form can be taken out of it"
+    with scenarios, test_tabs {
+  play(() => {
+    crew = hire()
+    fox = crew.add_puppet("Fox")
+    tab = crew.producer.open_tab("/")
+    tab.click("New shot")
+    tab.type("Shot number", "010")
+    tab.type("Planned frames", "100")
+    tab.type("Puppets in the shot", "fo")
+    tab.click(role(:option, "Fox"))
+    crew.workshop.send(Server.puppets.remove(Seen.of(crew.ann.send(Server.puppets.one(fox)))))
+    wait(15s)
+    tab.press_in("Remove: Fox", "enter")
+    tab.press_in("Shot number", "enter")
+    expect tab.texts(css(".slate, .cast")) == ["010", "No puppets"]
+  })
+}
+
+test "a change of puppets can be taken out of an edit, if the shot goes on set meanwhile"
+    with scenarios, test_tabs {
+  play(() => {
+    crew = hire()
+    ((fox, id), _) = (crew.add_fox_and_shot(), crew.add_puppet("Owl"))
+    tab = crew.producer.open_tab("/shots/{id}")
+    tab.click("Edit shot")
+    tab.type("Planned frames", "200")
+    tab.type("Puppets in the shot", "ow")
+    tab.click(role(:option, "Owl"))
+    crew.ann.send(starting(id, [fox]))
+    wait(15s)
+    tab.press_in("Shot number", "enter")
+    expect tab.is_visible("Shot 010 is on set, so its puppets can't change.")
+    tab.press_in("Remove: Owl", "enter")
+    tab.press_in("Shot number", "enter")
+    expect tab.is_visible("On set with ann · 200 frames planned")
   })
 }
