@@ -1,12 +1,15 @@
 // A studio in the middle of a film, to try all the screens on and to take pictures of.
-import test_tabs { css }
+import test_tabs { BrowserTab, css }
 import server/scenarios { TestClient, wait }
 import ./crew { Crew, logging, starting }
+import ./long_shoot
 import ./main { play }
+import ./paper_diary { first_day }
 import ./people { invited }
 import ./puppets { PuppetDetails }
 import ./repairs
 import ./roles { Role }
+import ./studio { open_studio }
 import ./parts
 import ./account
 
@@ -85,3 +88,32 @@ test "every screen fits on a phone" with scenarios, test_tabs {
     }
   })
 }
+
+test "an open form keeps its fields, whatever the rest of the crew does" with scenarios, test_tabs {
+  set_time_limit(5m)
+  events = long_shoot.events_of(each(long_shoot.seeds))
+  play(() => {
+    var studio = open_studio()
+    for event in first_day { expect studio.answer_to(event) == :done }
+    office = studio.crew.producer.open_tab("/shots/{studio.shot_ids[1]}")
+    bench = studio.crew.workshop.open_tab("/puppets/{studio.puppet_ids[0]}")
+    for event in events[..80] {
+      if fields(office).is_empty() and office.is_visible("Edit shot") { office.click("Edit shot") }
+      if fields(bench).is_empty() and bench.is_visible("More for 1") {
+        bench.click("More for 1")
+        bench.click("Edit part")
+      }
+
+      before = [fields(office), fields(bench)]
+      if studio.answer_to(event) != :done { continue }
+      wait(2s)
+
+      // A form closes if there's no longer anything for it to edit.
+      for i, after in [fields(office), fields(bench)] {
+        if not after.is_empty() { expect (event, after) == (event, before[i]) }
+      }
+    }
+  })
+}
+
+fn fields(tab: BrowserTab) -> List<Text> { tab.texts(css(".form-dialog label")) }
