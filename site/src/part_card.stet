@@ -65,6 +65,6 @@ view PartMenu(part: Part) {
     <MenuItem on.click={await remove()}>"Remove part"</MenuItem>
   </MoreMenu>
   if @is_editing {
-    <EditPartDialog part={part} on.close={@is_editing = false}/>
+    <EditPartDialog key={part.id} part={part} on.close={@is_editing = false}/>
   }
 }

@@ -48,6 +48,10 @@ pub view NewPartForm(puppet_id: Text) {
 pub view EditPartDialog(part: Part, on.close) {
   var draft = Draft.of(part.details)
 
+  // This is fixed as the dialog opens, since what was typed in a field is sent even once it's
+  // hidden.
+  var shows_earlier_wear = part.repair_count == 0
+
   <FormDialog title="Edit this part" on.close={on.close()}>
     <form
       edits={edit @draft}
@@ -65,7 +69,7 @@ pub view EditPartDialog(part: Part, on.close) {
         value={edit @draft.allowance}
         required
       />
-      if part.repair_count == 0 {
+      if @shows_earlier_wear {
         <Field
           label="Earlier wear"
           hint="Frames from shots that aren't logged here."

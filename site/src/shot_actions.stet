@@ -70,6 +70,6 @@ pub view ShotMenu(shot: ScheduledShot) {
     </MoreMenu>
   }
   if @is_editing {
-    <EditShotDialog shot={shot} on.close={@is_editing = false}/>
+    <EditShotDialog key={shot.id} shot={shot} on.close={@is_editing = false}/>
   }
 }

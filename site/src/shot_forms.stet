@@ -32,6 +32,9 @@ pub view NewShotDialog(on.close) {
 pub view EditShotDialog(shot: ScheduledShot, on.close) {
   var draft = Draft.of(shot.plan)
 
+  // This is fixed as the dialog opens, so a change of puppets that's refused can still be undone.
+  var shows_cast = shot.on_set is none
+
   <FormDialog title="Edit this shot" on.close={on.close()}>
     <form
       edits={edit @draft}
@@ -42,7 +45,7 @@ pub view EditShotDialog(shot: ScheduledShot, on.close) {
       }
     >
       <ShotFields plan={edit @draft}/>
-      if shot.on_set is none { <CastField cast={edit @draft.cast}/> }
+      if @shows_cast { <CastField cast={edit @draft.cast}/> }
       <FormButtons submit="Save" on.cancel={on.close()}/>
     </form>
   </FormDialog>
@@ -59,9 +62,18 @@ view ShotFields(edit plan: Draft<ShotPlan>) {
 view CastField(edit cast: Draft<List<Text>>) {
   live labels = Server.puppets.labels()
   live all = (@labels else []).map(puppet => Option { value: puppet.id, label: puppet.name })
-  live chosen =
-    (@cast.value() else []).filter_map(id => @all.first_where(option => option.value == id))
   var typed = ""
+
+  // What was entered keeps its chip even if it isn't listed, so that it can be taken out.
+  var entered: List<Option> = []
+  live known = @all + @entered
+  live chosen =
+    (@cast.value() else []).filter_map(id => @known.first_where(option => option.value == id))
+
+  fn choose(options: List<Option>) {
+    @entered = options
+    @cast.set(options.map(option => option.value))
+  }
 
   <div class="field">
     <label for="cast">"Puppets in the shot"</label>
@@ -70,7 +82,12 @@ view CastField(edit cast: Draft<List<Text>>) {
       chosen={@chosen}
       options={@all.filter(option => text_search.contains(option.label, @typed))}
       on.search={@typed = value}
-      on.change={@cast.set(value.map(option => option.value))}
-    />
+      on.change={choose(value)}
+    >
+      view chip(option) {
+        {option.label}
+        if not @all.has(option) { <span class="danger">" (not listed)"</span> }
+      }
+    </MultiSelect>
   </div>
 }
