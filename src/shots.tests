@@ -1,4 +1,4 @@
-import test_tabs { css, role }
+import test_tabs { BrowserTab, css, role }
 import server/scenarios { wait }
 import ./crew { Crew, hire, logging, starting }
 import ./main { play }
@@ -7,6 +7,14 @@ import ./puppets
 
 fn order_for(crew: Crew, puppet_id: Str) -> List<Text> {
   crew.ann.send(Server.parts.of_puppet(puppet_id))[0].forecast.coming.map(it => it.shot.code)
+}
+
+fn begin_new_shot(crew: Crew) -> BrowserTab {
+  tab = crew.producer.open_tab("/")
+  tab.click("New shot")
+  tab.type("Shot number", "010")
+  tab.type("Planned frames", "100")
+  tab
 }
 
 test "a shot moves before another or to the end, and a new one goes last" with scenarios {
@@ -101,10 +109,7 @@ test "a puppet that's removed while it's in a new shot's form can be taken out o
   play(() => {
     crew = hire()
     fox = crew.add_puppet("Fox")
-    tab = crew.producer.open_tab("/")
-    tab.click("New shot")
-    tab.type("Shot number", "010")
-    tab.type("Planned frames", "100")
+    tab = begin_new_shot(crew)
     tab.type("Puppets in the shot", "fo")
     tab.click(role(:option, "Fox"))
     crew.workshop.send(Server.puppets.remove(Seen.of(crew.ann.send(Server.puppets.one(fox)))))
@@ -132,5 +137,17 @@ test "a change of puppets can be taken out of an edit, if the shot goes on set m
     tab.press_in("Remove: Owl", "enter")
     tab.press_in("Shot number", "enter")
     expect tab.is_visible("On set with ann · 200 frames planned")
+  })
+}
+
+test "a puppet whose name is typed is in the shot, though it wasn't picked from the list"
+    with scenarios, test_tabs {
+  play(() => {
+    crew = hire()
+    crew.add_puppet("Fox")
+    tab = begin_new_shot(crew)
+    tab.type("Puppets in the shot", "Fox")
+    tab.click("Add shot")
+    expect tab.texts(css(".cast")) == ["Fox"]
   })
 }
