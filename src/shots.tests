@@ -4,6 +4,7 @@ import ./crew { Crew, hire, logging, starting }
 import ./main { play }
 import ./parts
 import ./puppets
+import ./schedule
 
 fn order_for(crew: Crew, puppet_id: Str) -> List<Text> {
   crew.ann.send(Server.parts.of_puppet(puppet_id))[0].forecast.coming.map(it => it.shot.code)
@@ -149,5 +150,43 @@ test "a puppet whose name is typed is in the shot, though it wasn't picked from 
     tab.type("Puppets in the shot", "Fox")
     tab.click("Add shot")
     expect tab.texts(css(".cast")) == ["Fox"]
+  })
+}
+
+test "however the field is left, a shot is saved with just the puppet that was named, or not at all"
+    with scenarios, test_tabs {
+  set_time_limit(3m)
+  play(() => {
+    crew = hire()
+    for name in ["Arctic fox", "Fox", "Fox, wet", "Liška", "Liska"] { crew.add_puppet(name) }
+    cases: List<(Text, List<Text>)> = [
+      ("Fox", ["Fox"]),
+      ("Fox, wet", ["Fox, wet"]),
+      (" LIŠKA ", ["Liška"]),
+      ("Fix", []),
+    ]
+    (typed, casts) = cases[each(0..cases.size)]
+    tab = begin_new_shot(crew)
+    tab.type("Puppets in the shot", typed)
+    tab.press(each("enter", "tab"))
+    tab.press_in("Shot number", "enter")
+    expect tab.texts(css(".cast")) == casts
+    expect tab.screen().contains("(not listed)") == casts.is_empty()
+  })
+}
+
+test "a name that's typed into an edit joins the shot's puppets, once" with scenarios, test_tabs {
+  play(() => {
+    crew = hire()
+    ((fox, id), owl) = (crew.add_fox_and_shot(), crew.add_puppet("Owl"))
+    tab = crew.producer.open_tab("/shots/{id}")
+    tab.click("Edit shot")
+    for name in ["owl", "fox", " "] {
+      tab.type("Puppets in the shot", name)
+      tab.press("tab")
+    }
+
+    tab.press_in("Shot number", "enter")
+    expect crew.ann.send(Server.schedule.sheet(id)).shot.plan.cast == [fox, owl]
   })
 }
