@@ -44,5 +44,6 @@ Wear and repairs:
 - A shot on set is projected before all the coming ones. It can't be moved, removed or given other puppets. If it's put back, it returns to its place in the running order, with no wear.
 - An animator who logs a shot again replaces their own count. Once a producer has settled it, no more counts are taken.
 - A reopened shot loses its counts and returns to the running order. When it's logged again, it counts as filmed after every repair so far.
+- A puppet's name that's typed for a shot counts as picked. If no puppet has that name, it's marked, and the shot isn't saved until it's taken out.
 - Shot numbers, puppets' names, and the names of one puppet's parts are unique, whatever their case.
 - A producer can invite or disable animators and workshop people. Only an admin invites producers and admins, or changes the role of someone who has joined.

@@ -79,6 +79,6 @@ fn check_plan(db: State, id: Str, plan: ShotPlan) {
   }
 
   if not plan.cast.all(puppet_id => db.puppets.has(puppet_id)) {
-    fail calls.invalid("One of those puppets has been removed.")
+    fail calls.invalid("One of those puppets isn't listed, or has been removed.")
   }
 }

@@ -64,6 +64,11 @@ view CastField(edit cast: Draft<List<Text>>) {
   live all = (@labels else []).map(puppet => Option { value: puppet.id, label: puppet.name })
   var typed = ""
 
+  // Enter picks the first of these.
+  live offered = @all
+    .filter(option => text_search.contains(option.label, @typed.trim()))
+    .sorted_by(option => not is_called(option, @typed))
+
   // What was entered keeps its chip even if it isn't listed, so that it can be taken out.
   var entered: List<Option> = []
   live known = @all + @entered
@@ -75,14 +80,28 @@ view CastField(edit cast: Draft<List<Text>>) {
     @cast.set(options.map(option => option.value))
   }
 
+  // The field drops what wasn't picked from its list, and the shot would then wear nothing. A name
+  // that isn't a puppet's is kept too, so the server refuses the shot until it's put right.
+  fn keep_typed() {
+    if @typed.is_blank() { return }
+    entry = @all.first_where(option => is_called(option, @typed))
+      else Option { value: @typed, label: @typed }
+    ids = @cast.value() else []
+    if ids.has(entry.value) { return }
+    @cast.set(ids + [entry.value])
+    @entered.push(entry)
+  }
+
   <div class="field">
     <label for="cast">"Puppets in the shot"</label>
     <MultiSelect
       id="cast"
       chosen={@chosen}
-      options={@all.filter(option => text_search.contains(option.label, @typed))}
+      options={@offered}
       on.search={@typed = value}
       on.change={choose(value)}
+      on.blur={keep_typed()}
+      on.keydown.enter={if @offered.is_empty() { keep_typed() }}
     >
       view chip(option) {
         {option.label}
@@ -90,4 +109,8 @@ view CastField(edit cast: Draft<List<Text>>) {
       }
     </MultiSelect>
   </div>
+}
+
+fn is_called(puppet: Option, name: Str) -> Bool {
+  text_search.equals_no_case(puppet.label.trim(), name.trim())
 }
