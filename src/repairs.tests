@@ -5,6 +5,7 @@ import ./crew { hire, logging, starting }
 import ./main { play }
 import ./people
 import ./parts
+import ./counts
 
 test "a repair that's recorded late leaves the wear of the shots since" with scenarios {
   play(() => {
@@ -64,6 +65,19 @@ test "a part that has never been worn can't be repaired" with scenarios {
     crew = hire()
     tail = crew.add_part(crew.add_puppet("Fox"), "Tail", 500)
     expect crew.workshop.send(Server.repairs.record(tail, 0, "")) fails e and e.kind is :invalid
+  })
+}
+
+test "the workshop isn't told that a repair is recorded, when a reopened shot took the wear away"
+    with scenarios {
+  play(() => {
+    crew = hire()
+    fox = crew.add_puppet("Fox")
+    tail = crew.add_part(fox, "Tail", 500)
+    tally = crew.ann.send(logging(crew.add_shot("010", [fox], 100), [fox], 100))
+    crew.producer.send(Server.counts.reopen(Seen.of(tally)))
+    expect crew.workshop.send(Server.repairs.choices(tail)) fails e
+      and e.message.starts_with("Tail has no wear to repair.")
   })
 }
 
