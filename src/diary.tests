@@ -107,7 +107,9 @@ fn compare_offered_breaks(studio: Studio, diary: Diary, part: Int) {
 
   asking = Server.repairs.choices(studio.part_ids[part])
   if expected.is_empty() {
-    expect studio.crew.workshop.send(asking) fails e and e.kind is :invalid
+    expect studio.crew.workshop.send(asking) fails e
+      and e.kind is :invalid
+      and e.message.contains("already been recorded") == (diary.repairs_of(part).size > 0)
   } else {
     expect studio.crew.workshop.send(asking).breaks == expected.sorted_by(it => -it.number)
   }
