@@ -31,7 +31,13 @@ pub RecordedRepair is fields.Fields
 export query choices(user: User, db: State, part_id: Text) -> RepairChoices {
   part = access.part(db, user, part_id, :mend)
   breaks = breaks_since_repair(db, part_id, part)
-  if breaks.is_empty() { fail already_recorded(part) }
+  if breaks.is_empty() {
+    if forecast.last_repair(db, part_id) is not none { fail already_recorded(part) }
+    fail calls.invalid(
+      "{part.name} has no wear to repair. If the puppet has been filmed, the shot has to be logged first."
+    )
+  }
+
   RepairChoices {
     part_id,
     title: "{access.puppet(db, user, part.puppet_id, :mend).name}: {part.name}",
