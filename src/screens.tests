@@ -1,7 +1,7 @@
 // A studio in the middle of a film, to try all the screens on and to take pictures of.
 import test_tabs { BrowserTab, css }
 import server/scenarios { TestClient, wait }
-import ./crew { Crew, logging, starting }
+import ./crew { Crew, hire, logging, starting }
 import ./long_shoot
 import ./main { play }
 import ./paper_diary { first_day }
@@ -86,6 +86,17 @@ test "every screen fits on a phone" with scenarios, test_tabs {
       tab.visit(address)
       expect tab.is_visible("Sign out") and not tab.overflows_horizontally(css("html"))
     }
+  })
+}
+
+test "a long shot number leaves room on a phone for the shot's title" with scenarios, test_tabs {
+  play(() => {
+    crew = hire()
+    crew.ann.send(starting(crew.add_shot("SQ010_SH0020_V02", [], 100, title: "Millpond"), []))
+    tab = crew.ann.open_tab("/")
+    tab.resize(360, 740)
+    title = tab.bounding_box(css(".shot-name strong"))
+    expect title.width > title.height
   })
 }
 
