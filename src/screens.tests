@@ -68,21 +68,18 @@ fn build(crew: Crew, name: Str, note: Str, joints: [(Str, Int, Int)]) -> Text {
   id
 }
 
+fn addresses(puppet_id: Str, shot_ids: [Text]) -> List<Text> {
+  lists: List<Text> = ["/", "/calls", "/puppets", "/log", "/people"]
+  lists + ["/puppets/{puppet_id}"] + shot_ids.map(id => "/shots/{id}")
+}
+
 test "every screen fits on a phone" with scenarios, test_tabs {
   set_time_limit(3m)
   play(() => {
     studio = busy_studio()
     tab = account.signed_in("admin").open_tab("/")
     tab.resize(360, 740)
-    addresses: List<Text> = [
-      "/",
-      "/calls",
-      "/puppets",
-      "/log",
-      "/people",
-      "/puppets/{studio.vodnik}",
-    ]
-    for address in addresses + studio.shots[2..5].map(id => "/shots/{id}") {
+    for address in addresses(studio.vodnik, studio.shots[2..5]) {
       tab.visit(address)
       expect tab.is_visible("Sign out") and not tab.overflows_horizontally(css("html"))
     }
@@ -97,6 +94,36 @@ test "a long shot number leaves room on a phone for the shot's title" with scena
     tab.resize(360, 740)
     title = tab.bounding_box(css(".shot-name strong"))
     expect title.width > title.height
+  })
+}
+
+test "the longest text that's accepted can be read on every screen" with scenarios, test_tabs {
+  set_time_limit(3m)
+  play(() => {
+    (name, note) = ("M".repeat(60), "M".repeat(200))
+    crew = Crew { ..hire(), ann: person("long", "M".repeat(100), :admin) }
+    puppet = crew.workshop.send(Server.puppets.add(PuppetDetails { name, note }, none))
+    part = crew.add_part(puppet, name, 999_999, worn: 1_000_000)
+    shots = ["M", "N", "W"].map(
+      letter => crew.add_shot(letter.repeat(16), [puppet], 1_000_000, title: note)
+    )
+    crew.ann.send(Server.repairs.record(part, 0, note))
+    _ = crew.ann.send(logging(shots[0], [puppet], 1_000_000))
+    _ = crew.bo.send(logging(shots[0], [puppet], 999_999))
+    crew.ann.send(starting(shots[1], [puppet], at_risk: ["{name}: {name}"]))
+
+    tab = crew.ann.open_tab("/")
+    tab.resize(each(360, 1_280), 740)
+    for address in addresses(puppet, shots) {
+      tab.visit(address)
+      expect tab.is_visible("Sign out")
+      expect not tab.overflows_horizontally(css("html, .card, .shot-row, .wear-chart li"))
+
+      // Nor is it made to fit by being squeezed to a few letters a line.
+      for box in tab.bounding_boxes(css("h1, article h2:has(a), .cast, .part-name")) {
+        expect box.width >= 100.0
+      }
+    }
   })
 }
 
