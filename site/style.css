@@ -11,14 +11,17 @@
 h1 { font-size: 2rem }
 h2 { font-size: 1.3rem }
 h3 { font-size: 1.15rem }
-h1, h2, h3 { font-family: var(--font-heading); overflow-wrap: anywhere }
+h1, h2, h3 { font-family: var(--font-heading) }
 .alert, form.card { max-width: none }
 .list > li { align-items: center }
 
+/* A name or a note may be one long word, such as a link. */
+h1, h2, h3, main :is(p, li, small) { overflow-wrap: anywhere }
+
 /* The frame */
 .brand, .wordmark { font-family: var(--font-heading); font-size: 1.2rem; font-weight: 700 }
-.whoami { flex-wrap: nowrap }
-.whoami a { flex: 1; min-width: 0; color: inherit; line-height: 1.25; text-decoration: none }
+.whoami { flex-wrap: nowrap; min-width: 0 }
+.whoami a { flex: 1; min-width: 0; color: inherit; line-height: 1.25; text-decoration: none; overflow: hidden; text-overflow: ellipsis }
 .whoami small { display: block; color: var(--muted-foreground); text-transform: capitalize }
 
 /* A shot's code, on a little clapperboard */

@@ -1,5 +1,6 @@
 article { --gap: .75rem; padding-bottom: .25rem; break-inside: avoid }
 a.slate { text-decoration: none }
+.slate + span { overflow-wrap: anywhere }
 ul { margin: 0; padding: 0; list-style: none }
 
 li {

@@ -3,9 +3,9 @@
 
 article { position: relative; align-content: start }
 article:hover { border-color: var(--ring) }
-.heading { display: flex; gap: .75rem; align-items: center }
+.heading { display: flex; flex-wrap: wrap; gap: .25rem .75rem; align-items: center }
 .heading + small { margin-top: -.5rem }
-h2 { flex: 1; margin: 0; min-width: 0 }
+h2 { flex: auto; margin: 0; min-width: 0 }
 
 /* The name's link covers the whole card. */
 h2 a { color: inherit; text-decoration: none }

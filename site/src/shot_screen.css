@@ -1,4 +1,4 @@
-header > .slate { flex: none; margin: 0 .35rem 0 0; zoom: 1.5 }
+header > .slate { flex: 0 1 auto; overflow-wrap: anywhere; margin: 0 .35rem 0 0; zoom: 1.5 }
 header > hgroup { flex: 1 1 12rem }
 h2 a { color: inherit; text-decoration: none }
 h2 a:hover { text-decoration: underline }

@@ -13,7 +13,7 @@ ol::after { content: ""; position: absolute; inset: calc(var(--height) * .2) 0 a
 .over .carried { background: color-mix(in oklab, var(--destructive) 40%, var(--card)) }
 .code { color: inherit; font-weight: 600; text-decoration: none }
 ol .more { flex: none; align-content: center }
-.total { color: var(--muted-foreground) }
+.total { color: var(--muted-foreground); white-space: nowrap }
 
 /* A repair sits in the gap between two shots, so each shot lines up from part to part. */
 ol .repair {
