@@ -52,6 +52,7 @@ Of what the server answers from those rows:
 Of what people send it:
 - A shot only starts with the puppets that its animator saw. It only starts with no warning if every part in it would last it, as they're worn today.
 - An animator's count is only refused if the shot has gone, has been settled, or has other puppets than they saw. Otherwise it's saved as their only count of that shot, and no other shot changes. Logging the number that already counts leaves that number as it is.
+- A settled shot counts at the number that the producer gave. Editing or moving a shot never changes which shots are on set or finished, or their counts.
 - A recorded repair leaves its part with the wear of just the shots that were logged after its break.
 
 For every change that the server can make, where an admin counts as any role:

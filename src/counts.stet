@@ -82,6 +82,11 @@ export mutation log(
 }
 
 export mutation settle(user: User, edit db: State, seen: Seen<Tally>, frames: Frames) {
+  claim if succeeds {
+    db.shots.differs_only_at(old db.shots, seen.value.id)
+      and db.shots.row(seen.value.id)?.log()?.frames() == frames
+  }
+
   shot = access.shot(db, user, seen.value.id, :produce)
   settled = ShotLog { ..log_as_seen(db, shot, seen), settled: frames }
   db.shots.put(seen.value.id, Shot { ..shot, stage: :finished(settled) })

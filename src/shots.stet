@@ -18,6 +18,8 @@ export mutation add(user: User, edit db: State, edit tx: Tx, plan: ShotPlan) -> 
 }
 
 export mutation update(user: User, edit db: State, id: Text, change: Edit<ShotPlan>) -> ShotPlan {
+  claim if succeeds { keeps_stages(old db, db) }
+
   shot = access.shot(db, user, id, :produce)
   if shot.stage is :finished(_) {
     fail calls.invalid("Shot {shot.plan.code} is finished. Reopen it if you need to change it.")
@@ -36,6 +38,8 @@ export mutation update(user: User, edit db: State, id: Text, change: Edit<ShotPl
 // Puts a coming shot just before another, or last. Going by a neighbor, and not by a whole new
 // order, keeps what someone else has added or moved meanwhile.
 export mutation move(user: User, edit db: State, id: Text, before: Text?) {
+  claim if succeeds { keeps_stages(old db, db) }
+
   check_is_coming(access.shot(db, user, id, :produce))
   var order = access.shots(db, user, :produce).map(row => row.0).filter(other => other != id)
   if before is some(next_id) {
@@ -58,6 +62,12 @@ export mutation remove(user: User, edit db: State, seen: Seen<PlannedShot>) {
   check_is_coming(shot)
   seen.check_unchanged(PlannedShot { id, plan: shot.plan })
   db.shots.remove(id)
+}
+
+// The rules let a producer reopen a shot or put it back, so they'd let a slip do that too, and lose
+// its wear.
+spec fn keeps_stages(before: State, after: State) -> Bool {
+  every id: Text { after.shots.row(id)?.stage == before.shots.row(id)?.stage }
 }
 
 pub fn check_is_coming(shot: Shot) {
