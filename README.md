@@ -44,9 +44,9 @@ Of each part's forecast, whatever rows are saved:
 - A shot is flagged as too long just when a fresh part couldn't stand it. In every other coming shot, the part stays within its allowance if the calls are followed.
 
 Of what the server answers from those rows:
-- The call sheet has each repair in those forecasts, in its own break, and no other. None is before a shot that's on set or finished.
+- The call sheet has each repair in those forecasts, in its own break, and no other. None is before a shot that's on set or finished, or is free to be made while its puppet is on set.
 - The running order has each unfinished shot once, in order, with just the parts that are repaired before it or go over their allowance in it.
-- A shot's sheet has each part's forecast for that shot, and a puppet's screen has the forecast of each of its parts. The list of puppets has each part's wear and next repair.
+- A shot's sheet has each part's forecast for that shot, and a puppet's screen has the forecast of each of its parts. The list of puppets has each part's name, wear and next repair.
 - Nobody in the crew is refused any of those, unless they ask for a shot or a puppet that isn't there.
 
 Of what people send it:

@@ -2,7 +2,7 @@
 import server/backend { User }
 import ./access
 import ./forecast { Appearance, PartForecast, ShotLabel }
-import ./forecast_spec { is_coming, is_whole_forecast }
+import ./forecast_spec { is_coming, is_shot_on_set, is_whole_forecast }
 import ./rows { Shot }
 import ./schedule { PartInShot }
 import ./state { State }
@@ -27,6 +27,15 @@ export query current(user: User, db: State) -> CallSheet {
   claim if succeeds {
     every it in result.breaks {
       is_coming(db, it.before.id) and db.shots.row(it.before.id)?.plan.code == it.before.code
+    }
+  }
+
+  // Nor is it told to make one of those repairs now, while the puppet is on set.
+  claim if succeeds {
+    every it in result.breaks {
+      every call in it.calls {
+        if call.waits_for is none { is_shot_on_set(db, call.part.puppet.id, none) }
+      }
     }
   }
 
@@ -75,7 +84,7 @@ fn breaks_with(by_shot: Map<Text, List<Call>>, shots: [(Text, Shot)]) -> List<Br
 
 fn calls_by_shot(parts: [PartForecast]) -> Map<Text, List<Call>> {
   claim every id, calls in result {
-    every call in calls { is_due(parts, id, call.part) }
+    every call in calls { is_due(parts, id, call) }
   }
 
   claim every part in parts {
@@ -101,7 +110,7 @@ fn calls_by_shot(parts: [PartForecast]) -> Map<Text, List<Call>> {
 // Whether the sheet calls each repair in this forecast in its own break, and calls no other.
 spec fn is_sheet_for(parts: [PartForecast], sheet: CallSheet) -> Bool {
   has_no_others = every listed in sheet.breaks {
-    every call in listed.calls { is_due(parts, listed.before.id, call.part) }
+    every call in listed.calls { is_due(parts, listed.before.id, call) }
   }
 
   has_all = every part in parts {
@@ -117,10 +126,13 @@ spec fn is_sheet_for(parts: [PartForecast], sheet: CallSheet) -> Bool {
   has_no_others and has_all
 }
 
-spec fn is_due(parts: [PartForecast], shot_id: Text, called: PartInShot) -> Bool {
+spec fn is_due(parts: [PartForecast], shot_id: Text, call: Call) -> Bool {
   any part in parts {
     any it in part.coming {
-      it.shot.id == shot_id and it.step.is_repaired_first and called == PartInShot(part, it.step)
+      it.shot.id == shot_id
+        and it.step.is_repaired_first
+        and call.part == PartInShot(part, it.step)
+        and (part.on_set is none or call.waits_for is not none)
     }
   }
 }

@@ -142,7 +142,8 @@ spec fn sums_up_parts(db: State, puppet_id: Text, summaries: [PartSummary]) -> B
     any part: PartForecast {
       is_right(db, part)
         and part.puppet.id == puppet_id
-        and (it.id, it.allowance, it.wear) == (part.id, part.allowance, part.wear)
+        and (it.id, it.name, it.allowance, it.wear)
+          == (part.id, part.name, part.allowance, part.wear)
         and it.next_repair == part.coming.first_where(shot => shot.step.is_repaired_first)?.shot
     }
   }
