@@ -1,7 +1,10 @@
 # Notes
 
 ## Open questions
-None.
+- **Should a shot that's reopened only to correct it keep its place in the log? Please settle this before a release.** Reopening is the only way to correct a finished shot's title or puppets, and once it's logged again it counts as filmed last. Say that 010 took 300 frames, the tail was repaired, 020 took 400, and then 010 was corrected. The tail shows 700 frames, where it has 400. If that repair is only recorded now, as "After shot 010", it shows 0, and its next call comes too late. Keeping the place would be wrong for a shot that was logged by mistake and is still to be filmed, so the alternative is a separate "Correct shot" that keeps the counts and the place.
+- **Should an abandoned take add wear?** Today a shot that's put back adds none, and logging it finishes it. So frames that were filmed and thrown away are missing until the shot is logged, and a call in between may come too late. The alternative is to ask for those frames as it's put back.
+- **Should a part that's listed mid-film begin fresh?** Today it takes the wear of all its puppet's logged shots, so a newly fitted hand can be worn out at once, until a repair is recorded for it. The alternative is to ask which shot it was fitted after.
+- **Should disabling someone end the invitations that they sent?** Today those work for their week, so an admin who invited a second address of their own can come back as an admin, unless that's withdrawn in People.
 
 ## Rules that always hold
 Who may do what:

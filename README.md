@@ -34,7 +34,7 @@ Without `SMTP`, the server starts, but nobody can be invited or reset a password
 `stet test` runs the tests, which need Node 22.15 or later and Chromium, and `stet prove` checks the proofs. After a change to "Starting it" or to the mail settings, also run `slow/starting_it.sh`, which follows those instructions on what `stet build` makes.
 
 ## Reading it
-[NOTES.md](NOTES.md) has the rules. The heart is three small files in src/: `shot_log.stet` counts a shot once, `wear.stet` adds up a part's wear, and `planner.stet` places its repairs. `forecast.stet` feeds them the saved rows, `forecast_spec.stet` says what its answers have to be, `state.stet` has the rules for every change, and `access.stet` says who may do what. The page is in site/src/.
+[NOTES.md](NOTES.md) has the rules and the open questions. The heart is three small files in src/: `shot_log.stet` counts a shot once, `wear.stet` adds up a part's wear, and `planner.stet` places its repairs. `forecast.stet` feeds them the saved rows, `forecast_spec.stet` says what its answers have to be, `state.stet` has the rules for every change, and `access.stet` says who may do what. The page is in site/src/.
 
 ## What's proved
 Of each part's forecast, whatever rows are saved:
@@ -69,8 +69,8 @@ The store checks on every change that names are unique, that a puppet is on one 
 
 ## What's only tested
 - That the other valid requests about shots, parts and repairs are accepted, and the rest refused. `diary.tests` and `long_shoot.tests` compare the server's answer to each, and then its wear, calls and flags, with a plain model in `paper_diary.tests`.
-- That no screen lists a part or a break twice, and the order of those. The call sheet's worn-out parts, how far off each break is, and which shot a repair waits for.
-- Which parts a warning names, which breaks the workshop is offered, and the lists of past repairs and finished shots.
+- That no screen lists a part or a break twice, and the order of those. The call sheet's worn-out parts, and that they wait for a shot on set. How far off each break is, and which shot a repair waits for.
+- The puppet's name beside a part or a shot, which parts a warning names, which breaks the workshop is offered, and the lists of past repairs and finished shots.
 - That the calls are as few as they can be.
 - That each mutation saves what was asked, also when two people act at once, a reply is lost or the server crashes.
 - That visitors see nothing of the film, and that only producers and admins see email addresses. The crew shares every other row, so no table is private.
