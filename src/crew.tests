@@ -1,5 +1,5 @@
 // A studio's people, and short ways for a scene to have them do their jobs.
-import calls { Seen }
+import calls { Edit, Seen }
 import server/scenarios { TestClient }
 import ./counts { Filmed, Tally }
 import ./filming { Readiness }
@@ -7,6 +7,7 @@ import ./parts { PartDetails }
 import ./people { invited }
 import ./puppets { PuppetDetails }
 import ./rows { ShotPlan }
+import ./schedule
 import ./shots
 
 // Ann and Bo are the animators.
@@ -51,6 +52,16 @@ pub fn starting(id: Str, cast: List<Text>, at_risk: List<Text> = []) -> calls.Ex
 
 pub fn logging(id: Str, cast: List<Text>, frames: Int) -> calls.ExportCall<Tally> {
   Server.counts.log(Seen.of(Filmed { id, cast }), frames)
+}
+
+// Corrects a finished shot in the only way that there is: by reopening it and logging it again.
+pub fn Crew.correct(self, id: Str, code: Str, cast: List<Text>, title: Str = "") {
+  sheet = @producer.send(Server.schedule.sheet(id))
+  tally = sheet.tally else fail calls.invalid("It isn't finished.")
+  plan = sheet.shot.plan
+  @producer.send(Server.counts.reopen(Seen.of(tally)))
+  _ = @producer.send(Server.shots.update(id, Edit.of(plan, ShotPlan { ..plan, code, title, cast })))
+  _ = @ann.send(logging(id, cast, tally.frames))
 }
 
 // Adds a fox whose tail stands 500 frames, and its shot 010 of 100 frames. Returns both ids.
