@@ -3,7 +3,7 @@ import server/scenarios
 import ./call_sheet
 import ./finished
 import ./main { play }
-import ./paper_diary { Diary, Event, Rehearsal, ShotNumber, first_day, puppet_of }
+import ./paper_diary { Cast, Diary, Event, Rehearsal, ShotNumber, first_day, puppet_of }
 import ./parts
 import ./planner { Step }
 import ./repairs { PastBreak }
@@ -38,6 +38,22 @@ test "repairs outlast the shots that they followed, which are then filmed again"
     :log(0, :bo, 3),
     :take_back(1, 1),
     :take_back(1, 0),
+  ])
+}
+
+test "any shot is given any puppets, among repairs and while both puppets are on set"
+    with scenarios {
+  set_time_limit(2m)
+  compare_after_each([
+    :log(0, :ann, 4),
+    :log(1, :bo, 7),
+    :log(2, :ann, 2),
+    :repair(0, 0),
+    :repair(2, 1),
+    :start(3, :bo),
+    :correct(each(0, 1, 2), each(Cast.all)),
+    :repair(1, 1),
+    :take_back(2, 0),
   ])
 }
 
@@ -80,10 +96,8 @@ fn compare_parts(studio: Studio, diary: Diary, puppet: Int) {
 fn compare_repairs(studio: Studio, diary: Diary, puppet: Int) {
   var expected = List<(Text, Text?)>()
   for part in diary.parts_of(puppet) {
-    var last_shot: Text? = none
-    for entry in diary.entries {
-      if entry is :filmed(shot) and diary.is_in(puppet, shot) { last_shot = "{shot}" }
-      if entry == :repaired(part) { expected.push(("{part}", last_shot)) }
+    for at in diary.repairs_of(part) {
+      expected.push(("{part}", diary.listed_after(puppet, at).map(shot => "{shot}")))
     }
   }
 

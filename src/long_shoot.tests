@@ -38,6 +38,7 @@ table Kind    | weight: Int | answer_count: Int {
   put_back    | 4           | 4
   log         | 5           | 3
   settle      | 2           | 3
+  correct     | 5           | 3
   reopen      | 7           | 3
   add_part    | 4           | 2
   edit_part   | 2           | 2
@@ -75,6 +76,7 @@ fn draw(edit rng: Rng, kind: Kind) -> Event {
     :put_back => :put_back(shot, people[rng.below(4)])
     :log => :log(shot, animator, frames)
     :settle => :settle(shot, frames)
+    :correct => :correct(shot, plan.cast)
     :reopen => :reopen(shot)
     :add_part => :add_part(part, limits)
     :edit_part => :edit_part(part, limits)

@@ -34,6 +34,7 @@ pub type Event =
   | put_back(ShotNumber, Person)
   | log(ShotNumber, Animator, FewFrames)
   | settle(ShotNumber, FewFrames)
+  | correct(ShotNumber, Cast)
   | reopen(ShotNumber)
   | add_part(PartNumber, Limits)
   | edit_part(PartNumber, Limits)
@@ -54,7 +55,8 @@ pub const first_day: List<Event> = [
   :add_shot(4, Plan { cast: :first, frames: 5 }),
 ]
 
-pub type Entry = filmed(Int) | repaired(Int)
+// A shot that's reopened is struck out.
+pub type Entry = filmed(Int) | struck_out | repaired(Int)
 
 pub data Diary {
   // What has happened, in the order that it did.
@@ -94,8 +96,9 @@ pub fn Diary.note(edit self, event: Event) -> Answer {
       if not @is_filmed(shot) { @entries.push(:filmed(shot)) }
     }
     :settle(shot, frames) if @is_filmed(shot) => @settled[shot] = frames
-    :reopen(shot) if @is_filmed(shot) => {
-      @entries.retain(entry => entry != :filmed(shot))
+    :correct(shot, cast) if @is_filmed(shot) => @plans[shot].cast = cast
+    :reopen(shot) if @entries.find(:filmed(shot)) is some(at) => {
+      @entries[at] = :struck_out
       @counted.retain((key, _) => key.0 != shot)
       @settled.retain((other, _) => other != shot)
     }
@@ -126,6 +129,7 @@ fn Diary.is_about_nothing(self, event: Event) -> Bool {
       | :put_back(shot, _)
       | :log(shot, _, _)
       | :settle(shot, _)
+      | :correct(shot, _)
       | :reopen(shot) => not @plans.has(shot)
   }
 }
@@ -170,6 +174,18 @@ pub fn Diary.break_after(self, part: Int, after: ShotNumber?) -> Int? {
 // Returns where the part's repairs are written.
 pub fn Diary.repairs_of(self, part: Int) -> List<Int> {
   List.filled_by(@entries.size, at => Int(at)).filter(at => @entries[at] == :repaired(part))
+}
+
+// The shot that the repair written here is listed after. That's the one that it was recorded after,
+// whoever is in it now. If that has been struck out, it's the puppet's shot before.
+pub fn Diary.listed_after(self, puppet: Int, at: Int) -> Int? {
+  var is_own_break = true
+  for entry in reverse @entries[..at] {
+    if entry is :filmed(shot) and (is_own_break or @is_in(puppet, shot)) { return shot }
+    if entry is :struck_out { is_own_break = false }
+  }
+
+  none
 }
 
 pub fn Diary.parts_of(self, puppet: Int) -> List<Int> {

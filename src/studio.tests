@@ -4,7 +4,7 @@ import server/scenarios { TestClient }
 import ./counts { Tally }
 import ./crew { Crew, hire, logging }
 import ./filming { OnSet, Readiness }
-import ./paper_diary { Answer, Event, Limits, Person, Plan, puppet_of }
+import ./paper_diary { Answer, Cast, Event, Limits, Person, Plan, puppet_of }
 import ./parts { Part, PartDetails }
 import ./repairs { RecordedRepair }
 import ./rows { ShotPlan }
@@ -66,6 +66,7 @@ fn Studio.send(edit self, event: Event) {
       if is_first { @logged.push(shot) }
     }
     :settle(shot, frames) => producer.send(Server.counts.settle(Seen.of(@tally(shot)), frames))
+    :correct(shot, cast) => @crew.correct(@shot_ids[shot], "{shot}", @ids_of(cast))
     :reopen(shot) => producer.send(Server.counts.reopen(Seen.of(@tally(shot))))
     :add_part(part, limits) => @part_ids[part] =
       workshop.send(Server.parts.add(@puppet_ids[puppet_of[part]], details(part, limits)))
@@ -97,8 +98,11 @@ fn Studio.client(self, person: Person) -> TestClient {
 }
 
 pub fn Studio.written(self, shot: Int, plan: Plan) -> ShotPlan {
-  cast = plan.cast.puppets().map(puppet => copy @puppet_ids[puppet])
-  ShotPlan { code: "{shot}", title: "", cast, frames: plan.frames }
+  ShotPlan { code: "{shot}", title: "", cast: @ids_of(plan.cast), frames: plan.frames }
+}
+
+fn Studio.ids_of(self, cast: Cast) -> List<Text> {
+  cast.puppets().map(puppet => copy @puppet_ids[puppet])
 }
 
 pub fn details(part: Int, limits: Limits) -> PartDetails {
