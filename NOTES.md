@@ -1,7 +1,6 @@
 # Notes
 
 ## Open questions
-- **Should a shot that's reopened only to correct it keep its place in the log? Please settle this before a release.** Reopening is the only way to correct a finished shot's title or puppets, and once it's logged again it counts as filmed last. Say that 010 took 300 frames, the tail was repaired, 020 took 400, and then 010 was corrected. The tail shows 700 frames, where it has 400. If that repair is only recorded now, as "After shot 010", it shows 0, and its next call comes too late. Keeping the place would be wrong for a shot that was logged by mistake and is still to be filmed, so the alternative is a separate "Correct shot" that keeps the counts and the place.
 - **Should an abandoned take add wear?** Today a shot that's put back adds none, and logging it finishes it. So frames that were filmed and thrown away are missing until the shot is logged, and a call in between may come too late. The alternative is to ask for those frames as it's put back.
 - **Should a part that's listed mid-film begin fresh?** Today it takes the wear of all its puppet's logged shots, so a newly fitted hand can be worn out at once, until a repair is recorded for it. The alternative is to ask which shot it was fitted after.
 - **Should disabling someone end the invitations that they sent?** Today those work for their week, so an admin who invited a second address of their own can come back as an admin, unless that's withdrawn in People.
@@ -11,7 +10,7 @@ Who may do what:
 - Only people who were invited can sign in, and a visitor sees nothing of the film.
 - Everyone in the crew sees all the puppets, shots, counts and repairs. Only producers and admins see email addresses.
 - Only the workshop lists puppets and parts, and records or takes back repairs.
-- Only a producer adds, edits, orders or removes shots, settles a count, or reopens a finished shot.
+- Only a producer adds, edits, corrects, orders or removes shots, settles a count, or reopens a finished shot.
 - Only an animator starts a shot or logs its frames, and never in someone else's name.
 - Only a producer, or the animator who started it, puts a shot back.
 - An admin may do all of these jobs.
@@ -31,7 +30,8 @@ Wear and repairs:
 - A shot that's too long even for a fresh part is flagged. In every other coming shot, no part goes over its allowance if the calls are followed.
 - A worn part is repaired before a shot that's too long, and the shot is flagged too.
 - A puppet is on one set at a time.
-- A finished shot can't be edited or removed, and a puppet that's in a shot can't be removed.
+- A finished shot can't be removed, or edited except to correct its number, title and puppets. A puppet that's in a shot can't be removed.
+- Correcting a shot never changes the order of the log, a count or a repair, nor the wear of any puppet that it didn't add or take out.
 
 ## Other rules
 - Frames are whole numbers from 1 to 1,000,000. A part's earlier wear may also be 0.
@@ -46,7 +46,11 @@ Wear and repairs:
 - An animator can start a shot that a part won't last, once they've been warned. It's then flagged as at risk.
 - A shot on set is projected before all the coming ones. It can't be moved, removed or given other puppets. If it's put back, it returns to its place in the running order, with no wear.
 - An animator who logs a shot again replaces their own count. Once a producer has settled it, no more counts are taken.
-- A reopened shot loses its counts and returns to the running order. When it's logged again, it counts as filmed after every repair so far.
+- A correction has the same checks as an edit of a coming shot, and can add a puppet that's on set. The shot keeps its planned frames and the time that it was logged.
+- A puppet that's taken out of a finished shot loses that wear, and one that's added takes it at the shot's place in the log.
+- A repair stays straight after the shot that it was recorded after, and is listed so, even if its puppet is taken out of that shot.
+- A correction is refused if the shot was reopened while its form was open, even if it has been logged again since.
+- A reopened shot loses its counts and returns to the running order. When it's logged again, it counts as filmed after every repair so far. A repair that was recorded after it is then listed after the puppet's shot before.
 - A puppet's name that's typed for a shot counts as picked. If no puppet has that name, it's marked, and the shot isn't saved until it's taken out.
 - Shot numbers, puppets' names, and the names of one puppet's parts are unique, whatever their case.
 - A producer can invite or disable animators and workshop people. Only an admin invites producers and admins, or changes the role of someone who has joined.

@@ -62,6 +62,10 @@ fn try_guarded_routes(outsider: TestClient) {
   expect outsider.send(Server.shots.add(plan)) fails e and e.kind is :forbidden | :signed_out
   expect outsider.send(Server.shots.update("1", Edit.of(plan, plan))) fails e
     and e.kind is :forbidden | :signed_out
+
+  correction = shots.Correction { code: "010", title: "", cast: [] }
+  correcting = Server.shots.correct("1", Moment.epoch(), Edit.of(correction, correction))
+  expect outsider.send(correcting) fails e and e.kind is :forbidden | :signed_out
 }
 
 // What a role may use is listed after `except`, so a route that's added later is refused too.
@@ -121,6 +125,7 @@ fn work_a_little(crew: Crew, name: Str) {
   disputed = crew.add_shot("{name} 2", [puppet], 10)
   _ = crew.ann.send(logging(disputed, [puppet], 10))
   _ = crew.bo.send(logging(disputed, [puppet], 11))
+  crew.correct(disputed, "{name} 2", [puppet], title: name)
   crew.ann.send(starting(crew.add_shot("{name} 3", [puppet], 10), [puppet]))
   plan = ShotPlan { code: "{name} 4", title: "", cast: [puppet], frames: 490 }
   dropped = shots.PlannedShot { id: crew.producer.send(Server.shots.add(plan)), plan }

@@ -1,10 +1,15 @@
 // Correcting a finished shot, in a small film that's worked out by hand.
-import server/scenarios { wait }
+import calls { Seen }
+import tasks
+import server/scenarios { stored_rows, wait }
+import ./account { signed_in }
 import ./call_sheet
+import ./counts { Tally }
 import ./crew { Crew, Film, hire, logging }
 import ./finished
 import ./main { play }
 import ./repairs
+import ./schedule
 
 // The fox's tail stands 600 frames, and the owl's wing 500. The fox is alone in 010 and 020, which
 // took 300 and 400, and in 030, which is planned at 250.
@@ -35,6 +40,10 @@ fn repaired_after(crew: Crew, puppet_id: Str) -> List<Text?> {
   crew.workshop.send(Server.repairs.of_puppet(puppet_id)).map(it => it.after_shot)
 }
 
+fn tally_of(crew: Crew, id: Str) -> Tally {
+  crew.ann.send(Server.schedule.sheet(id)).tally else panic("it isn't finished")
+}
+
 test "a corrected shot stays before the repair and the shot that followed it" with scenarios {
   play(() => {
     (crew, film) = film_two_shots()
@@ -60,5 +69,96 @@ test "a repair that's recorded after a correction leaves the wear of the shots s
     crew.workshop.send(Server.repairs.record(film.tail, chosen.number, ""))
     expect crew.wear(film.fox) == [400]
     expect called(crew) == ["Tail before 030"]
+  })
+}
+
+test "a shot's wear moves to the puppet that it's corrected to, and back" with scenarios {
+  play(() => {
+    (crew, film) = film_two_shots()
+    crew.workshop.send(Server.repairs.record(film.tail, 1, ""))
+    crew.correct(film.shots[1], "020", [film.owl])
+    expect crew.wear(film.fox) == [0] and crew.wear(film.owl) == [400] and called(crew) == []
+    _ = signed_in("admin").send(crew.correcting(film.shots[1], "020", [film.fox]))
+    expect crew.wear(film.fox) == [400] and crew.wear(film.owl) == [0]
+    expect called(crew) == ["Tail before 030"]
+  })
+}
+
+test "a repair stays after its shot, though its puppet is taken out of that" with scenarios {
+  play(() => {
+    (crew, film) = film_two_shots()
+    crew.workshop.send(Server.repairs.record(film.tail, 1, ""))
+    crew.correct(film.shots[0], "010", [film.owl], title: "Froest")
+    expect crew.wear(film.fox) == [400] and crew.wear(film.owl) == [300]
+    expect repaired_after(crew, film.fox) == ["010"]
+
+    crew.workshop.send(Server.repairs.record(film.wing, 1, ""))
+    crew.correct(film.shots[1], "020", [film.fox, film.owl])
+    expect crew.wear(film.fox) == [400] and crew.wear(film.owl) == [400]
+  })
+}
+
+test "a corrected shot keeps its counts, whether they differ or are settled" with scenarios {
+  play(() => {
+    (crew, film) = film_two_shots()
+    id = film.shots[1]
+    disputed = crew.bo.send(logging(id, [film.fox], 420))
+    crew.correct(id, "020", [film.fox], title: "River")
+    expect disputed.counts.map(it => it.frames) == [400, 420] and disputed.is_disputed
+    expect tally_of(crew, id) == disputed and crew.wear(film.fox) == [720]
+
+    crew.producer.send(Server.counts.settle(Seen.of(disputed), 410))
+    crew.correct(id, "020", [film.fox, film.owl], title: "River")
+    expect tally_of(crew, id).is_settled
+    expect crew.wear(film.fox) == [710] and crew.wear(film.owl) == [410]
+  })
+}
+
+test "a correction needs a producer, a free number and listed puppets, or changes nothing"
+    with scenarios {
+  play(() => {
+    (crew, film) = film_two_shots()
+    (id, before) = (film.shots[1], stored_rows("shots"))
+    for outsider in [copy crew.ann, copy crew.workshop] {
+      expect outsider.send(crew.correcting(id, "021", [film.owl])) fails e and e.kind is :forbidden
+    }
+
+    expect crew.correct(id, "030", [film.owl]) fails e
+      and e.message == "There's already a shot 030."
+    expect crew.correct(id, "021", [film.owl, film.owl]) fails e and e.message.contains("once")
+    expect crew.correct(id, "021", ["hare"]) fails e and e.message.contains("isn't listed")
+    expect stored_rows("shots") == before
+  })
+}
+
+test "a correction is refused if the shot was reopened meanwhile, even once it's logged again"
+    with scenarios {
+  play(() => {
+    (crew, film) = film_two_shots()
+    id = film.shots[1]
+    correcting = crew.correcting(id, "021", [film.owl])
+    signed_in("admin").send(Server.counts.reopen(Seen.of(tally_of(crew, id))))
+    if each(false, true) { _ = crew.ann.send(logging(id, [film.fox], 400)) }
+    before = stored_rows("shots")
+    expect crew.producer.send(correcting) fails e
+      and e.message == "Shot 020 has been reopened, so this correction wasn't saved."
+    expect stored_rows("shots") == before
+  })
+}
+
+test "two people correct one shot at once, and the second is told" with scenarios {
+  play(() => {
+    (crew, film) = film_two_shots()
+    office = [copy crew.producer, signed_in("admin")]
+    corrections = [
+      crew.correcting(film.shots[1], "020", [film.owl]),
+      crew.correcting(film.shots[1], "021", [film.fox]),
+    ]
+    simulate(only: [], () => {
+      replies = tasks.map_index(2, i => office[i].post_call(corrections[i]))
+      expect replies.count(reply => reply.status() == 200) == 1
+      expect replies.any(reply => reply.contains("changed_elsewhere"))
+      expect crew.wear(film.owl) == [if replies[0].status() == 200 { 400 } else { 0 }]
+    })
   })
 }

@@ -8,7 +8,7 @@ import ./people { invited }
 import ./puppets { PuppetDetails }
 import ./rows { ShotPlan }
 import ./schedule
-import ./shots
+import ./shots { Correction }
 
 // Ann and Bo are the animators.
 pub data Crew { workshop: TestClient, producer: TestClient, ann: TestClient, bo: TestClient }
@@ -54,14 +54,19 @@ pub fn logging(id: Str, cast: List<Text>, frames: Int) -> calls.ExportCall<Tally
   Server.counts.log(Seen.of(Filmed { id, cast }), frames)
 }
 
-// Corrects a finished shot in the only way that there is: by reopening it and logging it again.
-pub fn Crew.correct(self, id: Str, code: Str, cast: List<Text>, title: Str = "") {
+// Returns the call that a form which is opened now would send. For a shot that isn't finished, it
+// makes up a time.
+pub fn Crew.correcting(self, id: Str, code: Str, cast: List<Text>, title: Str = "") -> calls.ExportCall<Correction> {
   sheet = @producer.send(Server.schedule.sheet(id))
-  tally = sheet.tally else fail calls.invalid("It isn't finished.")
   plan = sheet.shot.plan
-  @producer.send(Server.counts.reopen(Seen.of(tally)))
-  _ = @producer.send(Server.shots.update(id, Edit.of(plan, ShotPlan { ..plan, code, title, cast })))
-  _ = @ann.send(logging(id, cast, tally.frames))
+  shown = Correction { code: plan.code, title: plan.title, cast: plan.cast }
+  logged_at = sheet.tally?.logged_at else Moment.epoch()
+  Server.shots.correct(id, logged_at, Edit.of(shown, Correction { code, title, cast }))
+}
+
+pub fn Crew.correct(self, id: Str, code: Str, cast: List<Text>, title: Str = "") {
+  saved = @producer.send(@correcting(id, code, cast, title: title))
+  expect saved == Correction { code, title, cast }
 }
 
 // Adds a fox whose tail stands 500 frames, and its shot 010 of 100 frames. Returns both ids.

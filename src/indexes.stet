@@ -25,6 +25,7 @@ pub data ShotIndexes {
   code: store.Index<Text>,
   puppet: store.Index<Text>,
   puppet_on_set: store.Index<Text>,
+  log_number: store.Index<Int>,
 }
 
 pub ShotIndexes is store.Indexes<Text, Shot> {
@@ -34,6 +35,7 @@ pub ShotIndexes is store.Indexes<Text, Shot> {
     }
 
     @code.add_unique(unicode.name_key(shot.plan.code))
+    if shot.stage is :finished(log) { @log_number.add(log.number) }
     for puppet_id in shot.plan.cast {
       @puppet.add(puppet_id)
 

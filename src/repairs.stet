@@ -150,7 +150,7 @@ fn history(db: State, puppet_id: Str) -> List<RecordedRepair> {
         part_id,
         break_number,
         part: part.name,
-        after_shot: logged.first_where(shot => shot.number <= break_number)?.code,
+        after_shot: shot_before(db, break_number, logged),
         mender: account.name_of(db, repair.mender_id),
         recorded_at: repair.recorded_at,
         note: repair.note,
@@ -159,4 +159,12 @@ fn history(db: State, puppet_id: Str) -> List<RecordedRepair> {
   }
 
   recorded
+}
+
+// A repair is listed after the shot that it was recorded after, even if its puppet has been taken
+// out of that. If that shot was reopened, it's listed after the puppet's shot before.
+fn shot_before(db: State, break_number: Int, logged: [LoggedShot]) -> Text? {
+  in_log = db.shots.all_with_key(it => it.log_number, break_number).values()
+  if in_log.first() is some(shot) { return shot.plan.code }
+  logged.first_where(shot => shot.number <= break_number)?.code
 }

@@ -1,6 +1,6 @@
 // How one shot may change, for `State.rules`. A shot is none before it's added and after it's
 // removed.
-import ./rows { Shot }
+import ./rows { Shot, ShotPlan }
 import ./shot_log { Count }
 
 // Whether the change leaves alone all that is the producer's: the plan, the order, what has been
@@ -56,6 +56,13 @@ pub fn keeps_settled_counts(was: Shot?, now: Shot?) -> Bool {
 
 pub fn keeps_finished_plan(was: Shot?, now: Shot?) -> Bool {
   was?.log() is none or was?.plan == now?.plan
+}
+
+// Whether the change leaves alone all but the shot's number, title and puppets.
+pub fn is_correction(was: Shot?, now: Shot?) -> Bool {
+  (some(earlier), some(later)) = (was, now) else return false
+  ShotPlan { code, title, cast, .. } = later.plan
+  later == Shot { ..earlier, plan: ShotPlan { ..earlier.plan, code, title, cast } }
 }
 
 // A shot joins the log at its end, which is after every repair so far, and then keeps that place.

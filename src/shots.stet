@@ -1,12 +1,15 @@
-// The producer's work on the shots: adding, editing, ordering and removing them.
+// The producer's work on the shots: adding, editing, correcting, ordering and removing them.
 import calls { Edit, Seen }
 import unicode
 import server/backend { Tx, User }
 import ./access
-import ./rows { Shot, ShotPlan }
+import ./rows { Note, Shot, ShotCode, ShotPlan }
 import ./state { State }
 
 pub data PlannedShot { key id: Text, plan: ShotPlan }
+
+// All that can be changed in a finished shot's plan.
+pub data Correction { code: ShotCode, title: Note, cast: List<Text> }
 
 // A new shot goes to the end of the running order.
 export mutation add(user: User, edit db: State, edit tx: Tx, plan: ShotPlan) -> Text {
@@ -22,7 +25,9 @@ export mutation update(user: User, edit db: State, id: Text, change: Edit<ShotPl
 
   shot = access.shot(db, user, id, :produce)
   if shot.stage is :finished(_) {
-    fail calls.invalid("Shot {shot.plan.code} is finished. Reopen it if you need to change it.")
+    fail calls.invalid(
+      "Shot {shot.plan.code} is finished. Use “Correct shot” for a wrong number, title or puppet."
+    )
   }
 
   plan = change.over(shot.plan)
@@ -33,6 +38,28 @@ export mutation update(user: User, edit db: State, id: Text, change: Edit<ShotPl
   check_plan(db, id, plan)
   db.shots.put(id, Shot { ..shot, plan })
   plan
+}
+
+// The shot keeps its place in the log. `logged_at` says which filming of it the producer means,
+// since it may have been reopened and logged again while their form was open.
+export mutation correct(
+  user: User,
+  edit db: State,
+  id: Text,
+  logged_at: Moment,
+  change: Edit<Correction>,
+) -> Correction {
+  shot = access.shot(db, user, id, :produce)
+  was = shot.plan
+  if shot.log()?.logged_at != logged_at {
+    fail calls.invalid("Shot {was.code} has been reopened, so this correction wasn't saved.")
+  }
+
+  now = change.over(Correction { code: was.code, title: was.title, cast: was.cast })
+  plan = ShotPlan { ..was, code: now.code, title: now.title, cast: now.cast }
+  check_plan(db, id, plan)
+  db.shots.put(id, Shot { ..shot, plan })
+  now
 }
 
 // Puts a coming shot just before another, or last. Going by a neighbor, and not by a whole new

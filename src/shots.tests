@@ -93,7 +93,7 @@ test "a finished shot can't be edited, moved or removed, even from an old screen
     plan = ShotPlan { code: "010", title: "", cast: [fox], frames: 100 }
     _ = crew.ann.send(logging(id, [fox], 120))
     recasting = Server.shots.update(id, Edit.of(plan, ShotPlan { ..plan, cast: [] }))
-    expect crew.producer.send(recasting) fails e and e.message.contains("Reopen it")
+    expect crew.producer.send(recasting) fails e and e.message.contains("Use “Correct shot”")
     later = crew.add_shot("020", [fox], 100)
     for call in [
       Server.shots.move(id, none),

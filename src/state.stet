@@ -71,7 +71,7 @@ pub State is saved_state.Stored {
         (_, was, now) => shot_rules.spares_producers_work(was, now),
       )
     kept_by_producer =
-      tx.keeps_rule("only a producer plans, settles or reopens a shot", by_producer)
+      tx.keeps_rule("only a producer plans, corrects, settles or reopens a shot", by_producer)
     proved require kept_by_producer
 
     by_animator = acts_as(tx.role, :animator)
@@ -121,9 +121,17 @@ pub State is saved_state.Stored {
     kept_last_word = tx.keeps_rule("a settled shot takes no more counts", last_word)
     proved require kept_last_word
 
-    fixed_plans =
-      shots.all_changes(before.shots, (_, was, now) => shot_rules.keeps_finished_plan(was, now))
-    kept_fixed_plans = tx.keeps_rule("a finished shot isn't edited or removed", fixed_plans)
+    fixed_plans = shots.all_changes(before.shots, (id, was, now) => {
+      if shot_rules.keeps_finished_plan(was, now) { return true }
+      shot_rules.is_correction(was, now)
+        and spares_workshop
+        and shots.all_changes(before.shots, (other_id, _, _) => other_id == id)
+    })
+
+    kept_fixed_plans = tx.keeps_rule(
+      "a finished shot isn't edited or removed, except by a correction alone",
+      fixed_plans,
+    )
     proved require kept_fixed_plans
 
     logged_once = last_log_number >= before.last_log_number

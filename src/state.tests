@@ -33,6 +33,13 @@ fn log_next(edit db: State, code: Str, animators: [Str]) {
   set_stage(edit db, code, logged(db.last_log_number, animators))
 }
 
+// The hare is on set in another shot.
+fn correct(edit db: State, code: Str) {
+  expect db.shots.update(code, shot => {
+    shot.plan = ShotPlan { ..shot.plan, code: "{code}A", title: "Forest", cast: ["hare"] }
+  })
+}
+
 fn tail_of(puppet_id: Str) -> Part {
   Part { puppet_id, name: "Tail", allowance: 500, earlier_wear: 0 }
 }
@@ -86,11 +93,12 @@ test "only the workshop changes puppets, parts and repairs" {
   expect is_only_for(:workshop, db => db.repairs.remove(("tail", 0)))
 }
 
-test "only a producer plans, settles or reopens a shot" {
+test "only a producer plans, corrects, settles or reopens a shot" {
   expect is_only_for(:producer, db => put_shot(edit db, "030", :coming))
   expect is_only_for(:producer, db => put_shot(edit db, "020", :coming, frames: 5))
   expect is_only_for(:producer, db => put_shot(edit db, "020", :coming, position: 5))
   expect is_only_for(:producer, db => db.shots.remove("020"))
+  expect is_only_for(:producer, db => correct(edit db, "010"))
   expect is_only_for(:producer, db => put_shot(edit db, "010", logged(1, ["ann"], settled: 90)))
   expect is_only_for(:producer, db => put_shot(edit db, "010", :coming))
 }
@@ -150,6 +158,29 @@ test "a settled shot takes no more counts" {
 test "a finished shot isn't edited or removed" {
   expect not is_allowed(:admin, db => put_shot(edit db, "010", logged(1, ["ann"]), frames: 5))
   expect not is_allowed(:admin, db => db.shots.remove("010"))
+}
+
+fn is_allowed_with_correction(make_edit: fn(edit State)) -> Bool {
+  is_allowed(:admin, db => {
+    make_edit(edit db)
+    correct(edit db, "010")
+  })
+}
+
+test "a correction changes nothing else about the film" {
+  expect is_allowed_with_correction(_ => {})
+  expect not is_allowed_with_correction(
+    db => put_shot(edit db, "010", logged(1, ["ann"]), frames: 5)
+  )
+  expect not is_allowed_with_correction(
+    db => put_shot(edit db, "010", logged(1, ["ann"]), position: 5)
+  )
+  for stage in [logged(1, ["ann", "bo"]), logged(1, ["ann"], settled: 90), :coming] {
+    expect not is_allowed_with_correction(db => set_stage(edit db, "010", stage))
+  }
+
+  expect not is_allowed_with_correction(db => db.repairs.remove(("tail", 0)))
+  expect not is_allowed_with_correction(db => correct(edit db, "005"))
 }
 
 test "a shot has one place in the log" {
