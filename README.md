@@ -3,7 +3,7 @@
 A planner for a stop-motion studio. It counts the frames on each part of each puppet, and calls its repair in the last break before it would give out.
 
 - **The workshop** lists puppets and parts, works from a call sheet that prints, and records repairs.
-- **Producers** drag the coming shots into order and see the repairs move, settle counts that differ, and invite the crew.
+- **Producers** drag the coming shots into order and see the repairs move, settle counts that differ, correct finished shots, and invite the crew.
 - **Animators** take a shot on set, are warned if a part won't last it, and log its actual frames.
 - **Admins** can do all of that, and give roles. Any admin can demote or disable another.
 

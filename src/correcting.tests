@@ -1,6 +1,7 @@
 // Correcting a finished shot, in a small film that's worked out by hand.
 import calls { Seen }
 import tasks
+import test_tabs { css }
 import server/scenarios { stored_rows, wait }
 import ./account { signed_in }
 import ./call_sheet
@@ -160,5 +161,66 @@ test "two people correct one shot at once, and the second is told" with scenario
       expect replies.any(reply => reply.contains("changed_elsewhere"))
       expect crew.wear(film.owl) == [if replies[0].status() == 200 { 400 } else { 0 }]
     })
+  })
+}
+
+test "a producer corrects a shot from its screen, and the other screens follow"
+    with scenarios, test_tabs {
+  play(() => {
+    (crew, film) = film_two_shots()
+    crew.workshop.send(Server.repairs.record(film.tail, 1, ""))
+    tab = crew.producer.open_tab("/shots/{film.shots[0]}")
+    tab.click("Reopen shot")
+    expect tab.screen().contains("For a wrong number, title or puppet, use “Correct shot” instead.")
+    tab.click("Cancel")
+
+    tab.click("Correct shot")
+    expect tab.value("What happens") == "Froest" and not tab.is_visible("Planned frames")
+    tab.type("What happens", "Forest")
+    tab.press_in("Remove: Fox", "enter")
+    tab.type("Puppets in the shot", "Owl")
+    tab.type("Shot number", "030")
+    tab.click("Save")
+    expect tab.is_visible("There's already a shot 030.")
+    tab.type("Shot number", "011")
+    tab.click("Save")
+    expect tab.texts(css(".slate, h1, .summary, .tally h2, .tally a"))
+      == ["011", "Forest", "Finished · 280 frames planned", "300 frames counted", "Owl"]
+
+    tab.click("Owl")
+    expect tab.texts(css(".wear-meter .number")) == ["300 / 500"]
+    tab.visit("/puppets/{film.fox}")
+    expect tab.texts(css(".wear-meter .number, .next-repair")) == ["400 / 600", "Repair before 030"]
+    expect tab.texts(css("tbody td"))[..2] == ["Tail", "011"]
+    tab.click("Shot log")
+    expect tab.texts(css(".slate")) == ["020", "011"]
+  })
+}
+
+test "Correct shot is only offered to producers and admins, and for a finished shot"
+    with scenarios, test_tabs {
+  play(() => {
+    (crew, film) = film_two_shots()
+    everyone = [copy crew.ann, copy crew.workshop, copy crew.producer, signed_in("admin")]
+    expect everyone.map(it => it.open_tab("/shots/{film.shots[0]}").is_visible("Correct shot"))
+      == [false, false, true, true]
+    expect not crew.producer.open_tab("/shots/{film.shots[2]}").is_visible("Correct shot")
+  })
+}
+
+test "a correction's form says why it's refused, if the shot is reopened while it's open"
+    with scenarios, test_tabs {
+  play(() => {
+    (crew, film) = film_two_shots()
+    id = film.shots[1]
+    tab = crew.producer.open_tab("/shots/{id}")
+    tab.click("Correct shot")
+    tab.type("Shot number", "021")
+    signed_in("admin").send(Server.counts.reopen(Seen.of(tally_of(crew, id))))
+    if each(false, true) { _ = crew.ann.send(logging(id, [film.fox], 400)) }
+    wait(15s)
+    tab.click("Save")
+    expect tab.is_visible("Shot 020 has been reopened, so this correction wasn't saved.")
+    expect crew.ann.send(Server.schedule.sheet(id)).shot.plan.code == "020"
   })
 }

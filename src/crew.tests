@@ -56,7 +56,13 @@ pub fn logging(id: Str, cast: List<Text>, frames: Int) -> calls.ExportCall<Tally
 
 // Returns the call that a form which is opened now would send. For a shot that isn't finished, it
 // makes up a time.
-pub fn Crew.correcting(self, id: Str, code: Str, cast: List<Text>, title: Str = "") -> calls.ExportCall<Correction> {
+pub fn Crew.correcting(
+  self,
+  id: Str,
+  code: Str,
+  cast: List<Text>,
+  title: Str = "",
+) -> calls.ExportCall<Correction> {
   sheet = @producer.send(Server.schedule.sheet(id))
   plan = sheet.shot.plan
   shown = Correction { code: plan.code, title: plan.title, cast: plan.cast }

@@ -5,11 +5,12 @@ import locale
 import router
 import widgets/dialog
 import widgets/menus { MenuItem }
+import ../../src/counts { Tally }
 import ../../src/filming { OnSet, Readiness }
 import ../../src/schedule { ScheduledShot }
 import ../../src/shots { PlannedShot }
 import ./controls { MoreMenu }
-import ./shot_forms { EditShotDialog }
+import ./shot_forms { CorrectShotDialog, EditShotDialog }
 
 pub view StartButton(readiness: Readiness) {
   live decision = calls.deciding_on(readiness)
@@ -46,6 +47,24 @@ pub view PutBackButton(on_set: OnSet) {
   }
 
   <button on.click={await put_back()}>"Put back in the schedule"</button>
+}
+
+// The dialog stays if someone reopens the shot meanwhile, so that its Save can say why it's
+// refused.
+pub view CorrectButton(shot: ScheduledShot, tally: Tally?) {
+  var correcting: Tally? = none
+
+  if tally is not none {
+    <button on.click={@correcting = tally}><Icon name={icons.pencil}/>"Correct shot"</button>
+  }
+  if @correcting is some(correcting) {
+    <CorrectShotDialog
+      key={shot.id}
+      shot={shot}
+      logged_at={correcting.logged_at}
+      on.close={@correcting = none}
+    />
+  }
 }
 
 pub view ShotMenu(shot: ScheduledShot) {

@@ -81,7 +81,7 @@ view Corrections(tally: Tally) {
   live decision = calls.deciding_on(tally)
 
   fn reopen() {
-    detail = "Its counts are dropped, and it goes back in the schedule. When it's logged again, it counts as filmed after every repair so far."
+    detail = "Its counts are dropped, and it goes back in the schedule. When it's logged again, it counts as filmed after every repair so far. For a wrong number, title or puppet, use “Correct shot” instead."
     if await dialog.confirm(
       "Reopen this shot?",
       detail: detail,

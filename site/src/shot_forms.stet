@@ -1,4 +1,4 @@
-// The dialogs that add and edit a shot.
+// The dialogs that add, edit and correct a shot.
 import editing { Draft }
 import text_search
 import widgets/combobox { MultiSelect, Option }
@@ -6,7 +6,7 @@ import widgets/toasts
 import ../../src/puppets
 import ../../src/rows { ShotPlan }
 import ../../src/schedule { ScheduledShot }
-import ../../src/shots
+import ../../src/shots { Correction }
 import ./controls { Field, FormButtons, FormDialog }
 
 pub view NewShotDialog(on.close) {
@@ -46,6 +46,30 @@ pub view EditShotDialog(shot: ScheduledShot, on.close) {
     >
       <ShotFields plan={edit @draft}/>
       if @shows_cast { <CastField cast={edit @draft.cast}/> }
+      <FormButtons submit="Save" on.cancel={on.close()}/>
+    </form>
+  </FormDialog>
+}
+
+pub view CorrectShotDialog(shot: ScheduledShot, logged_at: Moment, on.close) {
+  var draft =
+    Draft.of(Correction { code: shot.plan.code, title: shot.plan.title, cast: shot.plan.cast })
+
+  <FormDialog title="Correct this shot" on.close={on.close()}>
+    <form
+      edits={edit @draft}
+      key={shot.id}
+      on.submit={
+        await Server.shots.correct(shot.id, logged_at, form)
+        on.close()
+      }
+    >
+      <p class="muted">
+        "It keeps its counts and its place in the log. Its wear goes to the puppets that you list here."
+      </p>
+      <Field label="Shot number" value={edit @draft.code} required autofocus autocomplete="off"/>
+      <Field label="What happens" value={edit @draft.title} autocomplete="off"/>
+      <CastField cast={edit @draft.cast}/>
       <FormButtons submit="Save" on.cancel={on.close()}/>
     </form>
   </FormDialog>

@@ -2,7 +2,7 @@
 import ../../src/account
 import ../../src/schedule { PartInShot, ScheduledShot }
 import ./layout { Studio }
-import ./shot_actions { PutBackButton, ShotMenu, StartButton }
+import ./shot_actions { CorrectButton, PutBackButton, ShotMenu, StartButton }
 import ./shot_counts { LogForm, TallyCard }
 import ./shot_row { Flags }
 import ./wear_meter { WearMeter }
@@ -36,6 +36,7 @@ view ShotScreen(id: Text) at "/shots/{id}" in Studio {
     }
     if @sheet.may_put_back and @shot.on_set is some(on_set) { <PutBackButton on_set={on_set}/> }
     if @me.may_produce and @sheet.tally is none { <ShotMenu shot={@shot}/> }
+    if @me.may_produce { <CorrectButton shot={@shot} tally={@sheet.tally}/> }
   </header>
   <div class="sheet">
     <div class="stack">
