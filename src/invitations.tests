@@ -7,13 +7,13 @@ import ./reset
 import ./roles { Role }
 
 // Returns the code in their link.
-fn invite(sender: TestClient, name: Str, role: Role) -> Text {
+pub fn invite(sender: TestClient, name: Str, role: Role) -> Text {
   since = checkpoint()
   sender.send(Server.people.invite(name, "{name}@example.com", role))
   mailed_code(name, since)
 }
 
-fn joins_by(code: Str) -> Bool {
+pub fn joins_by(code: Str) -> Bool {
   anonymous().send(Server.reset.set_password(code, "a-password")) catch refusal {
     expect refusal.code == "bad-link"
     return false
