@@ -3,7 +3,6 @@
 ## Open questions
 - **Should an abandoned take add wear?** Today a shot that's put back adds none, and logging it finishes it. So frames that were filmed and thrown away are missing until the shot is logged, and a call in between may come too late. The alternative is to ask for those frames as it's put back.
 - **Should a part that's listed mid-film begin fresh?** Today it takes the wear of all its puppet's logged shots, so a newly fitted hand can be worn out at once, until a repair is recorded for it. The alternative is to ask which shot it was fitted after.
-- **Should disabling someone end the invitations that they sent?** Today those work for their week, so an admin who invited a second address of their own can come back as an admin, unless that's withdrawn in People.
 
 ## Rules that always hold
 Who may do what:
@@ -18,6 +17,7 @@ Who may do what:
 Getting in:
 - Following "Starting it" in README.md exactly, with no mail relay, is enough to invite someone and have them sign in.
 - A server that's set to send mail through a relay never prints a password link in its log.
+- Nobody joins by an invitation whose known sender has since been disabled or given a lower role.
 
 Wear and repairs:
 - A part's wear is the logged frames of its puppet's shots since the part's last repair.
@@ -54,3 +54,5 @@ Wear and repairs:
 - A puppet's name that's typed for a shot counts as picked. If no puppet has that name, it's marked, and the shot isn't saved until it's taken out.
 - Shot numbers, puppets' names, and the names of one puppet's parts are unique, whatever their case.
 - A producer can invite or disable animators and workshop people. Only an admin invites producers and admins, or changes the role of someone who has joined.
+- Disabling someone, or giving them a lower role, withdraws their unused invitations for good. Anyone who has joined stays. From the top, the roles are admin, producer, workshop and animator.
+- An invitation belongs to whoever sent it last.

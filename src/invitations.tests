@@ -1,5 +1,6 @@
 // What becomes of an invitation when its sender is disabled, or is given a lower role.
-import server/scenarios { TestClient, anonymous, checkpoint }
+import tasks
+import server/scenarios { TestClient, anonymous, checkpoint, kill, set_peer, start, wait }
 import ./account { mailed_code, signed_in }
 import ./main { play }
 import ./people { invited }
@@ -50,5 +51,54 @@ test "an admin who is disabled or demoted can't come back by an invitation that 
     for name in ["ann", "bo"] {
       expect signed_in(name).send(Server.account.me()).role == :admin
     }
+  })
+}
+
+test "a withdrawn invitation isn't mailed late, or when its address asks for a new link"
+    with scenarios {
+  play(() => {
+    (first, (second, id)) = (signed_in("admin"), invited("ada", :admin))
+    _ = invite(second, "ann", :admin)
+    set_peer("smtp", :down)
+    second.send(Server.people.invite("bo", "bo@example.com", :admin))
+    first.send(Server.people.invite("cy", "cy@example.com", :admin))
+    wait(2s)
+    first.send(Server.people.set_disabled(id, true))
+
+    since = checkpoint()
+    set_peer("smtp", :ok)
+    wait(15m)
+    anonymous().send(Server.reset.send_link("ann@example.com"))
+    wait(20s)
+    expect since.places_reached("/reset#") == [:mail("cy@example.com")]
+  })
+}
+
+test "an admin is disabled just as they invite one person, and as another joins" with scenarios {
+  play(() => {
+    (first, (second, id)) = (signed_in("admin"), invited("ada", :admin))
+    code = invite(second, "ann", :admin)
+    simulate(only: [], () => {
+      (_, _, has_joined) = tasks.all(
+        () => first.send(Server.people.set_disabled(id, true)),
+        () => second.post_call(Server.people.invite("bo", "bo@example.com", :admin)),
+        () => joins_by(code),
+      )
+      expect names_in_people(first).join(" ")
+        == if has_joined { "Admin ada ann" } else { "Admin ada" }
+    })
+  })
+}
+
+test "after a crash, either the sender is disabled and their invitation has gone, or neither"
+    with scenarios {
+  play(() => {
+    (first, (second, id)) = (signed_in("admin"), invited("ada", :admin))
+    code = invite(second, "ann", :admin)
+    _ = simulate(() => first.post_call(Server.people.set_disabled(id, true)))
+    kill()
+    start([])
+    is_disabled = first.send(Server.people.list()).any(it => it.is_disabled)
+    expect joins_by(code) != is_disabled
   })
 }

@@ -16,6 +16,9 @@ pub type State {
   // By user id. Show these to others, and not email addresses.
   pub names: store.Table<Text, UserName> = store.Table(),
 
+  // By user id, the id of whoever last invited them. It isn't known for the oldest invitations.
+  pub inviters: store.Table<Text, Text> = store.Table(),
+
   // These three are by id.
   pub puppets: store.Table<Text, Puppet, store.InMemory, PuppetIndexes> = store.Table(),
   pub parts: store.Table<Text, Part, store.InMemory, PartIndexes> = store.Table(),
@@ -49,13 +52,20 @@ pub State is saved_state.Stored {
   // This runs after every change, whichever mutation, job or sign-up made it. If a rule is broken,
   // nothing is saved.
   fn rules(before: State, after: State, edit tx: saved_state.Tx) {
-    State { names, puppets, parts, shots, repairs, last_log_number } = after
+    State { names, inviters, puppets, parts, shots, repairs, last_log_number } = after
 
     only_own_name = names.all_changes(before.names, (member_id, _, _) => member_id == tx.user_id)
     tx.guard_rule(
       "only a producer or an admin can set someone else's name",
       only_own_name or tx.role >= Role.producer.rank(),
     )
+
+    own_invitations = inviters.all_changes(
+      before.inviters,
+      (_, _, inviter) => inviter is none or inviter == tx.user_id,
+    )
+    kept_own_invitations = tx.keeps_rule("nobody invites in someone else's name", own_invitations)
+    proved require kept_own_invitations
 
     spares_workshop = puppets.all_changes(before.puppets, (_, _, _) => false)
       and parts.all_changes(before.parts, (_, _, _) => false)

@@ -86,6 +86,11 @@ test "only a producer or an admin can set someone else's name" {
   expect is_only_for(:producer, db => db.names.put("ann", "Ann"))
 }
 
+test "nobody invites in someone else's name" {
+  expect is_allowed(:producer, db => db.inviters.put("cy", "bo"))
+  expect not is_allowed(:admin, db => db.inviters.put("cy", "ann"))
+}
+
 test "only the workshop changes puppets, parts and repairs" {
   expect is_only_for(:workshop, db => db.puppets.put("owl", Puppet { name: "Owl", note: "" }))
   expect is_only_for(:workshop, db => db.parts.put("tail", Part { ..tail_of("fox"), allowance: 9 }))
