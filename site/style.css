@@ -52,6 +52,7 @@ h1, h2, h3, main :is(p, li, small) { overflow-wrap: anywhere }
 .one-line { display: flex; flex-flow: row wrap; gap: 1rem; align-items: end }
 .one-line > button { align-self: end }
 .one-line > .fields { flex: 1 1 30rem }
+.menu-note { display: block; max-width: 14rem; padding: .375rem .5rem; text-align: start; white-space: normal }
 
 .dead-end { display: grid; gap: 1rem; justify-items: center; padding: 15vh 1rem; text-align: center }
 

@@ -1,5 +1,6 @@
 // What becomes of an invitation when its sender is disabled, or is given a lower role.
 import tasks
+import test_tabs
 import server/scenarios { TestClient, anonymous, checkpoint, kill, set_peer, start, wait }
 import ./account { mailed_code, signed_in }
 import ./main { play }
@@ -100,5 +101,19 @@ test "after a crash, either the sender is disabled and their invitation has gone
     start([])
     is_disabled = first.send(Server.people.list()).any(it => it.is_disabled)
     expect joins_by(code) != is_disabled
+  })
+}
+
+test "People says that a sender's invitations go, and then shows that they have"
+    with scenarios, test_tabs {
+  play(() => {
+    _ = invite(invited("pia", :producer).0, "ann", :animator)
+    tab = signed_in("admin").open_tab("/people")
+    expect tab.is_visible("ann@example.com")
+    expect tab.screen().contains("withdraws every unused invitation that they sent")
+    tab.click("More for pia@example.com")
+    expect tab.is_visible("Disabling them, or a lower role, withdraws their unused invitations.")
+    tab.click(each("Disable", "Make animator"))
+    expect tab.is_visible("pia@example.com") and not tab.is_visible("ann@example.com")
   })
 }

@@ -34,6 +34,9 @@ view PeopleScreen() at "/people" in Studio {
       <p>"The workshop keeps the puppets, producers order the shots, and animators log them."</p>
     </hgroup>
   </header>
+  <p class="muted">
+    "Disabling someone, or giving them a lower role, withdraws every unused invitation that they sent. Undoing that brings none back."
+  </p>
   <data_table.Table table={@table} label="People">
     view cell(person, field) {
       match field {
@@ -69,6 +72,11 @@ view PersonMenu(person: Person, may_give_roles: Bool) {
     </MenuItem>
     if person.is_invited {
       <MenuItem on.click={await Server.people.withdraw(person.id)}>"Withdraw invitation"</MenuItem>
+    }
+    if person.role is :producer | :admin and not (person.is_invited or person.is_disabled) {
+      <small class="muted menu-note">
+        "Disabling them, or a lower role, withdraws their unused invitations."
+      </small>
     }
   </MoreMenu>
 }
