@@ -1,4 +1,7 @@
-import server/scenarios { anonymous, checkpoint, mail_relay_address, set_peer, wait }
+import test_tabs { BrowserTab }
+import server/scenarios {
+  TestClient, anonymous, checkpoint, mail_relay_address, set_peer, start, wait,
+}
 import ./account { mailed_code, signed_in }
 import ./main { play }
 import ./people
@@ -41,5 +44,29 @@ test "with a relay but no sender or no site address, a link is refused and isn't
       and e.message == "This site can't send email yet."
     wait(20s)
     expect since.places_reached("/reset#").is_empty()
+  })
+}
+
+fn invite_by_form(sender: TestClient) -> BrowserTab {
+  tab = sender.open_tab("/people")
+  tab.type("Their name", "ann")
+  tab.type("Their email", "ann@example.com")
+  tab.click("Invite")
+  tab
+}
+
+test "a producer is told to hand over the link from the log, if no mail was sent"
+    with scenarios, test_tabs {
+  play(() => {
+    (producer, _) = people.invited("pia", :producer)
+    expect invite_by_form(producer).is_visible("The invitation is on its way.")
+
+    start(["SMTP=log"])
+    tab = invite_by_form(producer)
+    expect not tab.is_visible("The invitation is on its way.")
+    wait(8s)  // It asks them to do something, so it outlasts an ordinary notice.
+    expect tab.is_visible(
+      "No mail was sent. The link is in the server's log, and has to be handed over from there."
+    )
   })
 }
