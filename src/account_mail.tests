@@ -70,3 +70,35 @@ test "a producer is told to hand over the link from the log, if no mail was sent
     )
   })
 }
+
+fn ask_for_link(email: Str) -> BrowserTab {
+  tab = anonymous().open_tab("/forgot-password")
+  tab.type("Email", email)
+  tab.click("Send a link")
+  tab
+}
+
+fn logged_code(since: scenarios.Checkpoint) -> Text {
+  line = since.log_lines().first_where(it => it.contains("/reset#")) else panic("none was logged")
+  (line.cut('#').1 else never).cut('"').0
+}
+
+test "each form that sends a link says where it really went, and never gets the link"
+    with scenarios, test_tabs {
+  set_time_limit(3m)
+  play(() => {
+    if each(true, false) { start(["SMTP=log"]) }
+    (admin, since) = (signed_in("admin"), checkpoint())
+    name = each("admin", "ann")
+    tab = if name == "admin" { ask_for_link("admin@example.com") } else { invite_by_form(admin) }
+    shown = tab.screen()
+    wait(2s)
+
+    [place] = since.places_reached("/reset#") else panic("a link goes to just one place")
+    expect shown.contains("on its way") == (place is :mail(_))
+    expect shown.contains("No mail was sent") == (place is :log)
+    expect shown.contains("server's log") == (place is :log)
+    code = if place is :log { logged_code(since) } else { mailed_code(name, since) }
+    expect not tab.received_text().contains(code)
+  })
+}
