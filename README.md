@@ -17,7 +17,7 @@ You need no mail relay for this. Put in your own address, and in place of the `â
 
 Open http://127.0.0.1:8080, sign in with that address and password, and invite the crew from People.
 
-With `SMTP=log`, no mail is sent. Each invitation's link appears in the server's log instead, which is what it prints in the terminal where you started it (its standard error). Look for two lines that end like these:
+With `SMTP=log`, no mail is sent. The page says so, and never shows a link. Each invitation's link appears in the server's log instead, which is what it prints in the terminal where you started it (its standard error). Look for two lines that end like these:
 
     mail: not sent, to "animator@example.com": "You're invited"
     mail:   "http://127.0.0.1:8080/reset#â€¦"

@@ -13,8 +13,8 @@ test "a link goes to its owner's mailbox and never to the log, even if the relay
   play(() => {
     (admin, since) = (signed_in("admin"), checkpoint())
     set_peer("smtp", trouble)
-    admin.send(Server.people.invite("ann", "ann@example.com", :animator))
-    anonymous().send(Server.reset.send_link("admin@example.com"))
+    _ = admin.send(Server.people.invite("ann", "ann@example.com", :animator))
+    _ = anonymous().send(Server.reset.send_link("admin@example.com"))
     wait(2s)
     set_peer("smtp", :ok)
     wait(10m)  // A mail that the relay put off is tried again after five minutes.

@@ -11,7 +11,7 @@ import ./roles { Role }
 // Returns the code in their link.
 pub fn invite(sender: TestClient, name: Str, role: Role) -> Text {
   since = checkpoint()
-  sender.send(Server.people.invite(name, "{name}@example.com", role))
+  _ = sender.send(Server.people.invite(name, "{name}@example.com", role))
   mailed_code(name, since)
 }
 
@@ -61,15 +61,15 @@ test "a withdrawn invitation isn't mailed late, or when its address asks for a n
     (first, (second, id)) = (signed_in("admin"), invited("ada", :admin))
     _ = invite(second, "ann", :admin)
     set_peer("smtp", :down)
-    second.send(Server.people.invite("bo", "bo@example.com", :admin))
-    first.send(Server.people.invite("cy", "cy@example.com", :admin))
+    _ = second.send(Server.people.invite("bo", "bo@example.com", :admin))
+    _ = first.send(Server.people.invite("cy", "cy@example.com", :admin))
     wait(2s)
     first.send(Server.people.set_disabled(id, true))
 
     since = checkpoint()
     set_peer("smtp", :ok)
     wait(15m)
-    anonymous().send(Server.reset.send_link("ann@example.com"))
+    _ = anonymous().send(Server.reset.send_link("ann@example.com"))
     wait(20s)
     expect since.places_reached("/reset#") == [:mail("cy@example.com")]
   })

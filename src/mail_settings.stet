@@ -40,6 +40,13 @@ pub fn site_url() -> Href {
   web.join_url(base, "/")
 }
 
+// Where this server's links go, so that the page can say where to look.
+pub type Delivery = mailed | logged
+
+pub fn delivery() -> Delivery {
+  if prints_mail() { :logged } else { :mailed }
+}
+
 fn prints_mail() -> Bool { has_no_settings() or Env.get("SMTP") == "log" }
 
 fn has_no_settings() -> Bool {

@@ -13,6 +13,7 @@ import ./access
 import ./account
 import ./account { UserName }
 import ./account_mail
+import ./mail_settings { Delivery }
 import ./roles
 import ./roles { Role }
 import ./state { database, State }
@@ -59,15 +60,20 @@ export query roles_to_invite(staff: Staff) -> List<Role> { access.roles_to_invit
 // Adds a member, and mails them a link. Until they've used it, inviting them again sends a new one.
 // Checking the mail settings needs a port, which a transaction can't use. So this returns `After`,
 // and Invitation's `save` is the transaction.
-export mutation invite(_: Staff, name: UserName, email: Text, role: Role) -> After<Invitation, ()> {
+export mutation invite(
+  _: Staff,
+  name: UserName,
+  email: Text,
+  role: Role,
+) -> After<Invitation, Delivery> {
   account_mail.check_can_send()
-  After(Invitation { name, email, role })
+  After(Invitation { name, email, role, delivery: mail_settings.delivery() })
 }
 
-data Invitation { name: UserName, email: Text, role: Role }
+data Invitation { name: UserName, email: Text, role: Role, delivery: Delivery }
 
 Invitation is backend.Change {
-  fn save(self, staff: Staff, edit db: State, edit tx: Tx) {
+  fn save(self, staff: Staff, edit db: State, edit tx: Tx) -> Delivery {
     if not access.roles_to_invite(staff.role).has(@role) {
       fail calls.forbidden("Only an admin can invite a producer or another admin.")
     }
@@ -76,6 +82,7 @@ Invitation is backend.Change {
     members.set_role(edit tx, member.id, @role.rank(), members.as_staff(staff), database)
     db.names.put(member.id, @name)
     db.inviters.put(member.id, staff.id)
+    @delivery
   }
 }
 

@@ -9,7 +9,7 @@ import ./roles { Role }
 // Returns someone whom the admin has invited, and their account's id.
 pub fn invited(name: Str, role: Role = :animator, full_name: Str? = none) -> (TestClient, Text) {
   (admin, since) = (signed_in("admin"), checkpoint())
-  admin.send(Server.people.invite(full_name else name, "{name}@example.com", role))
+  _ = admin.send(Server.people.invite(full_name else name, "{name}@example.com", role))
   anonymous().send(Server.reset.set_password(mailed_code(name, since), "a-password"))
   (signed_in(name), id_of(admin, name))
 }
@@ -44,7 +44,7 @@ test "an admin invites someone as a producer, demotes them, and disables them"
 test "a producer can't give a role, or change their equals or an admin" with scenarios {
   play(() => {
     ((ann, _), _) = (invited("ann", :producer), invited("bo", :producer))
-    ann.send(Server.people.invite("di", "di@example.com", :workshop))
+    _ = ann.send(Server.people.invite("di", "di@example.com", :workshop))
     expect ann.send(Server.people.set_role(id_of(ann, "di"), :animator)) fails e
       and e.kind is :forbidden
     ann.send(Server.people.withdraw(id_of(ann, "di")))

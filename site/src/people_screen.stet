@@ -85,9 +85,15 @@ view InviteForm(offered: List<Role>) {
   <form
     class="card"
     on.submit={
-      await Server.people.invite(form)
+      delivery = await Server.people.invite(form)
       form.reset()
-      toasts.show("The invitation is on its way.", kind: :success)
+      match delivery {
+        :mailed => toasts.show("The invitation is on its way.", kind: :success)
+        :logged => toasts.show(
+          "No mail was sent. The link is in the server's log, and has to be handed over from there.",
+          duration: 15s,
+        )
+      }
     }
   >
     <h2>"Invite someone"</h2>

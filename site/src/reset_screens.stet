@@ -1,27 +1,29 @@
 // A form that asks for a link by email, and the form that a reset link or an invitation opens.
 import router
+import ../../src/mail_settings { Delivery }
 import ../../src/reset
 import ./controls { Field }
 import ./layout { Foyer }
 
 view ForgotPassword() at "/forgot-password" in Foyer {
-  var is_sent = false
+  var delivery: Delivery? = none
 
   <title>"Forgot your password?"</title>
   <h1>"Forgot your password?"</h1>
   <form
     class="card"
     on.submit={
-      @is_sent = false
-      await Server.reset.send_link(form)
-      @is_sent = true
+      @delivery = none
+      @delivery = await Server.reset.send_link(form)
     }
   >
     <Field label="Email" name="email" type="email" required autocomplete="email" autofocus/>
     <button class="primary">"Send a link"</button>
     <p role="status">
-      if @is_sent {
+      if @delivery is some(:mailed) {
         "If that address has an account, a link is on its way. We send at most one every ten minutes. If your invitation has expired, ask to be invited again."
+      } else if @delivery is some(:logged) {
+        "No mail was sent. If that address has an account, its link is in the server's log, so ask whoever runs the server. We make at most one every ten minutes. If your invitation has expired, ask to be invited again."
       }
     </p>
     <a href="/">"Back"</a>
