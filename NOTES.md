@@ -1,8 +1,7 @@
 # Notes
 
 ## Open questions
-- **Should an abandoned take add wear?** Today a shot that's put back adds none, and logging it finishes it. So frames that were filmed and thrown away are missing until the shot is logged, and a call in between may come too late. The alternative is to ask for those frames as it's put back.
-- **Should a part that's listed mid-film begin fresh?** Today it takes the wear of all its puppet's logged shots, so a newly fitted hand can be worn out at once, until a repair is recorded for it. The alternative is to ask which shot it was fitted after.
+- **Should a role that a leaver gave to someone else's invitee stand?** An admin can make anyone who is still invited an admin. That invitation belongs to its latest sender, so it outlasts that admin's being disabled, and keeps the higher role. The alternative is to withdraw it too.
 
 ## Rules that always hold
 Who may do what:
@@ -35,7 +34,7 @@ Wear and repairs:
 
 ## Other rules
 - Frames are whole numbers from 1 to 1,000,000. A part's earlier wear may also be 0.
-- A part begins with its earlier wear, plus any shots that were logged for its puppet before the part was listed.
+- A part begins with its earlier wear, plus any shots that were logged for its puppet before the part was listed. A newly fitted part is made fresh by recording a repair.
 - A repair makes a part fresh. A fresh part gets no call, and no repair can be recorded for it.
 - The workshop says which break a repair was made in, so one that's recorded late doesn't clear the shots since. It has to be later than the part's last repair.
 - A repair that's recorded while the puppet is on set counts as made before that shot.

@@ -7,6 +7,8 @@ A planner for a stop-motion studio. It counts the frames on each part of each pu
 - **Animators** take a shot on set, are warned if a part won't last it, and log its actual frames.
 - **Admins** can do all of that, and give roles. Any admin can demote or disable another.
 
+A shot that's put back adds no wear. Frames that were filmed and thrown away count only once an animator includes them in the shot's count.
+
 Disabling someone, or giving them a lower role, withdraws every unused invitation that they sent. But an invitation from a release that didn't save its sender lasts out its week. So for a week after upgrading from one, also look in People for anyone who is marked "Invited", and withdraw those by hand.
 
 ## Starting it

@@ -1,6 +1,6 @@
 import test_tabs { css }
 import server/scenarios { wait }
-import ./crew { hire }
+import ./crew { hire, logging }
 import ./main { play }
 import ./repairs
 
@@ -103,5 +103,23 @@ test "earlier wear can still be typed, if the part's first repair is recorded me
     tab.type("Earlier wear", "90")
     tab.click("Save")
     expect tab.is_visible("300 left")
+  })
+}
+
+test "a part that's listed mid-film takes the logged wear, and its form says how to make it fresh"
+    with scenarios, test_tabs {
+  play(() => {
+    crew = hire()
+    fox = crew.add_puppet("Fox")
+    _ = crew.ann.send(logging(crew.add_shot("010", [fox], 100), [fox], 120))
+    tab = crew.workshop.open_tab("/puppets/{fox}")
+    expect tab.screen().contains("A newly fitted part is made fresh by recording a repair.")
+    tab.type("New part", "Hand")
+    tab.type("Frames it can stand", "500")
+    tab.click("Add part")
+    expect tab.texts(css(".wear-meter .number")) == ["120 / 500"]
+    tab.click("Record a repair of Hand")
+    tab.click("Record repair")
+    expect tab.texts(css(".wear-meter .number")) == ["0 / 500"]
   })
 }

@@ -40,7 +40,7 @@ pub view NewPartForm(puppet_id: Text) {
     </div>
     <button class="primary">"Add part"</button>
     <small class="muted">
-      "A part begins with its earlier wear, plus the frames of any shots that are already logged for this puppet."
+      "A part begins with its earlier wear, plus the frames of any shots that are already logged for this puppet. A newly fitted part is made fresh by recording a repair."
     </small>
   </form>
 }
