@@ -57,14 +57,17 @@ Of what people send it:
 - A shot only starts with the puppets that its animator saw. It only starts with no warning if every part in it would last it, as they're worn today.
 - An animator's count is only refused if the shot has gone, has been settled, or has other puppets than they saw. Otherwise it's saved as their only count of that shot, and no other shot changes. Logging the number that already counts leaves that number as it is.
 - A settled shot counts at the number that the producer gave. Editing or moving a shot never changes which shots are on set or finished, or their counts.
+- A correction changes one finished shot's number, title and puppets, and nothing else. Each part gains that shot's wear if its puppet was added, and loses it if that was taken out, unless it was repaired after the shot. Every other part's wear stays as it was.
+- Editing, moving, logging or settling a shot never changes the plan of one that's finished.
 - A recorded repair leaves its part with the wear of just the shots that were logged after its break.
 
 For every change that the server can make, where an admin counts as any role:
-- Only the workshop changes puppets, parts and repairs. Only a producer plans, orders, settles or reopens a shot. Only an animator starts or logs one, and never in someone else's name.
+- Only the workshop changes puppets, parts and repairs. Only a producer plans, corrects, orders, settles or reopens a shot. Only an animator starts or logs one, and never in someone else's name.
 - Only a producer, or the animator who started it, puts a shot back. While it's on set, it can't be removed or given other puppets.
 - Nobody adds, changes or removes someone else's count, except by reopening the shot. No animator gets two counts of one shot, and a settled shot takes no more.
-- While a shot is finished, its plan can't change, it can't be removed, and it keeps its place in the log.
+- While a shot is finished, it can't be removed, and it keeps its planned frames and its place in the log. A change to its number, title or puppets changes nothing else about it, and no other shot, puppet, part or repair.
 - A repair is never recorded in a break that comes after a shot that's still to be logged.
+- Nobody is saved as an invitation's sender by someone else.
 
 The proofs stop at the value that a query or a mutation returns, so they don't cover signing in, sending that value or drawing it. They take Stet's store at its word, and say nothing of a call that panics. The rules about changes don't cover rows that an earlier release saved.
 
@@ -74,9 +77,10 @@ The store checks on every change that names are unique, that a puppet is on one 
 ## What's only tested
 - That the other valid requests about shots, parts and repairs are accepted, and the rest refused. `diary.tests` and `long_shoot.tests` compare the server's answer to each, and then its wear, calls and flags, with a plain model in `paper_diary.tests`.
 - That no screen lists a part or a break twice, and the order of those. The call sheet's worn-out parts, and that they wait for a shot on set. How far off each break is, and which shot a repair waits for.
-- The puppet's name beside a part or a shot, which parts a warning names, which breaks the workshop is offered, and the lists of past repairs and finished shots.
+- The puppet's name beside a part or a shot, which parts a warning names, which breaks the workshop is offered, the list of finished shots, and the list of past repairs with the shot that each followed.
 - That the calls are as few as they can be.
 - That each mutation saves what was asked, also when two people act at once, a reply is lost or the server crashes.
+- That nobody joins by an invitation whose known sender has since been disabled or given a lower role. It's proved that both changes pick out just that person's unused invitations. Saving each sender and ending the links are only tested, against a plain model in `guest_list.tests`.
 - That visitors see nothing of the film, and that only producers and admins see email addresses. The crew shares every other row, so no table is private.
 - That the commands under "Starting it" are enough for someone of each role to be invited, sign in and reset their password.
 - That a server with a mail relay prints no password link in its log, even when the relay fails or a mail setting is missing.

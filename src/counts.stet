@@ -5,6 +5,7 @@ import ./access
 import ./account
 import ./rows { Frames, Shot }
 import ./shot_log { Count, ShotLog }
+import ./shots { corrects_nothing }
 import ./state { State }
 
 // The puppets that an animator means to put the wear on.
@@ -52,6 +53,8 @@ export mutation log(
         == [Count { animator_id: user.id, frames }]
   }
 
+  claim if succeeds { corrects_nothing(old db, db) }
+
   // Nothing else can stop a shot from being logged, and least of all a worn part.
   claim succeeds
     == (access.may(user, :animate)
@@ -86,6 +89,8 @@ export mutation settle(user: User, edit db: State, seen: Seen<Tally>, frames: Fr
     db.shots.differs_only_at(old db.shots, seen.value.id)
       and db.shots.row(seen.value.id)?.log()?.frames() == frames
   }
+
+  claim if succeeds { corrects_nothing(old db, db) }
 
   shot = access.shot(db, user, seen.value.id, :produce)
   settled = ShotLog { ..log_as_seen(db, shot, seen), settled: frames }

@@ -81,7 +81,7 @@ Invitation is backend.Change {
     member = password_reset.invite(edit tx, @email, members.as_staff(staff), database)
     members.set_role(edit tx, member.id, @role.rank(), members.as_staff(staff), database)
     db.names.put(member.id, @name)
-    db.inviters.put(member.id, staff.id)
+    db.inviters.put(member.id, tx.user_id)
     @delivery
   }
 }
@@ -91,6 +91,10 @@ export mutation withdraw(staff: Staff, edit db: State, edit tx: Tx, id: Text) {
 }
 
 export mutation set_role(staff: Staff, edit db: State, edit tx: Tx, id: Text, role: Role) {
+  claim if succeeds and (old tx).members.get(id) is some(earlier) and role.rank() < earlier.role {
+    withdraw_sent_by(sender_id: id) returned _
+  }
+
   roles.check_at_least(staff.role, :admin)
   is_lower = tx.members.get(id) is some(member) and role.rank() < member.role
   members.set_role(edit tx, id, role.rank(), members.as_staff(staff), database)
@@ -105,6 +109,8 @@ export mutation set_disabled(
   id: Text,
   is_disabled: Bool,
 ) {
+  claim if succeeds and is_disabled { withdraw_sent_by(sender_id: id) returned _ }
+
   if is_disabled {
     members.disable(edit tx, id, members.as_staff(staff), database)
     withdraw_sent_by(staff, edit db, edit tx, id)
@@ -115,15 +121,32 @@ export mutation set_disabled(
 
 // Otherwise they could get their old role back, by a link that they'd sent to their own address.
 fn withdraw_sent_by(staff: Staff, edit db: State, edit tx: Tx, sender_id: Str) {
-  for (id, inviter_id) in db.inviters.all().to_list() {
-    if inviter_id == sender_id and tx.members.get(id)?.invited == true {
-      remove_invitee(staff, edit db, edit tx, id)
+  claim if succeeds {
+    every id: Text {
+      is_unused =
+        (old db).inviters.row(id) == sender_id and (old tx).members.get(id)?.invited == true
+      db.inviters.row(id) == if is_unused { none } else { (old db).inviters.row(id) }
     }
+  }
+
+  unused = db.inviters.all().to_list().filter(((id, inviter_id)) => {
+    inviter_id == sender_id and tx.members.get(id)?.invited == true
+  })
+
+  for done, (invitee_id, _) in unused {
+    invariant every id: Text {
+      is_gone = any i in 0..done { unused[i].0 == id }
+      db.inviters.row(id) == if is_gone { none } else { (old db).inviters.row(id) }
+    }
+
+    remove_invitee(staff, edit db, edit tx, invitee_id)
   }
 }
 
 // Removes someone who hasn't accepted, which ends their link and frees their address.
 fn remove_invitee(staff: Staff, edit db: State, edit tx: Tx, id: Str) {
+  claim if succeeds { members.withdraw_invitation(id: id) returned _ }
+
   members.withdraw_invitation(edit tx, id, members.as_staff(staff), database)
   db.names.remove(id)
   db.inviters.remove(id)

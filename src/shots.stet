@@ -1,8 +1,11 @@
 // The producer's work on the shots: adding, editing, correcting, ordering and removing them.
+part proofs/shots
+
 import calls { Edit, Seen }
 import unicode
 import server/backend { Tx, User }
 import ./access
+import ./forecast_spec { is_in_shot, wear_from, wear_of }
 import ./rows { Note, Shot, ShotCode, ShotPlan }
 import ./state { State }
 
@@ -22,6 +25,7 @@ export mutation add(user: User, edit db: State, edit tx: Tx, plan: ShotPlan) -> 
 
 export mutation update(user: User, edit db: State, id: Text, change: Edit<ShotPlan>) -> ShotPlan {
   claim if succeeds { keeps_stages(old db, db) }
+  claim if succeeds { corrects_nothing(old db, db) }
 
   shot = access.shot(db, user, id, :produce)
   if shot.stage is :finished(_) {
@@ -49,6 +53,27 @@ export mutation correct(
   logged_at: Moment,
   change: Edit<Correction>,
 ) -> Correction {
+  // Just this finished shot's number, title and puppets change.
+  claim if succeeds {
+    (old db).shots.row(id) is some(earlier)
+      and earlier.stage is :finished(_)
+      and db.shots.row(id) == Shot {
+        ..earlier,
+        plan: ShotPlan {
+          code: result.code,
+          title: result.title,
+          cast: result.cast,
+          frames: earlier.plan.frames,
+        },
+      }
+      and db.shots.differs_only_at(old db.shots, id)
+      and identical(db, State { ..old db, shots: db.shots })
+  }
+
+  claim if succeeds {
+    every part_id: Text { wear_follows_cast(old db, db, id, part_id) }
+  }
+
   shot = access.shot(db, user, id, :produce)
   was = shot.plan
   if shot.log()?.logged_at != logged_at {
@@ -59,6 +84,10 @@ export mutation correct(
   plan = ShotPlan { ..was, code: now.code, title: now.title, cast: now.cast }
   check_plan(db, id, plan)
   db.shots.put(id, Shot { ..shot, plan })
+  prove every part_id: Text { wear_follows_cast(old db, db, id, part_id) } by {
+    moves_only_its_wear(old db, db, id, part_id)
+  }
+
   now
 }
 
@@ -66,6 +95,7 @@ export mutation correct(
 // order, keeps what someone else has added or moved meanwhile.
 export mutation move(user: User, edit db: State, id: Text, before: Text?) {
   claim if succeeds { keeps_stages(old db, db) }
+  claim if succeeds { corrects_nothing(old db, db) }
 
   check_is_coming(access.shot(db, user, id, :produce))
   var order = access.shots(db, user, :produce).map(row => row.0).filter(other => other != id)
@@ -95,6 +125,28 @@ export mutation remove(user: User, edit db: State, seen: Seen<PlannedShot>) {
 // its wear.
 spec fn keeps_stages(before: State, after: State) -> Bool {
   every id: Text { after.shots.row(id)?.stage == before.shots.row(id)?.stage }
+}
+
+// Nor can the rules tell a correction from a slip that does the same.
+pub spec fn corrects_nothing(before: State, after: State) -> Bool {
+  every id: Text {
+    if before.shots.row(id) is some(shot) and shot.stage is :finished(_) {
+      after.shots.row(id)?.plan == shot.plan
+    }
+  }
+}
+
+// Whether the part gains the shot's wear if its puppet was added, loses it if that was taken out,
+// and otherwise has the wear that it had.
+spec fn wear_follows_cast(before: State, after: State, shot_id: Text, part_id: Text) -> Bool {
+  part = before.parts.row(part_id) else return true
+  shot = before.shots.row(shot_id) else return false
+  gained = wear_of(after, part_id, part) - wear_of(before, part_id, part)
+  match (is_in_shot(before, part.puppet_id, shot_id), is_in_shot(after, part.puppet_id, shot_id)) {
+    (false, true) => gained == wear_from(before, part_id, shot)
+    (true, false) => gained == -wear_from(before, part_id, shot)
+    else => gained == 0
+  }
 }
 
 pub fn check_is_coming(shot: Shot) {
