@@ -9,7 +9,7 @@ A planner for a stop-motion studio. It counts the frames on each part of each pu
 
 A shot that's put back adds no wear. Frames that were filmed and thrown away count only once an animator includes them in the shot's count.
 
-Disabling someone, or giving them a lower role, withdraws every unused invitation that they sent. But an invitation from a release that didn't save its sender lasts out its week. So for a week after upgrading from one, also look in People for anyone who is marked "Invited", and withdraw those by hand.
+Disabling someone, or giving them a lower role, withdraws every unused invitation that they sent. But an invitation from a release that didn't save its sender lasts out its week. So for a week after upgrading from one, also check who is marked "Invited" in People, and withdraw any that a leaver may have sent.
 
 ## Starting it
 You need no mail relay for this. Put in your own address, and in place of the `…` a password of at least 8 characters that isn't a common one.
