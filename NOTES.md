@@ -1,14 +1,14 @@
 # Notes
 
 ## Open questions
-- **Should a role that a leaver gave to someone else's invitee stand?** An admin can make anyone who is still invited an admin. That invitation belongs to its latest sender, so it outlasts that admin's being disabled, and keeps the higher role. The alternative is to withdraw it too.
+None.
 
 ## Rules that always hold
 Who may do what:
 - Only people who were invited can sign in, and a visitor sees nothing of the film.
-- Everyone in the crew sees all the puppets, shots, counts and repairs. Only producers and admins see email addresses.
-- Only the workshop lists puppets and parts, and records or takes back repairs.
-- Only a producer adds, edits, corrects, orders or removes shots, settles a count, or reopens a finished shot.
+- Everyone in the crew sees all the puppets, shots, counts, repairs and visits, and the margin. Only producers and admins see email addresses.
+- Only the workshop lists puppets and parts, records visits, and records or takes back repairs.
+- Only a producer adds, edits, corrects, orders or removes shots, settles a count, reopens a finished shot, or sets the margin.
 - Only an animator starts a shot or logs its frames, and never in someone else's name.
 - Only a producer, or the animator who started it, puts a shot back.
 - An admin may do all of these jobs.
@@ -32,6 +32,12 @@ Wear and repairs:
 - A finished shot can't be removed, or edited except to correct its number, title and puppets. A puppet that's in a shot can't be removed.
 - Correcting a shot never changes the order of the log, a count or a repair, nor the wear of any puppet that it didn't add or take out.
 
+Visits, each of which is one puppet's repairs in one break:
+- If the visits are followed and no shot overruns the margin, no part goes over its allowance in a coming shot, unless that shot is "Too long" or "Tight" for it.
+- No plan with fewer visits keeps every used part within its allowance, at that margin. A part is used if it has any wear by that break.
+- A visit's repairs are saved all together or not at all, and only once.
+- Neither visits nor the margin change the calls, the "Too long" flags or the warning on starting a shot.
+
 ## Other rules
 - Frames are whole numbers from 1 to 1,000,000. A part's earlier wear may also be 0.
 - A part begins with its earlier wear, plus any shots that were logged for its puppet before the part was listed. A newly fitted part is made fresh by recording a repair.
@@ -54,4 +60,17 @@ Wear and repairs:
 - Shot numbers, puppets' names, and the names of one puppet's parts are unique, whatever their case.
 - A producer can invite or disable animators and workshop people. Only an admin invites producers and admins, or changes the role of someone who has joined.
 - Disabling someone, or giving them a lower role, withdraws their unused invitations for good. Anyone who has joined stays. From the top, the roles are admin, producer, workshop and animator.
-- An invitation belongs to whoever sent it last.
+- An invitation belongs to whoever sent it last. A role that a leaver gave to someone else's invitee stands.
+- On a phone, a shot's warnings are above its log form.
+
+The margin and the visits:
+- The studio has one margin, a whole percentage from 0 to 100. It begins at 0, also with existing data.
+- For visits, each unfinished shot, even one on set, counts as its planned frames plus the margin, rounded up shot by shot. Logged frames are never padded.
+- An unfinished shot is "Tight" for each part that when fresh stands it as planned, but not with the margin.
+- Each puppet is planned by itself, from today's wear: first its shot on set, with no visit before it, and then its coming shots in order.
+- The first visit is before the first coming shot that a used part wouldn't last. Each later one is before the first shot that a used part wouldn't last, even if every part had been repaired at the visit before.
+- A visit lists just the used parts that wouldn't otherwise last until the next visit or, failing one, through the remaining shots. One is "Due" if it wouldn't last the very next shot, and otherwise "Early".
+- The Visits sheet is ordered by break, and then by the puppet's name. As it compares the visits with the calls, it counts a puppet once in each break. A worn-out part with no coming shot has no break, so it counts for neither.
+- A visit can be recorded for any puppet that has a used part, even if none is planned. The form offers the parts that have wear today, and those of the next visit begin ticked.
+- A visit has one note and one break, the latest by default. Each ticked part gets an ordinary repair there, which can be taken back alone.
+- A visit is refused if nothing is ticked, or if any ticked part can't be repaired in that break. The form names each such part, and says why.

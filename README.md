@@ -11,6 +11,8 @@ A shot that's put back adds no wear. Frames that were filmed and thrown away cou
 
 Disabling someone, or giving them a lower role, withdraws every unused invitation that they sent. But an invitation from a release that didn't save its sender lasts out its week. So for a week after upgrading from one, also check who is marked "Invited" in People, and withdraw any that a leaver may have sent.
 
+When an admin leaves, check everyone's role in People. A role that they gave stands, even to someone who was invited by another person and hasn't joined yet.
+
 ## Starting it
 You need no mail relay for this. Put in your own address, and in place of the `…` a password of at least 8 characters that isn't a common one.
 
