@@ -97,6 +97,43 @@ test "a long shot number leaves room on a phone for the shot's title" with scena
   })
 }
 
+test "on a phone, a shot's warnings are above the log form, and the rest is below it"
+    with scenarios, test_tabs {
+  play(() => {
+    crew = hire()
+    film = crew.add_film()
+    tab = crew.ann.open_tab("/shots/{film.shots[2]}")
+    tab.resize(360, 740)
+    expect above_log_form(tab) == [
+      "Repair before 030",
+      "Fox: Tail",
+      "Owl: Wing",
+      "Too long. Owl: Wing can stand only 200 frames, even when fresh.",
+    ]
+
+    crew.ann.send(starting(film.shots[1], [film.owl], at_risk: ["Owl: Wing"]))
+    tab.visit("/shots/{film.shots[1]}")
+    expect above_log_form(tab) == ["At risk. Owl: Wing will go 10 frames over its allowance."]
+
+    _ = crew.ann.send(logging(film.shots[1], [film.owl], 150))
+    _ = crew.bo.send(logging(film.shots[1], [film.owl], 160))
+    tab.reload()
+    expect above_log_form(tab)
+      == ["The counts differ. The highest is used until a producer settles it."]
+  })
+}
+
+fn above_log_form(tab: BrowserTab) -> List<Text> {
+  pieces = css(".repair-break > *, .flag, .alert, article.card")
+  top = tab.bounding_box(css("form.card")).y
+  var above = List<Text>()
+  for i, box in tab.bounding_boxes(pieces) {
+    if box.y + box.height <= top { above.push(tab.texts(pieces)[i]) }
+  }
+
+  above
+}
+
 test "the longest text that's accepted can be read on every screen" with scenarios, test_tabs {
   set_time_limit(3m)
   play(() => {

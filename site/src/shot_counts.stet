@@ -57,11 +57,7 @@ pub view TallyCard(tally: Tally, cast: List<PuppetLabel>, may_produce: Bool) {
         for puppet in cast { " · " <a href="/puppets/{puppet.id}">{puppet.name}</a> }
       </p>
     </hgroup>
-    if tally.is_disputed {
-      <p class="alert warning">
-        "The counts differ. The highest is used until a producer settles it."
-      </p>
-    } else if tally.is_settled {
+    if tally.is_settled {
       <p class="alert success">"A producer has settled this count."</p>
     }
     <ul class="list">

@@ -17,6 +17,7 @@
   border-radius: var(--radius);
   background: var(--warning-soft);
   font-size: .9rem;
+  overflow-wrap: anywhere;
 }
 
 .repair-break strong { display: flex; gap: .4rem; align-items: center; margin-inline-end: .4rem; color: var(--warning) }

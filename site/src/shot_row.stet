@@ -39,7 +39,7 @@ pub view ShotLink(id: Str, code: Str, title: Str, cast: Str) {
   </a>
 }
 
-view RepairBreak(code: Str, repairs: List<PartInShot>) {
+pub view RepairBreak(code: Str, repairs: List<PartInShot>) {
   <div class="repair-break">
     <strong><Icon name={icons.wrench}/>"Repair before {code}"</strong>
     for part in repairs {

@@ -1,10 +1,10 @@
 // One shot: what it will do to each part, and where it's started and logged.
 import ../../src/account
-import ../../src/schedule { PartInShot, ScheduledShot }
+import ../../src/schedule { PartInShot, ScheduledShot, ShotSheet }
 import ./layout { Studio }
 import ./shot_actions { CorrectButton, PutBackButton, ShotMenu, StartButton }
 import ./shot_counts { LogForm, TallyCard }
-import ./shot_row { Flags }
+import ./shot_row { Flags, RepairBreak }
 import ./wear_meter { WearMeter }
 
 view ShotScreen(id: Text) at "/shots/{id}" in Studio {
@@ -38,9 +38,9 @@ view ShotScreen(id: Text) at "/shots/{id}" in Studio {
     if @me.may_produce and @sheet.tally is none { <ShotMenu shot={@shot}/> }
     if @me.may_produce { <CorrectButton shot={@shot} tally={@sheet.tally}/> }
   </header>
+  <Warnings sheet={@sheet}/>
   <div class="sheet">
     <div class="stack">
-      <Flags shot={@shot}/>
       if @sheet.tally is some(tally) {
         <TallyCard tally={tally} cast={@shot.cast} may_produce={@me.may_produce}/>
       } else {
@@ -53,6 +53,21 @@ view ShotScreen(id: Text) at "/shots/{id}" in Studio {
       <LogForm shot={@shot} is_logged={@sheet.tally is not none}/>
     }
   </div>
+}
+
+view Warnings(sheet: ShotSheet) {
+  live repairs = sheet.shot.parts.filter(part => part.step.is_repaired_first)
+
+  // Each part's meter says this too, but on a phone those are below the form.
+  if not @repairs.is_empty() {
+    <div class="narrow-only"><RepairBreak code={sheet.shot.plan.code} repairs={@repairs}/></div>
+  }
+  <Flags shot={sheet.shot}/>
+  if sheet.tally?.is_disputed == true {
+    <p class="alert warning">
+      "The counts differ. The highest is used until a producer settles it."
+    </p>
+  }
 }
 
 view ProjectedWear(shot: ScheduledShot) {
