@@ -4,13 +4,13 @@ import calls
 import server/backend { User }
 import ./forecast_spec
 import ./roles { Role }
-import ./rows { Part, Puppet, Shot }
+import ./rows { Margin, Part, Puppet, Shot }
 import ./state { State }
 
 pub table Job | refusal: Str {
   look        | "Only the crew can see this."
   mend        | "Only the workshop can change puppets, parts and repairs."
-  produce     | "Only a producer can change the schedule or settle a shot."
+  produce     | "Only a producer can change the schedule or the margin, or settle a shot."
   animate     | "Only an animator can start a shot or log its frames."
 }
 
@@ -47,6 +47,11 @@ pub fn permit(user: User, job: Job) {
 // A producer can bring in crew, but only an admin can add someone who manages accounts.
 pub fn roles_to_invite(rank: Int) -> List<Role> {
   Role.all.filter(role => role.rank() < rank or rank == Role.admin.rank())
+}
+
+pub fn margin(db: State, user: User, job: Job) -> Margin {
+  permit(user, job)
+  db.margin
 }
 
 pub fn puppets(db: State, user: User) -> Map<Text, Puppet> {

@@ -79,6 +79,7 @@ const all_but_looking = """
   /_calls/puppets/list /_calls/puppets/one /_calls/parts/of_puppet /_calls/schedule/running_order
   /_calls/schedule/sheet /_calls/puppets/labels /_calls/repairs/of_puppet
   /_calls/call_sheet/current /_calls/finished/list /_calls/finished/disputed
+  /_calls/overruns/margin
   """
 
 const for_animators = "/_calls/filming/* /_calls/counts/log"
@@ -87,7 +88,7 @@ const for_workshop = "/_calls/puppets/* /_calls/parts/* /_calls/repairs/*"
 const for_producers = """
   /_calls/people/list /_calls/people/roles_to_invite /_calls/people/invite /_calls/people/withdraw
   /_calls/people/set_disabled /_calls/shots/* /_calls/filming/put_back /_calls/counts/settle
-  /_calls/counts/reopen
+  /_calls/counts/reopen /_calls/overruns/set_margin
   """
 
 // This is called for each of two users, on one server.

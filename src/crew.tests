@@ -6,9 +6,10 @@ import ./filming { Readiness }
 import ./parts { PartDetails }
 import ./people { invited }
 import ./puppets { PuppetDetails }
-import ./rows { ShotPlan }
+import ./rows { Margin, ShotPlan }
 import ./schedule
 import ./shots { Correction }
+import ./overruns
 
 // Ann and Bo are the animators.
 pub data Crew { workshop: TestClient, producer: TestClient, ann: TestClient, bo: TestClient }
@@ -73,6 +74,11 @@ pub fn Crew.correcting(
 pub fn Crew.correct(self, id: Str, code: Str, cast: List<Text>, title: Str = "") {
   saved = @producer.send(@correcting(id, code, cast, title: title))
   expect saved == Correction { code, title, cast }
+}
+
+pub fn Crew.set_margin(self, margin: Margin) {
+  change = Edit.of(@producer.send(Server.overruns.margin()), margin)
+  expect @producer.send(Server.overruns.set_margin(change)) == margin
 }
 
 // Adds a fox whose tail stands 500 frames, and its shot 010 of 100 frames. Returns both ids.

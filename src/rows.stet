@@ -16,6 +16,9 @@ pub type Frames = Int where 1 <= it <= 1_000_000, "Enter a number of frames from
 pub type EarlierWear = Int
   where 0 <= it <= 1_000_000, "Enter a number of frames from 0 to 1,000,000."
 
+// The percentage by which a shot may overrun its planned frames, for planning visits.
+pub type Margin = Int where 0 <= it <= 100, "Enter a whole percentage from 0 to 100."
+
 pub data Puppet { name: Name, note: Note }
 
 // `earlier_wear` is what the part had been through before the log began.

@@ -5,7 +5,7 @@ import server/saved_state
 import server/store
 import ./indexes { PartIndexes, PuppetIndexes, ShotIndexes }
 import ./roles { Role }
-import ./rows { Part, Puppet, Repair, Shot }
+import ./rows { Margin, Part, Puppet, Repair, Shot }
 import ./shot_rules
 
 // A form shows the message that follows each `where`.
@@ -28,6 +28,7 @@ pub type State {
   // break goes by the log number of the shot before it, and the one before all the shots is 0.
   pub repairs: store.Table<(Text, Int), Repair> = store.Table(),
   pub last_log_number: Int = 0,
+  pub margin: Margin = 0,
 }
 
 pub State is store.Tables
@@ -52,7 +53,7 @@ pub State is saved_state.Stored {
   // This runs after every change, whichever mutation, job or sign-up made it. If a rule is broken,
   // nothing is saved.
   fn rules(before: State, after: State, edit tx: saved_state.Tx) {
-    State { names, inviters, puppets, parts, shots, repairs, last_log_number } = after
+    State { names, inviters, puppets, parts, shots, repairs, last_log_number, margin } = after
 
     only_own_name = names.all_changes(before.names, (member_id, _, _) => member_id == tx.user_id)
     tx.guard_rule(
@@ -83,6 +84,10 @@ pub State is saved_state.Stored {
     kept_by_producer =
       tx.keeps_rule("only a producer plans, corrects, settles or reopens a shot", by_producer)
     proved require kept_by_producer
+
+    producers_margin = acts_as(tx.role, :producer) or margin == before.margin
+    kept_producers_margin = tx.keeps_rule("only a producer sets the margin", producers_margin)
+    proved require kept_producers_margin
 
     by_animator = acts_as(tx.role, :animator)
       or shots.all_changes(

@@ -108,6 +108,10 @@ test "only a producer plans, corrects, settles or reopens a shot" {
   expect is_only_for(:producer, db => put_shot(edit db, "010", :coming))
 }
 
+test "only a producer sets the margin" {
+  expect is_only_for(:producer, db => { db.margin = 10 })
+}
+
 test "only an animator starts or logs a shot" {
   expect is_only_for(:animator, db => put_shot(edit db, "020", started_by("bo")))
   expect is_only_for(:animator, db => log_next(edit db, "020", ["bo"]))
