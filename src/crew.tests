@@ -116,3 +116,16 @@ pub fn Crew.add_film(self) -> Film {
 
   Film { fox, owl, tail, wing, shots: shot_ids }
 }
+
+// Adds an owl whose fresh wing stands 500 frames. Returns the ids of its four shots, of which the
+// first two are a frame apart, on either side of what a margin of 10 leaves room for.
+pub fn Crew.add_owls_long_shots(self) -> List<Text> {
+  owl = @add_puppet("Owl")
+  @add_part(owl, "Wing", 500)
+  [
+    @add_shot("110", [owl], 454),
+    @add_shot("120", [owl], 455),
+    @add_shot("130", [owl], 501),
+    @add_shot("140", [owl], 10),
+  ]
+}

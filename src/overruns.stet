@@ -2,7 +2,7 @@
 import calls { Edit }
 import server/backend { User }
 import ./access
-import ./rows { Margin }
+import ./rows { Frames, Margin }
 import ./state { State }
 
 export query margin(user: User, db: State) -> Margin { access.margin(db, user, :look) }
@@ -10,4 +10,12 @@ export query margin(user: User, db: State) -> Margin { access.margin(db, user, :
 export mutation set_margin(user: User, edit db: State, change: Edit<Margin>) -> Margin {
   db.margin = change.over(access.margin(db, user, :produce))
   db.margin
+}
+
+// The frames that an unfinished shot counts as, for visits. The margin is rounded up.
+pub fn padded(frames: Frames, percent: Margin) -> Int { frames + (frames * percent).ceil_div(100) }
+
+// Whether a fresh part stands the shot as it's planned, but not with the margin.
+pub fn is_tight(allowance: Int, frames: Frames, percent: Margin) -> Bool {
+  frames <= allowance < padded(frames, percent)
 }

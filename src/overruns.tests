@@ -1,8 +1,10 @@
 import tasks
+import test_tabs { css }
 import server/scenarios { kill, start }
 import ./account { signed_in }
-import ./crew { hire }
+import ./crew { hire, logging, starting }
 import ./main { play }
+import ./schedule
 
 test "the margin begins at 0, everyone sees what a producer sets, and it outlasts a restart"
     with scenarios {
@@ -49,5 +51,53 @@ test "two people set the margin at once, and the second is told" with scenarios 
       expect replies[1 - winner].contains("changed_elsewhere")
       expect office[0].send(Server.overruns.margin()) == margins[winner]
     })
+  })
+}
+
+test padded {
+  200, 0         => 200
+  200, 10        => 220
+  454, 10        => 500
+  455, 10        => 501
+  1, 1           => 2
+  1_000_000, 100 => 2_000_000
+}
+
+const tight_wing =
+  "Tight. Owl: Wing can stand 500 frames when fresh, and with the margin this shot is 501."
+
+const too_long_wing = "Too long. Owl: Wing can stand only 500 frames, even when fresh."
+
+test "only a shot that the margin takes over a fresh part's allowance is tight"
+    with scenarios, test_tabs {
+  play(() => {
+    crew = hire()
+    _ = crew.add_owls_long_shots()
+    crew.set_margin(10)
+    tab = crew.ann.open_tab("/")
+    expect tab.texts(css(".slate, .flag"))
+      == ["110", "120", tight_wing, "130", too_long_wing, "140"]
+    crew.set_margin(0)
+    tab.reload()
+    expect tab.texts(css(".slate, .flag")) == ["110", "120", "130", too_long_wing, "140"]
+  })
+}
+
+test "a tight shot starts with no warning, and its screen says that it's tight until it's logged"
+    with scenarios, test_tabs {
+  play(() => {
+    crew = hire()
+    id = copy crew.add_owls_long_shots()[1]
+    cast = crew.ann.send(Server.schedule.sheet(id)).shot.plan.cast
+    crew.set_margin(10)
+    tab = crew.ann.open_tab("/shots/{id}")
+    expect tab.texts(css(".flag")) == [tight_wing]
+    crew.ann.send(starting(id, cast))
+    tab.reload()
+    expect tab.texts(css(".flag")) == [tight_wing]
+    expect crew.bo.open_tab("/").texts(css(".on-set .flag")) == [tight_wing]
+    _ = crew.ann.send(logging(id, cast, 455))
+    tab.reload()
+    expect tab.count(css(".flag")) == 0
   })
 }

@@ -10,6 +10,7 @@ import ./forecast_spec {
   appearances_of, is_coming, is_forecast_of_cast, is_in_running_order, is_on_set, is_whole_forecast,
   position_of,
 }
+import ./overruns
 import ./planner { Step }
 import ./rows { Shot, ShotPlan }
 import ./state { State }
@@ -22,6 +23,9 @@ pub data ScheduledShot {
   cast: List<PuppetLabel>,
   on_set: OnSet?,
   parts: List<PartInShot>,
+  // Its planned frames plus the margin, and the parts that only the margin would take over.
+  padded_frames: Int,
+  tight: List<PartInShot>,
 }
 
 // Only a coming shot has `readiness`, and only a finished one has a `tally`.
@@ -57,7 +61,9 @@ export query running_order(user: User, db: State) -> List<ScheduledShot> {
   by_shot = parts_by_shot(parts)
   unfinished = access.shots(db, user, :look).filter(((_, saved)) => saved.stage is not :finished(_))
   order = unfinished.map(((id, saved)) => {
-    scheduled(db, id, saved, by_shot.get(id)?.filter(needs_attention) else [])
+    var shot = scheduled(db, id, saved, by_shot.get(id) else [])
+    shot.parts.retain(needs_attention)
+    shot
   })
 
   prove is_in_running_order(unfinished)
@@ -122,12 +128,15 @@ fn needs_attention(part: PartInShot) -> Bool {
 }
 
 fn scheduled(db: State, id: Str, saved: Shot, parts: [PartInShot]) -> ScheduledShot {
+  frames = saved.plan.frames
   ScheduledShot {
     id,
     plan: saved.plan,
     cast: forecast.cast_of(db, saved),
     on_set: filming.on_set(db, id, saved),
     parts,
+    padded_frames: overruns.padded(frames, db.margin),
+    tight: parts.filter(part => overruns.is_tight(part.allowance, frames, db.margin)),
   }
 }
 

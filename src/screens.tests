@@ -102,6 +102,7 @@ test "on a phone, a shot's warnings are above the log form, and the rest is belo
   play(() => {
     crew = hire()
     film = crew.add_film()
+    crew.set_margin(50)
     tab = crew.ann.open_tab("/shots/{film.shots[2]}")
     tab.resize(360, 740)
     expect above_log_form(tab) == [
@@ -113,7 +114,10 @@ test "on a phone, a shot's warnings are above the log form, and the rest is belo
 
     crew.ann.send(starting(film.shots[1], [film.owl], at_risk: ["Owl: Wing"]))
     tab.visit("/shots/{film.shots[1]}")
-    expect above_log_form(tab) == ["At risk. Owl: Wing will go 10 frames over its allowance."]
+    expect above_log_form(tab) == [
+      "At risk. Owl: Wing will go 10 frames over its allowance.",
+      "Tight. Owl: Wing can stand 200 frames when fresh, and with the margin this shot is 225.",
+    ]
 
     _ = crew.ann.send(logging(film.shots[1], [film.owl], 150))
     _ = crew.bo.send(logging(film.shots[1], [film.owl], 160))

@@ -27,3 +27,5 @@
 .flag { display: flex; gap: .4rem; max-width: none; margin: 0; padding: .4rem .75rem; border-radius: var(--radius); background: var(--destructive-soft); font-size: .9rem }
 .flag strong, .flag :global(svg) { color: var(--destructive) }
 .flag :global(svg) { flex: none; margin-top: .15em }
+.tight { background: var(--warning-soft) }
+.tight strong, .tight :global(svg) { color: var(--warning) }

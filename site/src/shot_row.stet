@@ -48,7 +48,8 @@ pub view RepairBreak(code: Str, repairs: List<PartInShot>) {
   </div>
 }
 
-// The parts that won't last the shot, even if every call is followed.
+// The parts that won't last the shot, even if every call is followed, and then those that
+// won't if it overruns by the margin.
 pub view Flags(shot: ScheduledShot) {
   for part in shot.parts if part.step.wear_at_end > part.allowance {
     <p class="flag">
@@ -61,6 +62,15 @@ pub view Flags(shot: ScheduledShot) {
           <strong>"At risk. "</strong>
           "{part.puppet.name}: {part.name} will go {(part.step.wear_at_end - part.allowance).with_noun("frame", "frames")} over its allowance."
         }
+      </span>
+    </p>
+  }
+  for part in shot.tight {
+    <p class="flag tight">
+      <Icon name={icons.triangle_alert}/>
+      <span>
+        <strong>"Tight. "</strong>
+        "{part.puppet.name}: {part.name} can stand {part.allowance.with_noun("frame", "frames")} when fresh, and with the margin this shot is {shot.padded_frames.with_commas()}."
       </span>
     </p>
   }
