@@ -13,7 +13,7 @@ pub data Step {
 
 // Whether a part has to be repaired before a shot of this length. Repairing a fresh part wouldn't
 // help, however long the shot is.
-fn needs_repair(wear: Int, allowance: Frames, frames: Frames) -> Bool {
+pub fn needs_repair(wear: Int, allowance: Frames, frames: Int) -> Bool {
   wear > 0 and wear > allowance - frames
 }
 
