@@ -129,3 +129,17 @@ pub fn Crew.add_owls_long_shots(self) -> List<Text> {
     @add_shot("140", [owl], 10),
   ]
 }
+
+pub data FoxFilm { fox: Text, tail: Text, neck: Text, spine: Text, shots: List<Text> }
+
+// The fox is alone in seven shots of 200 frames, 010 to 070. Its visits are before 020 and 050.
+pub fn Crew.add_fox_film(self) -> FoxFilm {
+  fox = @add_puppet("Fox")
+  FoxFilm {
+    fox,
+    tail: @add_part(fox, "Tail", 600, worn: 300),
+    neck: @add_part(fox, "Neck", 900, worn: 200),
+    spine: @add_part(fox, "Spine", 2_000),
+    shots: List.filled_by(7, i => @add_shot("0{i + 1}0", [fox], 200)),
+  }
+}

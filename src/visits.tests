@@ -1,0 +1,102 @@
+import calls { Edit }
+import server/scenarios
+import ./call_sheet
+import ./crew { Crew, hire, starting }
+import ./main { play }
+import ./rows { ShotPlan }
+import ./schedule
+import ./shots
+
+// Each visit on the sheet, in words.
+pub fn planned(crew: Crew) -> List<Text> {
+  crew.ann.send(Server.visits.sheet()).visits.map(visit => {
+    when: Text = if visit.waits_for is some(shot) { "after {shot.code}" } else { "free now" }
+    parts = visit.parts.map(it => "{it.name} {it.wear} {if it.is_due { "due" } else { "early" }}")
+    "{visit.puppet.name} before {visit.before.code}, {when}: {parts.join(", ")}"
+  })
+}
+
+// The visits and repairs that the calls would take.
+fn by_calls(crew: Crew) -> (Int, Int) {
+  shown = crew.ann.send(Server.visits.sheet())
+  (shown.called_visits, shown.called_repairs)
+}
+
+test "the fox has two visits where its calls take three" with scenarios {
+  play(() => {
+    crew = hire()
+    _ = crew.add_fox_film()
+    expect planned(crew) == [
+      "Fox before 020, after 010: Tail 500 due, Neck 400 early",
+      "Fox before 050, after 040: Tail 600 due, Neck 600 early",
+    ]
+    expect by_calls(crew) == (3, 3)
+    breaks = crew.ann.send(Server.call_sheet.current()).breaks
+    expect breaks.flat_map(it => it.calls.map(call => "{call.part.name} before {it.before.code}"))
+      == ["Tail before 020", "Neck before 040", "Tail before 050"]
+  })
+}
+
+test "a margin moves the visits, and not the calls" with scenarios {
+  play(() => {
+    crew = hire()
+    _ = crew.add_fox_film()
+    called = crew.ann.send(Server.call_sheet.current())
+    crew.set_margin(10)
+    expect planned(crew) == [
+      "Fox before 020, after 010: Tail 520 due",
+      "Fox before 040, after 030: Tail 440 due, Neck 860 due",
+      "Fox before 060, after 050: Tail 440 due",
+    ]
+    expect crew.ann.send(Server.call_sheet.current()) == called and by_calls(crew) == (3, 3)
+  })
+}
+
+test "a shot on set comes first, with the margin and with no visit before it" with scenarios {
+  play(() => {
+    crew = hire()
+    film = crew.add_fox_film()
+    crew.ann.send(starting(film.shots[1], [film.fox]))
+    expect planned(crew) == [
+      "Fox before 010, after 020: Tail 500 due, Neck 400 early",
+      "Fox before 050, after 040: Tail 600 due, Neck 600 early",
+    ]
+    crew.set_margin(10)
+    expect planned(crew)[0] == "Fox before 010, after 020: Tail 520 due"
+  })
+}
+
+test "two puppets are planned apart, and share a break in the order of their names" with scenarios {
+  play(() => {
+    crew = hire()
+    owl = crew.add_puppet("Owl")
+    crew.add_part(owl, "Wing", 300)
+    film = crew.add_fox_film()
+    for id in film.shots[..2] {
+      was = crew.producer.send(Server.schedule.sheet(id)).shot.plan
+      change = Edit.of(was, ShotPlan { ..was, cast: [owl, film.fox] })
+      _ = crew.producer.send(Server.shots.update(id, change))
+    }
+
+    expect planned(crew) == [
+      "Fox before 020, after 010: Tail 500 due, Neck 400 early",
+      "Owl before 020, after 010: Wing 200 due",
+      "Fox before 050, after 040: Tail 600 due, Neck 600 early",
+    ]
+    expect by_calls(crew) == (4, 4)
+  })
+}
+
+test "a shot that's tight or too long has a visit on either side" with scenarios {
+  play(() => {
+    crew = hire()
+    _ = crew.add_owls_long_shots()
+    (margin, wear) = each((Margin(10), [500, 501, 552]), (Margin(0), [454, 455, 501]))
+    crew.set_margin(margin)
+    expect planned(crew) == [
+      "Owl before 120, after 110: Wing {wear[0]} due",
+      "Owl before 130, after 120: Wing {wear[1]} due",
+      "Owl before 140, after 130: Wing {wear[2]} due",
+    ]
+  })
+}
