@@ -3,12 +3,15 @@ import server/scenarios
 import ./call_sheet
 import ./finished
 import ./main { play }
-import ./paper_diary { Cast, Diary, Event, Rehearsal, ShotNumber, first_day, puppet_of }
+import ./paper_diary {
+  Cast, Diary, Event, Mending, PaperVisit, Rehearsal, ShotNumber, first_day, puppet_of,
+}
 import ./parts
 import ./planner { Step }
 import ./repairs { PastBreak }
 import ./schedule
 import ./studio { Studio, details, open_studio }
+import ./visits { Visit }
 
 test "the server agrees with the diary after every event" (events: List<Event>) with scenarios {
   set_time_limit(5m)
@@ -79,6 +82,7 @@ fn compare(studio: Studio, diary: Diary) {
   for shot in diary.order { compare_sheet(studio, diary, shot) }
   compare_running_order(studio, diary)
   compare_call_sheet(studio, diary)
+  compare_visits(studio, diary)
   compare_log(studio, diary)
 }
 
@@ -135,6 +139,7 @@ fn compare_sheet(studio: Studio, diary: Diary, shot: Int) {
   expect sheet.shot.on_set?.animator == diary.on_set.get(shot).map(animator => Text(animator.name))
   expect sheet.shot.parts.map(it => (it.name, as_rehearsal("{shot}", it.step)))
     == named(parts_in(diary, shot))
+  expect sheet.shot.tight.map(it => it.name) == tight_parts(diary, shot)
 
   weak = parts_in(diary, shot).filter(((part, _)) => diary.gives_out(part, diary.wear(part), shot))
   at_risk = weak.map(((part, _)) => "{puppet_of[part]}: {part}")
@@ -152,6 +157,7 @@ fn compare_running_order(studio: Studio, diary: Diary) {
         or it.wear_at_end > diary.parts[part].allowance
     )
     expect order[i].parts.map(it => (it.name, as_rehearsal("{shot}", it.step))) == named(marked)
+    expect order[i].tight.map(it => it.name) == tight_parts(diary, shot)
   }
 }
 
@@ -191,6 +197,38 @@ fn compare_call_sheet(studio: Studio, diary: Diary) {
   expect sheet.worn_out.map(it => it.name) == worn_out.map(part => "{part}")
 }
 
+fn compare_visits(studio: Studio, diary: Diary) {
+  both = diary.visits(0) + diary.visits(1)
+  sheet = studio.crew.ann.send(Server.visits.sheet())
+  expect sheet.visits.map(as_paper)
+    == diary.order.flat_map(shot => both.filter(visit => visit.before == shot))
+  for puppet, id in studio.puppet_ids {
+    expect studio.crew.ann.send(Server.visits.next(id)).map(as_paper)
+      == diary.visits(puppet).first()
+  }
+
+  called = all_parts(diary).flat_map(part => {
+    diary.rehearse(part).filter(it => it.is_repaired_first).map(it => (puppet_of[part], it.shot))
+  })
+
+  expect (sheet.called_visits, sheet.called_repairs) == (Set.of(called).size, called.size)
+}
+
+fn as_paper(visit: Visit) -> PaperVisit {
+  PaperVisit {
+    puppet: number_in(visit.puppet.name),
+    before: number_in(visit.before.code),
+    waits_for: visit.waits_for.map(shot => number_in(shot.code)),
+    parts: visit.parts.map(it => Mending {
+      part: number_in(it.name),
+      wear: it.wear,
+      is_due: it.is_due,
+    }),
+  }
+}
+
+fn number_in(name: Str) -> Int { name.to_int() else never }
+
 fn compare_log(studio: Studio, diary: Diary) {
   filmed = diary.order.filter(shot => diary.is_filmed(shot))
   disputed =
@@ -210,6 +248,12 @@ fn parts_in(diary: Diary, shot: Int) -> List<(Int, Rehearsal)> {
     .filter_map(part => (part, try diary.rehearse(part).first_where(it => it.shot == shot)))
 }
 
+fn tight_parts(diary: Diary, shot: Int) -> List<Text> {
+  parts_in(diary, shot)
+    .filter(((part, _)) => diary.is_tight(part, shot))
+    .map(((part, _)) => "{part}")
+}
+
 fn named(rehearsals: [(Int, Rehearsal)]) -> List<(Text, Rehearsal)> {
   rehearsals.map(((part, rehearsal)) => ("{part}", rehearsal))
 }
@@ -221,5 +265,5 @@ fn shot_before(diary: Diary, part: Int, shot: Int) -> Text? {
 
 fn as_rehearsal(code: Str, step: Step) -> Rehearsal {
   Step { is_repaired_first, is_too_long, wear_at_end, .. } = step
-  Rehearsal { shot: code.to_int() else never, is_repaired_first, is_too_long, wear_at_end }
+  Rehearsal { shot: number_in(code), is_repaired_first, is_too_long, wear_at_end }
 }

@@ -45,6 +45,7 @@ table Kind    | weight: Int | answer_count: Int {
   remove_part | 1           | 2
   repair      | 10          | 3
   take_back   | 3           | 2
+  set_margin  | 2           | 1
 }
 
 pub fn events_of(seed: Int) -> List<Event> { long_shoot(seed).map(((_, event)) => event) }
@@ -83,5 +84,6 @@ fn draw(edit rng: Rng, kind: Kind) -> Event {
     :remove_part => :remove_part(part)
     :repair => :repair(part, other_shot)
     :take_back => :take_back(part, rng.below(2))
+    :set_margin => :set_margin([0, 10, 25, 100][rng.below(4)])
   }
 }

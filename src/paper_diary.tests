@@ -9,6 +9,7 @@ pub type ShotNumber = Int where 0 <= it <= 4
 pub type RepairNumber = Int where 0 <= it <= 1
 pub type FewFrames = Int where 1 <= it <= 12
 pub type LittleWear = Int where 0 <= it <= 12
+pub type Percent = Int where 0 <= it <= 100
 pub type Animator = ann | bo
 pub type Person = animator(Animator) | workshop | producer
 pub type Cast = first | second | both | neither
@@ -41,6 +42,7 @@ pub type Event =
   | remove_part(PartNumber)
   | repair(PartNumber, ShotNumber?)  // after that shot, or else before them all
   | take_back(PartNumber, RepairNumber)
+  | set_margin(Percent)
 
 pub type Answer = done | invalid | forbidden | not_found
 
@@ -68,6 +70,7 @@ pub data Diary {
   on_set: Map<Int, Animator> = Map(),
   counted: Map<(Int, Animator), Int> = Map(),
   settled: Map<Int, Int> = Map(),
+  margin: Int = 0,
 }
 
 // Returns what the server should answer. An event that it should refuse changes nothing.
@@ -111,6 +114,7 @@ pub fn Diary.note(edit self, event: Event) -> Answer {
     :repair(part, after) if @break_after(part, after) is some(at) =>
       @entries.insert(at, :repaired(part))
     :take_back(part, nth) => @entries.remove(@repairs_of(part).get(nth) else return :not_found)
+    :set_margin(percent) => @margin = percent
     else => return :invalid
   }
 
@@ -119,7 +123,7 @@ pub fn Diary.note(edit self, event: Event) -> Answer {
 
 fn Diary.is_about_nothing(self, event: Event) -> Bool {
   match event {
-    :add_shot(_, _) | :add_part(_, _) => false
+    :add_shot(_, _) | :add_part(_, _) | :set_margin(_) => false
     :edit_part(part, _) | :remove_part(part) | :repair(part, _) | :take_back(part, _) =>
       not @parts.has(part)
     :edit_shot(shot, _)
@@ -257,4 +261,57 @@ pub fn Diary.gives_out(self, part: Int, worn: Int, shot: Int) -> Bool {
   }
 
   false
+}
+
+// The fewest whole frames that hold the shot and its margin.
+fn Diary.with_margin(self, shot: Int) -> Int {
+  var frames = 0
+  while 100 * frames < (100 + @margin) * @plans[shot].frames { frames += 1 }
+  frames
+}
+
+pub fn Diary.is_tight(self, part: Int, shot: Int) -> Bool {
+  not @gives_out(part, 0, shot) and @with_margin(shot) > @parts[part].allowance
+}
+
+pub data Mending { part: Int, wear: Int, is_due: Bool }
+pub data PaperVisit { puppet: Int, before: Int, waits_for: Int?, parts: List<Mending> }
+
+pub fn Diary.visits(self, puppet: Int) -> List<PaperVisit> {
+  coming = @order.filter(shot => @is_coming(shot) and @is_in(puppet, shot))
+  on_set = @shot_on_set(puppet)
+  parts = @parts_of(puppet)
+  var worn = Map.of(parts, it => (it, @wear(it) + (on_set.map(shot => @with_margin(shot)) else 0)))
+  var visits = List<PaperVisit>(), at = 0
+  var next = parts.filter_map(part => @first_stop(part, worn[part], coming)).min()
+  while next is some(shots_between) {
+    for shot in coming[at..at + shots_between] {
+      for part in parts { worn[part] += @with_margin(shot) }
+    }
+
+    at += shots_between
+    ahead = coming[at..]
+    next = parts.filter_map(part => @first_stop(part, 0, ahead)).min()
+    stretch = ahead[..next else ahead.size].sum(shot => @with_margin(shot))
+    mendings = parts
+      .filter(part => worn[part] > 0 and worn[part] + stretch > @parts[part].allowance)
+      .map(part => Mending { part, wear: worn[part], is_due: @first_stop(part, worn[part], ahead) == 0 })
+    for mending in mendings { worn[mending.part] = 0 }
+    waits_for = if at == 0 { on_set } else { some(coming[at - 1]) }
+    visits.push(PaperVisit { puppet, before: coming[at], waits_for, parts: mendings })
+  }
+
+  visits
+}
+
+// Returns the place of the first of these shots that the part would come to used, and not last.
+fn Diary.first_stop(self, part: Int, worn: Int, shots: [Int]) -> Int? {
+  var total = worn
+  for at, shot in shots {
+    is_used = total > 0
+    total += @with_margin(shot)
+    if is_used and total > @parts[part].allowance { return at }
+  }
+
+  none
 }

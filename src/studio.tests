@@ -80,6 +80,7 @@ fn Studio.send(edit self, event: Event) {
       workshop.send(Server.repairs.record(@part_ids[part], number, ""))
     }
     :take_back(part, nth) => workshop.send(Server.repairs.take_back(Seen.of(@repair(part, nth))))
+    :set_margin(percent) => @crew.set_margin(percent)
   }
 }
 
