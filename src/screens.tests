@@ -69,7 +69,7 @@ fn build(crew: Crew, name: Str, note: Str, joints: [(Str, Int, Int)]) -> Text {
 }
 
 fn addresses(puppet_id: Str, shot_ids: [Text]) -> List<Text> {
-  lists: List<Text> = ["/", "/calls", "/puppets", "/log", "/people"]
+  lists: List<Text> = ["/", "/calls", "/visits", "/puppets", "/log", "/people"]
   lists + ["/puppets/{puppet_id}"] + shot_ids.map(id => "/shots/{id}")
 }
 

@@ -1,7 +1,8 @@
 import calls { Edit }
-import server/scenarios
+import test_tabs { BrowserTab, css }
+import server/scenarios { becomes_true }
 import ./call_sheet
-import ./crew { Crew, hire, starting }
+import ./crew { Crew, hire, logging, starting }
 import ./main { play }
 import ./rows { ShotPlan }
 import ./schedule
@@ -98,5 +99,53 @@ test "a shot that's tight or too long has a visit on either side" with scenarios
       "Owl before 130, after 120: Wing {wear[1]} due",
       "Owl before 140, after 130: Wing {wear[2]} due",
     ]
+  })
+}
+
+pub fn cards(tab: BrowserTab) -> List<Text> {
+  tab.texts(css(".visit :is(h2, .slate, .status, .part-name, .badge, .number)"))
+}
+
+test "the sheet shows each visit beside the calls' totals, and follows the log"
+    with scenarios, test_tabs {
+  play(() => {
+    crew = hire()
+    tab = crew.ann.open_tab("/visits")
+    expect tab.is_visible("No visits are planned") and not tab.is_visible("Set the margin")
+    film = crew.add_fox_film()
+    tab.reload()
+    expect tab.texts(css(".stats dd"))
+      == ["2", "The calls take 3", "4", "The calls take 3", "0%", "The calls have none"]
+    expect cards(tab) == [
+      "Fox, before", "020", "After 010", "Tail", "Due", "500 / 600", "Neck", "Early", "400 / 900",
+      "Fox, before", "050", "After 040", "Tail", "Due", "600 / 600", "Neck", "Early", "600 / 900",
+    ]
+
+    _ = crew.bo.send(logging(film.shots[0], [film.fox], 200))
+    expect becomes_true(15s, () => tab.texts(css(".status")) == ["Free now", "After 040"])
+  })
+}
+
+test "a producer sets the margin on the sheet, and is told of one that won't do"
+    with scenarios, test_tabs {
+  play(() => {
+    crew = hire()
+    _ = crew.add_fox_film()
+    tab = crew.producer.open_tab("/visits")
+    tab.click("Set the margin")
+    for (typed, wanted) in [
+      ("101", "percentage from 0 to 100"),
+      ("-1", "percentage from 0 to 100"),
+      ("2.5", "number"),
+    ] {
+      tab.type("Margin in percent", typed)
+      tab.click("Save")
+      expect tab.texts(css(".field-error")) == ["Enter a whole {wanted}."]
+    }
+
+    tab.type("Margin in percent", "10")
+    tab.click("Save")
+    expect tab.texts(css(".slate")) == ["020", "040", "060"] and not tab.is_visible("Save")
+    expect crew.workshop.open_tab("/visits").is_visible("10%")
   })
 }

@@ -13,6 +13,7 @@ import ./reset_screens
 import ./schedule_screen
 import ./shot_screen
 import ./sign_in { SignInForm }
+import ./visits_screen
 
 // The page's settings, which an ordinary app leaves as they are.
 const config = site.Config {}

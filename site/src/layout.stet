@@ -43,6 +43,7 @@ pub view Studio(children: view()) in Layout {
       <nav>
         <NavLink href="/" section=""><Icon name={icons.clapperboard}/>"Schedule"</NavLink>
         <NavLink href="/calls" section="calls"><Icon name={icons.wrench}/>"Repairs"</NavLink>
+        <NavLink href="/visits" section="visits"><Icon name={icons.toolbox}/>"Visits"</NavLink>
         <NavLink href="/puppets" section="puppets">
           <Icon name={icons.person_standing}/>"Puppets"
         </NavLink>

@@ -1,0 +1,36 @@
+// One planned visit, with the parts to repair.
+import ../../src/visits { Visit, VisitPart }
+import ./wear_meter { WearMeter }
+
+// `children` is the heading, which goes on with the shot that the visit is before.
+pub view VisitCard(visit: Visit, children: view()) {
+  <article class="card stack visit">
+    <div class="row">
+      <h2>children()</h2>
+      <a class="slate" href="/shots/{visit.before.id}">{visit.before.code}</a>
+      <span>{visit.before.title}</span>
+      if visit.waits_for is some(shot) {
+        <span class="status end">"After {shot.code}"</span>
+      } else {
+        <span class="status success end">"Free now"</span>
+      }
+    </div>
+    <ul>
+      for part in visit.parts { <PartRow part={part}/> }
+    </ul>
+  </article>
+}
+
+view PartRow(part: VisitPart) {
+  <li>
+    <div class="row">
+      <strong class="part-name">{part.name}</strong>
+      <span class="badge" class.warning={part.is_due}>{urgency(part)}</span>
+    </div>
+    <WearMeter name="By then" wear={part.wear} allowance={part.allowance}/>
+  </li>
+}
+
+fn urgency(part: VisitPart) -> Str {
+  if part.is_due { "Due" } else { "Early" }
+}

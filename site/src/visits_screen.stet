@@ -1,0 +1,85 @@
+// The sheet of workshop visits, and the margin that they're planned with.
+import editing { Draft }
+import icons { Icon }
+import ../../src/account
+import ../../src/overruns
+import ../../src/rows { Margin }
+import ../../src/visits { VisitSheet }
+import ./controls { Empty, Field, FormButtons, FormDialog }
+import ./layout { Studio }
+import ./visit_card { VisitCard }
+
+view VisitsScreen() at "/visits" in Studio {
+  live me = await Server.account.me()
+  live margin = await Server.overruns.margin()
+  live sheet = await Server.visits.sheet()
+  var is_setting_margin = false
+
+  <title>"Workshop visits"</title>
+  <header>
+    <hgroup>
+      <h1>"Workshop visits"</h1>
+      <p>"Each puppet's repairs, gathered into as few breaks as they can be."</p>
+    </hgroup>
+    if @me.may_produce {
+      <button on.click={@is_setting_margin = true}>"Set the margin"</button>
+    }
+    <button class="wide-only" on.click={Window.print()}><Icon name={icons.printer}/>"Print"</button>
+  </header>
+  <Totals sheet={@sheet} margin={@margin}/>
+  if @sheet.visits.is_empty() {
+    <Empty icon={icons.toolbox} title="No visits are planned">
+      "A visit appears here as soon as a used part wouldn't last a coming shot."
+    </Empty>
+  }
+  for visit in @sheet.visits key (visit.before.id, visit.puppet.id) {
+    <VisitCard visit={visit}>
+      <a href="/puppets/{visit.puppet.id}">{visit.puppet.name}</a>
+      ", before"
+    </VisitCard>
+  }
+  if @is_setting_margin {
+    <MarginDialog margin={@margin} on.close={@is_setting_margin = false}/>
+  }
+}
+
+view Totals(sheet: VisitSheet, margin: Margin) {
+  <dl class="stats">
+    <div>
+      <dt>"Visits"</dt>
+      <dd>{sheet.visits.size.with_commas()}</dd>
+      <dd>"The calls take {sheet.called_visits.with_commas()}"</dd>
+    </div>
+    <div>
+      <dt>"Repairs"</dt>
+      <dd>{sheet.visits.sum(visit => Int(visit.parts.size)).with_commas()}</dd>
+      <dd>"The calls take {sheet.called_repairs.with_commas()}"</dd>
+    </div>
+    <div><dt>"Margin"</dt><dd>"{margin}%"</dd><dd>"The calls have none"</dd></div>
+  </dl>
+}
+
+view MarginDialog(margin: Margin, on.close) {
+  var draft = Draft.of(margin)
+
+  <FormDialog title="Room for overruns" on.close={on.close()}>
+    <form
+      edits={edit @draft}
+      key={1}
+      on.submit={
+        await Server.overruns.set_margin(form)
+        on.close()
+      }
+    >
+      <Field
+        label="Margin in percent"
+        hint="Visits are planned as if each unfinished shot overran by this much. The calls don't change."
+        inputmode="numeric"
+        value={edit @draft}
+        required
+        autofocus
+      />
+      <FormButtons submit="Save" on.cancel={on.close()}/>
+    </form>
+  </FormDialog>
+}
