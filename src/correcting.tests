@@ -190,7 +190,7 @@ test "a producer corrects a shot from its screen, and the other screens follow"
     tab.click("Owl")
     expect tab.texts(css(".wear-meter .number")) == ["300 / 500"]
     tab.visit("/puppets/{film.fox}")
-    expect tab.texts(css(".wear-meter .number, .next-repair")) == ["400 / 600", "Repair before 030"]
+    expect tab.texts(css(".part-card .number, .next-repair")) == ["400 / 600", "Repair before 030"]
     expect tab.texts(css("tbody td"))[..2] == ["Tail", "011"]
     tab.click("Shot log")
     expect tab.texts(css(".slate")) == ["020", "011"]

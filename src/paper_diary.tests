@@ -295,7 +295,12 @@ pub fn Diary.visits(self, puppet: Int) -> List<PaperVisit> {
     stretch = ahead[..next else ahead.size].sum(shot => @with_margin(shot))
     mendings = parts
       .filter(part => worn[part] > 0 and worn[part] + stretch > @parts[part].allowance)
-      .map(part => Mending { part, wear: worn[part], is_due: @first_stop(part, worn[part], ahead) == 0 })
+      .map(part => Mending {
+        part,
+        wear: worn[part],
+        is_due: @first_stop(part, worn[part], ahead) == 0,
+      })
+
     for mending in mendings { worn[mending.part] = 0 }
     waits_for = if at == 0 { on_set } else { some(coming[at - 1]) }
     visits.push(PaperVisit { puppet, before: coming[at], waits_for, parts: mendings })

@@ -62,7 +62,7 @@ test "a part's chart has a bar for each of its shots, and the repair between two
   play(() => {
     crew = hire()
     tab = crew.ann.open_tab("/puppets/{crew.add_film().fox}")
-    tail = ".part-card:first-of-type"
+    tail = ":not(.part-card) + .part-card"
     expect tab.texts(css("{tail} .code")) == ["Now", "010", "030", "040"]
     expect tab.texts(css("{tail} .total")) == ["100", "400", "250", "450"]
     expect tab.texts(css(".next-repair")) == ["Repair before 030"]

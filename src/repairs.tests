@@ -117,13 +117,13 @@ test "a repair is recorded while a shot is being logged, and then taken back"
       == ["After shot 010, so it's fresh", "Before its first shot, with 300 frames since"]
     tab.type("What was done", "New wire")
     _ = crew.ann.send(logging(film.shots[3], [film.fox], 40))
-    expect becomes_true(15s, () => tab.texts(css(".wear-meter .number"))[0] == "440 / 500")
+    expect becomes_true(15s, () => tab.texts(css(".part-card .number"))[0] == "440 / 500")
     tab.click("Record repair")
     expect tab.texts(css(".wear-meter .number")) == ["40 / 500", "340 / 2,000"]
     expect tab.texts(css("tbody td"))[..4] == ["Tail", "010", "New wire", "wen"]
 
     tab.click("Take back the repair of Tail")
     tab.click("Take back")
-    expect tab.texts(css(".wear-meter .number"))[0] == "440 / 500"
+    expect tab.texts(css(".part-card .number"))[0] == "440 / 500"
   })
 }

@@ -1,6 +1,6 @@
 import calls { Edit }
 import test_tabs { BrowserTab, css }
-import server/scenarios { becomes_true }
+import server/scenarios { becomes_true, wait }
 import ./call_sheet
 import ./crew { Crew, hire, logging, starting }
 import ./main { play }
@@ -147,5 +147,51 @@ test "a producer sets the margin on the sheet, and is told of one that won't do"
     tab.click("Save")
     expect tab.texts(css(".slate")) == ["020", "040", "060"] and not tab.is_visible("Save")
     expect crew.workshop.open_tab("/visits").is_visible("10%")
+  })
+}
+
+test "the schedule shows visits in place of calls, and they move as a producer reorders"
+    with scenarios, test_tabs {
+  play(() => {
+    crew = hire()
+    film = crew.add_fox_film()
+    crew.add_shot("080", [film.fox], 100)
+    tab = crew.producer.open_tab("/")
+    called = schedule.breaks(tab)
+    tab.click("Show visits")
+    expect schedule.breaks(tab) == [
+      "Visit before 020", "Fox: Tail", "Fox: Neck (early)", "Visit before 050", "Fox: Tail",
+      "Fox: Neck (early)", "Visit before 080", "Fox: Tail",
+    ]
+    expect tab.texts(css(".stats dd")) == ["8", "1,500", "3", "0"]
+    tab.click("Show calls")
+    expect schedule.breaks(tab) == called
+
+    tab.click("Show visits")
+    tab.reload()
+    tab.press_in("Move shot 080", "space")
+    for _ in 0..7 { tab.press("up") }
+    tab.press("space")
+    wait(15s)
+    expect schedule.breaks(tab) == [
+      "Visit before 020", "Fox: Tail", "Fox: Neck (early)", "Visit before 050", "Fox: Tail",
+      "Fox: Neck (early)",
+    ]
+  })
+}
+
+test "a puppet's screen shows its next visit, if it has one" with scenarios, test_tabs {
+  play(() => {
+    crew = hire()
+    tab = crew.ann.open_tab("/puppets/{crew.add_fox_film().fox}")
+    expect cards(tab) == [
+      "Next visit, before", "020", "After 010", "Tail", "Due", "500 / 600", "Neck", "Early",
+      "400 / 900",
+    ]
+
+    owl = crew.add_puppet("Owl")
+    crew.add_part(owl, "Wing", 300, worn: 300)
+    tab.visit("/puppets/{owl}")
+    expect cards(tab).is_empty() and tab.is_visible("No visit is planned.")
   })
 }

@@ -8,6 +8,7 @@ import ../../src/account
 import ../../src/parts
 import ../../src/puppets { Puppet }
 import ../../src/repairs { RepairChoices }
+import ../../src/visits
 import ./controls { Empty, MoreMenu }
 import ./layout { Studio }
 import ./part_card { PartCard }
@@ -15,6 +16,7 @@ import ./part_forms { NewPartForm }
 import ./puppet_forms { EditPuppetDialog }
 import ./repair_form { RepairDialog }
 import ./repair_history { RepairHistory }
+import ./visit_card { VisitCard }
 import ./wear_chart { ChartKey }
 
 view PuppetScreen(id: Text) at "/puppets/{id}" in Studio {
@@ -22,6 +24,7 @@ view PuppetScreen(id: Text) at "/puppets/{id}" in Studio {
   live puppet = await Server.puppets.one(id)
   live its_parts = await Server.parts.of_puppet(id)
   live recorded = await Server.repairs.of_puppet(id)
+  live next_visit = await Server.visits.next(id)
   var repairing: RepairChoices? = none
 
   <title>{@puppet.details.name}</title>
@@ -29,6 +32,11 @@ view PuppetScreen(id: Text) at "/puppets/{id}" in Studio {
     <hgroup><h1>{@puppet.details.name}</h1><p>{@puppet.details.note}</p></hgroup>
     if @me.may_mend { <WorkshopButtons puppet={@puppet}/> }
   </header>
+  if @next_visit is some(visit) {
+    <VisitCard visit={visit}>"Next visit, before"</VisitCard>
+  } else if not @its_parts.is_empty() {
+    <p class="muted">"No visit is planned."</p>
+  }
   if @its_parts.is_empty() {
     <Empty icon={icons.bone} title="No parts yet">
       "The workshop lists each joint that tires, with the frames that it can stand."

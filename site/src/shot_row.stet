@@ -3,12 +3,18 @@ import icons { Icon }
 import locale
 import widgets/relative_time { RelativeTime }
 import ../../src/schedule { PartInShot, ScheduledShot }
+import ../../src/visits { Visit }
 
-pub view ShotRow(shot: ScheduledShot) {
+// If it's given `visits`, they take the place of the calls.
+pub view ShotRow(shot: ScheduledShot, visits: List<Visit>?) {
   live repairs = shot.parts.filter(part => part.step.is_repaired_first)
 
   <div class="shot-row">
-    if not @repairs.is_empty() { <RepairBreak code={shot.plan.code} repairs={@repairs}/> }
+    if visits is some(shown) {
+      for visit in shown key visit.puppet.id { <VisitBreak visit={visit}/> }
+    } else if not @repairs.is_empty() {
+      <RepairBreak code={shot.plan.code} repairs={@repairs}/>
+    }
     <div class="shot">
       <ShotLink
         id={shot.id}
@@ -44,6 +50,18 @@ pub view RepairBreak(code: Str, repairs: List<PartInShot>) {
     <strong><Icon name={icons.wrench}/>"Repair before {code}"</strong>
     for part in repairs {
       <a href="/puppets/{part.puppet.id}" draggable="false">"{part.puppet.name}: {part.name}"</a>
+    }
+  </div>
+}
+
+view VisitBreak(visit: Visit) {
+  <div class="repair-break">
+    <strong><Icon name={icons.toolbox}/>"Visit before {visit.before.code}"</strong>
+    for part in visit.parts {
+      <a href="/puppets/{visit.puppet.id}" draggable="false">
+        "{visit.puppet.name}: {part.name}"
+        if not part.is_due { <span class="muted">" (early)"</span> }
+      </a>
     }
   </div>
 }
