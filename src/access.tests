@@ -83,7 +83,7 @@ const all_but_looking = """
   """
 
 const for_animators = "/_calls/filming/* /_calls/counts/log"
-const for_workshop = "/_calls/puppets/* /_calls/parts/* /_calls/repairs/*"
+const for_workshop = "/_calls/puppets/* /_calls/parts/* /_calls/repairs/* /_calls/visit_repairs/*"
 
 const for_producers = """
   /_calls/people/list /_calls/people/roles_to_invite /_calls/people/invite /_calls/people/withdraw

@@ -9,6 +9,7 @@ import ./puppets { PuppetDetails }
 import ./rows { Margin, ShotPlan }
 import ./schedule
 import ./shots { Correction }
+import ./visit_repairs { TickedPart }
 import ./overruns
 
 // Ann and Bo are the animators.
@@ -53,6 +54,16 @@ pub fn starting(id: Str, cast: List<Text>, at_risk: List<Text> = []) -> calls.Ex
 
 pub fn logging(id: Str, cast: List<Text>, frames: Int) -> calls.ExportCall<Tally> {
   Server.counts.log(Seen.of(Filmed { id, cast }), frames)
+}
+
+pub fn visiting(
+  puppet_id: Str,
+  part_ids: [Text],
+  break_number: Int,
+  note: Str = "",
+) -> calls.ExportCall<()> {
+  ticked = part_ids.map(id => TickedPart { id, name: "A part" })
+  Server.visit_repairs.record(puppet_id, ticked, break_number, note)
 }
 
 // Returns the call that a form which is opened now would send. For a shot that isn't finished, it

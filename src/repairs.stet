@@ -41,11 +41,13 @@ export query choices(user: User, db: State, part_id: Text) -> RepairChoices {
   RepairChoices {
     part_id,
     title: "{access.puppet(db, user, part.puppet_id, :mend).name}: {part.name}",
-    shot_on_set: db.shots
-      .find(it => it.puppet_on_set, part.puppet_id)
-      .map(((_, shot)) => Text(shot.plan.code)),
+    shot_on_set: code_on_set(db, part.puppet_id),
     breaks,
   }
+}
+
+pub fn code_on_set(db: State, puppet_id: Str) -> Text? {
+  db.shots.find(it => it.puppet_on_set, puppet_id).map(((_, shot)) => Text(shot.plan.code))
 }
 
 // The caller names the break. If this took the latest, a repair that was recorded late, or whose
@@ -66,24 +68,37 @@ export mutation record(
   }
 
   part = access.part(db, user, part_id, :mend)
-  if not (0 <= break_number <= db.last_log_number) {
-    fail calls.invalid("A repair can only be recorded in a break that has already come.")
-  }
-
-  if forecast.last_repair(db, part_id) is some(last) and last >= break_number {
-    fail already_recorded(part)
-  }
-
-  if not breaks_since_repair(db, part_id, part).any(it => it.number == break_number) {
-    fail calls.invalid(
+  check_has_come(db, break_number)
+  match obstacle(db, part_id, part, break_number) {
+    some(:already_recorded) => fail already_recorded(part)
+    some(:no_such_break) => fail calls.invalid(
       "As the log stands now, {part.name} had no such break to be repaired in. Close this, and begin again."
     )
+    none => {}
   }
 
   db.repairs.insert((part_id, break_number), Repair { mender_id: user.id, recorded_at: now, note })
   prove every number: Int {
     is_repaired_after(db, part_id, number) == (number <= break_number)
   }
+}
+
+pub fn check_has_come(db: State, break_number: Int) {
+  if not (0 <= break_number <= db.last_log_number) {
+    fail calls.invalid("A repair can only be recorded in a break that has already come.")
+  }
+}
+
+pub type Obstacle = already_recorded | no_such_break
+
+// Returns what keeps the part from being repaired in this break, alone or at a visit.
+pub fn obstacle(db: State, part_id: Str, part: Part, break_number: Int) -> Obstacle? {
+  if forecast.last_repair(db, part_id) is some(last) and last >= break_number {
+    return :already_recorded
+  }
+
+  is_offered = breaks_since_repair(db, part_id, part).any(it => it.number == break_number)
+  if is_offered { none } else { :no_such_break }
 }
 
 spec fn frames_since(break_number: Int, shot: Shot) -> Int {
@@ -126,7 +141,7 @@ fn logged_shots(db: State, puppet_id: Str) -> List<LoggedShot> {
 }
 
 // Returns the breaks since the part's last repair in which it had any wear, the latest first.
-fn breaks_since_repair(db: State, part_id: Str, part: Part) -> List<PastBreak> {
+pub fn breaks_since_repair(db: State, part_id: Str, part: Part) -> List<PastBreak> {
   var breaks = List<PastBreak>(), wear_since = 0
   for shot in logged_shots(db, part.puppet_id) {
     breaks.push(PastBreak { number: shot.number, after_shot: shot.code, wear_since })

@@ -16,6 +16,7 @@ import ./reset
 import ./schedule
 import ./shots
 import ./state { database }
+import ./visit_repairs
 import ./visits
 
 pub fn config() -> http.Config {
@@ -39,6 +40,7 @@ pub fn add(edit router: backend.Router) {
   reset.add_routes(edit router)
   schedule.add_routes(edit router)
   shots.add_routes(edit router)
+  visit_repairs.add_routes(edit router)
   visits.add_routes(edit router)
   backend.add_sign_out(edit router, database)
   router.background(() => account_mail.send_codes(database))
