@@ -4,13 +4,14 @@ import ./call_sheet
 import ./finished
 import ./main { play }
 import ./paper_diary {
-  Cast, Diary, Event, Mending, PaperVisit, Rehearsal, ShotNumber, first_day, puppet_of,
+  Cast, Diary, Event, Mending, PaperVisit, Rehearsal, ShotNumber, Ticks, first_day, puppet_of,
 }
 import ./parts
 import ./planner { Step }
 import ./repairs { PastBreak }
 import ./schedule
 import ./studio { Studio, details, open_studio }
+import ./visit_repairs
 import ./visits { Visit }
 
 test "the server agrees with the diary after every event" (events: List<Event>) with scenarios {
@@ -60,6 +61,17 @@ test "any shot is given any puppets, among repairs and while both puppets are on
   ])
 }
 
+test "any parts are ticked, in a break before, at or after one's last repair" with scenarios {
+  set_time_limit(2m)
+  choices: List<ShotNumber?> = [none, 0, 1, 4]
+  compare_after_each([
+    :log(0, :ann, 4),
+    :log(1, :bo, 7),
+    :repair(0, 0),
+    :visit(each(Ticks.all), each(choices)),
+  ])
+}
+
 pub fn compare_after_each(events: [Event]) {
   play(() => {
     var studio = open_studio(), diary = Diary {}
@@ -76,6 +88,7 @@ fn compare(studio: Studio, diary: Diary) {
   for puppet in 0..2 {
     compare_parts(studio, diary, puppet)
     compare_repairs(studio, diary, puppet)
+    compare_visit_form(studio, diary, puppet)
   }
 
   for part, _ in diary.parts { compare_offered_breaks(studio, diary, part) }
@@ -131,6 +144,27 @@ fn compare_offered_breaks(studio: Studio, diary: Diary, part: Int) {
   } else {
     expect studio.crew.workshop.send(asking).breaks == expected.sorted_by(it => -it.number)
   }
+}
+
+// The form has the used parts, with the next visit's ticked, and each break that one could go in.
+fn compare_visit_form(studio: Studio, diary: Diary, puppet: Int) {
+  asking = Server.visit_repairs.choices(studio.puppet_ids[puppet])
+  used = diary.parts_of(puppet).filter(part => diary.wear(part) > 0)
+  if used.is_empty() {
+    expect studio.crew.workshop.send(asking) fails e and e.kind is :invalid
+    return
+  }
+
+  form = studio.crew.workshop.send(asking)
+  listed = diary.visits(puppet).first()?.parts.map(it => it.part) else []
+  expect form.parts.map(it => (it.name, it.wear, it.is_in_next_visit))
+    == used.map(part => ("{part}", diary.wear(part), listed.has(part)))
+
+  choices: List<ShotNumber?> = [none, 0, 1, 2, 3, 4]
+  numbers = choices
+    .filter(after => used.any(part => diary.break_after(part, after) is not none))
+    .map(after => after.map(shot => studio.break_after(shot)) else 0)
+  expect form.breaks.map(it => it.number) == numbers.sorted().reversed()
 }
 
 fn compare_sheet(studio: Studio, diary: Diary, shot: Int) {

@@ -4,7 +4,7 @@ import random { Rng }
 import server/scenarios
 import ./diary { compare_after_each }
 import ./paper_diary {
-  Animator, Answer, Cast, Diary, Event, Limits, Person, Plan, ShotNumber, first_day,
+  Animator, Answer, Cast, Diary, Event, Limits, Person, Plan, ShotNumber, Ticks, first_day,
 }
 
 pub const seeds = [1, 2, 3, 4]
@@ -46,6 +46,7 @@ table Kind    | weight: Int | answer_count: Int {
   repair      | 10          | 3
   take_back   | 3           | 2
   set_margin  | 2           | 1
+  visit       | 6           | 2
 }
 
 pub fn events_of(seed: Int) -> List<Event> { long_shoot(seed).map(((_, event)) => event) }
@@ -85,5 +86,6 @@ fn draw(edit rng: Rng, kind: Kind) -> Event {
     :repair => :repair(part, other_shot)
     :take_back => :take_back(part, rng.below(2))
     :set_margin => :set_margin([0, 10, 25, 100][rng.below(4)])
+    :visit => :visit(Ticks.all[rng.below(5)], other_shot)
   }
 }

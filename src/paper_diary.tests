@@ -23,6 +23,19 @@ pub fn Cast.puppets(self) -> List<Int> {
   }
 }
 
+// The parts that are ticked at a visit to the first puppet. The last has another puppet's.
+pub type Ticks = nothing | first | second | both | with_a_stranger
+
+pub fn Ticks.parts(self) -> List<Int> {
+  match self {
+    :nothing => []
+    :first => [0]
+    :second => [1]
+    :both => [0, 1]
+    :with_a_stranger => [0, 2]
+  }
+}
+
 pub data Plan { cast: Cast, frames: FewFrames }
 pub data Limits { allowance: FewFrames, earlier_wear: LittleWear }
 
@@ -43,6 +56,7 @@ pub type Event =
   | repair(PartNumber, ShotNumber?)  // after that shot, or else before them all
   | take_back(PartNumber, RepairNumber)
   | set_margin(Percent)
+  | visit(Ticks, ShotNumber?)
 
 pub type Answer = done | invalid | forbidden | not_found
 
@@ -115,6 +129,7 @@ pub fn Diary.note(edit self, event: Event) -> Answer {
       @entries.insert(at, :repaired(part))
     :take_back(part, nth) => @entries.remove(@repairs_of(part).get(nth) else return :not_found)
     :set_margin(percent) => @margin = percent
+    :visit(ticks, after) => return @visit(ticks.parts(), after)
     else => return :invalid
   }
 
@@ -123,7 +138,7 @@ pub fn Diary.note(edit self, event: Event) -> Answer {
 
 fn Diary.is_about_nothing(self, event: Event) -> Bool {
   match event {
-    :add_shot(_, _) | :add_part(_, _) | :set_margin(_) => false
+    :add_shot(_, _) | :add_part(_, _) | :set_margin(_) | :visit(_, _) => false
     :edit_part(part, _) | :remove_part(part) | :repair(part, _) | :take_back(part, _) =>
       not @parts.has(part)
     :edit_shot(shot, _)
@@ -152,6 +167,18 @@ fn Diary.move(edit self, shot: Int, before: ShotNumber?) -> Answer {
 
   if before is none { moved.push(shot) }
   @order = moved
+  :done
+}
+
+// The repairs are tried on a copy, which is only kept if they could all be made.
+fn Diary.visit(edit self, parts: [Int], after: ShotNumber?) -> Answer {
+  if parts.is_empty() { return :invalid }
+  var tried = copy self
+  for part in parts {
+    if puppet_of[part] != 0 or tried.note(:repair(part, after)) != :done { return :invalid }
+  }
+
+  @entries = tried.entries
   :done
 }
 

@@ -2,7 +2,7 @@
 import calls { Edit, Seen }
 import server/scenarios { TestClient }
 import ./counts { Tally }
-import ./crew { Crew, hire, logging }
+import ./crew { Crew, hire, logging, visiting }
 import ./filming { OnSet, Readiness }
 import ./paper_diary { Answer, Cast, Event, Limits, Person, Plan, puppet_of }
 import ./parts { Part, PartDetails }
@@ -81,6 +81,10 @@ fn Studio.send(edit self, event: Event) {
     }
     :take_back(part, nth) => workshop.send(Server.repairs.take_back(Seen.of(@repair(part, nth))))
     :set_margin(percent) => @crew.set_margin(percent)
+    :visit(ticks, after) => {
+      number = after.map(shot => @break_after(shot)) else 0
+      workshop.send(visiting(@puppet_ids[0], ticks.parts().map(part => copy @part_ids[part]), number))
+    }
   }
 }
 
