@@ -69,7 +69,7 @@ fn build(crew: Crew, name: Str, note: Str, joints: [(Str, Int, Int)]) -> Text {
 }
 
 fn addresses(puppet_id: Str, shot_ids: [Text]) -> List<Text> {
-  lists: List<Text> = ["/", "/calls", "/visits", "/puppets", "/log", "/people"]
+  lists: List<Text> = ["/", "/?show=visits", "/calls", "/visits", "/puppets", "/log", "/people"]
   lists + ["/puppets/{puppet_id}"] + shot_ids.map(id => "/shots/{id}")
 }
 
@@ -165,6 +165,10 @@ test "the longest text that's accepted can be read on every screen" with scenari
         expect box.width >= 100.0
       }
     }
+
+    tab.visit("/puppets/{puppet}")
+    tab.click("Record a visit")
+    expect not tab.overflows_horizontally(css("html, .form-dialog, fieldset"))
   })
 }
 

@@ -83,7 +83,9 @@ fn Studio.send(edit self, event: Event) {
     :set_margin(percent) => @crew.set_margin(percent)
     :visit(ticks, after) => {
       number = after.map(shot => @break_after(shot)) else 0
-      workshop.send(visiting(@puppet_ids[0], ticks.parts().map(part => copy @part_ids[part]), number))
+      workshop.send(
+        visiting(@puppet_ids[0], ticks.parts().map(part => copy @part_ids[part]), number)
+      )
     }
   }
 }

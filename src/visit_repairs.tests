@@ -1,8 +1,10 @@
 import calls { Seen }
 import tasks
-import server/scenarios { kill, start }
-import ./crew { Crew, FoxFilm, hire, logging, visiting }
+import test_tabs { BrowserTab, css, role }
+import server/scenarios { becomes_true, kill, start, wait }
+import ./crew { Crew, FoxFilm, hire, logging, starting, visiting }
 import ./main { play }
+import ./parts
 import ./people { invited }
 import ./visits { planned }
 
@@ -114,5 +116,101 @@ test "after a crash or a failed disk, a visit is saved whole or not at all, and 
     again = crew.workshop.post_call(visiting(film.fox, [film.tail, film.neck], 1))
     expect (again.status() == 200) == saved.is_empty()
     expect repaired(crew, film) == ["Tail", "Neck"]
+  })
+}
+
+fn ticks(tab: BrowserTab) -> List<Text> {
+  tab.texts(css(".used-part label"))
+    .map(name => if tab.is_checked(name) { "{name} ✓" } else { name })
+}
+
+test "the workshop records a free visit from the sheet, and a lost reply doesn't save it twice"
+    with scenarios, test_tabs {
+  play(() => {
+    (crew, film) = film_first_shot()
+    for person in [copy crew.producer, copy crew.ann] {
+      for address in ["/visits", "/puppets/{film.fox}"] {
+        expect not person.open_tab(address).screen().contains("Record")
+      }
+    }
+
+    tab = crew.workshop.open_tab("/visits")
+    tab.click("Record the visit of Fox")
+    expect ticks(tab) == ["Tail ✓", "Neck ✓", "Spine"]
+    expect tab.texts(css(".used-part .number")) == ["500 / 600", "400 / 900", "200 / 2,000"]
+    expect tab.texts(css("option"))
+      == ["After shot 010, so they're fresh", "Before its first shot, with 200 frames since"]
+    tab.type("What was done", "New wire")
+    tab.set_network(:lost_reply(1))
+    tab.click("Record visit")
+    expect becomes_true(30s, () => tab.is_visible("The visit is recorded."))
+    expect tab.texts(css(".slate")) == ["050"] and crew.wear(film.fox) == [0, 0, 200]
+    expect crew.ann.send(Server.repairs.of_puppet(film.fox)).map(it => it.note)
+      == ["New wire", "New wire"]
+  })
+}
+
+test "a visit's form names a part that someone else has repaired, and is saved without it"
+    with scenarios, test_tabs {
+  play(() => {
+    (crew, film) = film_first_shot()
+    tab = crew.workshop.open_tab("/puppets/{film.fox}")
+    tab.click("Record a visit")
+    invited("wyn", :workshop).0.send(Server.repairs.record(film.neck, 1, ""))
+    wait(5s)
+    tab.click("Record visit")
+    expect tab.texts(css(".form-error"))
+      == ["Nothing was saved. Neck already has a repair in that break or a later one."]
+    expect crew.wear(film.fox) == [500, 0, 200]
+
+    for name in ["Neck", "Tail"] { tab.click(role(:checkbox, name)) }
+    tab.click("Record visit")
+    expect tab.is_visible("Nothing is ticked. Tick each part that was repaired.")
+    tab.click(role(:checkbox, "Tail"))
+    tab.click("Record visit")
+    expect repaired(crew, film) == ["Tail", "Neck"] and not tab.is_visible("Record visit")
+  })
+}
+
+test "an open form names a part that's removed, and doesn't clear a shot that's logged"
+    with scenarios, test_tabs {
+  play(() => {
+    (crew, film) = film_first_shot()
+    crew.ann.send(starting(film.shots[1], [film.fox], at_risk: ["Fox: Tail"]))
+    tab = crew.workshop.open_tab("/puppets/{film.fox}")
+    tab.click("Record a visit")
+    expect tab.screen().contains("all of shot 020 will count against the fresh parts")
+    _ = crew.ann.send(logging(film.shots[1], [film.fox], 210))
+    neck = copy crew.workshop.send(Server.parts.of_puppet(film.fox))[1].part
+    crew.workshop.send(Server.parts.remove(Seen.of(neck)))
+    wait(5s)
+    tab.click("Record visit")
+    expect tab.is_visible("Nothing was saved. Neck has been removed.")
+    tab.click(role(:checkbox, "Neck"))
+    tab.click("Record visit")
+    expect crew.wear(film.fox) == [210, 410]
+  })
+}
+
+test "a visit that isn't planned is recorded from the sheet, for a puppet that has any wear"
+    with scenarios, test_tabs {
+  play(() => {
+    crew = hire()
+    owl = crew.add_puppet("Owl")
+    for (name, worn) in [("Wing", 10), ("Beak", 0), ("Claw", 20)] {
+      crew.add_part(owl, name, 300, worn: worn)
+    }
+
+    crew.add_puppet("Mole")
+    tab = crew.workshop.open_tab("/visits")
+    tab.click("Record a visit")
+    tab.click(role(:menuitem, "Mole"))
+    expect tab.screen().contains("Mole has no wear to repair.")
+    tab.click("Record a visit")
+    tab.click(role(:menuitem, "Owl"))
+    expect ticks(tab) == ["Wing", "Claw"]
+    tab.click(role(:checkbox, "Claw"))
+    tab.click("Record visit")
+    expect crew.wear(owl) == [10, 0, 0]
   })
 }

@@ -1,6 +1,7 @@
 import calls { Edit }
 import test_tabs { BrowserTab, css }
 import server/scenarios { becomes_true, wait }
+import ./account { signed_in }
 import ./call_sheet
 import ./crew { Crew, hire, logging, starting }
 import ./main { play }
@@ -193,5 +194,19 @@ test "a puppet's screen shows its next visit, if it has one" with scenarios, tes
     crew.add_part(owl, "Wing", 300, worn: 300)
     tab.visit("/puppets/{owl}")
     expect cards(tab).is_empty() and tab.is_visible("No visit is planned.")
+  })
+}
+
+test "the sheet prints with its visits and its margin, and with no buttons"
+    with scenarios, test_tabs {
+  play(() => {
+    crew = hire()
+    film = crew.add_fox_film()
+    _ = crew.ann.send(logging(film.shots[0], [film.fox], 200))
+    tab = signed_in("admin").open_tab("/visits")
+    (on_screen, buttons) = (cards(tab), css("main button"))
+    expect tab.texts(buttons) == ["Record a visit", "Set the margin", "Print", "Record"]
+    tab.set_printing(true)
+    expect tab.texts(buttons).is_empty() and cards(tab) == on_screen and tab.is_visible("0%")
   })
 }

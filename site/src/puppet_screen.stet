@@ -1,6 +1,6 @@
 // One puppet, with what lies ahead for each of its parts.
 import calls
-import icons
+import icons { Icon }
 import router
 import widgets/dialog
 import widgets/menus { MenuItem }
@@ -8,13 +8,14 @@ import ../../src/account
 import ../../src/parts
 import ../../src/puppets { Puppet }
 import ../../src/repairs { RepairChoices }
+import ../../src/visit_repairs { VisitChoices }
 import ../../src/visits
 import ./controls { Empty, MoreMenu }
 import ./layout { Studio }
 import ./part_card { PartCard }
 import ./part_forms { NewPartForm }
 import ./puppet_forms { EditPuppetDialog }
-import ./repair_form { RepairDialog }
+import ./repair_form { RepairDialog, VisitDialog }
 import ./repair_history { RepairHistory }
 import ./visit_card { VisitCard }
 import ./wear_chart { ChartKey }
@@ -26,14 +27,22 @@ view PuppetScreen(id: Text) at "/puppets/{id}" in Studio {
   live recorded = await Server.repairs.of_puppet(id)
   live next_visit = await Server.visits.next(id)
   var repairing: RepairChoices? = none
+  var recording: VisitChoices? = none
+
+  fn begin_visit() { @recording = await Server.visit_repairs.choices(id) }
 
   <title>{@puppet.details.name}</title>
   <header>
     <hgroup><h1>{@puppet.details.name}</h1><p>{@puppet.details.note}</p></hgroup>
+    if @me.may_mend and @its_parts.any(it => it.forecast.wear > 0) {
+      <button on.click={await begin_visit()}><Icon name={icons.toolbox}/>"Record a visit"</button>
+    }
     if @me.may_mend { <WorkshopButtons puppet={@puppet}/> }
   </header>
   if @next_visit is some(visit) {
-    <VisitCard visit={visit}>"Next visit, before"</VisitCard>
+    <VisitCard visit={visit} may_record={@me.may_mend} on.record={await begin_visit()}>
+      "Next visit, before"
+    </VisitCard>
   } else if not @its_parts.is_empty() {
     <p class="muted">"No visit is planned."</p>
   }
@@ -57,6 +66,9 @@ view PuppetScreen(id: Text) at "/puppets/{id}" in Studio {
   }
   if @repairing is some(choices) {
     <RepairDialog choices={choices} on.close={@repairing = none}/>
+  }
+  if @recording is some(choices) {
+    <VisitDialog choices={choices} on.close={@recording = none}/>
   }
 }
 

@@ -16,3 +16,7 @@ li {
 @media screen and (max-width: 60rem) {
   li { grid-template-columns: minmax(0, 1fr) }
 }
+
+@media print {
+  button { display: none }
+}

@@ -1,19 +1,27 @@
 // The sheet of workshop visits, and the margin that they're planned with.
 import editing { Draft }
 import icons { Icon }
+import widgets/menus { Menu, MenuItem }
 import ../../src/account
 import ../../src/overruns
+import ../../src/puppets
 import ../../src/rows { Margin }
+import ../../src/visit_repairs { VisitChoices }
 import ../../src/visits { VisitSheet }
 import ./controls { Empty, Field, FormButtons, FormDialog }
 import ./layout { Studio }
+import ./repair_form { VisitDialog }
 import ./visit_card { VisitCard }
 
 view VisitsScreen() at "/visits" in Studio {
   live me = await Server.account.me()
   live margin = await Server.overruns.margin()
   live sheet = await Server.visits.sheet()
+  live labels = await Server.puppets.labels()
   var is_setting_margin = false
+  var recording: VisitChoices? = none
+
+  fn begin_visit(puppet_id: Text) { @recording = await Server.visit_repairs.choices(puppet_id) }
 
   <title>"Workshop visits"</title>
   <header>
@@ -21,6 +29,15 @@ view VisitsScreen() at "/visits" in Studio {
       <h1>"Workshop visits"</h1>
       <p>"Each puppet's repairs, gathered into as few breaks as they can be."</p>
     </hgroup>
+    // This is for a visit that wasn't planned, or was made sooner than its break.
+    if @me.may_mend and not @labels.is_empty() {
+      <Menu>
+        view label() { <Icon name={icons.toolbox}/>"Record a visit" }
+        for puppet in @labels {
+          <MenuItem on.click={await begin_visit(puppet.id)}>{puppet.name}</MenuItem>
+        }
+      </Menu>
+    }
     if @me.may_produce {
       <button on.click={@is_setting_margin = true}>"Set the margin"</button>
     }
@@ -33,10 +50,17 @@ view VisitsScreen() at "/visits" in Studio {
     </Empty>
   }
   for visit in @sheet.visits key (visit.before.id, visit.puppet.id) {
-    <VisitCard visit={visit}>
+    <VisitCard
+      visit={visit}
+      may_record={@me.may_mend}
+      on.record={await begin_visit(visit.puppet.id)}
+    >
       <a href="/puppets/{visit.puppet.id}">{visit.puppet.name}</a>
       ", before"
     </VisitCard>
+  }
+  if @recording is some(choices) {
+    <VisitDialog choices={choices} on.close={@recording = none}/>
   }
   if @is_setting_margin {
     <MarginDialog margin={@margin} on.close={@is_setting_margin = false}/>

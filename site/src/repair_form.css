@@ -1,0 +1,1 @@
+label { min-width: 0; overflow-wrap: anywhere }
