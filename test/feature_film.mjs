@@ -1,6 +1,6 @@
 #!/usr/bin/env node
-// Plans a feature-length film on the built server, and checks its calls against a sum done by hand.
-// Then it logs every shot, and corrects the first.
+// Plans a feature-length film on the built server, and checks its calls and visits against sums done
+// by hand. Then it logs every shot, corrects the first, and records a visit.
 import assert from "node:assert/strict";
 import { admin, adminSettings, newClient, withServer } from "./built_server.mjs";
 
@@ -39,6 +39,24 @@ async function correctFirstShot(order, [hero, ...others]) {
   assert.equal(await wearOf(others[59]), 26 * 100);
 }
 
+// With a margin of 10 a shot counts as 110 frames, so a puppet has a visit after every ninth.
+async function checkVisits() {
+  await call("overruns/set_margin", { change: { was: 0, now: 10 } });
+  const { visits, called_visits, called_repairs } = await call("visits/sheet");
+  assert.equal(visits.length, 166 + 60 * 2);
+  assert(visits.every((visit) => visit.parts.length === 8));
+  assert.deepEqual([called_visits, called_repairs], [149 + 60 * 2, 8 * (149 + 60 * 2)]);
+}
+
+// Repairs all of the hero's parts, in the break before its last shot.
+async function recordVisit(puppet_id) {
+  const { parts, breaks } = await call("visit_repairs/choices", { puppet_id });
+  const ticked = parts.map(({ id, name }) => ({ id, name }));
+  await call("visit_repairs/record", { puppet_id, ticked, break_number: breaks[1].number, note: "" });
+  const listed = await call("parts/of_puppet", { id: puppet_id });
+  assert.deepEqual(listed.map((part) => part.forecast.wear), Array(8).fill(100));
+}
+
 await withServer([process.env.PROGRAM], adminSettings, async () => {
   await call("account/sign_in", admin);
   const puppets = await planFilm();
@@ -50,5 +68,7 @@ await withServer([process.env.PROGRAM], adminSettings, async () => {
   const order = await call("schedule/running_order");
   assert.equal(order.flatMap((shot) => shot.parts).length, expected);
 
+  await checkVisits();
   await correctFirstShot(order, puppets);
+  await recordVisit(puppets[0]);
 });
