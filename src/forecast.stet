@@ -5,8 +5,8 @@ part proofs/forecast
 import extra/text_order
 import ./forecast_spec {
   appearances_of, are_coming_shots, has_parts_of, is_forecast_of_cast, is_in_running_order,
-  is_in_shot, is_repaired_after, is_right, is_shot_on_set, places_repairs, runs_on, shots_of,
-  wear_from, wear_of,
+  is_in_shot, is_repaired_after, is_right, is_shot_on_set, places_repairs, runs_on, share_shots,
+  shots_of, wear_from, wear_of,
 }
 import ./planner { Step }
 import ./rows { Frames, Part, Puppet, Shot }
@@ -74,6 +74,7 @@ pub fn of_puppet(db: State, puppet: PuppetLabel) -> List<PartForecast> {
   claim every it in result { it.puppet == puppet and is_right(db, it) }
   claim has_parts_of(db, puppet.id, result)
   claim result.all_distinct(it => it.id)
+  claim share_shots(result)
 
   shots = shots_with(db, puppet.id)
   parts = db.parts.all_with_key(it => it.puppet, puppet.id).to_list()
@@ -144,6 +145,7 @@ fn of_part(
   proved require are_shots_in_order(db, part.puppet_id, shots)
   proved require db.parts.row(id) == part and part.puppet_id == puppet.id
   claim result.id == id and result.puppet == puppet and is_right(db, result)
+  claim goes_through(result, shots)
 
   wear_now = wear_so_far(db, id, part, shots)
   on_set = appearance_on_set(wear_now, part.allowance, shots)
@@ -180,6 +182,7 @@ fn wear_so_far(db: State, id: Str, part: Part, shots: [(Text, Shot)]) -> Int {
 // The break before a shot that's on set has passed, so no repair is called there.
 fn appearance_on_set(worn: Int, allowance: Frames, shots: [(Text, Shot)]) -> Appearance? {
   claim runs_on(worn, allowance, result)
+  claim result?.frames == shots.first_where(row => row.1.stage is :on_set(_))?.1.plan.frames
   claim if result is some(current) {
     any row in shots { row.1.stage is :on_set(_) and shows(current, row) }
   } else {
@@ -211,4 +214,11 @@ fn coming_appearances(worn: Int, allowance: Frames, coming: [(Text, Shot)]) -> L
 
 spec fn shows(appearance: Appearance, row: (Text, Shot)) -> Bool {
   appearance.shot == ShotLabel(row.0, row.1) and appearance.frames == row.1.plan.frames
+}
+
+spec fn goes_through(part: PartForecast, shots: [(Text, Shot)]) -> Bool {
+  to_come = shots.filter(((_, shot)) => shot.stage is :coming)
+  part.on_set?.frames == shots.first_where(row => row.1.stage is :on_set(_))?.1.plan.frames
+    and part.coming.size == to_come.size
+    and every i, it in part.coming { shows(it, to_come[i]) }
 }

@@ -168,3 +168,14 @@ pub spec fn places_repairs(worn: Int, allowance: Int, coming: [Appearance]) -> B
       and it.step.is_too_long == (it.frames > allowance)
   }
 }
+
+// Whether these could be one puppet's parts, which all go through the same shots.
+pub spec fn share_shots(parts: [PartForecast]) -> Bool {
+  every part in parts {
+    part.on_set?.frames == parts[0].on_set?.frames
+      and part.coming.size == parts[0].coming.size
+      and every i, it in part.coming {
+        it.shot == parts[0].coming[i].shot and it.frames == parts[0].coming[i].frames
+      }
+  }
+}

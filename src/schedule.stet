@@ -14,6 +14,7 @@ import ./overruns
 import ./planner { Step }
 import ./rows { Shot, ShotPlan }
 import ./state { State }
+import ./visit_spec { with_margin }
 
 pub data PartInShot { key id: Text, name: Text, puppet: PuppetLabel, allowance: Int, step: Step }
 
@@ -46,7 +47,8 @@ export query running_order(user: User, db: State) -> List<ScheduledShot> {
   claim if succeeds {
     any right: List<PartForecast> {
       is_whole_forecast(db, right)
-        and every shot in result { has_calls_and_flags(right, shot.id, shot.parts) }
+        and (every shot in result { has_calls_and_flags(right, shot.id, shot.parts) })
+        and every shot in result { has_tight_parts(right, db.margin, shot) }
     }
   }
 
@@ -73,6 +75,7 @@ export query running_order(user: User, db: State) -> List<ScheduledShot> {
 
   prove is_whole_forecast(db, parts)
   prove every shot in order { has_calls_and_flags(parts, shot.id, shot.parts) }
+  prove every shot in order { has_tight_parts(parts, db.margin, shot) }
   prove lists_unfinished_shots(db, order)
   prove every shot in order {
     if shot.on_set is none { has_warnings(db, shot) }
@@ -89,6 +92,7 @@ export query sheet(user: User, db: State, id: Text) -> ShotSheet {
     db.shots.row(id)?.plan == result.shot.plan and any right: List<PartForecast> {
       is_forecast_of_cast(db, result.shot.plan.cast, right)
         and has_every_part(right, id, result.shot.parts)
+        and has_tight_parts(right, db.margin, result.shot)
     }
   }
 
@@ -96,8 +100,10 @@ export query sheet(user: User, db: State, id: Text) -> ShotSheet {
   forecasts = forecast.of_cast(db, saved)
   parts = parts_by_shot(forecasts).get(id) else []
   prove has_every_part(forecasts, id, parts)
+  shot = scheduled(db, id, saved, parts)
+  prove has_tight_parts(forecasts, db.margin, shot)
   ShotSheet {
-    shot: scheduled(db, id, saved, parts),
+    shot,
     readiness: if saved.stage is :coming { filming.readiness(db, id, saved) } else { none },
     tally: saved.log().map(log => counts.tally(db, id, log)),
     may_put_back: access.may_put_back(user, saved),
@@ -203,6 +209,23 @@ spec fn has_calls_and_flags(parts: [PartForecast], shot_id: Text, listed: [PartI
   }
 
   has_no_others and has_all
+}
+
+// Whether the shot is tight for just the parts that stand it as planned, but not with the margin.
+spec fn has_tight_parts(parts: [PartForecast], margin: Int, shot: ScheduledShot) -> Bool {
+  frames = shot.plan.frames
+  has_all = every part in parts {
+    every it in appearances_of(part) {
+      if it.shot.id == shot.id and frames <= part.allowance < with_margin(frames, margin) {
+        shot.tight.has(PartInShot(part, it.step))
+      }
+    }
+  }
+
+  has_all and every shown in shot.tight {
+    is_forecast_for(parts, shot.id, shown)
+      and frames <= shown.allowance < with_margin(frames, margin)
+  }
 }
 
 spec fn has_every_part(parts: [PartForecast], shot_id: Text, listed: [PartInShot]) -> Bool {

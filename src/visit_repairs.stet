@@ -52,6 +52,25 @@ export mutation record(
   break_number: Int,
   note: Note,
 ) {
+  claim if fails { identical(db, old db) }
+
+  // Each ticked part is this puppet's, and gets this repair in a break where it had none.
+  claim if succeeds {
+    ticked.size > 0 and every it in ticked {
+      db.parts.row(it.id)?.puppet_id == puppet_id
+        and (old db).repairs.row((it.id, break_number)) is none
+        and db.repairs.row((it.id, break_number))
+          == Repair { mender_id: user.id, recorded_at: now, note }
+    }
+  }
+
+  // Nothing else changes, so no part is made fresh that wasn't ticked.
+  claim identical(db, State { ..old db, repairs: db.repairs })
+  claim every key: (Text, Int) {
+    db.repairs.row(key) == (old db).repairs.row(key)
+      or (key.1 == break_number and any it in ticked { it.id == key.0 })
+  }
+
   _ = access.puppet(db, user, puppet_id, :mend)
   if ticked.is_empty() {
     fail calls.invalid("Nothing is ticked. Tick each part that was repaired.")
