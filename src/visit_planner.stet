@@ -5,7 +5,8 @@ part proofs/visit_planner
 import ./planner { needs_repair }
 import ./rows { Frames }
 import ./visit_spec {
-  are_listed, are_placed, can_get_by, frames_until_visit, needs_visit, wear_after, wouldnt_last,
+  are_listed, are_placed, can_get_by, frames_until_visit, needs_listing, needs_visit, wear_after,
+  wouldnt_last,
 }
 
 // `wear` is what the part has before the first coming shot.
@@ -51,13 +52,7 @@ pub fn listings(part: WornPart, shots: [Int], visits: [Bool]) -> List<Listing?> 
     invariant listed.size == i and repairs == listed.map(it => it is not none)
     invariant wear == wear_after(part.wear, shots, repairs)
     invariant every j in 0..i {
-      repairs[j]
-        == (visits[j]
-          and wouldnt_last(
-            wear_after(part.wear, shots, repairs[..j]),
-            part.allowance,
-            frames_until_visit(shots, visits, j),
-          ))
+      repairs[j] == needs_listing(part, shots, visits, repairs[..j])
     }
 
     if visits[i] and needs_repair(wear, part.allowance, frames_to_next_visit(shots, visits, i)) {
@@ -81,7 +76,6 @@ fn frames_to_next_visit(shots: [Int], visits: [Bool], first: Int) -> Int {
 
   var total = shots[first], next = first + 1
   while next < shots.size and not visits[next] {
-    invariant first < next <= shots.size
     invariant frames_until_visit(shots, visits, first)
       == total - shots[next - 1] + frames_until_visit(shots, visits, next - 1)
 

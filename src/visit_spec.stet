@@ -113,12 +113,17 @@ pub spec fn are_placed(parts: [WornPart], shots: [Int], visits: [Bool]) -> Bool 
     and every i in 0..shots.size { visits[i] == needs_visit(parts, shots, visits[..i]) }
 }
 
-// Whether the part is repaired at just the visits after which it wouldn't last until the next.
+// Whether the next break has a visit, and the part wouldn't last from there until the one after.
+pub spec fn needs_listing(part: WornPart, shots: [Int], visits: [Bool], earlier: [Bool]) -> Bool {
+  stretch = frames_until_visit(shots, visits, earlier.size)
+  earlier.size < visits.size
+    and visits[earlier.size]
+    and wouldnt_last(wear_after(part.wear, shots, earlier), part.allowance, stretch)
+}
+
 pub spec fn are_listed(part: WornPart, shots: [Int], visits: [Bool], repairs: [Bool]) -> Bool {
-  visits.size == shots.size and repairs.size == shots.size and every i in 0..shots.size {
-    wear = wear_after(part.wear, shots, repairs[..i])
-    repairs[i]
-      == (visits[i] and wouldnt_last(wear, part.allowance, frames_until_visit(shots, visits, i)))
+  repairs.size == shots.size and every i in 0..shots.size {
+    repairs[i] == needs_listing(part, shots, visits, repairs[..i])
   }
 }
 

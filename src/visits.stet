@@ -42,18 +42,13 @@ export query sheet(user: User, db: State) -> VisitSheet {
   }
 
   var visits = List<Visit>(), called_visits = 0, called_repairs = 0
-  puppets = forecast.labels_by_name(access.puppets(db, user))
-  for done, puppet in puppets {
-    invariant every it in puppets[..done] { has_plan_for(db, it.id, visits) }
+  for puppet in forecast.labels_by_name(access.puppets(db, user)) {
     invariant every visit in visits { is_in_a_plan(db, visit) }
 
     parts = forecast.of_puppet(db, puppet)
     own = plan(parts, db.margin)
     prove is_sound_plan(db, puppet.id, own)
-    spec earlier = visits
     visits.append(own)
-    proof keeps_plans(db, earlier, visits)
-    prove has_plan_for(db, puppet.id, visits)
     called = parts.flat_map(part => {
       part.coming.filter_map(it => if it.step.is_repaired_first { copy it.shot.id } else { none })
     })
@@ -83,7 +78,7 @@ export query next(user: User, db: State, id: Text) -> Visit? {
 // Returns a puppet's visits in order, given the forecasts of its parts. Those all have the same
 // shots, so any one can give them.
 pub fn plan(parts: [PartForecast], margin: Margin) -> List<Visit> {
-  proved require are_one_puppets(parts)
+  proved require share_shots(parts) and every part in parts { part.wear >= 0 }
   claim every part in parts { lasts(part, margin, result) }
   claim is_fewest(parts, margin, result.size)
   claim every visit in result { parts.size > 0 and is_in_a_break_of(parts[0], visit) }
@@ -98,7 +93,6 @@ pub fn plan(parts: [PartForecast], margin: Margin) -> List<Visit> {
   var visits = List<Visit>()
   for i, it in first.coming {
     invariant visits.size == is_visit[..i].count(flag => flag)
-    invariant every visit in visits { is_in_a_break_of(first, visit) }
     invariant every p, part in parts {
       every j in 0..i {
         if listings[p][j] is not none { is_listed(part.id, first.coming[j].shot.id, visits) }
@@ -150,10 +144,7 @@ fn listed_parts(parts: [PartForecast], listings: [Listing?]) -> List<VisitPart> 
   listed
 }
 
-pub spec fn are_one_puppets(parts: [PartForecast]) -> Bool {
-  share_shots(parts) and every part in parts { part.wear >= 0 }
-}
-
+// Whether it's before one of the part's coming shots, and isn't free while its puppet is on set.
 spec fn is_in_a_break_of(part: PartForecast, visit: Visit) -> Bool {
   visit.puppet == part.puppet
     and (any it in part.coming { it.shot == visit.before })

@@ -27,7 +27,6 @@ pub proof fn listed_part_lasts(
   }
 
   stretch_holds_its_shot(shots, visits, at)
-  prove repairs[..at + 1][..at] == repairs[..at] and visits[..at + 1][..at] == visits[..at]
 }
 
 proof fn stretch_holds_its_shot(shots: [Int], visits: [Bool], at: Int) {
@@ -56,8 +55,6 @@ pub proof fn wears_less(
 
   if count > 0 {
     wears_less(worn, shots, repairs, more_worn, longer, fewer, count - 1)
-    prove repairs[..count][..count - 1] == repairs[..count - 1]
-    prove fewer[..count][..count - 1] == fewer[..count - 1]
   }
 }
 
@@ -85,9 +82,6 @@ pub proof fn stays_ahead(
   if count > 0 {
     at = count - 1
     stays_ahead(parts, shots, visits, other, at)
-    prove visits[..count][..at] == visits[..at] and other[..count][..at] == other[..at]
-    prove visits[..count] == visits[..at] + [visits[at]]
-      and other[..count] == other[..at] + [other[at]]
     prove every part in parts { wear_after(part.wear, shots, other[..at]) >= 0 } by {
       wears_less(part.wear, shots, other, part.wear, shots, other, at)
     }

@@ -1,5 +1,6 @@
 part of visits
 
+// A part lasts if the visits have each repair that the planner listed for it.
 proof fn follows_listings(
   part: PartForecast,
   margin: Int,
@@ -40,6 +41,7 @@ proof fn follows_listings(
   }
 }
 
+// The planner's visits stay ahead of any other plan's, right to the last shot.
 proof fn none_has_fewer(
   parts: [PartForecast],
   margin: Int,
@@ -68,6 +70,7 @@ proof fn none_has_fewer(
   }
 }
 
+// Sorting the sheet loses nobody's plan.
 proof fn keeps_plans(db: State, earlier: [Visit], later: [Visit]) {
   require every visit in earlier { later.has(visit) }
   claim every id: Text {
