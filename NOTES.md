@@ -61,7 +61,7 @@ Visits, each of which is one puppet's repairs in one break:
 - A producer can invite or disable animators and workshop people. Only an admin invites producers and admins, or changes the role of someone who has joined.
 - Disabling someone, or giving them a lower role, withdraws their unused invitations for good. Anyone who has joined stays. From the top, the roles are admin, producer, workshop and animator.
 - An invitation belongs to whoever sent it last. A role that a leaver gave to someone else's invitee stands.
-- On a phone, a shot's warnings are above its log form.
+- On a phone, a shot's warnings are above its log form: the repairs that are called before it, "Too long", "At risk", "Tight", and that its counts differ.
 
 The margin and the visits:
 - The studio has one margin, a whole percentage from 0 to 100. It begins at 0, also with existing data.

@@ -1,11 +1,13 @@
 # Puppet Repair Calls
 
-A planner for a stop-motion studio. It counts the frames on each part of each puppet, and calls its repair in the last break before it would give out.
+A planner for a stop-motion studio. It counts the frames on each part of each puppet, and calls its repair in the last break before it would give out. Beside those calls it plans workshop visits, which gather a puppet's repairs into as few breaks as they can be, with a margin for shots that overrun.
 
-- **The workshop** lists puppets and parts, works from a call sheet that prints, and records repairs.
-- **Producers** drag the coming shots into order and see the repairs move, settle counts that differ, correct finished shots, and invite the crew.
+- **The workshop** lists puppets and parts, works from a sheet of calls or of visits, both of which print, and records a repair or a whole visit.
+- **Producers** drag the coming shots into order and see the calls or the visits move, set the margin on the Visits sheet, settle counts that differ, correct finished shots, and invite the crew.
 - **Animators** take a shot on set, are warned if a part won't last it, and log its actual frames.
 - **Admins** can do all of that, and give roles. Any admin can demote or disable another.
+
+The margin only changes the visits, and which shots are "Tight": those that a fresh part stands as planned, but not with the margin. The calls never allow for an overrun, so with a margin they can be fewer than the visits.
 
 A shot that's put back adds no wear. Frames that were filmed and thrown away count only once an animator includes them in the shot's count.
 
@@ -40,7 +42,7 @@ Without `SMTP`, the server starts, but nobody can be invited or reset a password
 `stet test` runs the tests, which need Node 22.15 or later and Chromium, and `stet prove` checks the proofs. After a change to "Starting it" or to the mail settings, also run `slow/starting_it.sh`, which follows those instructions on what `stet build` makes.
 
 ## Reading it
-[NOTES.md](NOTES.md) has the rules and the open questions. The heart is three small files in src/: `shot_log.stet` counts a shot once, `wear.stet` adds up a part's wear, and `planner.stet` places its repairs. `forecast.stet` feeds them the saved rows, `forecast_spec.stet` says what its answers have to be, `state.stet` has the rules for every change, and `access.stet` says who may do what. The page is in site/src/.
+[NOTES.md](NOTES.md) has the rules and the open questions. The heart is three small files in src/: `shot_log.stet` counts a shot once, `wear.stet` adds up a part's wear, and `planner.stet` places its repairs. `forecast.stet` feeds them the saved rows, `forecast_spec.stet` says what its answers have to be, `state.stet` has the rules for every change, and `access.stet` says who may do what. `visit_planner.stet` places a puppet's visits, `visits.stet` feeds it the forecasts, and `visit_spec.stet` says what a plan has to do. The page is in site/src/.
 
 ## What's proved
 Of each part's forecast, whatever rows are saved:
@@ -49,10 +51,17 @@ Of each part's forecast, whatever rows are saved:
 - Among those, a used part's repair is called in the last break before it would go over its allowance, and in no other.
 - A shot is flagged as too long just when a fresh part couldn't stand it. In every other coming shot, the part stays within its allowance if the calls are followed.
 
+Of each puppet's plan of visits, with each unfinished shot counted at its planned frames plus the margin, rounded up:
+- If the visits are followed and no shot overruns that count, no part goes over its allowance in a coming shot, unless that shot is too long or tight for it.
+- No plan with fewer visits keeps every used part within its allowance.
+- Each visit is before one of the puppet's coming shots, and none is free to be made while the puppet is on set.
+
 Of what the server answers from those rows:
+- The Visits sheet has every visit of such a plan for each puppet, and none that isn't in one. A puppet's next visit comes from such a plan too.
 - The call sheet has each repair in those forecasts, in its own break, and no other. None is before a shot that's on set or finished, or is free to be made while its puppet is on set.
 - The running order has each unfinished shot once, in order, with just the parts that are repaired before it or go over their allowance in it.
 - A shot's sheet has each part's forecast for that shot, and a puppet's screen has the forecast of each of its parts. The list of puppets has each part's name, wear and next repair.
+- On both the running order and its sheet, a shot is tight for just the parts that stand it as planned, but not with the margin.
 - Nobody in the crew is refused any of those, unless they ask for a shot or a puppet that isn't there.
 
 Of what people send it:
@@ -62,9 +71,10 @@ Of what people send it:
 - A correction changes one finished shot's number, title and puppets, and nothing else. Each part gains that shot's wear if its puppet was added, and loses it if that was taken out, unless it was repaired after the shot. Every other part's wear stays as it was.
 - Editing, moving, logging or settling a shot never changes the plan of one that's finished.
 - A recorded repair leaves its part with the wear of just the shots that were logged after its break.
+- A visit that's refused changes nothing. Otherwise each ticked part is that puppet's, and gets the visit's repair in a break where it had none, and nothing else changes.
 
 For every change that the server can make, where an admin counts as any role:
-- Only the workshop changes puppets, parts and repairs. Only a producer plans, corrects, orders, settles or reopens a shot. Only an animator starts or logs one, and never in someone else's name.
+- Only the workshop changes puppets, parts and repairs. Only a producer plans, corrects, orders, settles or reopens a shot, or sets the margin. Only an animator starts or logs a shot, and never in someone else's name.
 - Only a producer, or the animator who started it, puts a shot back. While it's on set, it can't be removed or given other puppets.
 - Nobody adds, changes or removes someone else's count, except by reopening the shot. No animator gets two counts of one shot, and a settled shot takes no more.
 - While a shot is finished, it can't be removed, and it keeps its planned frames and its place in the log. A change to its number, title or puppets changes nothing else about it, and no other shot, puppet, part or repair.
@@ -77,10 +87,13 @@ The proofs stop at the value that a query or a mutation returns, so they don't c
 The store checks on every change that names are unique, that a puppet is on one set at a time, that no row points at one that has gone, and that only a producer or an admin sets someone else's name. The forecasts rely on two of those, since they'd leave out a puppet's second shot on set, or a part whose puppet had gone.
 
 ## What's only tested
-- That the other valid requests about shots, parts and repairs are accepted, and the rest refused. `diary.tests` and `long_shoot.tests` compare the server's answer to each, and then its wear, calls and flags, with a plain model in `paper_diary.tests`.
+- That the other valid requests about shots, parts, repairs, visits and the margin are accepted, and the rest refused. `diary.tests` and `long_shoot.tests` compare the server's answer to each, and then its wear, calls, visits and flags, with a plain model in `paper_diary.tests`.
 - That no screen lists a part or a break twice, and the order of those. The call sheet's worn-out parts, and that they wait for a shot on set. How far off each break is, and which shot a repair waits for.
 - The puppet's name beside a part or a shot, which parts a warning names, which breaks the workshop is offered, the list of finished shots, and the list of past repairs with the shot that each followed.
 - That the calls are as few as they can be.
+- That each visit is in just the break that NOTES.md gives it, and lists no part that it needn't. Both are proved of the planner, but not of the sheet that's made from it.
+- That the sheet has each visit once and in order, and that a puppet's screen has the earliest. A listed part's wear by then, "Due" and "Early", the shot that a visit waits for, and the comparison with the calls.
+- Which parts and breaks a visit's form offers, which begin ticked, and what it says when it's refused.
 - That each mutation saves what was asked, also when two people act at once, a reply is lost or the server crashes.
 - That nobody joins by an invitation whose known sender has since been disabled or given a lower role. It's proved that both changes pick out just that person's unused invitations. Saving each sender and ending the links are only tested, against a plain model in `guest_list.tests`.
 - That visitors see nothing of the film, and that only producers and admins see email addresses. The crew shares every other row, so no table is private.
@@ -89,7 +102,7 @@ The store checks on every change that names are unique, that a puppet is on one 
 - Everything on the page.
 
 ## Parts of the page
-It uses Stet's look, sortable, data_table, MultiSelect, dialog, menus, toasts, tooltips and icons. The wear charts are drawn by hand, since there's no part for charts. The call sheet doesn't use data_table's groups, since it's a list of cards whose order is the schedule's and mustn't be sorted. Tabs were left out because each screen has an address.
+It uses Stet's look, sortable, data_table, MultiSelect, dialog, menus, toasts, tooltips and icons. The wear charts are drawn by hand, since there's no part for charts. The call sheet doesn't use data_table's groups, since it's a list of cards whose order is the schedule's and mustn't be sorted. Nor does the Visits sheet, for the same reason. A visit's form has plain checkboxes and not MultiSelect, so that every used part shows with its wear. Tabs were left out because each screen has an address, and the Schedule's calls and visits are two views of one list, which use the look's segmented buttons.
 
 ## Putting it online
 Stet's pages are experimental, and `stet doc KNOWN.pages` lists their known bugs.
