@@ -24,7 +24,8 @@
 .repair-break a { padding: .1rem .6rem; border-radius: 1rem; background: var(--card); color: inherit; text-decoration: none }
 .repair-break a:hover { text-decoration: underline }
 
-.flag { display: flex; gap: .4rem; max-width: none; margin: 0; padding: .4rem .75rem; border-radius: var(--radius); background: var(--destructive-soft); font-size: .9rem }
+.flag { display: flex; gap: .4rem; max-width: none; padding: .4rem .75rem; border-radius: var(--radius); background: var(--destructive-soft); font-size: .9rem }
+.shot-row .flag { margin: 0 }
 .flag strong, .flag :global(svg) { color: var(--destructive) }
 .flag :global(svg) { flex: none; margin-top: .15em }
 .tight { background: var(--warning-soft) }
