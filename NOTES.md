@@ -1,7 +1,8 @@
 # Notes
 
 ## Open questions
-None.
+- Should frames be added to a shot after a part in it has been repaired? They should wear that part, but a shot has one place in the log, and a repair is never within it. So they're refused, and the form says to log them as a new shot, or in the whole count if they came before the repair.
+- Should an animator add to someone else's count without being asked? Two animators could then add the same frames, and a shot's wear has to count once. So they first tick a box to say that the frames aren't in that count.
 
 ## Rules that always hold
 Who may do what:
@@ -9,7 +10,7 @@ Who may do what:
 - Everyone in the crew sees all the puppets, shots, counts, repairs and visits, and the margin. Only producers and admins see email addresses.
 - Only the workshop lists puppets and parts, records visits, and records or takes back repairs.
 - Only a producer adds, edits, corrects, orders or removes shots, settles a count, reopens a finished shot, or sets the margin.
-- Only an animator starts a shot or logs its frames, and never in someone else's name.
+- Only an animator starts a shot, logs its frames or adds to them, and never in someone else's name.
 - Only a producer, or the animator who started it, puts a shot back.
 - An admin may do all of these jobs.
 
@@ -23,6 +24,8 @@ Wear and repairs:
 - Every part of a puppet wears in every frame of its shots.
 - A shot's wear counts once, however many animators log it, and however often.
 - When counts differ, the highest is used until a producer settles it.
+- Adding frames never lowers a shot's count or any part's wear.
+- Adding frames changes no other shot, and no wear on a puppet that isn't in the shot.
 - Shots count as filmed in the order that they were first logged. One that's first logged after a repair was recorded counts against the fresh part.
 - A repair is called in the last break before the part would go over its allowance. Reaching the allowance exactly is fine.
 - No repair is called within a shot, or before one that's already on set.
@@ -47,7 +50,7 @@ Visits, each of which is one puppet's repairs in one break:
 - Taking back a repair brings back the wear that it cleared. Removing a part removes its repairs.
 - A part with nothing left and no coming shot is listed on the call sheet as worn out. If its puppet is on set, it waits for that shot.
 - Starting a shot is optional. Any shot can be started or logged out of order, and logging is never refused because of wear.
-- A shot isn't started or logged if its puppets have changed since the animator saw it. They're told, and can try again.
+- A shot isn't started, logged or added to if its puppets have changed since the animator saw it. They're told, and can try again.
 - An animator can start a shot that a part won't last, once they've been warned. It's then flagged as at risk.
 - A shot on set is projected before all the coming ones. It can't be moved, removed or given other puppets. If it's put back, it returns to its place in the running order, with no wear.
 - An animator who logs a shot again replaces their own count. Once a producer has settled it, no more counts are taken.
@@ -63,6 +66,13 @@ Visits, each of which is one puppet's repairs in one break:
 - An invitation belongs to whoever sent it last. A role that a leaver gave to someone else's invitee stands.
 - On a phone, a shot's warnings are above its log form: the repairs that are called before it, "Too long", "At risk", "Tight", and that its counts differ.
 
+Adding frames:
+- Extra frames go on top of the count that the shot uses, and the sum is saved as the adder's own count. Each part of each puppet in the shot wears by that much. Nobody else's count changes, so the counts may then differ.
+- They're a whole number from 1 up, and the sum can't pass 1,000,000. A worn part is no reason to refuse them.
+- They're refused if the shot is unfinished or settled, or if a part in it has been repaired in any break since. Nothing is saved, and the form says why, even if it was open before that.
+- Unless the adder's own count is the one that's used, or equals it, they have to say that the frames aren't in that count yet. If it changes, they're asked again.
+- Added frames are part of the shot, so a repair that's then recorded after the shot clears them too. A wrong addition is put right by logging the true total.
+
 The margin and the visits:
 - The studio has one margin, a whole percentage from 0 to 100. It begins at 0, also with existing data.
 - For visits, each unfinished shot, even one on set, counts as its planned frames plus the margin, rounded up shot by shot. Logged frames are never padded.
@@ -71,6 +81,7 @@ The margin and the visits:
 - The first visit is before the first coming shot that a used part wouldn't last. Each later one is before the first shot that a used part wouldn't last, even if every part had been repaired at the visit before.
 - A visit lists just the used parts that wouldn't otherwise last until the next visit or, failing one, through the remaining shots. One is "Due" if it wouldn't last the very next shot, and otherwise "Early".
 - The Visits sheet is ordered by break, and then by the puppet's name. As it compares the visits with the calls, it counts a puppet once in each break. A worn-out part with no coming shot has no break, so it counts for neither.
+- If the margin isn't 0, the next visit on a puppet's screen gives it, and says that the parts' cards don't allow for it.
 - A visit can be recorded for any puppet that has a used part, even if none is planned. The form offers the parts that have wear today, and those of the next visit begin ticked.
 - A visit has one note and one break, the latest by default. Each ticked part gets an ordinary repair there, which can be taken back alone.
 - A visit is refused if nothing is ticked, or if any ticked part can't be repaired in that break. The form names each such part, and says why.
