@@ -3,7 +3,7 @@ import server/access_test { Customer }
 import server/scenarios { TestClient, anonymous }
 import server/two_worlds
 import ./account { joined, signed_in }
-import ./crew { Crew, logging, starting }
+import ./crew { Crew, adding, logging, starting }
 import ./main { play }
 import ./people { invited }
 import ./rows { ShotPlan }
@@ -82,7 +82,7 @@ const all_but_looking = """
   /_calls/overruns/margin /_calls/visits/sheet /_calls/visits/next
   """
 
-const for_animators = "/_calls/filming/* /_calls/counts/log"
+const for_animators = "/_calls/filming/* /_calls/counts/log /_calls/counts/add_frames"
 const for_workshop = "/_calls/puppets/* /_calls/parts/* /_calls/repairs/* /_calls/visit_repairs/*"
 
 const for_producers = """
@@ -126,6 +126,7 @@ fn work_a_little(crew: Crew, name: Str) {
   disputed = crew.add_shot("{name} 2", [puppet], 10)
   _ = crew.ann.send(logging(disputed, [puppet], 10))
   _ = crew.bo.send(logging(disputed, [puppet], 11))
+  _ = crew.bo.send(adding(disputed, [puppet], 1))
   crew.correct(disputed, "{name} 2", [puppet], title: name)
   crew.ann.send(starting(crew.add_shot("{name} 3", [puppet], 10), [puppet]))
   plan = ShotPlan { code: "{name} 4", title: "", cast: [puppet], frames: 490 }

@@ -32,7 +32,7 @@ fn film_two_shots() -> (Crew, Film) {
   (crew, Film { fox, owl, tail, wing, shots: ids })
 }
 
-fn called(crew: Crew) -> List<Text> {
+pub fn called(crew: Crew) -> List<Text> {
   breaks = crew.workshop.send(Server.call_sheet.current()).breaks
   breaks.flat_map(it => it.calls.map(call => "{call.part.name} before {it.before.code}"))
 }
@@ -41,7 +41,7 @@ fn repaired_after(crew: Crew, puppet_id: Str) -> List<Text?> {
   crew.workshop.send(Server.repairs.of_puppet(puppet_id)).map(it => it.after_shot)
 }
 
-fn tally_of(crew: Crew, id: Str) -> Tally {
+pub fn tally_of(crew: Crew, id: Str) -> Tally {
   crew.ann.send(Server.schedule.sheet(id)).tally else panic("it isn't finished")
 }
 

@@ -1,8 +1,9 @@
-// Logging a finished shot's frames, and putting the log right.
+// Logging a finished shot's frames, adding to them, and putting the log right.
 import calls { Seen }
 import server/backend { Now, User }
 import ./access
 import ./account
+import ./forecast
 import ./rows { Frames, Shot }
 import ./shot_log { Count, ShotLog }
 import ./shots { corrects_nothing }
@@ -82,6 +83,60 @@ export mutation log(
 
   db.shots.put(id, Shot { ..shot, stage: :finished(saved) })
   tally(db, id, saved)
+}
+
+// Saves the shot's count plus `extra` as the animator's own. Someone else's count may have these
+// frames in it already, so to add to one, they give it as `on_top_of` to say that it doesn't.
+export mutation add_frames(
+  user: User,
+  edit db: State,
+  seen: Seen<Filmed>,
+  extra: Frames,
+  on_top_of: Frames?,
+) -> Tally {
+  id = seen.value.id
+  shot = access.shot(db, user, id, :animate)
+  earlier = shot.log() else fail calls.invalid(
+    "Shot {shot.plan.code} isn't finished, or has been reopened. Log its whole count instead."
+  )
+  counted = earlier.frames()
+  if earlier.settled is not none {
+    fail calls.invalid("This shot has been settled at {counted} frames, so no more can be added.")
+  }
+
+  seen.check_unchanged(
+    Filmed { id, cast: shot.plan.cast },
+    message: "This shot's puppets have changed. Check them before you add frames.",
+  )
+  check_no_repair_since(db, shot.plan.cast, earlier.number)
+  frames = Frames.of(Int(counted) + extra) else fail calls.invalid(
+    "This shot has {counted} frames, and can't come to more than 1,000,000.",
+    field: "extra",
+  )
+  if not earlier.is_agreed_by(user.id) and on_top_of != counted {
+    fail calls.invalid(
+      "Someone else logged {counted} frames, and these may be among them. If they aren't, tick the box and add them again."
+    )
+  }
+
+  saved = earlier.with_count(Count { animator_id: user.id, frames })
+  db.shots.put(id, Shot { ..shot, stage: :finished(saved) })
+  tally(db, id, saved)
+}
+
+// Added frames take the shot's place in the log, so they wouldn't wear a part that's been repaired
+// since.
+fn check_no_repair_since(db: State, cast: [Text], log_number: Int) {
+  for puppet_id in cast {
+    for (part_id, part) in db.parts.all_with_key(it => it.puppet, puppet_id).to_list() {
+      if forecast.last_repair(db, part_id) is some(last) and last >= log_number {
+        puppet = db.puppets.get(puppet_id) else panic("a shot's puppets exist")
+        fail calls.invalid(
+          "{puppet.name}: {part.name} has been repaired since this shot, so added frames wouldn't wear it. Ask a producer for a new shot to log them in. If they were filmed before the repair, log the whole count instead."
+        )
+      }
+    }
+  }
 }
 
 export mutation settle(user: User, edit db: State, seen: Seen<Tally>, frames: Frames) {

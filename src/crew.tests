@@ -6,7 +6,7 @@ import ./filming { Readiness }
 import ./parts { PartDetails }
 import ./people { invited }
 import ./puppets { PuppetDetails }
-import ./rows { Margin, ShotPlan }
+import ./rows { Frames, Margin, ShotPlan }
 import ./schedule
 import ./shots { Correction }
 import ./visit_repairs { TickedPart }
@@ -54,6 +54,15 @@ pub fn starting(id: Str, cast: List<Text>, at_risk: List<Text> = []) -> calls.Ex
 
 pub fn logging(id: Str, cast: List<Text>, frames: Int) -> calls.ExportCall<Tally> {
   Server.counts.log(Seen.of(Filmed { id, cast }), frames)
+}
+
+pub fn adding(
+  id: Str,
+  cast: List<Text>,
+  extra: Int,
+  on_top_of: Frames? = none,
+) -> calls.ExportCall<Tally> {
+  Server.counts.add_frames(Seen.of(Filmed { id, cast }), extra, on_top_of)
 }
 
 pub fn visiting(

@@ -30,6 +30,11 @@ pub fn ShotLog.is_disputed(self) -> Bool {
   @settled is none and @counts.any(count => count.frames != @counts[0].frames)
 }
 
+// Whether this animator has logged the very number that counts.
+pub fn ShotLog.is_agreed_by(self, animator_id: Str) -> Bool {
+  @counts.has(Count { animator_id, frames: @frames() })
+}
+
 pub fn ShotLog.has_one_count_each(self) -> Bool {
   every j in 0..@counts.size {
     every i in 0..j { @counts[i].animator_id != @counts[j].animator_id }

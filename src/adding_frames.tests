@@ -1,0 +1,195 @@
+// Adding frames to a finished shot, in a small film that's worked out by hand.
+import calls { Seen }
+import tasks
+import server/scenarios { anonymous, kill, start, stored_rows }
+import ./account { signed_in }
+import ./call_sheet
+import ./correcting { called, tally_of }
+import ./counts
+import ./crew { Crew, Film, adding, hire, logging, starting }
+import ./main { play }
+import ./repairs
+import ./schedule
+import ./visits { planned }
+
+// The fox has a fresh tail that stands 600 frames, and a neck that stands 900 and came with 200.
+// It's alone in 010 to 040, each planned at 200, and Ann has logged 010 at that. The owl is in no
+// shot.
+pub fn film_first_shot() -> (Crew, Film) {
+  crew = hire()
+  (fox, owl) = (crew.add_puppet("Fox"), crew.add_puppet("Owl"))
+  (tail, wing) = (crew.add_part(fox, "Tail", 600), crew.add_part(owl, "Wing", 300))
+  crew.add_part(fox, "Neck", 900, worn: 200)
+  shots = List.filled_by(4, i => crew.add_shot("0{i + 1}0", [fox], 200))
+  _ = crew.ann.send(logging(shots[0], [fox], 200))
+  (crew, Film { fox, owl, tail, wing, shots })
+}
+
+// The wear of the tail, the neck and the wing.
+fn all_wear(crew: Crew, film: Film) -> List<Int> { crew.wear(film.fox) + crew.wear(film.owl) }
+
+fn counts_of(crew: Crew, id: Str) -> List<Text> {
+  tally_of(crew, id).counts.map(it => "{it.animator} {it.frames}")
+}
+
+test "added frames wear the shot's puppet, and the calls and visits follow" with scenarios {
+  play(() => {
+    (crew, film) = film_first_shot()
+    id = film.shots[0]
+    plan = crew.ann.send(Server.schedule.sheet(id)).shot.plan
+    expect called(crew) == ["Tail before 040", "Neck before 040"]
+
+    expect crew.ann.send(adding(id, [film.fox], 24)).frames == 224
+    expect counts_of(crew, id) == ["ann 224"] and all_wear(crew, film) == [224, 424, 0]
+    expect crew.ann.send(Server.schedule.sheet(id)).shot.plan == plan
+    expect called(crew) == ["Tail before 030", "Neck before 040"]
+    expect planned(crew) == ["Fox before 030, after 020: Tail 424 due, Neck 624 early"]
+  })
+}
+
+test "additions add up and outlast a restart, and a whole count replaces them" with scenarios {
+  play(() => {
+    (crew, film) = film_first_shot()
+    id = film.shots[0]
+    for extra in [24, 6] { _ = crew.ann.send(adding(id, [film.fox], extra)) }
+    expect counts_of(crew, id) == ["ann 230"]
+    kill()
+    start([])
+    expect counts_of(crew, id) == ["ann 230"]
+
+    expect crew.ann.send(logging(id, [film.fox], 210)).frames == 210
+    expect all_wear(crew, film) == [210, 410, 0]
+  })
+}
+
+test "added frames wear a puppet that a correction put in, once the animator has seen it"
+    with scenarios {
+  play(() => {
+    (crew, film) = film_first_shot()
+    id = film.shots[0]
+    crew.correct(id, "010", [film.fox, film.owl])
+    expect crew.ann.send(adding(id, [film.fox], 24)) fails e
+      and e.message.contains("puppets have changed")
+    _ = crew.ann.send(adding(id, [film.fox, film.owl], 24))
+    expect all_wear(crew, film) == [224, 424, 224]
+  })
+}
+
+test "frames are added even if they take a part over its allowance" with scenarios {
+  play(() => {
+    (crew, film) = film_first_shot()
+    _ = crew.ann.send(adding(film.shots[0], [film.fox], 500))
+    expect all_wear(crew, film) == [700, 900, 0]
+    expect called(crew)[..2] == ["Tail before 020", "Neck before 020"]
+    first = crew.workshop.send(Server.call_sheet.current()).breaks[0]
+    expect first.calls.all(call => call.waits_for is none)
+  })
+}
+
+test "extra frames are a whole number from 1 up, and the sum stops at a million" with scenarios {
+  play(() => {
+    (crew, film) = film_first_shot()
+    (id, before) = (film.shots[0], stored_rows("shots"))
+    for extra in ["0", "-5", "2.5", "999801"] {
+      body = `{"seen":{"id":"` + id + `","cast":["` + film.fox + `"]},"extra":` + extra + "}"
+      reply = crew.ann.post("/_calls/counts/add_frames", body)
+      expect reply.status() == 400 and reply.text_at("field") == "extra"
+    }
+
+    expect stored_rows("shots") == before
+    expect crew.ann.send(adding(id, [film.fox], 999_800)).frames == 1_000_000
+  })
+}
+
+test "only an animator adds frames, and only to a finished shot that isn't settled" with scenarios {
+  play(() => {
+    (crew, film) = film_first_shot()
+    (id, next) = (film.shots[0], film.shots[1])
+    if each(false, true) { crew.ann.send(starting(next, [film.fox])) }
+    call = adding(id, [film.fox], 24, on_top_of: 200)
+    expect anonymous().send(call) fails e and e.kind is :signed_out
+    expect crew.producer.send(call) fails e and e.kind is :forbidden
+    expect crew.workshop.send(call) fails e and e.kind is :forbidden
+    expect counts_of(crew, id) == ["ann 200"]
+
+    crew.producer.send(Server.counts.settle(Seen.of(tally_of(crew, id)), 205))
+    before = stored_rows("shots")
+    expect crew.ann.send(call) fails e and e.message.contains("has been settled at 205")
+    expect crew.ann.send(adding(next, [film.fox], 24)) fails e
+      and e.message.contains("020 isn't finished")
+    expect stored_rows("shots") == before
+  })
+}
+
+test "frames go on someone else's count only if the adder says that they aren't in it"
+    with scenarios {
+  play(() => {
+    (crew, film) = film_first_shot()
+    (id, admin) = (film.shots[0], signed_in("admin"))
+    if each(false, true) { _ = admin.send(logging(id, [film.fox], 180)) }
+    expect admin.send(adding(id, [film.fox], 24, on_top_of: each(none, some(180)))) fails e
+      and e.message.starts_with("Someone else logged 200 frames")
+    expect all_wear(crew, film) == [200, 400, 0]
+
+    tally = admin.send(adding(id, [film.fox], 24, on_top_of: 200))
+    expect tally.counts.map(it => it.frames) == [200, 224] and tally.is_disputed
+    expect all_wear(crew, film) == [224, 424, 0]
+  })
+}
+
+test "two animators add the same frames at the same moment, and they count once" with scenarios {
+  play(() => {
+    (crew, film) = film_first_shot()
+    id = film.shots[0]
+    if each(false, true) { _ = crew.bo.send(logging(id, [film.fox], 200)) }
+    animators = [copy crew.ann, copy crew.bo]
+    call = adding(id, [film.fox], 24, on_top_of: 200)
+    simulate(only: [], () => {
+      replies = tasks.map_index(2, i => animators[i].post_call(call))
+      expect replies.count(reply => reply.status() == 200) == 1
+      expect replies.any(reply => reply.contains("Someone else logged 224 frames"))
+    })
+
+    expect all_wear(crew, film) == [224, 424, 0]
+  })
+}
+
+test "frames that are added as a part is repaired are either refused or cleared" with scenarios {
+  play(() => {
+    (crew, film) = film_first_shot()
+    simulate(only: [], () => {
+      replies = tasks.map_index(2, i => if i == 0 {
+        crew.ann.post_call(adding(film.shots[0], [film.fox], 24))
+      } else {
+        crew.workshop.post_call(Server.repairs.record(film.tail, 1, ""))
+      })
+
+      is_refused = replies[0].contains("Tail has been repaired")
+      expect all_wear(crew, film) == [0, if is_refused { 400 } else { 424 }, 0]
+    })
+  })
+}
+
+test "frames aren't added behind a repair, where they wouldn't wear the fresh part" with scenarios {
+  play(() => {
+    (crew, film) = film_first_shot()
+    _ = crew.ann.send(logging(film.shots[1], [film.fox], 200))
+    crew.workshop.send(Server.repairs.record(film.tail, each(1, 2), ""))
+    before = stored_rows("shots")
+    expect crew.ann.send(adding(film.shots[0], [film.fox], 24)) fails e
+      and e.message.starts_with("Fox: Tail has been repaired since this shot")
+    expect stored_rows("shots") == before
+  })
+}
+
+test "a repair before the shot, or of another puppet, doesn't stop an addition" with scenarios {
+  play(() => {
+    (crew, film) = film_first_shot()
+    crew.workshop.send(Server.repairs.record(film.tail, 1, ""))
+    _ = crew.ann.send(logging(film.shots[1], [film.fox], 200))
+    _ = crew.ann.send(logging(crew.add_shot("050", [film.owl], 50), [film.owl], 50))
+    crew.workshop.send(Server.repairs.record(film.wing, 3, ""))
+    _ = crew.ann.send(adding(film.shots[1], [film.fox], 24))
+    expect all_wear(crew, film) == [224, 624, 0]
+  })
+}
