@@ -4,7 +4,8 @@ import ./call_sheet
 import ./finished
 import ./main { play }
 import ./paper_diary {
-  Cast, Diary, Event, Mending, PaperVisit, Rehearsal, ShotNumber, Ticks, first_day, puppet_of,
+  Animator, Cast, Diary, Event, Mending, PaperVisit, Rehearsal, ShotNumber, Ticks, first_day,
+  puppet_of,
 }
 import ./parts
 import ./planner { Step }
@@ -69,6 +70,22 @@ test "any parts are ticked, in a break before, at or after one's last repair" wi
     :log(1, :bo, 7),
     :repair(0, 0),
     :visit(each(Ticks.all), each(choices)),
+  ])
+}
+
+test "either animator adds frames to any shot, among repairs and counts that differ"
+    with scenarios {
+  set_time_limit(2m)
+  compare_after_each([
+    :log(0, :ann, 4),
+    :log(1, :bo, 7),
+    :log(1, :ann, 5),
+    :log(2, :ann, 2),
+    :repair(0, 0),
+    :add_frames(each(0, 1, 2), each(Animator.all), 3, each(false, true)),
+    :repair(2, 1),
+    :add_frames(1, :bo, 1, true),
+    :add_frames(2, :ann, 1, false),
   ])
 }
 

@@ -7,7 +7,7 @@ import ./paper_diary {
   Animator, Answer, Cast, Diary, Event, Limits, Person, Plan, ShotNumber, Ticks, first_day,
 }
 
-pub const seeds = [1, 2, 3, 4]
+pub const seeds = [1, 2, 3, 4, 6]
 
 test "the server agrees with the diary all through a long shoot" with scenarios {
   set_time_limit(5m)
@@ -37,6 +37,7 @@ table Kind    | weight: Int | answer_count: Int {
   start       | 5           | 3
   put_back    | 4           | 4
   log         | 5           | 3
+  add_frames  | 5           | 3
   settle      | 2           | 3
   correct     | 5           | 3
   reopen      | 7           | 3
@@ -77,6 +78,7 @@ fn draw(edit rng: Rng, kind: Kind) -> Event {
     :start => :start(shot, animator)
     :put_back => :put_back(shot, people[rng.below(4)])
     :log => :log(shot, animator, frames)
+    :add_frames => :add_frames(shot, animator, frames, rng.below(2) == 0)
     :settle => :settle(shot, frames)
     :correct => :correct(shot, plan.cast)
     :reopen => :reopen(shot)

@@ -47,6 +47,7 @@ pub type Event =
   | start(ShotNumber, Animator)
   | put_back(ShotNumber, Person)
   | log(ShotNumber, Animator, FewFrames)
+  | add_frames(ShotNumber, Animator, FewFrames, Bool)  // and whether they're said to be new
   | settle(ShotNumber, FewFrames)
   | correct(ShotNumber, Cast)
   | reopen(ShotNumber)
@@ -112,6 +113,8 @@ pub fn Diary.note(edit self, event: Event) -> Answer {
       @on_set.retain((other, _) => other != shot)
       if not @is_filmed(shot) { @entries.push(:filmed(shot)) }
     }
+    :add_frames(shot, animator, extra, are_new) if @is_filmed(shot) and not @settled.has(shot) =>
+      return @add_frames(shot, animator, extra, are_new)
     :settle(shot, frames) if @is_filmed(shot) => @settled[shot] = frames
     :correct(shot, cast) if @is_filmed(shot) => @plans[shot].cast = cast
     :reopen(shot) if @entries.find(:filmed(shot)) is some(at) => {
@@ -147,6 +150,7 @@ fn Diary.is_about_nothing(self, event: Event) -> Bool {
       | :start(shot, _)
       | :put_back(shot, _)
       | :log(shot, _, _)
+      | :add_frames(shot, _, _, _)
       | :settle(shot, _)
       | :correct(shot, _)
       | :reopen(shot) => not @plans.has(shot)
@@ -167,6 +171,19 @@ fn Diary.move(edit self, shot: Int, before: ShotNumber?) -> Answer {
 
   if before is none { moved.push(shot) }
   @order = moved
+  :done
+}
+
+// The frames are tried on a copy, which is only kept if they wore every part in the shot.
+fn Diary.add_frames(edit self, shot: Int, animator: Animator, extra: Int, are_new: Bool) -> Answer {
+  if not are_new and @counted.get((shot, animator)) != @actual_frames(shot) { return :invalid }
+  var tried = copy self
+  tried.counted[(shot, animator)] = @actual_frames(shot) + extra
+  for part, _ in @parts {
+    if @is_in(puppet_of[part], shot) and tried.wear(part) != @wear(part) + extra { return :invalid }
+  }
+
+  @counted = tried.counted
   :done
 }
 

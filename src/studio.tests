@@ -2,7 +2,7 @@
 import calls { Edit, Seen }
 import server/scenarios { TestClient }
 import ./counts { Tally }
-import ./crew { Crew, hire, logging, visiting }
+import ./crew { Crew, adding, hire, logging, visiting }
 import ./filming { OnSet, Readiness }
 import ./paper_diary { Answer, Cast, Event, Limits, Person, Plan, puppet_of }
 import ./parts { Part, PartDetails }
@@ -64,6 +64,11 @@ fn Studio.send(edit self, event: Event) {
       is_first = @sheet(shot)?.tally is none
       _ = @client(:animator(animator)).send(logging(@shot_ids[shot], @plan(shot).cast, frames))
       if is_first { @logged.push(shot) }
+    }
+    :add_frames(shot, animator, extra, are_new) => {
+      on_top_of = if are_new { some(@tally(shot).frames) } else { none }
+      call = adding(@shot_ids[shot], @plan(shot).cast, extra, on_top_of: on_top_of)
+      _ = @client(:animator(animator)).send(call)
     }
     :settle(shot, frames) => producer.send(Server.counts.settle(Seen.of(@tally(shot)), frames))
     :correct(shot, cast) => @crew.correct(@shot_ids[shot], "{shot}", @ids_of(cast))
