@@ -1,7 +1,8 @@
 // Adding frames to a finished shot, in a small film that's worked out by hand.
 import calls { Seen }
 import tasks
-import server/scenarios { anonymous, kill, start, stored_rows }
+import test_tabs { BrowserTab, css }
+import server/scenarios { anonymous, kill, start, stored_rows, wait }
 import ./account { signed_in }
 import ./call_sheet
 import ./correcting { called, tally_of }
@@ -191,5 +192,135 @@ test "a repair before the shot, or of another puppet, doesn't stop an addition" 
     crew.workshop.send(Server.repairs.record(film.wing, 3, ""))
     _ = crew.ann.send(adding(film.shots[1], [film.fox], 24))
     expect all_wear(crew, film) == [224, 624, 0]
+  })
+}
+
+fn add_on(tab: BrowserTab, extra: Str) {
+  tab.type("Extra frames", extra)
+  tab.click("Add frames")
+}
+
+fn refusals(tab: BrowserTab) -> List<Text> {
+  tab.texts(css(".add-frames :is(.field-error, .form-error)"))
+}
+
+test "an animator logs a shot, adds to it on the same screen, and is told the sum"
+    with scenarios, test_tabs {
+  play(() => {
+    (crew, film) = film_first_shot()
+    tab = crew.ann.open_tab("/shots/{film.shots[1]}")
+    expect tab.texts(css("form h2")) == ["Finished filming?"]
+    tab.type("Actual frames", "190")
+    tab.click("Log frames")
+    expect tab.texts(css("form h2")) == ["Log the whole count", "Filmed a few more?"]
+    expect tab.is_visible("Enter just the extra frames. They go on top of the 190 already counted.")
+
+    add_on(tab, "24")
+    expect tab.is_visible("The shot now comes to 214 frames.") and tab.value("Extra frames") == ""
+    add_on(tab, "6")
+    expect tab.texts(css(".summary, .tally h2, .tally .number"))
+      == ["Finished · 200 frames planned", "220 frames counted", "220 frames"]
+  })
+}
+
+test "the form says why a number can't be added" with scenarios, test_tabs {
+  play(() => {
+    (crew, film) = film_first_shot()
+    tab = crew.ann.open_tab("/shots/{film.shots[0]}")
+    for (typed, wanted) in [
+      ("0", "Enter a number of frames from 1 to 1,000,000."),
+      ("-5", "Enter a number of frames from 1 to 1,000,000."),
+      ("2.5", "Enter a whole number."),
+      ("999,801", "This shot has 200 frames, and can't come to more than 1,000,000."),
+    ] {
+      add_on(tab, typed)
+      expect refusals(tab) == [wanted] and tab.is_visible("200 frames counted")
+    }
+
+    add_on(tab, "999,800")
+    expect tab.is_visible("The shot now comes to 1,000,000 frames.")
+  })
+}
+
+test "Add frames is only offered to animators and admins, and not once the shot is settled"
+    with scenarios, test_tabs {
+  play(() => {
+    (crew, film) = film_first_shot()
+    id = film.shots[0]
+    everyone = [copy crew.ann, copy crew.workshop, copy crew.producer, signed_in("admin")]
+    expect everyone.map(it => it.open_tab("/shots/{id}").is_visible("Add frames"))
+      == [true, false, false, true]
+    crew.producer.send(Server.counts.settle(Seen.of(tally_of(crew, id)), 205))
+    expect not crew.ann.open_tab("/shots/{id}").is_visible("Add frames")
+  })
+}
+
+test "the form says why it's refused, if the shot is settled or reopened while it's open"
+    with scenarios, test_tabs {
+  play(() => {
+    (crew, film) = film_first_shot()
+    id = film.shots[0]
+    tab = crew.ann.open_tab("/shots/{id}")
+    (seen, is_settled) = (Seen.of(tally_of(crew, id)), each(true, false))
+    crew.producer.send(
+      if is_settled { Server.counts.settle(seen, 205) } else { Server.counts.reopen(seen) }
+    )
+    if each(false, true) { wait(15s) }
+    add_on(tab, "24")
+    if is_settled {
+      expect refusals(tab) == ["This shot has been settled at 205 frames, so no more can be added."]
+      expect all_wear(crew, film) == [205, 405, 0]
+    } else {
+      expect refusals(tab)
+        == ["Shot 010 isn't finished, or has been reopened. Log its whole count instead."]
+      expect crew.ann.send(Server.schedule.running_order())[0].id == id
+      expect crew.ann.send(Server.schedule.sheet(id)).tally is none
+    }
+  })
+}
+
+test "a second animator ticks that their frames are new, and again if the count moves"
+    with scenarios, test_tabs {
+  play(() => {
+    (crew, film) = film_first_shot()
+    (id, box) = (film.shots[0], css("input[type=checkbox]"))
+    expect not crew.ann.open_tab("/shots/{id}").is_visible(box)
+    tab = crew.bo.open_tab("/shots/{id}")
+    tab.click("They aren't among the 200 that someone else logged")
+    _ = crew.ann.send(adding(id, [film.fox], 24))
+    wait(15s)
+    add_on(tab, "6")
+    expect refusals(tab) == [
+      "Someone else logged 224 frames, and these may be among them. If they aren't, tick the box and add them again.",
+    ]
+
+    tab.click("They aren't among the 224 that someone else logged")
+    tab.click("Add frames")
+    expect tab.is_visible(
+      "The shot now comes to 230 frames. The counts differ, and yours is the highest."
+    )
+    expect counts_of(crew, id) == ["ann 224", "bo 230"] and not tab.is_visible(box)
+  })
+}
+
+test "frames are added once, whatever the network does" with scenarios, test_tabs {
+  play(() => {
+    (crew, film) = film_first_shot()
+    tab = crew.ann.open_tab("/shots/{film.shots[0]}")
+    tab.set_network(each(:lost_request(1), :lost_reply(1), :repeat(5s)))
+    add_on(tab, "24")
+    wait(45s)
+    expect tab.is_visible("224 frames counted") and all_wear(crew, film) == [224, 424, 0]
+  })
+}
+
+test "frames are added once, if the server crashes or its disk fails" with scenarios, test_tabs {
+  play(() => {
+    (crew, film) = film_first_shot()
+    tab = crew.ann.open_tab("/shots/{film.shots[0]}")
+    simulate(() => add_on(tab, "24"))
+    wait(2m)
+    is_saved = tab.value("Extra frames") == ""
+    expect all_wear(crew, film) == if is_saved { [224, 424, 0] } else { [200, 400, 0] }
   })
 }

@@ -29,8 +29,15 @@ pub data ScheduledShot {
   tight: List<PartInShot>,
 }
 
-// Only a coming shot has `readiness`, and only a finished one has a `tally`.
-pub data ShotSheet { shot: ScheduledShot, readiness: Readiness?, tally: Tally?, may_put_back: Bool }
+// Only a coming shot has `readiness`, and only a finished one has a `tally`. `is_own_count` says
+// that the user has logged the number that counts.
+pub data ShotSheet {
+  shot: ScheduledShot,
+  readiness: Readiness?,
+  tally: Tally?,
+  is_own_count: Bool,
+  may_put_back: Bool,
+}
 
 pub fn PartInShot.new(part: PartForecast, step: Step) -> PartInShot {
   // The claims and the code both call this, so only these would notice a slip in it.
@@ -106,6 +113,7 @@ export query sheet(user: User, db: State, id: Text) -> ShotSheet {
     shot,
     readiness: if saved.stage is :coming { filming.readiness(db, id, saved) } else { none },
     tally: saved.log().map(log => counts.tally(db, id, log)),
+    is_own_count: saved.log()?.is_agreed_by(user.id) == true,
     may_put_back: access.may_put_back(user, saved),
   }
 }

@@ -129,7 +129,7 @@ test "on a phone, a shot's warnings are above the log form, and the rest is belo
 
 fn above_log_form(tab: BrowserTab) -> List<Text> {
   pieces = css(".repair-break > *, .flag, .alert, article.card")
-  top = tab.bounding_box(css("form.card")).y
+  top = tab.bounding_box(css("form.card:first-of-type")).y
   var above = List<Text>()
   for i, box in tab.bounding_boxes(pieces) {
     if box.y + box.height <= top { above.push(tab.texts(pieces)[i]) }

@@ -1,4 +1,4 @@
-// Logging a shot's frames, and what has been logged for it.
+// Logging a shot's frames, adding to them, and what has been logged for it.
 import avatar { Avatar }
 import calls
 import locale
@@ -6,7 +6,7 @@ import widgets/dialog
 import widgets/toasts
 import ../../src/counts { Filmed, Tally }
 import ../../src/forecast { PuppetLabel }
-import ../../src/schedule { ScheduledShot }
+import ../../src/schedule { ScheduledShot, ShotSheet }
 import ./controls { Field }
 
 pub view LogForm(shot: ScheduledShot, is_logged: Bool) {
@@ -21,11 +21,11 @@ pub view LogForm(shot: ScheduledShot, is_logged: Bool) {
     }
   >
     <h2>
-      if is_logged { "Your count" } else { "Finished filming?" }
+      if is_logged { "Log the whole count" } else { "Finished filming?" }
     </h2>
     <p class="muted">
       if is_logged {
-        "You can add your own count, or correct it. The shot still counts once."
+        "Enter the shot's total, which replaces any count of yours. The shot still counts once. For just the extra frames, use “Add frames”."
       } else {
         "Log every frame that the puppets were moved for, including retakes."
       }
@@ -46,6 +46,56 @@ fn outcome(tally: Tally) -> Text {
   }
 
   "Logged {frames}."
+}
+
+// Once it's there, the form stays if someone settles or reopens the shot, so that it can say why
+// frames are refused.
+pub view AddFramesForm(sheet: ShotSheet) {
+  live decision = calls.deciding_on(Filmed { id: sheet.shot.id, cast: sheet.shot.plan.cast })
+  live takes_frames = sheet.tally?.is_settled == false
+  var has_appeared = false
+
+  task stay {
+    run while @takes_frames
+
+    @has_appeared = true
+  }
+
+  if not @takes_frames and not @has_appeared { return }
+  <form
+    class="card add-frames"
+    on.submit={
+      tally = await Server.counts.add_frames(@decision.seen, form)
+      form.reset()
+      toasts.show(new_total(tally), kind: if tally.is_disputed { :warning } else { :success })
+    }
+  >
+    <h2>"Filmed a few more?"</h2>
+    <p class="muted">{where_frames_go(sheet.tally)}</p>
+    <Field label="Extra frames" name="extra" inputmode="numeric" required autocomplete="off"/>
+    // A tick is about one count, so it's cleared when that changes.
+    if @takes_frames and not sheet.is_own_count and sheet.tally is some(tally) {
+      <label key={tally.frames}>
+        <input type="checkbox" name="on_top_of" value="{tally.frames}" data-never-store=""/>
+        "They aren't among the {tally.frames.with_commas()} that someone else logged"
+      </label>
+    }
+    <button>"Add frames"</button>
+  </form>
+}
+
+fn where_frames_go(tally: Tally?) -> Text {
+  shown = tally else return "This shot has been reopened, so it has no count to add to."
+  if shown.is_settled {
+    return "This shot has been settled, so it takes no more frames."
+  }
+
+  "Enter just the extra frames. They go on top of the {shown.frames.with_commas()} already counted."
+}
+
+fn new_total(tally: Tally) -> Text {
+  total: Text = "The shot now comes to {tally.frames.with_commas()} frames."
+  if tally.is_disputed { "{total} The counts differ, and yours is the highest." } else { total }
 }
 
 pub view TallyCard(tally: Tally, cast: List<PuppetLabel>, may_produce: Bool) {

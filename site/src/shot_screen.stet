@@ -3,7 +3,7 @@ import ../../src/account
 import ../../src/schedule { PartInShot, ScheduledShot, ShotSheet }
 import ./layout { Studio }
 import ./shot_actions { CorrectButton, PutBackButton, ShotMenu, StartButton }
-import ./shot_counts { LogForm, TallyCard }
+import ./shot_counts { AddFramesForm, LogForm, TallyCard }
 import ./shot_row { Flags, RepairBreak }
 import ./wear_meter { WearMeter }
 
@@ -48,9 +48,15 @@ view ShotScreen(id: Text) at "/shots/{id}" in Studio {
       }
     </div>
 
-    // This stays when someone else logs the shot, so a second animator keeps what they've typed.
-    if @me.may_animate and @sheet.tally?.is_settled != true {
-      <LogForm shot={@shot} is_logged={@sheet.tally is not none}/>
+    if @me.may_animate {
+      <div class="stack counting">
+        // This stays when someone else logs the shot, so a second animator keeps what they've
+        // typed.
+        if @sheet.tally?.is_settled != true {
+          <LogForm shot={@shot} is_logged={@sheet.tally is not none}/>
+        }
+        <AddFramesForm sheet={@sheet}/>
+      </div>
     }
   </div>
 }
