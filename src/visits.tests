@@ -2,6 +2,7 @@ import calls { Edit }
 import test_tabs { BrowserTab, css }
 import server/scenarios { becomes_true, wait }
 import ./account { signed_in }
+import ./adding_frames { film_first_shot }
 import ./call_sheet
 import ./crew { Crew, hire, logging, starting }
 import ./main { play }
@@ -194,6 +195,25 @@ test "a puppet's screen shows its next visit, if it has one" with scenarios, tes
     crew.add_part(owl, "Wing", 300, worn: 300)
     tab.visit("/puppets/{owl}")
     expect cards(tab).is_empty() and tab.is_visible("No visit is planned.")
+  })
+}
+
+test "a puppet's next visit gives the margin, which its parts' cards don't allow for"
+    with scenarios, test_tabs {
+  play(() => {
+    (crew, film) = film_first_shot()
+    tab = crew.ann.open_tab("/puppets/{film.fox}")
+    expect cards(tab)[1] == "040" and tab.texts(css(".visit > p")).is_empty()
+
+    crew.set_margin(10)
+    wait(15s)
+    expect cards(tab) == [
+      "Next visit, before", "030", "After 020", "Tail", "Due", "420 / 600", "Neck", "Early",
+      "620 / 900",
+    ]
+    expect tab.texts(css(".next-repair")) == ["Repair before 040", "Repair before 040"]
+    expect tab.texts(css(".visit > p"))
+      == ["This visit allows 10% for overruns. The parts' cards below don't allow for it."]
   })
 }
 

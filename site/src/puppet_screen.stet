@@ -5,9 +5,11 @@ import router
 import widgets/dialog
 import widgets/menus { MenuItem }
 import ../../src/account
+import ../../src/overruns
 import ../../src/parts
 import ../../src/puppets { Puppet }
 import ../../src/repairs { RepairChoices }
+import ../../src/rows { Margin }
 import ../../src/visit_repairs { VisitChoices }
 import ../../src/visits
 import ./controls { Empty, MoreMenu }
@@ -26,6 +28,7 @@ view PuppetScreen(id: Text) at "/puppets/{id}" in Studio {
   live its_parts = await Server.parts.of_puppet(id)
   live recorded = await Server.repairs.of_puppet(id)
   live next_visit = await Server.visits.next(id)
+  live margin = await Server.overruns.margin()
   var repairing: RepairChoices? = none
   var recording: VisitChoices? = none
 
@@ -40,7 +43,7 @@ view PuppetScreen(id: Text) at "/puppets/{id}" in Studio {
     if @me.may_mend { <WorkshopButtons puppet={@puppet}/> }
   </header>
   if @next_visit is some(visit) {
-    <VisitCard visit={visit} may_record={@me.may_mend} on.record={await begin_visit()}>
+    <VisitCard visit={visit} note={margin_note(@margin)} may_record={@me.may_mend} on.record={await begin_visit()}>
       "Next visit, before"
     </VisitCard>
   } else if not @its_parts.is_empty() {
@@ -70,6 +73,12 @@ view PuppetScreen(id: Text) at "/puppets/{id}" in Studio {
   if @recording is some(choices) {
     <VisitDialog choices={choices} on.close={@recording = none}/>
   }
+}
+
+// With a margin, the visit can come before the repairs that the parts' cards call.
+fn margin_note(margin: Margin) -> Text {
+  if margin == 0 { return "" }
+  "This visit allows {margin}% for overruns. The parts' cards below don't allow for it."
 }
 
 view WorkshopButtons(puppet: Puppet) {

@@ -1,6 +1,7 @@
 article { --gap: .75rem; padding-bottom: .25rem; break-inside: avoid }
 a.slate { text-decoration: none }
 .slate + span { overflow-wrap: anywhere }
+p { margin: 0 }
 ul { margin: 0; padding: 0; list-style: none }
 
 li {

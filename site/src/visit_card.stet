@@ -4,7 +4,7 @@ import ../../src/visits { Visit, VisitPart }
 import ./wear_meter { WearMeter }
 
 // `children` is the heading, which goes on with the shot that the visit is before.
-pub view VisitCard(visit: Visit, may_record: Bool, children: view(), on.record) {
+pub view VisitCard(visit: Visit, may_record: Bool, note: Str = "", children: view(), on.record) {
   <article class="card stack visit">
     <div class="row">
       <h2>children()</h2>
@@ -27,6 +27,7 @@ pub view VisitCard(visit: Visit, may_record: Bool, children: view(), on.record) 
         }
       </div>
     </div>
+    if not note.is_empty() { <p class="muted">{note}</p> }
     <ul>
       for part in visit.parts { <PartRow part={part}/> }
     </ul>
