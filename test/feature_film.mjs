@@ -1,6 +1,7 @@
 #!/usr/bin/env node
 // Plans a feature-length film on the built server, and checks its calls and visits against sums done
-// by hand. Then it logs every shot, corrects the first, and records a visit.
+// by hand. Then it logs every shot, corrects the first, adds frames to the last, and
+// records a visit.
 import assert from "node:assert/strict";
 import { admin, adminSettings, newClient, withServer } from "./built_server.mjs";
 
@@ -48,6 +49,14 @@ async function checkVisits() {
   assert.deepEqual([called_visits, called_repairs], [149 + 60 * 2, 8 * (149 + 60 * 2)]);
 }
 
+// Takes the last shot from 100 frames to the most that it can have, and then logs it as it was.
+async function addFrames({ id, plan: { cast } }, hero) {
+  const { frames } = await call("counts/add_frames", { seen: { id, cast }, extra: 999_900 });
+  assert.equal(frames, 1_000_000);
+  assert.equal(await wearOf(hero), 1499 * 100 + 999_900);
+  await call("counts/log", { seen: { id, cast }, frames: 100 });
+}
+
 // Repairs all of the hero's parts, in the break before its last shot.
 async function recordVisit(puppet_id) {
   const { parts, breaks } = await call("visit_repairs/choices", { puppet_id });
@@ -70,5 +79,6 @@ await withServer([process.env.PROGRAM], adminSettings, async () => {
 
   await checkVisits();
   await correctFirstShot(order, puppets);
+  await addFrames(order.at(-1), puppets[0]);
   await recordVisit(puppets[0]);
 });
