@@ -4,6 +4,7 @@ import server/backend { Now, User }
 import ./access
 import ./account
 import ./forecast
+import ./forecast_spec { is_in_shot, is_repaired_after, wear_of }
 import ./rows { Frames, Shot }
 import ./shot_log { Count, ShotLog }
 import ./shots { corrects_nothing }
@@ -94,6 +95,46 @@ export mutation add_frames(
   extra: Frames,
   on_top_of: Frames?,
 ) -> Tally {
+  spec shot_id = seen.value.id
+
+  claim if fails { identical(db, old db) }
+
+  // The shot comes to the sum, which is saved as this animator's count. Nothing else changes.
+  claim if succeeds {
+    (old db).shots.row(shot_id) is some(was)
+      and was.log() is some(before)
+      and db.shots.row(shot_id)?.log() is some(after)
+      and after.frames() == before.frames() + extra
+      and result.frames == after.frames()
+      and after.counts.filter(it => it.animator_id == user.id)
+        == [Count { animator_id: user.id, frames: after.frames() }]
+      and after.counts.filter(it => it.animator_id != user.id)
+        == before.counts.filter(it => it.animator_id != user.id)
+      and (after.number, after.logged_at, after.settled)
+        == (before.number, before.logged_at, before.settled)
+      and db.shots.row(shot_id) == Shot { ..was, stage: :finished(after) }
+      and db.shots.differs_only_at(old db.shots, shot_id)
+      and identical(db, State { ..old db, shots: db.shots })
+  }
+
+  // No part that was moved misses the frames, and no other part's wear changes.
+  claim if succeeds {
+    every part_id: Text { wears_by(old db, db, shot_id, part_id, extra) }
+  }
+
+  // Nothing else can stop frames from being added, and least of all a worn part.
+  claim succeeds
+    == (access.may(user, :animate)
+      and (old db).shots.row(shot_id) is some(found)
+      and found.plan.cast == seen.value.cast
+      and found.log() is some(kept)
+      and kept.settled is none
+      and kept.frames() + extra <= 1_000_000
+      and has_no_repair_since(old db, found.plan.cast, kept.number)
+      and (on_top_of == kept.frames() or any count in kept.counts {
+        count.animator_id == user.id and count.frames == kept.frames()
+      }))
+
   id = seen.value.id
   shot = access.shot(db, user, id, :animate)
   earlier = shot.log() else fail calls.invalid(
@@ -121,12 +162,18 @@ export mutation add_frames(
 
   saved = earlier.with_count(Count { animator_id: user.id, frames })
   db.shots.put(id, Shot { ..shot, stage: :finished(saved) })
+  prove every part_id: Text { wears_by(old db, db, id, part_id, extra) } by {
+    shots.changes_only_its_term(old db, db, id, part_id)
+  }
+
   tally(db, id, saved)
 }
 
 // Added frames take the shot's place in the log, so they wouldn't wear a part that's been repaired
 // since.
 fn check_no_repair_since(db: State, cast: [Text], log_number: Int) {
+  claim succeeds == has_no_repair_since(db, cast, log_number)
+
   for puppet_id in cast {
     for (part_id, part) in db.parts.all_with_key(it => it.puppet, puppet_id).to_list() {
       if forecast.last_repair(db, part_id) is some(last) and last >= log_number {
@@ -137,6 +184,21 @@ fn check_no_repair_since(db: State, cast: [Text], log_number: Int) {
       }
     }
   }
+}
+
+spec fn has_no_repair_since(db: State, cast: [Text], log_number: Int) -> Bool {
+  every id: Text {
+    if db.parts.row(id) is some(part) and cast.has(part.puppet_id) {
+      not is_repaired_after(db, id, log_number)
+    }
+  }
+}
+
+// Whether the part gains these frames if its puppet is in the shot, and otherwise none.
+spec fn wears_by(before: State, after: State, shot_id: Text, part_id: Text, extra: Int) -> Bool {
+  part = before.parts.row(part_id) else return true
+  gained = wear_of(after, part_id, part) - wear_of(before, part_id, part)
+  gained == if is_in_shot(before, part.puppet_id, shot_id) { extra } else { 0 }
 }
 
 export mutation settle(user: User, edit db: State, seen: Seen<Tally>, frames: Frames) {

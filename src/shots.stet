@@ -85,7 +85,7 @@ export mutation correct(
   check_plan(db, id, plan)
   db.shots.put(id, Shot { ..shot, plan })
   prove every part_id: Text { wear_follows_cast(old db, db, id, part_id) } by {
-    moves_only_its_wear(old db, db, id, part_id)
+    changes_only_its_term(old db, db, id, part_id)
   }
 
   now

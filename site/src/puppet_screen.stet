@@ -43,7 +43,12 @@ view PuppetScreen(id: Text) at "/puppets/{id}" in Studio {
     if @me.may_mend { <WorkshopButtons puppet={@puppet}/> }
   </header>
   if @next_visit is some(visit) {
-    <VisitCard visit={visit} note={margin_note(@margin)} may_record={@me.may_mend} on.record={await begin_visit()}>
+    <VisitCard
+      visit={visit}
+      note={margin_note(@margin)}
+      may_record={@me.may_mend}
+      on.record={await begin_visit()}
+    >
       "Next visit, before"
     </VisitCard>
   } else if not @its_parts.is_empty() {

@@ -1,12 +1,21 @@
 part of shots
 
-// Giving one shot another plan changes just that shot's term in the sum of a part's wear.
-proof fn moves_only_its_wear(before: State, after: State, shot_id: Text, part_id: Text) {
-  require before.shots.row(shot_id) is some(earlier)
-    and after.shots.row(shot_id)?.stage == earlier.stage
+// What one shot puts in the sum of a part's wear.
+pub spec fn term_of(db: State, shot_id: Text, part_id: Text, puppet_id: Text) -> Int {
+  shot = db.shots.row(shot_id) else return 0
+  if shot.plan.cast.has(puppet_id) { wear_from(db, part_id, shot) } else { 0 }
+}
+
+// Giving one shot another plan or count changes just that shot's term in the sum.
+pub proof fn changes_only_its_term(before: State, after: State, shot_id: Text, part_id: Text) {
+  require before.shots.has(shot_id) and after.shots.has(shot_id)
   require after.shots.differs_only_at(before.shots, shot_id)
   require identical(after.repairs, before.repairs)
-  claim wear_follows_cast(before, after, shot_id, part_id)
+  claim if before.parts.row(part_id) is some(worn) {
+    wear_of(after, part_id, worn) - wear_of(before, part_id, worn)
+      == term_of(after, shot_id, part_id, worn.puppet_id)
+        - term_of(before, shot_id, part_id, worn.puppet_id)
+  }
 
   part = before.parts.row(part_id) else return
   (was, now) = (before.shots.entries(), after.shots.entries())
