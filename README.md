@@ -4,10 +4,12 @@ A planner for a stop-motion studio. It counts the frames on each part of each pu
 
 - **The workshop** lists puppets and parts, works from a sheet of calls or of visits, both of which print, and records a repair or a whole visit.
 - **Producers** drag the coming shots into order and see the calls or the visits move, set the margin on the Visits sheet, settle counts that differ, correct finished shots, and invite the crew.
-- **Animators** take a shot on set, are warned if a part won't last it, and log its actual frames.
+- **Animators** take a shot on set, are warned if a part won't last it, log its actual frames, and add any that are filmed afterwards.
 - **Admins** can do all of that, and give roles. Any admin can demote or disable another.
 
 The margin only changes the visits, and which shots are "Tight": those that a fresh part stands as planned, but not with the margin. The calls never allow for an overrun, so with a margin they can be fewer than the visits.
+
+On a finished shot, "Log frames" takes its whole count, and "Add frames" takes just the extra ones and does the sum. So that two animators don't add the same frames, anyone who adds to someone else's count first ticks a box to say that theirs aren't in it. The app takes their word for that. Once a part in the shot has been repaired, frames can't be added, since they wouldn't wear the fresh part. Log them as a new shot instead.
 
 A shot that's put back adds no wear. Frames that were filmed and thrown away count only once an animator includes them in the shot's count.
 
@@ -67,6 +69,8 @@ Of what the server answers from those rows:
 Of what people send it:
 - A shot only starts with the puppets that its animator saw. It only starts with no warning if every part in it would last it, as they're worn today.
 - An animator's count is only refused if the shot has gone, has been settled, or has other puppets than they saw. Otherwise it's saved as their only count of that shot, and no other shot changes. Logging the number that already counts leaves that number as it is.
+- Added frames raise the shot's count by just that many, and the sum is saved as the adder's only count. Each part of each puppet in the shot gains that much wear, and no other part's wear changes. Nor does anything else that's saved.
+- Frames from an animator are refused just if the shot has gone, is unfinished or settled, has other puppets than they saw, would pass 1,000,000 or has a part that's been repaired since, or if they haven't logged the count that's used and don't say that the frames are on top of it. A refusal changes nothing.
 - A settled shot counts at the number that the producer gave. Editing or moving a shot never changes which shots are on set or finished, or their counts.
 - A correction changes one finished shot's number, title and puppets, and nothing else. Each part gains that shot's wear if its puppet was added, and loses it if that was taken out, unless it was repaired after the shot. Every other part's wear stays as it was.
 - Editing, moving, logging or settling a shot never changes the plan of one that's finished.
@@ -94,6 +98,7 @@ The store checks on every change that names are unique, that a puppet is on one 
 - That each visit is in just the break that NOTES.md gives it, and lists no part that it needn't. Both are proved of the planner, but not of the sheet that's made from it.
 - That the sheet has each visit once and in order, and that a puppet's screen has the earliest. A listed part's wear by then, "Due" and "Early", the shot that a visit waits for, and the comparison with the calls.
 - Which parts and breaks a visit's form offers, which begin ticked, and what it says when it's refused.
+- That one press of "Add frames" adds them once, even if it's sent again. Who is shown the box to tick, and the reason that's given for a refusal.
 - That each mutation saves what was asked, also when two people act at once, a reply is lost or the server crashes.
 - That nobody joins by an invitation whose known sender has since been disabled or given a lower role. It's proved that both changes pick out just that person's unused invitations. Saving each sender and ending the links are only tested, against a plain model in `guest_list.tests`.
 - That visitors see nothing of the film, and that only producers and admins see email addresses. The crew shares every other row, so no table is private.
