@@ -69,8 +69,8 @@ Of what the server answers from those rows:
 Of what people send it:
 - A shot only starts with the puppets that its animator saw. It only starts with no warning if every part in it would last it, as they're worn today.
 - An animator's count is only refused if the shot has gone, has been settled, or has other puppets than they saw. Otherwise it's saved as their only count of that shot, and no other shot changes. Logging the number that already counts leaves that number as it is.
-- Added frames raise the shot's count by just that many, and the sum is saved as the adder's only count. Each part of each puppet in the shot gains that much wear, and no other part's wear changes. Nor does anything else that's saved.
-- Frames from an animator are refused just if the shot has gone, is unfinished or settled, has other puppets than they saw, would pass 1,000,000 or has a part that's been repaired since, or if they haven't logged the count that's used and don't say that the frames are on top of it. A refusal changes nothing.
+- Added frames raise the shot's count by just that many, and the sum is saved as the adder's only count. Each part of each puppet in the shot gains that much wear, and no other part's wear changes. Nor does anyone else's count, the rest of the shot, or any other shot.
+- A valid number of frames from an animator is refused just if the shot has gone, is unfinished or settled, has other puppets than they saw, would pass 1,000,000 or has a part that's been repaired since, or if they haven't logged the count that's used and don't say that the frames are on top of it. A refusal changes nothing.
 - A settled shot counts at the number that the producer gave. Editing or moving a shot never changes which shots are on set or finished, or their counts.
 - A correction changes one finished shot's number, title and puppets, and nothing else. Each part gains that shot's wear if its puppet was added, and loses it if that was taken out, unless it was repaired after the shot. Every other part's wear stays as it was.
 - Editing, moving, logging or settling a shot never changes the plan of one that's finished.

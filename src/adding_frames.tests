@@ -315,6 +315,7 @@ test "frames are added once, whatever the network does" with scenarios, test_tab
 }
 
 test "frames are added once, if the server crashes or its disk fails" with scenarios, test_tabs {
+  set_time_limit(5m)
   play(() => {
     (crew, film) = film_first_shot()
     tab = crew.ann.open_tab("/shots/{film.shots[0]}")
