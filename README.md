@@ -47,45 +47,57 @@ Without `SMTP`, the server starts, but nobody can be invited or reset a password
 [NOTES.md](NOTES.md) has the rules and the open questions. The heart is three small files in src/: `shot_log.stet` counts a shot once, `wear.stet` adds up a part's wear, and `planner.stet` places its repairs. `forecast.stet` feeds them the saved rows, `forecast_spec.stet` says what its answers have to be, `state.stet` has the rules for every change, and `access.stet` says who may do what. `visit_planner.stet` places a puppet's visits, `visits.stet` feeds it the forecasts, and `visit_spec.stet` says what a plan has to do. The page is in site/src/.
 
 ## What's proved
-Of each part's forecast, whatever rows are saved:
-- Its wear is the frames of its puppet's finished shots since its latest repair, or if it has had none, all of them and its earlier wear. Each shot counts once, at its settled count or else its highest.
-- It goes through its puppet's shot on set, with no repair before that, and then through just that puppet's coming shots, once each and in running order.
-- Among those, a used part's repair is called in the last break before it would go over its allowance, and in no other.
-- A shot is flagged as too long just when a fresh part couldn't stand it. In every other coming shot, the part stays within its allowance if the calls are followed.
+Two things go for all of these rules. The app only knows what it's told, so finished shots count as filmed in the order that they were first logged, and added frames count as filmed with their shot, even if they came later. And the forecasts assume that the coming shots are filmed in running order.
 
-Of each puppet's plan of visits, with each unfinished shot counted at its planned frames plus the margin, rounded up:
-- If the visits are followed and no shot overruns that count, no part goes over its allowance in a coming shot, unless that shot is too long or tight for it.
+Wear and calls:
+- A part's wear is the frames of its puppet's finished shots since its latest repair. If it has had no repair, it's all of those frames plus its earlier wear.
+- Each shot counts once, at its settled count or else its highest.
+- A part's forecast begins with its puppet's shot on set, with no repair before that. It then goes through that puppet's coming shots, once each and in running order.
+- A used part's repair is called in the last break before it would go over its allowance, and in no other.
+- A shot is flagged as too long just when a fresh part couldn't stand it. In every other coming shot, the part stays within its allowance, if the calls are followed and no shot runs over its planned frames.
+
+Visits, for which each unfinished shot counts as its planned frames plus the margin, rounded up:
+- If a puppet's planned visits are followed and no shot overruns the margin, no part goes over its allowance in a coming shot, unless that shot is too long or tight for it.
 - No plan with fewer visits keeps every used part within its allowance.
-- Each visit is before one of the puppet's coming shots, and none is free to be made while the puppet is on set.
+- Each visit is before one of the puppet's coming shots, and none is "Free now" while the puppet is on set.
 
-Of what the server answers from those rows:
-- The Visits sheet has every visit of such a plan for each puppet, and none that isn't in one. A puppet's next visit comes from such a plan too.
-- The call sheet has each repair in those forecasts, in its own break, and no other. None is before a shot that's on set or finished, or is free to be made while its puppet is on set.
+What the server gives each screen:
+- The call sheet has each repair that's called, in its own break, and no other. None is before a shot that's on set or finished, or is "Free now" while its puppet is on set.
+- The Visits sheet has all the visits of each puppet's plan, and a puppet's screen has one of them, if there are any. That the sheet has no extra visits, and that the puppet's screen has the earliest, is only tested.
 - The running order has each unfinished shot once, in order, with just the parts that are repaired before it or go over their allowance in it.
-- A shot's sheet has each part's forecast for that shot, and a puppet's screen has the forecast of each of its parts. The list of puppets has each part's name, wear and next repair.
-- On both the running order and its sheet, a shot is tight for just the parts that stand it as planned, but not with the margin.
+- A shot's screen has each part's forecast for that shot, and a puppet's screen has the forecast of each of its parts. The list of puppets has each part's name, wear and next repair.
+- In the running order and on its own screen, a shot is tight for just the parts that stand it as planned, but not with the margin.
 - Nobody in the crew is refused any of those, unless they ask for a shot or a puppet that isn't there.
 
-Of what people send it:
-- A shot only starts with the puppets that its animator saw. It only starts with no warning if every part in it would last it, as they're worn today.
+Starting, logging and adding frames:
+- A shot only starts with the puppets that its animator saw. It only starts with no warning if every part in it would last its planned frames, as they're worn today. That doesn't allow for the margin.
 - An animator's count is only refused if the shot has gone, has been settled, or has other puppets than they saw. Otherwise it's saved as their only count of that shot, and no other shot changes. Logging the number that already counts leaves that number as it is.
-- Added frames raise the shot's count by just that many, and the sum is saved as the adder's only count. Each part of each puppet in the shot gains that much wear, and no other part's wear changes. Nor does anyone else's count, the rest of the shot, or any other shot.
-- A valid number of frames from an animator is refused just if the shot has gone, is unfinished or settled, has other puppets than they saw, would pass 1,000,000 or has a part that's been repaired since, or if they haven't logged the count that's used and don't say that the frames are on top of it. A refusal changes nothing.
-- A settled shot counts at the number that the producer gave. Editing or moving a shot never changes which shots are on set or finished, or their counts.
-- A correction changes one finished shot's number, title and puppets, and nothing else. Each part gains that shot's wear if its puppet was added, and loses it if that was taken out, unless it was repaired after the shot. Every other part's wear stays as it was.
-- Editing, moving, logging or settling a shot never changes the plan of one that's finished.
-- A recorded repair leaves its part with the wear of just the shots that were logged after its break.
-- A visit that's refused changes nothing. Otherwise each ticked part is that puppet's, and gets the visit's repair in a break where it had none, and nothing else changes.
+- Added frames raise the shot's count by just that many, and the sum is saved as the adder's only count. Each part of each puppet in the shot gains that much wear. No other wear, count or shot changes, and a refusal changes nothing.
+- An animator's added frames, if they're a valid number, are refused in just these cases:
+  - The shot has gone, is unfinished or settled, or has other puppets than they saw.
+  - The sum would pass 1,000,000.
+  - A part in the shot has a repair recorded after it.
+  - The count that's used is someone else's, and they haven't ticked that their frames aren't in it.
 
-For every change that the server can make, where an admin counts as any role:
+Settling, editing and correcting shots:
+- A settled shot counts at the number that the producer gave.
+- Editing or moving a shot never changes which shots are on set or finished, or their counts.
+- Editing, moving, logging or settling a shot never changes the number, title, puppets or planned frames of a finished one.
+- A correction changes one finished shot's number, title and puppets, and nothing else. A puppet that's added gains that shot's wear, and one that's taken out loses it, except in parts that were repaired after the shot. All other wear stays as it was.
+
+Recording repairs:
+- A recorded repair leaves its part with the wear of just the shots that were first logged after its break. That no other part changes is only tested.
+- A repair never clears the wear of a shot that's first logged after the repair was recorded. That doesn't cover frames that are put into an older shot's count.
+- A recorded visit gives each ticked part a repair in the chosen break, and changes nothing else. Those parts all belong to its puppet, and had no repair in that break. A visit that's refused changes nothing.
+
+Who may change what, in every change that the server can make, where an admin counts as any role:
 - Only the workshop changes puppets, parts and repairs. Only a producer plans, corrects, orders, settles or reopens a shot, or sets the margin. Only an animator starts or logs a shot, and never in someone else's name.
 - Only a producer, or the animator who started it, puts a shot back. While it's on set, it can't be removed or given other puppets.
 - Nobody adds, changes or removes someone else's count, except by reopening the shot. No animator gets two counts of one shot, and a settled shot takes no more.
 - While a shot is finished, it can't be removed, and it keeps its planned frames and its place in the log. A change to its number, title or puppets changes nothing else about it, and no other shot, puppet, part or repair.
-- A repair is never recorded in a break that comes after a shot that's still to be logged.
-- Nobody is saved as an invitation's sender by someone else.
+- Nobody can have someone else saved as an invitation's sender.
 
-The proofs stop at the value that a query or a mutation returns, so they don't cover signing in, sending that value or drawing it. They take Stet's store at its word, and say nothing of a call that panics. The rules about changes don't cover rows that an earlier release saved.
+The proofs cover the server, from the request that it gets to the answer that it works out. They don't cover signing in, that a form sends what was typed in it, or that the page shows the answer. They take Stet's store at its word, and say nothing of a call that panics. The rules about changes don't cover rows that an earlier release saved.
 
 ## What's checked as it runs
 The store checks on every change that names are unique, that a puppet is on one set at a time, that no row points at one that has gone, and that only a producer or an admin sets someone else's name. The forecasts rely on two of those, since they'd leave out a puppet's second shot on set, or a part whose puppet had gone.
@@ -93,10 +105,10 @@ The store checks on every change that names are unique, that a puppet is on one 
 ## What's only tested
 - That the other valid requests about shots, parts, repairs, visits and the margin are accepted, and the rest refused. `diary.tests` and `long_shoot.tests` compare the server's answer to each, and then its wear, calls, visits and flags, with a plain model in `paper_diary.tests`.
 - That no screen lists a part or a break twice, and the order of those. The call sheet's worn-out parts, and that they wait for a shot on set. How far off each break is, and which shot a repair waits for.
-- The puppet's name beside a part or a shot, which parts a warning names, which breaks the workshop is offered, the list of finished shots, and the list of past repairs with the shot that each followed.
+- The puppet's name beside a part or a shot, which parts a warning names, which breaks the workshop is offered, the counts on a finished shot's screen, the list of finished shots, and the list of past repairs with the shot that each followed.
 - That the calls are as few as they can be.
 - That each visit is in just the break that NOTES.md gives it, and lists no part that it needn't. Both are proved of the planner, but not of the sheet that's made from it.
-- That the sheet has each visit once and in order, and that a puppet's screen has the earliest. A listed part's wear by then, "Due" and "Early", the shot that a visit waits for, and the comparison with the calls.
+- That the sheet has each visit once and in order. The shot number and the parts' names on a visit, a listed part's wear by then, "Due" and "Early", the shot that a visit waits for, and the comparison with the calls.
 - Which parts and breaks a visit's form offers, which begin ticked, and what it says when it's refused.
 - That one press of "Add frames" adds them once, even if it's sent again. Who is shown the box to tick, and the reason that's given for a refusal.
 - That each mutation saves what was asked, also when two people act at once, a reply is lost or the server crashes.
