@@ -31,3 +31,32 @@ Each of these follows README.md or NOTES.md, but could hurt someone. All were tr
 - **Size:** 1,500 shots and 60 puppets of 20 parts, on the built server. Each query that was timed took under 0.3 s, and each screen under 5 s in Chromium.
 
 Two callers at once and crashes during a save were left to the project's own tests, which weren't run.
+
+## 2027-01-08, a second review, of de31524
+This looked where the review above didn't, using what `stet build` makes, and Chromium for the page. One small bug was found, and it's in the page. The code hasn't changed since that review, so its bug is still open.
+
+### Bug: a phone that's held sideways has no repair warning above the log form
+- **Input.** In the ticket's film, 010, 020 and 030 are each logged at 200, so the Tail is at 600 of 600 and the Neck at 800 of 900. An animator opens 040 on a phone that's held sideways, at 844 by 390.
+- **Right answer.** "Repair before 040", with Fox's Tail and Neck, is above the log form, as it is when the phone is upright. NOTES.md says "On a phone, a shot's warnings are above its log form: the repairs that are called before it…".
+- **What it did.** That warning isn't shown at all. The screen has the heading, "Start filming" and the log form. The first word of a repair is a small note under the Tail's meter, which is below the form, 564 pixels down a screen of 390.
+- **Also.** It happens at widths from 769 to about 1,000 pixels, which takes in an upright tablet at 820 by 1,180. "Start filming" still warns, but starting is optional, so an animator who only logs can miss the call.
+
+### For the owner to decide
+README.md and NOTES.md rule none of these out, but each could hurt someone. All were tried.
+1. **The workshop's sheets don't mention a shot that's too long for a fresh part.** Fox's fresh Tail stands 600, and its only shot is planned at 700. The Schedule flags it. But the call sheet says "No repairs are called", the Visits sheet "No visits are planned", and the list of puppets just 0 / 600. Fox's own screen says "600 left", with a bar of 700 in its chart. Should the sheets that the workshop prints carry the flag?
+2. **Typing the name of a puppet that's already in the shot can add its double.** With Fox in the shot and a "Fox 2" in the workshop, typing `Fox` in "Edit shot" and pressing Enter twice saves it with both. Fox 2 is the highlighted suggestion and gets a chip, but nobody named it, and it will take the shot's wear.
+3. **A correction can wear a part that was repaired after the shot.** Owl is in 005, and was also in 010, which lists only Fox. Its Wing is repaired after 010, but the form only offers "After shot 005". Correcting 010 to have Owl then gives the fresh Wing 200, so its next call comes early. Should the correction say that Owl has a repair in that stretch?
+4. **A producer can undo an admin's disabling.** An admin disables someone in the workshop, a producer enables them, and they sign in with their old password. NOTES.md only says that a producer can invite or disable.
+5. **On a phone, a long visit form opens with its first parts out of sight.** At 390 by 700, a puppet with 20 used parts opens at the note and "Record visit", with the title and 8 ticked parts scrolled off the top. A part that was planned but not repaired could be recorded unseen. With 12 parts they all show.
+6. **A second film can't use the first one's shot numbers.** A finished 010 can't be removed, so a new 010 is refused until the old one is corrected to another number. Is one server meant for just one film?
+
+### What else was tried, and held
+- **Callers at once:** four animators logging the same 100 shots while others were being moved, and two admins disabling each other.
+- **Crashes:** the server was killed ten times while four animators added frames. No addition that had been answered was lost, and none counted twice.
+- **The data:** an upgrade from c917737 kept the wear, calls, repairs, sessions and an open invitation. The server refuses to start on a journal that's cut short, altered, missing or in use, and so does c917737 once a margin has been saved.
+- **Changes under an open screen:** during a drag, an edit, a settling, a menu in People, the choice of a double, and the questions before a start, a reopening and taking back a repair. Also a drag while offline, a restart, and a session that ends.
+- **People:** inviting someone three times, accented addresses, disabling the sender of a disabled invitee, and restarting with an ADMIN_EMAIL that's a disabled admin's or an animator's.
+- **The page:** plain http under a local name with nine tabs, picking a puppet by touch, searching and sorting the log, Prague's time, names with markup, emoji or control characters, and counts such as `1e3` and `200+24`.
+- **Size:** moving a shot among 1,500, and opening a puppet that has 2,800 repairs, each took under 3 s.
+
+A real mail relay, `stet release` and backups weren't tried, and the project's own tests weren't run.
