@@ -1,9 +1,9 @@
 // A puppet's name that's typed into a shot's form, and is still in its field when the form is sent.
-import test_tabs { BrowserTab, css }
-import server/scenarios
+import test_tabs { BrowserTab, css, role }
+import server/scenarios { stored_rows }
 import ./adding_frames { film_first_shot }
 import ./correcting { called }
-import ./crew { Crew }
+import ./crew { Crew, hire, logging }
 import ./main { play }
 import ./schedule
 
@@ -55,6 +55,70 @@ test "a correction or an edit gains the puppet that's typed, after Escape and En
       tab.type(field, "Owl")
       for key in ["escape", "enter"] { tab.press(key) }
       expect cast_of(crew, film.shots[i]) == [film.fox, film.owl] and crew.wear(film.owl) == [200]
+    }
+  })
+}
+
+table Form   | opener: Str    | sender: Str {
+  adding     | "New shot"     | "Add shot"
+  editing    | "Edit shot"    | "Save"
+  correcting | "Correct shot" | "Save"
+}
+
+// A `bare_submit` has no key and doesn't leave the field, so it stands for any way that isn't here.
+type Sending = escape_enter | shift_enter | click | tap | from_another_field | bare_submit
+
+fn send(tab: BrowserTab, form: Form, sending: Sending) {
+  match sending {
+    :escape_enter => for key in ["escape", "enter"] { tab.press(key) }
+    :shift_enter => tab.press("shift+enter")
+    :click => tab.click(form.sender)
+    :tap => tab.tap(form.sender)
+    :from_another_field => tab.press_in("Shot number", "enter")
+    :bare_submit => tab.fire_event(css(".form-dialog form"), "submit")
+  }
+}
+
+test "however any form is sent, the shot is saved with the puppet that's typed, or not at all"
+    with scenarios, test_tabs {
+  set_time_limit(5m)
+  play(() => {
+    crew = hire()
+    (fox, owl) = (crew.add_puppet("Fox"), crew.add_puppet("Owl"))
+    (coming, finished) = (crew.add_shot("020", [fox], 200), crew.add_shot("010", [fox], 200))
+    _ = crew.ann.send(logging(finished, [fox], 200))
+    form = each(Form.all)
+    tab = match form {
+      :adding => begin_shot_050(crew)
+      :editing => crew.producer.open_tab("/shots/{coming}")
+      :correcting => crew.producer.open_tab("/shots/{finished}")
+    }
+
+    if form == :adding {
+      tab.type(field, "Fox")
+      tab.click(role(:option, "Fox"))
+    } else {
+      tab.click(form.opener)
+    }
+
+    // "Ow" has a suggestion, "Fo" only matches a puppet that's chosen, and "Bear" matches none.
+    cases: List<(Text, List<Text>?)> = [
+      (" owl ", [fox, owl]),
+      ("Fox", [fox]),
+      ("Ow", none),
+      ("Fo", none),
+      ("Bear", none),
+    ]
+    (typed, cast) = cases[each(0..cases.size)]
+    before = stored_rows("shots")
+    tab.type(field, typed)
+    send(tab, form, each(Sending.all))
+    if cast is some(wanted) {
+      order = crew.ann.send(Server.schedule.running_order())
+      id = if form == :correcting { finished } else { order[order.size - 1].id }
+      expect not tab.is_visible(field) and cast_of(crew, id) == wanted
+    } else {
+      expect tab.screen().contains("{typed} (not listed)") and stored_rows("shots") == before
     }
   })
 }
