@@ -32,6 +32,7 @@ Wear and repairs:
 - A shot that's too long even for a fresh part is flagged. In every other coming shot, no part goes over its allowance if the calls are followed.
 - A worn part is repaired before a shot that's too long, and the shot is flagged too.
 - A puppet is on one set at a time.
+- A shot is never saved without a puppet whose name is still typed in its form.
 - A finished shot can't be removed, or edited except to correct its number, title and puppets. A puppet that's in a shot can't be removed.
 - Correcting a shot never changes the order of the log, a count or a repair, nor the wear of any puppet that it didn't add or take out.
 
@@ -59,7 +60,7 @@ Visits, each of which is one puppet's repairs in one break:
 - A repair stays straight after the shot that it was recorded after, and is listed so, even if its puppet is taken out of that shot.
 - A correction is refused if the shot was reopened while its form was open, even if it has been logged again since.
 - A reopened shot loses its counts and returns to the running order. When it's logged again, it counts as filmed after every repair so far. A repair that was recorded after it is then listed after the puppet's shot before.
-- A puppet's name that's typed for a shot counts as picked. If no puppet has that name, it's marked, and the shot isn't saved until it's taken out.
+- A puppet's name that's typed for a shot counts as picked, whichever way the form is sent. If no puppet has that name, it's marked, and the shot isn't saved until it's taken out of the chips and the field.
 - Shot numbers, puppets' names, and the names of one puppet's parts are unique, whatever their case.
 - A producer can invite or disable animators and workshop people. Only an admin invites producers and admins, or changes the role of someone who has joined.
 - Disabling someone, or giving them a lower role, withdraws their unused invitations for good. Anyone who has joined stays. From the top, the roles are admin, producer, workshop and animator.

@@ -11,19 +11,21 @@ import ./controls { Field, FormButtons, FormDialog }
 
 pub view NewShotDialog(on.close) {
   var draft = Draft<ShotPlan>.blank()
+  live picker = cast_picker(@draft.cast.value() else [], on.change: @draft.cast.set(value))
 
   <FormDialog title="Add a shot" on.close={on.close()}>
     <form
       edits={edit @draft}
       key={1}
       on.submit={
+        @picker.keep_typed()
         _ = await Server.shots.add(form)
         toasts.show("The shot is at the end of the schedule.", kind: :success)
         on.close()
       }
     >
       <ShotFields plan={edit @draft}/>
-      <CastField cast={edit @draft.cast}/>
+      <CastField picker={@picker}/>
       <FormButtons submit="Add shot" on.cancel={on.close()}/>
     </form>
   </FormDialog>
@@ -31,6 +33,7 @@ pub view NewShotDialog(on.close) {
 
 pub view EditShotDialog(shot: ScheduledShot, on.close) {
   var draft = Draft.of(shot.plan)
+  live picker = cast_picker(@draft.cast.value() else [], on.change: @draft.cast.set(value))
 
   // This is fixed as the dialog opens, so a change of puppets that's refused can still be undone.
   var shows_cast = shot.on_set is none
@@ -40,12 +43,13 @@ pub view EditShotDialog(shot: ScheduledShot, on.close) {
       edits={edit @draft}
       key={shot.id}
       on.submit={
+        @picker.keep_typed()
         await Server.shots.update(shot.id, form)
         on.close()
       }
     >
       <ShotFields plan={edit @draft}/>
-      if @shows_cast { <CastField cast={edit @draft.cast}/> }
+      if @shows_cast { <CastField picker={@picker}/> }
       <FormButtons submit="Save" on.cancel={on.close()}/>
     </form>
   </FormDialog>
@@ -54,12 +58,14 @@ pub view EditShotDialog(shot: ScheduledShot, on.close) {
 pub view CorrectShotDialog(shot: ScheduledShot, logged_at: Moment, on.close) {
   var draft =
     Draft.of(Correction { code: shot.plan.code, title: shot.plan.title, cast: shot.plan.cast })
+  live picker = cast_picker(@draft.cast.value() else [], on.change: @draft.cast.set(value))
 
   <FormDialog title="Correct this shot" on.close={on.close()}>
     <form
       edits={edit @draft}
       key={shot.id}
       on.submit={
+        @picker.keep_typed()
         await Server.shots.correct(shot.id, logged_at, form)
         on.close()
       }
@@ -69,7 +75,7 @@ pub view CorrectShotDialog(shot: ScheduledShot, logged_at: Moment, on.close) {
       </p>
       <Field label="Shot number" value={edit @draft.code} required autofocus autocomplete="off"/>
       <Field label="What happens" value={edit @draft.title} autocomplete="off"/>
-      <CastField cast={edit @draft.cast}/>
+      <CastField picker={@picker}/>
       <FormButtons submit="Save" on.cancel={on.close()}/>
     </form>
   </FormDialog>
@@ -83,53 +89,56 @@ view ShotFields(edit plan: Draft<ShotPlan>) {
   <Field label="What happens" value={edit @plan.title} autocomplete="off"/>
 }
 
-view CastField(edit cast: Draft<List<Text>>) {
+// A form calls `keep_typed` before it reads its draft, since it can be sent from inside the field.
+helper cast_picker(ids: List<Text>, on.change: List<Text>) {
   live labels = Server.puppets.labels()
-  live all = (@labels else []).map(puppet => Option { value: puppet.id, label: puppet.name })
+  pub live all = (@labels else []).map(puppet => Option { value: puppet.id, label: puppet.name })
   var typed = ""
 
   // Enter picks the first of these.
-  live offered = @all
+  pub live offered = @all
     .filter(option => text_search.contains(option.label, @typed.trim()))
     .sorted_by(option => not is_called(option, @typed))
 
   // What was entered keeps its chip even if it isn't listed, so that it can be taken out.
   var entered: List<Option> = []
   live known = @all + @entered
-  live chosen =
-    (@cast.value() else []).filter_map(id => @known.first_where(option => option.value == id))
+  pub live chosen =
+    ids.filter_map(id => @known.first_where(option => option.value == id))
 
-  fn choose(options: List<Option>) {
+  pub fn search(text: Str) { @typed = text }
+
+  pub fn choose(options: List<Option>) {
     @entered = options
-    @cast.set(options.map(option => option.value))
+    on.change(options.map(option => option.value))
   }
 
   // The field drops what wasn't picked from its list, and the shot would then wear nothing. A name
   // that isn't a puppet's is kept too, so the server refuses the shot until it's put right.
-  fn keep_typed() {
+  pub fn keep_typed() {
     if @typed.is_blank() { return }
     entry = @all.first_where(option => is_called(option, @typed))
       else Option { value: @typed, label: @typed }
-    ids = @cast.value() else []
     if ids.has(entry.value) { return }
-    @cast.set(ids + [entry.value])
+    on.change(ids + [entry.value])
     @entered.push(entry)
   }
+}
 
+view CastField(picker: cast_picker) {
   <div class="field">
     <label for="cast">"Puppets in the shot"</label>
     <MultiSelect
       id="cast"
-      chosen={@chosen}
-      options={@offered}
-      on.search={@typed = value}
-      on.change={choose(value)}
-      on.blur={keep_typed()}
-      on.keydown.enter={if @offered.is_empty() { keep_typed() }}
+      chosen={picker.chosen}
+      options={picker.offered}
+      on.search={picker.search(value)}
+      on.change={picker.choose(value)}
+      on.blur={picker.keep_typed()}
     >
       view chip(option) {
         {option.label}
-        if not @all.has(option) { <span class="danger">" (not listed)"</span> }
+        if not picker.all.has(option) { <span class="danger">" (not listed)"</span> }
       }
     </MultiSelect>
   </div>
