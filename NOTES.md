@@ -1,8 +1,7 @@
 # Notes
 
 ## Open questions
-- Should frames be added to a shot after a part in it has been repaired? They should wear that part, but a shot has one place in the log, and a repair is never within it. So they're refused, and the form says to log them as a new shot, or in the whole count if they came before the repair.
-- Should an animator add to someone else's count without being asked? Two animators could then add the same frames, and a shot's wear has to count once. So they first tick a box to say that the frames aren't in that count.
+There are none.
 
 ## Rules that always hold
 Who may do what:
@@ -70,7 +69,7 @@ Visits, each of which is one puppet's repairs in one break:
 Adding frames:
 - Extra frames go on top of the count that the shot uses, and the sum is saved as the adder's own count. Each part of each puppet in the shot wears by that much. Nobody else's count changes, so the counts may then differ.
 - They're a whole number from 1 up, and the sum can't pass 1,000,000. A worn part is no reason to refuse them.
-- They're refused if the shot is unfinished or settled, or if a part in it has been repaired in any break since. Nothing is saved, and the form says why, even if it was open before that.
+- They're refused if the shot is unfinished or settled, or if a part in it has been repaired in any break since. Nothing is saved, and the form says why, even if it was open before that. After a repair, it says to log them as a new shot, or in the whole count if they came before it.
 - Unless the adder's own count is the one that's used, or equals it, they have to say that the frames aren't in that count yet. If it changes, they're asked again.
 - Added frames are part of the shot, so a repair that's then recorded after the shot clears them too. A wrong addition is put right by logging the true total.
 
