@@ -29,7 +29,7 @@ pub fn film_first_shot() -> (Crew, Film) {
 // The wear of the tail, the neck and the wing.
 fn all_wear(crew: Crew, film: Film) -> List<Int> { crew.wear(film.fox) + crew.wear(film.owl) }
 
-fn counts_of(crew: Crew, id: Str) -> List<Text> {
+pub fn counts_of(crew: Crew, id: Str) -> List<Text> {
   tally_of(crew, id).counts.map(it => "{it.animator} {it.frames}")
 }
 
