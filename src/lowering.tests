@@ -1,9 +1,11 @@
 // Logging a whole count that's lower than the animator's own.
 import test_tabs { BrowserTab, css }
-import server/scenarios
+import server/scenarios { wait }
 import ./adding_frames { counts_of, film_first_shot }
 import ./correcting { tally_of }
+import ./crew { adding, hire }
 import ./main { play }
+import ./paper_diary { Animator, FewFrames }
 
 // Returns the question that's asked, if there is one.
 fn log_on(tab: BrowserTab, frames: Int) -> List<Text> {
@@ -48,4 +50,65 @@ test "a count isn't asked about if it's the same, higher, or only below someone 
     expect tally_of(crew, id).frames == 210 and tally_of(crew, id).is_disputed
     expect log_on(bo, 20) == [question(24, 20)]
   })
+}
+
+type Device = anns_desk | anns_phone | bos_desk
+
+// Until a pause, the counts that a screen shows may be out of date.
+type Step =
+  | log(Device, FewFrames, Bool)  // and whether they'd accept, if they're asked
+  | add(Animator, FewFrames)
+  | pause
+
+fn follow(steps: [Step]) {
+  play(() => {
+    crew = hire()
+    (fox, id) = crew.add_fox_and_shot()
+    tabs = [copy crew.ann, copy crew.ann, copy crew.bo].map(it => it.open_tab("/shots/{id}"))
+    var counted = Map<Animator, Int>()
+    for step in steps {
+      match step {
+        :log(device, frames, accepts) => {
+          (tab, animator) =
+            (tabs[Int(device)], if device == :bos_desk { Animator.bo } else { :ann })
+          own = counted.get(animator) else 0
+          expect log_on(tab, frames) == if frames < own { [question(own, frames)] } else { [] }
+          if frames < own {
+            tab.click(if accepts { "Lower my count" } else { "Cancel" })
+          }
+
+          if frames >= own or accepts { counted[animator] = frames }
+        }
+        :add(animator, extra) => {
+          highest = counted.values().max() else continue
+          client = if animator == :ann { copy crew.ann } else { copy crew.bo }
+          _ = client.send(adding(id, [fox], extra, on_top_of: highest))
+          counted[animator] = highest + extra
+        }
+        :pause => wait(15s)
+      }
+
+      if counted.is_empty() { continue }
+      expect counts_of(crew, id).sorted()
+        == counted.map((animator, frames) => "{animator.name} {frames}").sorted()
+    }
+  })
+}
+
+test "an animator is asked just when their own count would fall, and it only falls if they accept" (
+  steps: List<Step>,
+) with scenarios, test_tabs {
+  set_time_limit(5m)
+  follow(steps)
+}
+
+test "a screen that's out of date asks about the count that's saved" with scenarios, test_tabs {
+  follow([
+    :log(:anns_desk, 8, true),
+    :log(:anns_phone, 3, false),
+    :add(:ann, 4),
+    :log(:anns_phone, 10, true),
+    :log(:anns_desk, 2, true),
+    :log(:anns_phone, 5, false),
+  ])
 }
