@@ -22,6 +22,7 @@ Wear and repairs:
 - A part's wear is the logged frames of its puppet's shots since the part's last repair.
 - Every part of a puppet wears in every frame of its shots.
 - A shot's wear counts once, however many animators log it, and however often.
+- No animator lowers their own count of a shot without being asked.
 - When counts differ, the highest is used until a producer settles it.
 - Adding frames never lowers a shot's count or any part's wear.
 - Adding frames changes no other shot, and no wear on a puppet that isn't in the shot.
@@ -54,6 +55,7 @@ Visits, each of which is one puppet's repairs in one break:
 - An animator can start a shot that a part won't last, once they've been warned. It's then flagged as at risk.
 - A shot on set is projected before all the coming ones. It can't be moved, removed or given other puppets. If it's put back, it returns to its place in the running order, with no wear.
 - An animator who logs a shot again replaces their own count. Once a producer has settled it, no more counts are taken.
+- If a whole count is lower than the animator's own, they're first given both numbers, and told that extra frames go under "Add frames". Declining saves nothing. If their count changes while they're being asked, and this would still lower it, it's refused until they log it again. No other count is asked about, even if it's lower than someone else's.
 - A correction has the same checks as an edit of a coming shot, and can add a puppet that's on set. The shot keeps its planned frames and the time that it was logged.
 - A puppet that's taken out of a finished shot loses that wear, and one that's added takes it at the shot's place in the log.
 - A repair stays straight after the shot that it was recorded after, and is listed so, even if its puppet is taken out of that shot.

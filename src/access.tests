@@ -82,7 +82,9 @@ const all_but_looking = """
   /_calls/overruns/margin /_calls/visits/sheet /_calls/visits/next
   """
 
-const for_animators = "/_calls/filming/* /_calls/counts/log /_calls/counts/add_frames"
+const for_animators =
+  "/_calls/filming/* /_calls/counts/own_count /_calls/counts/log /_calls/counts/add_frames"
+
 const for_workshop = "/_calls/puppets/* /_calls/parts/* /_calls/repairs/* /_calls/visit_repairs/*"
 
 const for_producers = """

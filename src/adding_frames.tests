@@ -58,7 +58,7 @@ test "additions add up and outlast a restart, and a whole count replaces them" w
     start([])
     expect counts_of(crew, id) == ["ann 230"]
 
-    expect crew.ann.send(logging(id, [film.fox], 210)).frames == 210
+    expect crew.ann.send(logging(id, [film.fox], 210, in_place_of: 230)).frames == 210
     expect all_wear(crew, film) == [210, 410, 0]
   })
 }

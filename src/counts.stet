@@ -39,13 +39,21 @@ pub fn tally(db: State, id: Str, saved: ShotLog) -> Tally {
   }
 }
 
-// This takes any number of frames, however worn the parts are, since the filming has happened.
+export query own_count(user: User, db: State, id: Text) -> Frames? {
+  access.shot(db, user, id, :animate)
+    .log()?.counts
+    .first_where(it => it.animator_id == user.id)?.frames
+}
+
+// This takes any number of frames, however worn the parts are, since the filming has happened. To
+// lower their own count, the animator gives it as `in_place_of`, to say that they've been asked.
 export mutation log(
   user: User,
   edit db: State,
   now: Now,
   seen: Seen<Filmed>,
   frames: Frames,
+  in_place_of: Frames?,
 ) -> Tally {
   // The animator's count is saved in that shot's one log, and no other shot changes.
   claim if succeeds {
@@ -56,13 +64,26 @@ export mutation log(
   }
 
   claim if succeeds { corrects_nothing(old db, db) }
+  claim if fails { identical(db, old db) }
+
+  // The harm to avoid is a slip that takes away wear. So each count is still there, and no lower,
+  // unless it's the one that this animator was asked about.
+  claim every was in counts_of(old db, seen.value.id) {
+    (was.animator_id == user.id and in_place_of == was.frames)
+      or any it in counts_of(db, seen.value.id) {
+        it.animator_id == was.animator_id and it.frames >= was.frames
+      }
+  }
 
   // Nothing else can stop a shot from being logged, and least of all a worn part.
   claim succeeds
     == (access.may(user, :animate)
       and (old db).shots.row(seen.value.id) is some(found)
       and found.plan.cast == seen.value.cast
-      and found.log()?.settled is none)
+      and found.log()?.settled is none
+      and every was in counts_of(old db, seen.value.id) {
+        if was.animator_id == user.id and frames < was.frames { in_place_of == was.frames }
+      })
 
   id = seen.value.id
   shot = access.shot(db, user, id, :animate)
@@ -72,6 +93,14 @@ export mutation log(
   )
   if shot.log()?.settled is some(settled) {
     fail calls.invalid("A producer has already settled this shot at {settled} frames.")
+  }
+
+  for own in shot.log()?.counts else [] {
+    if own.animator_id == user.id and frames < own.frames and in_place_of != own.frames {
+      fail calls.invalid(
+        "Your count of this shot is {own.frames}, and {frames} would lower it. If that's right, log it again."
+      )
+    }
   }
 
   count = Count { animator_id: user.id, frames }
@@ -84,6 +113,10 @@ export mutation log(
 
   db.shots.put(id, Shot { ..shot, stage: :finished(saved) })
   tally(db, id, saved)
+}
+
+spec fn counts_of(db: State, shot_id: Text) -> [Count] {
+  db.shots.row(shot_id)?.log()?.counts else []
 }
 
 // Saves the shot's count plus `extra` as the animator's own. Someone else's count may have these

@@ -52,8 +52,13 @@ pub fn starting(id: Str, cast: List<Text>, at_risk: List<Text> = []) -> calls.Ex
   Server.filming.start(Seen.of(Readiness { id, cast, at_risk }))
 }
 
-pub fn logging(id: Str, cast: List<Text>, frames: Int) -> calls.ExportCall<Tally> {
-  Server.counts.log(Seen.of(Filmed { id, cast }), frames)
+pub fn logging(
+  id: Str,
+  cast: List<Text>,
+  frames: Int,
+  in_place_of: Frames? = none,
+) -> calls.ExportCall<Tally> {
+  Server.counts.log(Seen.of(Filmed { id, cast }), frames, in_place_of)
 }
 
 pub fn adding(

@@ -22,9 +22,9 @@ test "the server agrees with the diary after every event" (events: List<Event>) 
 
 test "either of a part's two repairs is taken back, and the other stays" with scenarios {
   compare_after_each([
-    :log(0, :ann, 4),
-    :log(1, :bo, 7),
-    :log(4, :ann, 2),
+    :log(0, :ann, 4, false),
+    :log(1, :bo, 7, false),
+    :log(4, :ann, 2, false),
     :repair(1, 0),
     :repair(1, 1),
     :take_back(1, each(0, 1)),
@@ -34,13 +34,13 @@ test "either of a part's two repairs is taken back, and the other stays" with sc
 
 test "repairs outlast the shots that they followed, which are then filmed again" with scenarios {
   compare_after_each([
-    :log(0, :ann, 4),
+    :log(0, :ann, 4, false),
     :repair(1, 0),
-    :log(1, :bo, 7),
+    :log(1, :bo, 7, false),
     :repair(1, 1),
     :reopen(0),
     :reopen(1),
-    :log(0, :bo, 3),
+    :log(0, :bo, 3, false),
     :take_back(1, 1),
     :take_back(1, 0),
   ])
@@ -50,9 +50,9 @@ test "any shot is given any puppets, among repairs and while both puppets are on
     with scenarios {
   set_time_limit(2m)
   compare_after_each([
-    :log(0, :ann, 4),
-    :log(1, :bo, 7),
-    :log(2, :ann, 2),
+    :log(0, :ann, 4, false),
+    :log(1, :bo, 7, false),
+    :log(2, :ann, 2, false),
     :repair(0, 0),
     :repair(2, 1),
     :start(3, :bo),
@@ -66,8 +66,8 @@ test "any parts are ticked, in a break before, at or after one's last repair" wi
   set_time_limit(2m)
   choices: List<ShotNumber?> = [none, 0, 1, 4]
   compare_after_each([
-    :log(0, :ann, 4),
-    :log(1, :bo, 7),
+    :log(0, :ann, 4, false),
+    :log(1, :bo, 7, false),
     :repair(0, 0),
     :visit(each(Ticks.all), each(choices)),
   ])
@@ -77,15 +77,25 @@ test "either animator adds frames to any shot, among repairs and counts that dif
     with scenarios {
   set_time_limit(2m)
   compare_after_each([
-    :log(0, :ann, 4),
-    :log(1, :bo, 7),
-    :log(1, :ann, 5),
-    :log(2, :ann, 2),
+    :log(0, :ann, 4, false),
+    :log(1, :bo, 7, false),
+    :log(1, :ann, 5, false),
+    :log(2, :ann, 2, false),
     :repair(0, 0),
     :add_frames(each(0, 1, 2), each(Animator.all), 3, each(false, true)),
     :repair(2, 1),
     :add_frames(1, :bo, 1, true),
     :add_frames(2, :ann, 1, false),
+  ])
+}
+
+test "either animator logs a shot lower, the same or higher, and agrees to lower it or doesn't"
+    with scenarios {
+  set_time_limit(2m)
+  compare_after_each([
+    :log(1, :ann, 7, false),
+    :log(1, :bo, 5, false),
+    :log(1, each(Animator.all), each(4, 5, 6, 7), each(false, true)),
   ])
 }
 

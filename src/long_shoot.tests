@@ -77,7 +77,7 @@ fn draw(edit rng: Rng, kind: Kind) -> Event {
     :move => :move(shot, other_shot)
     :start => :start(shot, animator)
     :put_back => :put_back(shot, people[rng.below(4)])
-    :log => :log(shot, animator, frames)
+    :log => :log(shot, animator, frames, rng.below(2) == 0)
     :add_frames => :add_frames(shot, animator, frames, rng.below(2) == 0)
     :settle => :settle(shot, frames)
     :correct => :correct(shot, plan.cast)

@@ -46,7 +46,7 @@ pub type Event =
   | move(ShotNumber, ShotNumber?)  // before that shot, or else last
   | start(ShotNumber, Animator)
   | put_back(ShotNumber, Person)
-  | log(ShotNumber, Animator, FewFrames)
+  | log(ShotNumber, Animator, FewFrames, Bool)  // and whether they agree to lower their count
   | add_frames(ShotNumber, Animator, FewFrames, Bool)  // and whether they're said to be new
   | settle(ShotNumber, FewFrames)
   | correct(ShotNumber, Cast)
@@ -108,7 +108,11 @@ pub fn Diary.note(edit self, event: Event) -> Answer {
       if @is_coming(shot) and @plans[shot].cast.puppets().all(it => @shot_on_set(it) is none) =>
         @on_set[shot] = animator
     :put_back(shot, person) => return @put_back(shot, person)
-    :log(shot, animator, frames) if not @settled.has(shot) => {
+    :log(shot, animator, frames, agrees) if not @settled.has(shot) => {
+      if @counted.get((shot, animator)) is some(own) and frames < own and not agrees {
+        return :invalid
+      }
+
       @counted[(shot, animator)] = frames
       @on_set.retain((other, _) => other != shot)
       if not @is_filmed(shot) { @entries.push(:filmed(shot)) }
@@ -149,7 +153,7 @@ fn Diary.is_about_nothing(self, event: Event) -> Bool {
       | :move(shot, _)
       | :start(shot, _)
       | :put_back(shot, _)
-      | :log(shot, _, _)
+      | :log(shot, _, _, _)
       | :add_frames(shot, _, _, _)
       | :settle(shot, _)
       | :correct(shot, _)

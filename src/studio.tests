@@ -60,9 +60,16 @@ fn Studio.send(edit self, event: Event) {
       @client(:animator(animator)).send(Server.filming.start(seen))
     }
     :put_back(shot, person) => @client(person).send(Server.filming.put_back(Seen.of(@on_set(shot))))
-    :log(shot, animator, frames) => {
+    :log(shot, animator, frames, agrees) => {
       is_first = @sheet(shot)?.tally is none
-      _ = @client(:animator(animator)).send(logging(@shot_ids[shot], @plan(shot).cast, frames))
+      own = @tally(shot).counts.first_where(it => it.animator == animator.name)?.frames
+      call = logging(
+        @shot_ids[shot],
+        @plan(shot).cast,
+        frames,
+        in_place_of: if agrees { own } else { none },
+      )
+      _ = @client(:animator(animator)).send(call)
       if is_first { @logged.push(shot) }
     }
     :add_frames(shot, animator, extra, are_new) => {

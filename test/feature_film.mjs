@@ -54,7 +54,7 @@ async function addFrames({ id, plan: { cast } }, hero) {
   const { frames } = await call("counts/add_frames", { seen: { id, cast }, extra: 999_900 });
   assert.equal(frames, 1_000_000);
   assert.equal(await wearOf(hero), 1499 * 100 + 999_900);
-  await call("counts/log", { seen: { id, cast }, frames: 100 });
+  await call("counts/log", { seen: { id, cast }, frames: 100, in_place_of: frames });
 }
 
 // Repairs all of the hero's parts, in the break before its last shot.

@@ -6,16 +6,30 @@ import widgets/dialog
 import widgets/toasts
 import ../../src/counts { Filmed, Tally }
 import ../../src/forecast { PuppetLabel }
+import ../../src/rows { Frames }
 import ../../src/schedule { ScheduledShot, ShotSheet }
 import ./controls { Field }
 
 pub view LogForm(shot: ScheduledShot, is_logged: Bool) {
   live decision = calls.deciding_on(Filmed { id: shot.id, cast: shot.plan.cast })
 
+  // Returns none if they decline to lower their count. That's fetched afresh, since the screen may
+  // be out of date.
+  fn log(frames: Frames) -> Tally? {
+    // A save waits out an outage, and a query doesn't. The server still won't lower a count
+    // unasked.
+    own_count = await Server.counts.own_count(shot.id) catch _ { none }
+    if own_count is some(own) and frames < own and not await confirm_lowering(own, frames) {
+      return none
+    }
+
+    await Server.counts.log(@decision.seen, frames, own_count)
+  }
+
   <form
     class="card"
     on.submit={
-      tally = await Server.counts.log(@decision.seen, form)
+      tally = await log(form) else return
       form.reset()
       toasts.show(outcome(tally), kind: if tally.is_disputed { :warning } else { :success })
     }
@@ -33,6 +47,16 @@ pub view LogForm(shot: ScheduledShot, is_logged: Bool) {
     <Field label="Actual frames" name="frames" inputmode="numeric" required autocomplete="off"/>
     <button class.primary={shot.on_set is not none}>"Log frames"</button>
   </form>
+}
+
+fn confirm_lowering(own: Int, frames: Int) -> Bool {
+  detail: Text = "Your count of this shot is {own.with_commas()}, and {frames.with_commas()} would replace it. Extra frames go under “Add frames”."
+  await dialog.confirm(
+    "Lower your count?",
+    detail: detail,
+    accept: "Lower my count",
+    is_destructive: true,
+  )
 }
 
 fn outcome(tally: Tally) -> Text {

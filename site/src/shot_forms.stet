@@ -103,8 +103,7 @@ helper cast_picker(ids: List<Text>, on.change: List<Text>) {
   // What was entered keeps its chip even if it isn't listed, so that it can be taken out.
   var entered: List<Option> = []
   live known = @all + @entered
-  pub live chosen =
-    ids.filter_map(id => @known.first_where(option => option.value == id))
+  pub live chosen = ids.filter_map(id => @known.first_where(option => option.value == id))
 
   pub fn search(text: Str) { @typed = text }
 
