@@ -1,6 +1,7 @@
 // A studio in the middle of a film, to try all the screens on and to take pictures of.
 import test_tabs { BrowserTab, css }
 import server/scenarios { TestClient, wait }
+import ./adding_frames { film_first_shot }
 import ./crew { Crew, hire, logging, starting }
 import ./long_shoot
 import ./main { play }
@@ -124,6 +125,21 @@ test "on a phone, a shot's warnings are above the log form, and the rest is belo
     tab.reload()
     expect above_log_form(tab)
       == ["The counts differ. The highest is used until a producer settles it."]
+  })
+}
+
+test "a called repair is above the log form on a phone, either way up, a tablet and a desk"
+    with scenarios, test_tabs {
+  play(() => {
+    (crew, film) = film_first_shot()
+    for id in film.shots[1..3] { _ = crew.ann.send(logging(id, [film.fox], 200)) }
+    tab = crew.ann.open_tab("/shots/{film.shots[3]}")
+    for (width, height) in [(390, 800), (844, 390), (820, 1_180), (1_280, 800)] {
+      tab.resize(width, height)
+      expect (width, above_log_form(tab))
+        == (width, ["Repair before 040", "Fox: Tail", "Fox: Neck"])
+      expect tab.count(css(".repair-break")) == 1
+    }
   })
 }
 
