@@ -98,15 +98,15 @@ test "a long shot number leaves room on a phone for the shot's title" with scena
   })
 }
 
-test "on a phone, a shot's warnings are above the log form, and the rest is below it"
+test "at every width, a shot's warnings are above the log form, and the rest isn't"
     with scenarios, test_tabs {
+  set_time_limit(3m)
   play(() => {
     crew = hire()
     film = crew.add_film()
     crew.set_margin(50)
     tab = crew.ann.open_tab("/shots/{film.shots[2]}")
-    tab.resize(360, 740)
-    expect above_log_form(tab) == [
+    expect always_above_log_form(tab) == [
       "Repair before 030",
       "Fox: Tail",
       "Owl: Wing",
@@ -115,7 +115,7 @@ test "on a phone, a shot's warnings are above the log form, and the rest is belo
 
     crew.ann.send(starting(film.shots[1], [film.owl], at_risk: ["Owl: Wing"]))
     tab.visit("/shots/{film.shots[1]}")
-    expect above_log_form(tab) == [
+    expect always_above_log_form(tab) == [
       "At risk. Owl: Wing will go 10 frames over its allowance.",
       "Tight. Owl: Wing can stand 200 frames when fresh, and with the margin this shot is 225.",
     ]
@@ -123,7 +123,7 @@ test "on a phone, a shot's warnings are above the log form, and the rest is belo
     _ = crew.ann.send(logging(film.shots[1], [film.owl], 150))
     _ = crew.bo.send(logging(film.shots[1], [film.owl], 160))
     tab.reload()
-    expect above_log_form(tab)
+    expect always_above_log_form(tab)
       == ["The counts differ. The highest is used until a producer settles it."]
   })
 }
@@ -141,6 +141,19 @@ test "a called repair is above the log form on a phone, either way up, a tablet 
       expect tab.count(css(".repair-break")) == 1
     }
   })
+}
+
+// Returns what's above the form on a phone, and expects the same at each width up to a wide
+// screen's.
+fn always_above_log_form(tab: BrowserTab) -> List<Text> {
+  tab.resize(360, 740)
+  on_phone = above_log_form(tab)
+  for width in 320..=1_920 by 50 {
+    tab.resize(width, 740)
+    expect (width, above_log_form(tab)) == (width, on_phone)
+  }
+
+  on_phone
 }
 
 fn above_log_form(tab: BrowserTab) -> List<Text> {
