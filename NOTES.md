@@ -66,7 +66,7 @@ Visits, each of which is one puppet's repairs in one break:
 - A producer can invite or disable animators and workshop people. Only an admin invites producers and admins, or changes the role of someone who has joined.
 - Disabling someone, or giving them a lower role, withdraws their unused invitations for good. Anyone who has joined stays. From the top, the roles are admin, producer, workshop and animator.
 - An invitation belongs to whoever sent it last. A role that a leaver gave to someone else's invitee stands.
-- On a phone, a shot's warnings are above its log form: the repairs that are called before it, "Too long", "At risk", "Tight", and that its counts differ.
+- At every width, a shot's warnings are above its log form: the repairs that are called before it, "Too long", "At risk", "Tight", and that its counts differ.
 
 Adding frames:
 - Extra frames go on top of the count that the shot uses, and the sum is saved as the adder's own count. Each part of each puppet in the shot wears by that much. Nobody else's count changes, so the counts may then differ.

@@ -64,9 +64,8 @@ view ShotScreen(id: Text) at "/shots/{id}" in Studio {
 view Warnings(sheet: ShotSheet) {
   live repairs = sheet.shot.parts.filter(part => part.step.is_repaired_first)
 
-  // Each part's meter says this too, but on a phone those are below the form.
   if not @repairs.is_empty() {
-    <div class="narrow-only"><RepairBreak code={sheet.shot.plan.code} repairs={@repairs}/></div>
+    <RepairBreak code={sheet.shot.plan.code} repairs={@repairs}/>
   }
   <Flags shot={sheet.shot}/>
   if sheet.tally?.is_disputed == true {
