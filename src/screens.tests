@@ -145,7 +145,7 @@ test "a called repair is above the log form on a phone, either way up, a tablet 
 
 // Returns what's above the form on a phone, and expects the same at each width up to a wide
 // screen's.
-fn always_above_log_form(tab: BrowserTab) -> List<Text> {
+pub fn always_above_log_form(tab: BrowserTab) -> List<Text> {
   tab.resize(360, 740)
   on_phone = above_log_form(tab)
   for width in 320..=1_920 by 50 {
