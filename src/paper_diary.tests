@@ -357,6 +357,11 @@ pub fn Diary.visits(self, puppet: Int) -> List<PaperVisit> {
   visits
 }
 
+// The visits that the shot's own screen shows.
+pub fn Diary.visits_to_warn_of(self, shot: Int) -> List<PaperVisit> {
+  (@visits(0) + @visits(1)).filter(visit => @margin != 0 and visit.before == shot)
+}
+
 // Returns the place of the first of these shots that the part would come to used, and not last.
 fn Diary.first_stop(self, part: Int, worn: Int, shots: [Int]) -> Int? {
   var total = worn

@@ -1,11 +1,13 @@
 // The visits that a coming shot's screen shows among its warnings.
-import test_tabs
+import test_tabs { css }
 import server/scenarios { wait }
 import ./adding_frames { film_first_shot }
 import ./crew { logging, visiting }
 import ./main { play }
+import ./paper_diary { Diary, Event, PaperVisit, first_day }
 import ./schedule { breaks }
 import ./screens { always_above_log_form }
+import ./studio { open_studio }
 import ./visit_repairs
 
 test "a shot's screen shows the visit before it, until that's recorded or the margin is 0"
@@ -32,4 +34,35 @@ test "a shot's screen shows the visit before it, until that's recorded or the ma
     wait(15s)
     expect tab.is_visible("Start filming") and breaks(tab).is_empty()
   })
+}
+
+test "with any margin and at any stage, a shot's screen has just the diary's visits before it"
+    with scenarios, test_tabs {
+  set_time_limit(3m)
+  stages: List<List<Event>> = [
+    [],
+    [:start(1, :ann)],
+    [:log(1, :ann, 5, false)],
+    [:log(2, :bo, 3, false), :move(3, 0), :start(4, :ann)],
+  ]
+  events = first_day + stages[each(0..stages.size)] + [:set_margin(each(0, 10, 100))]
+  play(() => {
+    var studio = open_studio(), diary = Diary {}
+    for event in events {
+      expect studio.answer_to(event) == :done and diary.note(event) == :done
+    }
+
+    tab = studio.crew.ann.open_tab("/")
+    for shot, id in studio.shot_ids {
+      tab.visit("/shots/{id}")
+      expect (shot, tab.texts(css(".visit-break > *")))
+        == (shot, diary.visits_to_warn_of(shot).flat_map(visit => in_words(visit, diary.margin)))
+    }
+  })
+}
+
+fn in_words(visit: PaperVisit, margin: Int) -> List<Text> {
+  parts =
+    visit.parts.map(it => "{visit.puppet}: {it.part}{if it.is_due { "" } else { " (early)" }}")
+  ["Visit before {visit.before}"] + parts + ["It allows for the margin of {margin}%."]
 }
