@@ -66,7 +66,7 @@ Visits, each of which is one puppet's repairs in one break:
 - A producer can invite or disable animators and workshop people. Only an admin invites producers and admins, or changes the role of someone who has joined.
 - Disabling someone, or giving them a lower role, withdraws their unused invitations for good. Anyone who has joined stays. From the top, the roles are admin, producer, workshop and animator.
 - An invitation belongs to whoever sent it last. A role that a leaver gave to someone else's invitee stands.
-- At every width, a shot's warnings are above its log form: the repairs that are called before it, "Too long", "At risk", "Tight", and that its counts differ.
+- At every width, a shot's warnings are above its log form: the repairs that are called before it, the visits that are planned just before it, "Too long", "At risk", "Tight", and that its counts differ.
 
 Adding frames:
 - Extra frames go on top of the count that the shot uses, and the sum is saved as the adder's own count. Each part of each puppet in the shot wears by that much. Nobody else's count changes, so the counts may then differ.
@@ -84,6 +84,7 @@ The margin and the visits:
 - A visit lists just the used parts that wouldn't otherwise last until the next visit or, failing one, through the remaining shots. One is "Due" if it wouldn't last the very next shot, and otherwise "Early".
 - The Visits sheet is ordered by break, and then by the puppet's name. As it compares the visits with the calls, it counts a puppet once in each break. A worn-out part with no coming shot has no break, so it counts for neither.
 - If the margin isn't 0, the next visit on a puppet's screen gives it, and says that the parts' cards don't allow for it.
+- If the margin isn't 0, a coming shot's screen shows each visit that's planned just before it, with its puppet and parts. It marks the early ones, and says that it allows for the margin. A part that's also called there is shown in both.
 - A visit can be recorded for any puppet that has a used part, even if none is planned. The form offers the parts that have wear today, and those of the next visit begin ticked.
 - A visit has one note and one break, the latest by default. Each ticked part gets an ordinary repair there, which can be taken back alone.
 - A visit is refused if nothing is ticked, or if any ticked part can't be repaired in that break. The form names each such part, and says why.

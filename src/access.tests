@@ -79,7 +79,7 @@ const all_but_looking = """
   /_calls/puppets/list /_calls/puppets/one /_calls/parts/of_puppet /_calls/schedule/running_order
   /_calls/schedule/sheet /_calls/puppets/labels /_calls/repairs/of_puppet
   /_calls/call_sheet/current /_calls/finished/list /_calls/finished/disputed
-  /_calls/overruns/margin /_calls/visits/sheet /_calls/visits/next
+  /_calls/overruns/margin /_calls/visits/sheet /_calls/visits/next /_calls/visits/before_shot
   """
 
 const for_animators =

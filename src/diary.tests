@@ -268,6 +268,11 @@ fn compare_visits(studio: Studio, diary: Diary) {
       == diary.visits(puppet).first()
   }
 
+  for shot in diary.order {
+    expect studio.crew.ann.send(Server.visits.before_shot(studio.shot_ids[shot])).map(as_paper)
+      == diary.visits_to_warn_of(shot)
+  }
+
   called = all_parts(diary).flat_map(part => {
     diary.rehearse(part).filter(it => it.is_repaired_first).map(it => (puppet_of[part], it.shot))
   })

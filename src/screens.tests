@@ -110,6 +110,12 @@ test "at every width, a shot's warnings are above the log form, and the rest isn
       "Repair before 030",
       "Fox: Tail",
       "Owl: Wing",
+      "Visit before 030",
+      "Fox: Tail",
+      "It allows for the margin of 50%.",
+      "Visit before 030",
+      "Owl: Wing",
+      "It allows for the margin of 50%.",
       "Too long. Owl: Wing can stand only 200 frames, even when fresh.",
     ]
 

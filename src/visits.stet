@@ -75,6 +75,17 @@ export query next(user: User, db: State, id: Text) -> Visit? {
   plan(forecast.of_puppet(db, puppet), db.margin).first()
 }
 
+// The visits that a shot's screen warns of. With no margin, its calls already say what's needed.
+export query before_shot(user: User, db: State, id: Text) -> List<Visit> {
+  claim succeeds == (access.may(user, :look) and db.shots.has(id))
+
+  shot = access.shot(db, user, id, :look)
+  if db.margin == 0 { return [] }
+  forecast.cast_of(db, shot).flat_map(puppet => {
+    plan(forecast.of_puppet(db, puppet), db.margin).filter(visit => visit.before.id == id)
+  })
+}
+
 // Returns a puppet's visits in order, given the forecasts of its parts. Those all have the same
 // shots, so any one can give them.
 pub fn plan(parts: [PartForecast], margin: Margin) -> List<Visit> {

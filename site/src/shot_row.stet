@@ -54,8 +54,8 @@ pub view RepairBreak(code: Str, repairs: List<PartInShot>) {
   </div>
 }
 
-view VisitBreak(visit: Visit) {
-  <div class="repair-break">
+pub view VisitBreak(visit: Visit, note: Str = "") {
+  <div class="repair-break visit-break">
     <strong><Icon name={icons.toolbox}/>"Visit before {visit.before.code}"</strong>
     for part in visit.parts {
       <a href="/puppets/{visit.puppet.id}" draggable="false">
@@ -63,6 +63,7 @@ view VisitBreak(visit: Visit) {
         if not part.is_due { <span class="muted">" (early)"</span> }
       </a>
     }
+    if not note.is_empty() { <span>{note}</span> }
   </div>
 }
 

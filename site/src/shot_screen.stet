@@ -1,15 +1,20 @@
 // One shot: what it will do to each part, and where it's started and logged.
 import ../../src/account
+import ../../src/overruns
+import ../../src/rows { Margin }
 import ../../src/schedule { PartInShot, ScheduledShot, ShotSheet }
+import ../../src/visits { Visit }
 import ./layout { Studio }
 import ./shot_actions { CorrectButton, PutBackButton, ShotMenu, StartButton }
 import ./shot_counts { AddFramesForm, LogForm, TallyCard }
-import ./shot_row { Flags, RepairBreak }
+import ./shot_row { Flags, RepairBreak, VisitBreak }
 import ./wear_meter { WearMeter }
 
 view ShotScreen(id: Text) at "/shots/{id}" in Studio {
   live me = await Server.account.me()
   live sheet = await Server.schedule.sheet(id)
+  live planned = await Server.visits.before_shot(id)
+  live margin = await Server.overruns.margin()
   live shot = @sheet.shot
   live plan = @shot.plan
 
@@ -38,7 +43,7 @@ view ShotScreen(id: Text) at "/shots/{id}" in Studio {
     if @me.may_produce and @sheet.tally is none { <ShotMenu shot={@shot}/> }
     if @me.may_produce { <CorrectButton shot={@shot} tally={@sheet.tally}/> }
   </header>
-  <Warnings sheet={@sheet}/>
+  <Warnings sheet={@sheet} planned={@planned} margin={@margin}/>
   <div class="sheet">
     <div class="stack">
       if @sheet.tally is some(tally) {
@@ -61,11 +66,14 @@ view ShotScreen(id: Text) at "/shots/{id}" in Studio {
   </div>
 }
 
-view Warnings(sheet: ShotSheet) {
+view Warnings(sheet: ShotSheet, planned: List<Visit>, margin: Margin) {
   live repairs = sheet.shot.parts.filter(part => part.step.is_repaired_first)
 
   if not @repairs.is_empty() {
     <RepairBreak code={sheet.shot.plan.code} repairs={@repairs}/>
+  }
+  for visit in planned key visit.puppet.id {
+    <VisitBreak visit={visit} note="It allows for the margin of {margin}%."/>
   }
   <Flags shot={sheet.shot}/>
   if sheet.tally?.is_disputed == true {
