@@ -5,10 +5,13 @@ import server/scenarios { wait }
 import ./adding_frames { film_first_shot }
 import ./correcting { called }
 import ./crew { Crew, logging, starting }
+import ./long_shoot
 import ./main { play }
+import ./paper_diary { Event, Plan, first_day }
 import ./repairs
 import ./rows { ShotPlan }
 import ./shots
+import ./studio { open_studio }
 
 const flag_of_050 =
   "Too long. Shot 050 has 301 frames, and Owl: Wing can stand only 300, even when fresh."
@@ -63,5 +66,43 @@ test "both sheets name it while the part is worn, repaired and on set, and stop 
     expect flags_on(sheets) == [flag_of_050]
     _ = crew.ann.send(logging(id, [film.owl], 301))
     expect flags_on(sheets).is_empty()
+  })
+}
+
+// Reads the Schedule from top to bottom, and words each "Too long" flag as a sheet would.
+fn flags_of_schedule(tab: BrowserTab) -> List<Text> {
+  var flags = List<Text>(), shot = ""
+  for text in tab.texts(css(".shots :is(.slate, .frames, .flag)")) {
+    if text.strip_prefix("Too long. ") is some(rest) {
+      flags.push("Too long. Shot {shot}, and {rest.cut_text(" frame").0}, even when fresh.")
+    } else if text.to_int() is not none {
+      shot = copy text
+    } else if text.bytes[0].is_digit() {
+      shot += " has {text}"
+    }
+  }
+
+  flags
+}
+
+test "all through a shoot, both sheets have just the Schedule's flags, in its order"
+    with scenarios, test_tabs {
+  set_time_limit(5m)
+
+  // A shot on set heads the Schedule, though it's after another in the running order.
+  opening: List<Event> = [:edit_shot(4, Plan { cast: :first, frames: 11 }), :start(4, :ann)]
+  events = first_day + opening + long_shoot.events_of(each(long_shoot.seeds))
+  play(() => {
+    var studio = open_studio()
+    tab = studio.crew.workshop.open_tab("/")
+    for stretch in events.chunks(first_day.size + opening.size) {
+      for event in stretch { _ = studio.answer_to(event) }
+      tab.visit("/")
+      flags = flags_of_schedule(tab)
+      for address in ["/calls", "/visits"] {
+        tab.visit(address)
+        expect (address, tab.texts(css(".flag"))) == (address, flags)
+      }
+    }
   })
 }
