@@ -31,6 +31,7 @@ Wear and repairs:
 - No repair is called within a shot, or before one that's already on set.
 - A shot that's too long even for a fresh part is flagged. In every other coming shot, no part goes over its allowance if the calls are followed.
 - A worn part is repaired before a shot that's too long, and the shot is flagged too.
+- Every "Too long" flag on the Schedule is on both of the workshop's sheets, and they have no other.
 - A puppet is on one set at a time.
 - A shot is never saved without a puppet whose name is still typed in its form.
 - A finished shot can't be removed, or edited except to correct its number, title and puppets. A puppet that's in a shot can't be removed.
@@ -50,6 +51,7 @@ Visits, each of which is one puppet's repairs in one break:
 - A repair that's recorded while the puppet is on set counts as made before that shot.
 - Taking back a repair brings back the wear that it cleared. Removing a part removes its repairs.
 - A part with nothing left and no coming shot is listed on the call sheet as worn out. If its puppet is on set, it waits for that shot.
+- The call sheet and the Visits sheet list the "Too long" flags before their calls or visits, on screen and in print, in the Schedule's order, so shots on set come first. Each gives the shot, its frames, the puppet, the part and what it can stand, whether it's worn or fresh. A flag adds no call or visit, and changes no total.
 - Starting a shot is optional. Any shot can be started or logged out of order, and logging is never refused because of wear.
 - A shot isn't started, logged or added to if its puppets have changed since the animator saw it. They're told, and can try again.
 - An animator can start a shot that a part won't last, once they've been warned. It's then flagged as at risk.

@@ -80,6 +80,7 @@ const all_but_looking = """
   /_calls/schedule/sheet /_calls/puppets/labels /_calls/repairs/of_puppet
   /_calls/call_sheet/current /_calls/finished/list /_calls/finished/disputed
   /_calls/overruns/margin /_calls/visits/sheet /_calls/visits/next /_calls/visits/before_shot
+  /_calls/long_shots/flags
   """
 
 const for_animators =

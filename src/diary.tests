@@ -2,6 +2,7 @@
 import server/scenarios
 import ./call_sheet
 import ./finished
+import ./long_shots
 import ./main { play }
 import ./paper_diary {
   Animator, Cast, Diary, Event, Mending, PaperVisit, Rehearsal, ShotNumber, Ticks, first_day,
@@ -123,6 +124,7 @@ fn compare(studio: Studio, diary: Diary) {
   compare_running_order(studio, diary)
   compare_call_sheet(studio, diary)
   compare_visits(studio, diary)
+  compare_long_shots(studio, diary)
   compare_log(studio, diary)
 }
 
@@ -278,6 +280,18 @@ fn compare_visits(studio: Studio, diary: Diary) {
   })
 
   expect (sheet.called_visits, sheet.called_repairs) == (Set.of(called).size, called.size)
+}
+
+fn compare_long_shots(studio: Studio, diary: Diary) {
+  var expected = List<(Text, Text)>()
+  for shot in diary.shots_ahead() {
+    for (part, rehearsal) in parts_in(diary, shot) {
+      if rehearsal.is_too_long { expected.push(("{shot}", "{part}")) }
+    }
+  }
+
+  flags = studio.crew.ann.send(Server.long_shots.flags())
+  expect flags.map(it => (it.shot.code, it.part.name)) == expected
 }
 
 fn as_paper(visit: Visit) -> PaperVisit {

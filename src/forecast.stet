@@ -52,6 +52,8 @@ pub fn labels_by_name(puppets: Map<Text, Puppet>) -> List<PuppetLabel> {
     any label in result { label.id == id }
   }
 
+  claim every label in result { puppets.has(label.id) }
+
   var labels = puppets.map((id, puppet) => PuppetLabel { id, name: puppet.name })
   text_order.sort_by(edit labels, label => label.name)
   labels

@@ -274,15 +274,18 @@ fn Diary.wear_by(self, part: Int, at: Int) -> Int {
   total
 }
 
+pub fn Diary.shots_ahead(self) -> List<Int> {
+  @order.filter(shot => @on_set.has(shot)) + @order.filter(shot => @is_coming(shot))
+}
+
 // How a part would get through one shot.
 pub data Rehearsal { shot: Int, is_repaired_first: Bool, is_too_long: Bool, wear_at_end: Int }
 
 // Goes through the shot on set, and then the coming ones. If a used part gives out in one of those,
 // the shot is begun again with a fresh one.
 pub fn Diary.rehearse(self, part: Int) -> List<Rehearsal> {
-  ahead = @order.filter(shot => @on_set.has(shot)) + @order.filter(shot => @is_coming(shot))
   var total = @wear(part), rehearsals = List<Rehearsal>()
-  for shot in ahead.filter(it => @is_in(puppet_of[part], it)) {
+  for shot in @shots_ahead().filter(it => @is_in(puppet_of[part], it)) {
     is_repaired_first = @is_coming(shot) and total > 0 and @gives_out(part, total, shot)
     if is_repaired_first { total = 0 }
     total += @plans[shot].frames

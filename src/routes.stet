@@ -7,6 +7,7 @@ import ./call_sheet
 import ./counts
 import ./filming
 import ./finished
+import ./long_shots
 import ./overruns
 import ./parts
 import ./people
@@ -32,6 +33,7 @@ pub fn add(edit router: backend.Router) {
   counts.add_routes(edit router)
   filming.add_routes(edit router)
   finished.add_routes(edit router)
+  long_shots.add_routes(edit router)
   overruns.add_routes(edit router)
   parts.add_routes(edit router)
   people.add_routes(edit router)

@@ -194,7 +194,7 @@ spec fn has_warnings(db: State, shot: ScheduledShot) -> Bool {
   }
 }
 
-spec fn is_too_long_for(db: State, plan: ShotPlan, part_id: Text) -> Bool {
+pub spec fn is_too_long_for(db: State, plan: ShotPlan, part_id: Text) -> Bool {
   part = db.parts.row(part_id) else return false
   db.puppets.has(part.puppet_id) and plan.cast.has(part.puppet_id) and plan.frames > part.allowance
 }

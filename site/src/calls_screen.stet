@@ -3,15 +3,18 @@ import icons { Icon }
 import ../../src/account
 import ../../src/call_sheet { Break, Call }
 import ../../src/forecast { PuppetLabel, ShotLabel }
+import ../../src/long_shots
 import ../../src/repairs { RepairChoices }
 import ./controls { Empty }
 import ./layout { Studio }
 import ./repair_form { RepairDialog }
+import ./shot_row { LongShots }
 import ./wear_meter { WearMeter }
 
 view CallsScreen() at "/calls" in Studio {
   live me = await Server.account.me()
   live sheet = await Server.call_sheet.current()
+  live too_long = await Server.long_shots.flags()
   var repairing: RepairChoices? = none
 
   fn begin_repair(part_id: Text) { @repairing = await Server.repairs.choices(part_id) }
@@ -24,6 +27,7 @@ view CallsScreen() at "/calls" in Studio {
     </hgroup>
     <button class="wide-only" on.click={Window.print()}><Icon name={icons.printer}/>"Print"</button>
   </header>
+  <LongShots flags={@too_long}/>
   if @sheet.breaks.is_empty() {
     <Empty icon={icons.wrench} title="No repairs are called">
       "A call appears here as soon as a coming shot needs a worn part to be repaired first."

@@ -30,3 +30,7 @@
 .flag :global(svg) { flex: none; margin-top: .15em }
 .tight { background: var(--warning-soft) }
 .tight strong, .tight :global(svg) { color: var(--warning) }
+
+.long-shots { --gap: .5rem }
+.long-shots .flag { margin: 0; break-inside: avoid }
+.long-shots a { color: inherit }

@@ -2,6 +2,7 @@
 import icons { Icon }
 import locale
 import widgets/relative_time { RelativeTime }
+import ../../src/long_shots { TooLong }
 import ../../src/schedule { PartInShot, ScheduledShot }
 import ../../src/visits { Visit }
 
@@ -93,4 +94,21 @@ pub view Flags(shot: ScheduledShot) {
       </span>
     </p>
   }
+}
+
+// The "Too long" flags of every shot, for the workshop's sheets.
+pub view LongShots(flags: List<TooLong>) {
+  if flags.is_empty() { return }
+  <div class="stack long-shots">
+    for it in flags key (it.shot.id, it.part.id) {
+      <p class="flag">
+        <Icon name={icons.triangle_alert}/>
+        <span>
+          <strong>"Too long. "</strong>
+          <a href="/shots/{it.shot.id}">"Shot {it.shot.code}"</a>
+          " has {it.frames.with_noun("frame", "frames")}, and {it.part.puppet.name}: {it.part.name} can stand only {it.part.allowance.with_commas()}, even when fresh."
+        </span>
+      </p>
+    }
+  </div>
 }

@@ -3,6 +3,7 @@ import editing { Draft }
 import icons { Icon }
 import widgets/menus { Menu, MenuItem }
 import ../../src/account
+import ../../src/long_shots
 import ../../src/overruns
 import ../../src/puppets
 import ../../src/rows { Margin }
@@ -11,12 +12,14 @@ import ../../src/visits { VisitSheet }
 import ./controls { Empty, Field, FormButtons, FormDialog }
 import ./layout { Studio }
 import ./repair_form { VisitDialog }
+import ./shot_row { LongShots }
 import ./visit_card { VisitCard }
 
 view VisitsScreen() at "/visits" in Studio {
   live me = await Server.account.me()
   live margin = await Server.overruns.margin()
   live sheet = await Server.visits.sheet()
+  live too_long = await Server.long_shots.flags()
   live labels = await Server.puppets.labels()
   var is_setting_margin = false
   var recording: VisitChoices? = none
@@ -44,6 +47,7 @@ view VisitsScreen() at "/visits" in Studio {
     <button class="wide-only" on.click={Window.print()}><Icon name={icons.printer}/>"Print"</button>
   </header>
   <Totals sheet={@sheet} margin={@margin}/>
+  <LongShots flags={@too_long}/>
   if @sheet.visits.is_empty() {
     <Empty icon={icons.toolbox} title="No visits are planned">
       "A visit appears here as soon as a used part wouldn't last a coming shot."
