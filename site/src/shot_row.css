@@ -12,7 +12,6 @@
   gap: .35rem .5rem;
   align-items: center;
   padding: .4rem .75rem;
-  margin-bottom: .15rem;
   border: 1px dashed var(--warning-mark);
   border-radius: var(--radius);
   background: var(--warning-soft);
@@ -20,6 +19,7 @@
   overflow-wrap: anywhere;
 }
 
+.shot-row .repair-break { margin-bottom: .15rem }
 .repair-break strong { display: flex; gap: .4rem; align-items: center; margin-inline-end: .4rem; color: var(--warning) }
 .repair-break a { padding: .1rem .6rem; border-radius: 1rem; background: var(--card); color: inherit; text-decoration: none }
 .repair-break a:hover { text-decoration: underline }
