@@ -2,14 +2,14 @@
 
 A planner for a stop-motion studio. It counts the frames on each part of each puppet, and calls its repair in the last break before it would give out. Beside those calls it plans workshop visits, which gather a puppet's repairs into as few breaks as they can be, with a margin for shots that overrun.
 
-- **The workshop** lists puppets and parts, works from a sheet of calls or of visits, both of which print, and records a repair or a whole visit.
+- **The workshop** lists puppets and parts, works from a sheet of calls or of visits, both of which print and name any shot that's too long for a part, and records a repair or a whole visit.
 - **Producers** drag the coming shots into order and see the calls or the visits move, set the margin on the Visits sheet, settle counts that differ, correct finished shots, and invite the crew.
 - **Animators** take a shot on set, are warned if a part won't last it, log its actual frames, and add any that are filmed afterwards.
 - **Admins** can do all of that, and give roles. Any admin can demote or disable another.
 
-The margin only changes the visits, and which shots are "Tight": those that a fresh part stands as planned, but not with the margin. The calls never allow for an overrun, so with a margin they can be fewer than the visits.
+The margin only changes the visits, and which shots are "Tight": those that a fresh part stands as planned, but not with the margin. The calls never allow for an overrun, so with a margin they can be fewer than the visits. A coming shot's screen then shows the visits before it as well as the calls.
 
-On a finished shot, "Log frames" takes its whole count, and "Add frames" takes just the extra ones and does the sum. So that two animators don't add the same frames, anyone who adds to someone else's count first ticks a box to say that theirs aren't in it. The app takes their word for that. Once a part in the shot has been repaired, frames can't be added, since they wouldn't wear the fresh part. Log them as a new shot instead.
+On a finished shot, "Log frames" takes its whole count, and "Add frames" takes just the extra ones and does the sum. An animator is asked before a whole count lowers their own. So that two animators don't add the same frames, anyone who adds to someone else's count first ticks a box to say that theirs aren't in it. The app takes their word for that. Once a part in the shot has been repaired, frames can't be added, since they wouldn't wear the fresh part. Log them as a new shot instead.
 
 A shot that's put back adds no wear. Frames that were filmed and thrown away count only once an animator includes them in the shot's count.
 
@@ -44,7 +44,7 @@ Without `SMTP`, the server starts, but nobody can be invited or reset a password
 `stet test` runs the tests, which need Node 22.15 or later and Chromium, and `stet prove` checks the proofs. After a change to "Starting it" or to the mail settings, also run `slow/starting_it.sh`, which follows those instructions on what `stet build` makes.
 
 ## Reading it
-[NOTES.md](NOTES.md) has the rules and the open questions. The heart is three small files in src/: `shot_log.stet` counts a shot once, `wear.stet` adds up a part's wear, and `planner.stet` places its repairs. `forecast.stet` feeds them the saved rows, `forecast_spec.stet` says what its answers have to be, `state.stet` has the rules for every change, and `access.stet` says who may do what. `visit_planner.stet` places a puppet's visits, `visits.stet` feeds it the forecasts, and `visit_spec.stet` says what a plan has to do. The page is in site/src/.
+[NOTES.md](NOTES.md) has the rules and the open questions. The heart is three small files in src/: `shot_log.stet` counts a shot once, `wear.stet` adds up a part's wear, and `planner.stet` places its repairs. `forecast.stet` feeds them the saved rows, `forecast_spec.stet` says what its answers have to be, `state.stet` has the rules for every change, and `access.stet` says who may do what. `visit_planner.stet` places a puppet's visits, `visits.stet` feeds it the forecasts, and `visit_spec.stet` says what a plan has to do. `long_shots.stet` finds the "Too long" flags for the workshop's sheets. The page is in site/src/.
 
 ## What's proved
 Two things go for all of these rules. The app only knows what it's told, so finished shots count as filmed in the order that they were first logged, and added frames count as filmed with their shot, even if they came later. And the forecasts assume that the coming shots are filmed in running order.
@@ -64,6 +64,7 @@ Visits, for which each unfinished shot counts as its planned frames plus the mar
 What the server gives each screen:
 - The call sheet has each repair that's called, in its own break, and no other. None is before a shot that's on set or finished, or is "Free now" while its puppet is on set.
 - The Visits sheet has all the visits of each puppet's plan, and a puppet's screen has one of them, if there are any. That the sheet has no extra visits, and that the puppet's screen has the earliest, is only tested.
+- Both of those sheets are given a "Too long" flag for each shot that's coming or on set, and each part in it that couldn't stand its planned frames when fresh. They're given no other, and each has the part's own name and allowance.
 - The running order has each unfinished shot once, in order, with just the parts that are repaired before it or go over their allowance in it.
 - A shot's screen has each part's forecast for that shot, and a puppet's screen has the forecast of each of its parts. The list of puppets has each part's name, wear and next repair.
 - In the running order and on its own screen, a shot is tight for just the parts that stand it as planned, but not with the margin.
@@ -71,7 +72,8 @@ What the server gives each screen:
 
 Starting, logging and adding frames:
 - A shot only starts with the puppets that its animator saw. It only starts with no warning if every part in it would last its planned frames, as they're worn today. That doesn't allow for the margin.
-- An animator's count is only refused if the shot has gone, has been settled, or has other puppets than they saw. Otherwise it's saved as their only count of that shot, and no other shot changes. Logging the number that already counts leaves that number as it is.
+- An animator's count is only refused if the shot has gone, has been settled, or has other puppets than they saw, or if it's lower than their own count and doesn't name that as the one it replaces. A refusal changes nothing. Otherwise it's saved as their only count of that shot, and no other shot changes. Logging the number that already counts leaves that number as it is.
+- Logging never lowers or removes anyone's count, except the animator's own when the request names it. That the page asks them first is only tested.
 - Added frames raise the shot's count by just that many, and the sum is saved as the adder's only count. Each part of each puppet in the shot gains that much wear. No other wear, count or shot changes, and a refusal changes nothing.
 - An animator's added frames, if they're a valid number, are refused in just these cases:
   - The shot has gone, is unfinished or settled, or has other puppets than they saw.
@@ -109,6 +111,8 @@ The store checks on every change that names are unique, that a puppet is on one 
 - That the calls are as few as they can be.
 - That each visit is in just the break that NOTES.md gives it, and lists no part that it needn't. Both are proved of the planner, but not of the sheet that's made from it.
 - That the sheet has each visit once and in order. The shot number and the parts' names on a visit, a listed part's wear by then, "Due" and "Early", the shot that a visit waits for, and the comparison with the calls.
+- That a shot's screen has just the visits that are planned before it, and none when the margin is 0.
+- That the sheets' "Too long" flags match the Schedule's, once each and in its order, with the shot's number and frames.
 - Which parts and breaks a visit's form offers, which begin ticked, and what it says when it's refused.
 - That one press of "Add frames" adds them once, even if it's sent again. Who is shown the box to tick, and the reason that's given for a refusal.
 - That each mutation saves what was asked, also when two people act at once, a reply is lost or the server crashes.
@@ -116,7 +120,7 @@ The store checks on every change that names are unique, that a puppet is on one 
 - That visitors see nothing of the film, and that only producers and admins see email addresses. The crew shares every other row, so no table is private.
 - That the commands under "Starting it" are enough for someone of each role to be invited, sign in and reset their password.
 - That a server with a mail relay prints no password link in its log, even when the relay fails or a mail setting is missing.
-- Everything on the page.
+- Everything on the page. That includes keeping a typed puppet however a shot's form is sent, asking before a count is lowered, and having a shot's warnings above its log form at widths from 320 to 1,920 pixels.
 
 ## Parts of the page
 It uses Stet's look, sortable, data_table, MultiSelect, dialog, menus, toasts, tooltips and icons. The wear charts are drawn by hand, since there's no part for charts. The call sheet doesn't use data_table's groups, since it's a list of cards whose order is the schedule's and mustn't be sorted. Nor does the Visits sheet, for the same reason. A visit's form has plain checkboxes and not MultiSelect, so that every used part shows with its wear. Tabs were left out because each screen has an address, and the Schedule's calls and visits are two views of one list, which use the look's segmented buttons.
