@@ -3,7 +3,7 @@ import server/access_test { Customer }
 import server/scenarios { TestClient, anonymous }
 import server/two_worlds
 import ./account { joined, signed_in }
-import ./crew { Crew, adding, logging, starting }
+import ./helpers/crew { Crew, adding, logging, starting }
 import ./main { play }
 import ./people { invited }
 import ./rows { ShotPlan }

@@ -5,13 +5,12 @@ import test_tabs { BrowserTab, css }
 import server/scenarios { anonymous, kill, start, stored_rows, wait }
 import ./account { signed_in }
 import ./call_sheet
-import ./correcting { called, tally_of }
 import ./counts
-import ./crew { Crew, Film, adding, hire, logging, starting }
+import ./helpers/crew { Crew, Film, adding, hire, logging, starting }
+import ./helpers/readings { called, counts_of, planned, tally_of }
 import ./main { play }
 import ./repairs
 import ./schedule
-import ./visits { planned }
 
 // The fox has a fresh tail that stands 600 frames, and a neck that stands 900 and came with 200.
 // It's alone in 010 to 040, each planned at 200, and Ann has logged 010 at that. The owl is in no
@@ -28,10 +27,6 @@ pub fn film_first_shot() -> (Crew, Film) {
 
 // The wear of the tail, the neck and the wing.
 fn all_wear(crew: Crew, film: Film) -> List<Int> { crew.wear(film.fox) + crew.wear(film.owl) }
-
-pub fn counts_of(crew: Crew, id: Str) -> List<Text> {
-  tally_of(crew, id).counts.map(it => "{it.animator} {it.frames}")
-}
 
 test "added frames wear the shot's puppet, and the calls and visits follow" with scenarios {
   play(() => {

@@ -1,10 +1,10 @@
 import test_tabs { css }
 import server/scenarios
-import ./crew { hire, logging, starting }
+import ./helpers/crew { hire, logging, starting }
+import ./helpers/paper_diary { Diary, first_day, puppet_of }
+import ./helpers/studio { open_studio }
 import ./long_shoot
 import ./main { play }
-import ./paper_diary { Diary, first_day, puppet_of }
-import ./studio { open_studio }
 
 test "the call sheet lists each break's repairs, and one that's recorded leaves it"
     with scenarios, test_tabs {

@@ -4,10 +4,10 @@ import tasks
 import test_tabs { css }
 import server/scenarios { stored_rows, wait }
 import ./account { signed_in }
-import ./call_sheet
 import ./counts { Tally }
-import ./crew { Crew, Film, hire, logging }
 import ./finished
+import ./helpers/crew { Crew, Film, hire, logging }
+import ./helpers/readings { called, tally_of }
 import ./main { play }
 import ./repairs
 import ./schedule
@@ -32,17 +32,8 @@ fn film_two_shots() -> (Crew, Film) {
   (crew, Film { fox, owl, tail, wing, shots: ids })
 }
 
-pub fn called(crew: Crew) -> List<Text> {
-  breaks = crew.workshop.send(Server.call_sheet.current()).breaks
-  breaks.flat_map(it => it.calls.map(call => "{call.part.name} before {it.before.code}"))
-}
-
 fn repaired_after(crew: Crew, puppet_id: Str) -> List<Text?> {
   crew.workshop.send(Server.repairs.of_puppet(puppet_id)).map(it => it.after_shot)
-}
-
-pub fn tally_of(crew: Crew, id: Str) -> Tally {
-  crew.ann.send(Server.schedule.sheet(id)).tally else panic("it isn't finished")
 }
 
 test "a corrected shot stays before the repair and the shot that followed it" with scenarios {

@@ -1,7 +1,7 @@
 import tasks
 import test_tabs { css }
 import server/scenarios { becomes_true, kill, start, wait }
-import ./crew { hire, logging }
+import ./helpers/crew { hire, logging }
 import ./main { play }
 
 test "two animators log one shot at the same moment, and it counts once" with scenarios {

@@ -2,17 +2,17 @@
 import server/scenarios
 import ./call_sheet
 import ./finished
-import ./long_shots
-import ./main { play }
-import ./paper_diary {
+import ./helpers/paper_diary {
   Animator, Cast, Diary, Event, Mending, PaperVisit, Rehearsal, ShotNumber, Ticks, first_day,
   puppet_of,
 }
+import ./helpers/studio { Studio, details, open_studio }
+import ./long_shots
+import ./main { play }
 import ./parts
 import ./planner { Step }
 import ./repairs { PastBreak }
 import ./schedule
-import ./studio { Studio, details, open_studio }
 import ./visit_repairs
 import ./visits { Visit }
 

@@ -2,12 +2,12 @@ import calls { Edit }
 import tasks
 import test_tabs { css }
 import server/scenarios { wait }
-import ./crew { hire, logging, starting }
+import ./helpers/crew { hire, logging, starting }
+import ./helpers/paper_diary { Cast, Plan }
+import ./helpers/studio { open_studio }
 import ./main { play }
-import ./paper_diary { Cast, Plan }
 import ./rows { ShotPlan }
 import ./schedule
-import ./studio { open_studio }
 
 test "of two animators who reach for one puppet at once, one gets it" with scenarios {
   play(() => {

@@ -1,6 +1,6 @@
 import test_tabs { css }
 import server/scenarios { wait }
-import ./crew { hire, logging }
+import ./helpers/crew { hire, logging }
 import ./main { play }
 
 test "the log has each shot once, newest first, and the producer hears of a dispute"

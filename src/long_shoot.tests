@@ -3,7 +3,7 @@
 import random { Rng }
 import server/scenarios
 import ./diary { compare_after_each }
-import ./paper_diary {
+import ./helpers/paper_diary {
   Animator, Answer, Cast, Diary, Event, Limits, Person, Plan, ShotNumber, Ticks, first_day,
 }
 

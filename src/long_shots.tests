@@ -3,15 +3,15 @@ import calls { Edit }
 import test_tabs { BrowserTab, css }
 import server/scenarios { wait }
 import ./adding_frames { film_first_shot }
-import ./correcting { called }
-import ./crew { Crew, logging, starting }
+import ./helpers/crew { Crew, logging, starting }
+import ./helpers/paper_diary { Event, Plan, first_day }
+import ./helpers/readings { called }
+import ./helpers/studio { open_studio }
 import ./long_shoot
 import ./main { play }
-import ./paper_diary { Event, Plan, first_day }
 import ./repairs
 import ./rows { ShotPlan }
 import ./shots
-import ./studio { open_studio }
 
 const flag_of_050 =
   "Too long. Shot 050 has 301 frames, and Owl: Wing can stand only 300, even when fresh."

@@ -2,11 +2,11 @@
 import tasks
 import test_tabs { BrowserTab, css }
 import server/scenarios { wait }
-import ./adding_frames { counts_of, film_first_shot }
-import ./correcting { tally_of }
-import ./crew { adding, hire, logging }
+import ./adding_frames { film_first_shot }
+import ./helpers/crew { adding, hire, logging }
+import ./helpers/paper_diary { Animator, FewFrames }
+import ./helpers/readings { counts_of, tally_of }
 import ./main { play }
-import ./paper_diary { Animator, FewFrames }
 
 // Returns the question that's asked, if there is one.
 fn log_on(tab: BrowserTab, frames: Int) -> List<Text> {

@@ -2,7 +2,7 @@ import tasks
 import test_tabs { css }
 import server/scenarios { kill, start }
 import ./account { signed_in }
-import ./crew { hire, logging, starting }
+import ./helpers/crew { hire, logging, starting }
 import ./main { play }
 import ./schedule
 

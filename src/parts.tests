@@ -1,6 +1,6 @@
 import test_tabs { css }
 import server/scenarios { wait }
-import ./crew { hire, logging }
+import ./helpers/crew { hire, logging }
 import ./main { play }
 import ./repairs
 

@@ -1,7 +1,7 @@
 import test_tabs { css }
 import server/scenarios
 import ./account { signed_in }
-import ./crew { hire, starting }
+import ./helpers/crew { hire, starting }
 import ./main { play }
 
 test "a new studio has no puppets" with scenarios, test_tabs {

@@ -1,7 +1,7 @@
 import tasks
 import test_tabs { css }
 import server/scenarios { becomes_true }
-import ./crew { hire, logging, starting }
+import ./helpers/crew { hire, logging, starting }
 import ./main { play }
 import ./people
 import ./parts

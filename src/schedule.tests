@@ -1,12 +1,8 @@
 import test_tabs { BrowserTab, css, role }
 import server/scenarios { becomes_true, wait }
-import ./crew { hire, logging, starting }
+import ./helpers/crew { hire, logging, starting }
+import ./helpers/readings { breaks }
 import ./main { play }
-
-// Each break that has repairs, followed by its parts.
-pub fn breaks(tab: BrowserTab) -> List<Text> {
-  tab.texts(css(".repair-break strong, .repair-break a"))
-}
 
 test "the schedule shows each repair in its break, and flags the long shot"
     with scenarios, test_tabs {

@@ -2,15 +2,16 @@
 import test_tabs { BrowserTab, css }
 import server/scenarios { TestClient, wait }
 import ./adding_frames { film_first_shot }
-import ./crew { Crew, hire, logging, starting }
+import ./helpers/crew { Crew, hire, logging, starting }
+import ./helpers/paper_diary { first_day }
+import ./helpers/readings { above_log_form, always_above_log_form }
+import ./helpers/studio { open_studio }
 import ./long_shoot
 import ./main { play }
-import ./paper_diary { first_day }
 import ./people { invited }
 import ./puppets { PuppetDetails }
 import ./repairs
 import ./roles { Role }
-import ./studio { open_studio }
 import ./parts
 import ./account
 
@@ -147,30 +148,6 @@ test "a called repair is above the log form on a phone, either way up, a tablet 
       expect tab.count(css(".repair-break")) == 1
     }
   })
-}
-
-// Returns what's above the form on a phone, and expects the same at each width up to a wide
-// screen's.
-pub fn always_above_log_form(tab: BrowserTab) -> List<Text> {
-  tab.resize(360, 740)
-  on_phone = above_log_form(tab)
-  for width in 320..=1_920 by 50 {
-    tab.resize(width, 740)
-    expect (width, above_log_form(tab)) == (width, on_phone)
-  }
-
-  on_phone
-}
-
-fn above_log_form(tab: BrowserTab) -> List<Text> {
-  pieces = css(".repair-break > *, .flag, .alert, article.card")
-  top = tab.bounding_box(css("form.card:first-of-type")).y
-  var above = List<Text>()
-  for i, box in tab.bounding_boxes(pieces) {
-    if box.y + box.height <= top { above.push(tab.texts(pieces)[i]) }
-  }
-
-  above
 }
 
 test "the longest text that's accepted can be read on every screen" with scenarios, test_tabs {

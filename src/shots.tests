@@ -1,6 +1,6 @@
 import test_tabs { BrowserTab, css, role }
 import server/scenarios { wait }
-import ./crew { Crew, hire, logging, starting }
+import ./helpers/crew { Crew, hire, logging, starting }
 import ./main { play }
 import ./parts
 import ./puppets

@@ -2,8 +2,8 @@
 import test_tabs { BrowserTab, css, role }
 import server/scenarios { stored_rows }
 import ./adding_frames { film_first_shot }
-import ./correcting { called }
-import ./crew { Crew, hire, logging }
+import ./helpers/crew { Crew, hire, logging }
+import ./helpers/readings { called }
 import ./main { play }
 import ./schedule
 

@@ -2,11 +2,11 @@ import calls { Seen }
 import tasks
 import test_tabs { BrowserTab, css, role }
 import server/scenarios { becomes_true, kill, start, wait }
-import ./crew { Crew, FoxFilm, hire, logging, starting, visiting }
+import ./helpers/crew { Crew, FoxFilm, hire, logging, starting, visiting }
+import ./helpers/readings { planned }
 import ./main { play }
 import ./parts
 import ./people { invited }
-import ./visits { planned }
 
 fn film_first_shot() -> (Crew, FoxFilm) {
   crew = hire()

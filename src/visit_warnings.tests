@@ -2,12 +2,12 @@
 import test_tabs { css }
 import server/scenarios { wait }
 import ./adding_frames { film_first_shot }
-import ./crew { logging, visiting }
+import ./helpers/crew { logging, visiting }
+import ./helpers/paper_diary { Diary, Event, PaperVisit, first_day }
+import ./helpers/readings { always_above_log_form, breaks }
+import ./helpers/studio { open_studio }
 import ./main { play }
-import ./paper_diary { Diary, Event, PaperVisit, first_day }
-import ./schedule { breaks }
-import ./screens { always_above_log_form }
-import ./studio { open_studio }
+import ./schedule
 import ./visit_repairs
 
 test "a shot's screen shows the visit before it, until that's recorded or the margin is 0"

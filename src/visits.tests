@@ -4,20 +4,12 @@ import server/scenarios { becomes_true, wait }
 import ./account { signed_in }
 import ./adding_frames { film_first_shot }
 import ./call_sheet
-import ./crew { Crew, hire, logging, starting }
+import ./helpers/crew { Crew, hire, logging, starting }
+import ./helpers/readings { breaks, called, planned }
 import ./main { play }
 import ./rows { ShotPlan }
 import ./schedule
 import ./shots
-
-// Each visit on the sheet, in words.
-pub fn planned(crew: Crew) -> List<Text> {
-  crew.ann.send(Server.visits.sheet()).visits.map(visit => {
-    when: Text = if visit.waits_for is some(shot) { "after {shot.code}" } else { "free now" }
-    parts = visit.parts.map(it => "{it.name} {it.wear} {if it.is_due { "due" } else { "early" }}")
-    "{visit.puppet.name} before {visit.before.code}, {when}: {parts.join(", ")}"
-  })
-}
 
 // The visits and repairs that the calls would take.
 fn by_calls(crew: Crew) -> (Int, Int) {
@@ -34,9 +26,7 @@ test "the fox has two visits where its calls take three" with scenarios {
       "Fox before 050, after 040: Tail 600 due, Neck 600 early",
     ]
     expect by_calls(crew) == (3, 3)
-    breaks = crew.ann.send(Server.call_sheet.current()).breaks
-    expect breaks.flat_map(it => it.calls.map(call => "{call.part.name} before {it.before.code}"))
-      == ["Tail before 020", "Neck before 040", "Tail before 050"]
+    expect called(crew) == ["Tail before 020", "Neck before 040", "Tail before 050"]
   })
 }
 
@@ -44,14 +34,14 @@ test "a margin moves the visits, and not the calls" with scenarios {
   play(() => {
     crew = hire()
     _ = crew.add_fox_film()
-    called = crew.ann.send(Server.call_sheet.current())
+    sheet = crew.ann.send(Server.call_sheet.current())
     crew.set_margin(10)
     expect planned(crew) == [
       "Fox before 020, after 010: Tail 520 due",
       "Fox before 040, after 030: Tail 440 due, Neck 860 due",
       "Fox before 060, after 050: Tail 440 due",
     ]
-    expect crew.ann.send(Server.call_sheet.current()) == called and by_calls(crew) == (3, 3)
+    expect crew.ann.send(Server.call_sheet.current()) == sheet and by_calls(crew) == (3, 3)
   })
 }
 
@@ -104,7 +94,7 @@ test "a shot that's tight or too long has a visit on either side" with scenarios
   })
 }
 
-pub fn cards(tab: BrowserTab) -> List<Text> {
+fn cards(tab: BrowserTab) -> List<Text> {
   tab.texts(css(".visit :is(h2, .slate, .status, .part-name, .badge, .number)"))
 }
 
@@ -159,15 +149,15 @@ test "the schedule shows visits in place of calls, and they move as a producer r
     film = crew.add_fox_film()
     crew.add_shot("080", [film.fox], 100)
     tab = crew.producer.open_tab("/")
-    called = schedule.breaks(tab)
+    with_calls = breaks(tab)
     tab.click("Show visits")
-    expect schedule.breaks(tab) == [
+    expect breaks(tab) == [
       "Visit before 020", "Fox: Tail", "Fox: Neck (early)", "Visit before 050", "Fox: Tail",
       "Fox: Neck (early)", "Visit before 080", "Fox: Tail",
     ]
     expect tab.texts(css(".stats dd")) == ["8", "1,500", "3", "0"]
     tab.click("Show calls")
-    expect schedule.breaks(tab) == called
+    expect breaks(tab) == with_calls
 
     tab.click("Show visits")
     tab.reload()
@@ -175,7 +165,7 @@ test "the schedule shows visits in place of calls, and they move as a producer r
     for _ in 0..7 { tab.press("up") }
     tab.press("space")
     wait(15s)
-    expect schedule.breaks(tab) == [
+    expect breaks(tab) == [
       "Visit before 020", "Fox: Tail", "Fox: Neck (early)", "Visit before 050", "Fox: Tail",
       "Fox: Neck (early)",
     ]

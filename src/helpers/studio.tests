@@ -1,15 +1,15 @@
 // Has the crew send the server each event of the paper diary, even one that it should refuse.
 import calls { Edit, Seen }
 import server/scenarios { TestClient }
-import ./counts { Tally }
+import ../counts { Tally }
 import ./crew { Crew, adding, hire, logging, visiting }
-import ./filming { OnSet, Readiness }
+import ../filming { OnSet, Readiness }
 import ./paper_diary { Answer, Cast, Event, Limits, Person, Plan, puppet_of }
-import ./parts { Part, PartDetails }
-import ./repairs { RecordedRepair }
-import ./rows { ShotPlan }
-import ./schedule { ShotSheet }
-import ./shots { PlannedShot }
+import ../parts { Part, PartDetails }
+import ../repairs { RecordedRepair }
+import ../rows { ShotPlan }
+import ../schedule { ShotSheet }
+import ../shots { PlannedShot }
 
 // A puppet, a part or a shot has its number for a name. One that's removed keeps its id here, as it
 // would on an old screen.

@@ -1,16 +1,16 @@
 // A studio's people, and short ways for a scene to have them do their jobs.
 import calls { Edit, Seen }
 import server/scenarios { TestClient }
-import ./counts { Filmed, Tally }
-import ./filming { Readiness }
-import ./parts { PartDetails }
-import ./people { invited }
-import ./puppets { PuppetDetails }
-import ./rows { Frames, Margin, ShotPlan }
-import ./schedule
-import ./shots { Correction }
-import ./visit_repairs { TickedPart }
-import ./overruns
+import ../counts { Filmed, Tally }
+import ../filming { Readiness }
+import ../parts { PartDetails }
+import ../people { invited }
+import ../puppets { PuppetDetails }
+import ../rows { Frames, Margin, ShotPlan }
+import ../schedule
+import ../shots { Correction }
+import ../visit_repairs { TickedPart }
+import ../overruns
 
 // Ann and Bo are the animators.
 pub data Crew { workshop: TestClient, producer: TestClient, ann: TestClient, bo: TestClient }
