@@ -6,24 +6,12 @@ import server/scenarios { anonymous, kill, start, stored_rows, wait }
 import ./account { signed_in }
 import ./call_sheet
 import ./counts
-import ./helpers/crew { Crew, Film, adding, hire, logging, starting }
+import ./helpers/crew { Crew, adding, hire, logging, starting }
+import ./helpers/films { Film, film_first_shot }
 import ./helpers/readings { called, counts_of, planned, tally_of }
 import ./main { play }
 import ./repairs
 import ./schedule
-
-// The fox has a fresh tail that stands 600 frames, and a neck that stands 900 and came with 200.
-// It's alone in 010 to 040, each planned at 200, and Ann has logged 010 at that. The owl is in no
-// shot.
-pub fn film_first_shot() -> (Crew, Film) {
-  crew = hire()
-  (fox, owl) = (crew.add_puppet("Fox"), crew.add_puppet("Owl"))
-  (tail, wing) = (crew.add_part(fox, "Tail", 600), crew.add_part(owl, "Wing", 300))
-  crew.add_part(fox, "Neck", 900, worn: 200)
-  shots = List.filled_by(4, i => crew.add_shot("0{i + 1}0", [fox], 200))
-  _ = crew.ann.send(logging(shots[0], [fox], 200))
-  (crew, Film { fox, owl, tail, wing, shots })
-}
 
 // The wear of the tail, the neck and the wing.
 fn all_wear(crew: Crew, film: Film) -> List<Int> { crew.wear(film.fox) + crew.wear(film.owl) }

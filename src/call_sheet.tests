@@ -1,6 +1,7 @@
 import test_tabs { css }
 import server/scenarios
 import ./helpers/crew { hire, logging, starting }
+import ./helpers/films { add_film }
 import ./helpers/paper_diary { Diary, first_day, puppet_of }
 import ./helpers/studio { open_studio }
 import ./long_shoot
@@ -10,7 +11,7 @@ test "the call sheet lists each break's repairs, and one that's recorded leaves 
     with scenarios, test_tabs {
   play(() => {
     crew = hire()
-    _ = crew.add_film()
+    _ = add_film(crew)
     tab = crew.workshop.open_tab("/calls")
     expect tab.texts(css(".slate")) == ["020", "030"]
     expect tab.texts(css(".due")) == ["300 frames away", "450 frames away"]
@@ -28,7 +29,7 @@ test "the call sheet lists each break's repairs, and one that's recorded leaves 
 test "a puppet that's on set isn't offered for repair" with scenarios, test_tabs {
   play(() => {
     crew = hire()
-    film = crew.add_film()
+    film = add_film(crew)
     crew.ann.send(starting(film.shots[3], [film.fox]))
     tab = crew.workshop.open_tab("/calls")
     expect tab.texts(css(".slate"))[0] == "010" and tab.texts(css(".status"))[0] == "After 040"

@@ -6,31 +6,12 @@ import server/scenarios { stored_rows, wait }
 import ./account { signed_in }
 import ./counts { Tally }
 import ./finished
-import ./helpers/crew { Crew, Film, hire, logging }
+import ./helpers/crew { Crew, hire, logging }
+import ./helpers/films { film_two_shots }
 import ./helpers/readings { called, tally_of }
 import ./main { play }
 import ./repairs
 import ./schedule
-
-// The fox's tail stands 600 frames, and the owl's wing 500. The fox is alone in 010 and 020, which
-// took 300 and 400, and in 030, which is planned at 250.
-fn film_two_shots() -> (Crew, Film) {
-  crew = hire()
-  (fox, owl) = (crew.add_puppet("Fox"), crew.add_puppet("Owl"))
-  (tail, wing) = (crew.add_part(fox, "Tail", 600), crew.add_part(owl, "Wing", 500))
-  ids: List<Text> = [
-    crew.add_shot("010", [fox], 280, title: "Froest"),
-    crew.add_shot("020", [fox], 380),
-    crew.add_shot("030", [fox], 250),
-  ]
-
-  for i, frames in [300, 400] {
-    _ = crew.ann.send(logging(ids[i], [fox], frames))
-    wait(1s)
-  }
-
-  (crew, Film { fox, owl, tail, wing, shots: ids })
-}
 
 fn repaired_after(crew: Crew, puppet_id: Str) -> List<Text?> {
   crew.workshop.send(Server.repairs.of_puppet(puppet_id)).map(it => it.after_shot)

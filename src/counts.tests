@@ -2,12 +2,13 @@ import tasks
 import test_tabs { css }
 import server/scenarios { becomes_true, kill, start, wait }
 import ./helpers/crew { hire, logging }
+import ./helpers/films { add_fox_and_shot }
 import ./main { play }
 
 test "two animators log one shot at the same moment, and it counts once" with scenarios {
   play(() => {
     crew = hire()
-    (fox, shot) = crew.add_fox_and_shot()
+    (fox, shot) = add_fox_and_shot(crew)
     animators = [copy crew.ann, copy crew.bo]
     simulate(only: [], () => {
       tallies = tasks.map_index(2, i => animators[i].send(logging(shot, [fox], 120)))
@@ -21,7 +22,7 @@ test "two animators log one shot at the same moment, and it counts once" with sc
 test "a shot that's logged again after a crash or a failed disk counts once" with scenarios {
   play(() => {
     crew = hire()
-    (fox, shot) = crew.add_fox_and_shot()
+    (fox, shot) = add_fox_and_shot(crew)
     _ = simulate(() => crew.ann.post_call(logging(shot, [fox], 120)))
     _ = crew.ann.send(logging(shot, [fox], 120))
     kill()
@@ -33,7 +34,7 @@ test "a shot that's logged again after a crash or a failed disk counts once" wit
 test "a producer settles the counts that they saw, and that's the last word" with scenarios {
   play(() => {
     crew = hire()
-    (fox, shot) = crew.add_fox_and_shot()
+    (fox, shot) = add_fox_and_shot(crew)
     early = crew.ann.send(logging(shot, [fox], 120))
     both = crew.bo.send(logging(shot, [fox], 150))
     expect both.is_disputed and crew.wear(fox) == [150]
@@ -50,7 +51,7 @@ test "a producer settles the counts that they saw, and that's the last word" wit
 test "a reopened shot gives back its wear, and an old Reopen can't undo a new log" with scenarios {
   play(() => {
     crew = hire()
-    (fox, shot) = crew.add_fox_and_shot()
+    (fox, shot) = add_fox_and_shot(crew)
     reopening = Server.counts.reopen(Seen.of(crew.ann.send(logging(shot, [fox], 120))))
     crew.producer.send(reopening)
     expect crew.wear(fox) == [0]
@@ -62,7 +63,7 @@ test "a reopened shot gives back its wear, and an old Reopen can't undo a new lo
 test "wear isn't put on puppets that the animator didn't see in the shot" with scenarios {
   play(() => {
     crew = hire()
-    (_, shot) = crew.add_fox_and_shot()
+    (_, shot) = add_fox_and_shot(crew)
     expect crew.ann.send(logging(shot, [], 120)) fails e
       and e.message.contains("puppets have changed")
   })
@@ -71,7 +72,7 @@ test "wear isn't put on puppets that the animator didn't see in the shot" with s
 test "two animators disagree, and the producer settles it" with scenarios, test_tabs {
   play(() => {
     crew = hire()
-    (fox, shot) = crew.add_fox_and_shot()
+    (fox, shot) = add_fox_and_shot(crew)
     (ann, bo) = (crew.ann.open_tab("/shots/{shot}"), crew.bo.open_tab("/shots/{shot}"))
     bo.type("Actual frames", "110")
     ann.type("Actual frames", "130")
@@ -97,7 +98,7 @@ test "two animators disagree, and the producer settles it" with scenarios, test_
 test "a shot counts once, whatever the network does" with scenarios, test_tabs {
   play(() => {
     crew = hire()
-    (fox, shot) = crew.add_fox_and_shot()
+    (fox, shot) = add_fox_and_shot(crew)
     tab = crew.ann.open_tab("/shots/{shot}")
     tab.type("Actual frames", "120")
     tab.set_network(each(:lost_request(1), :lost_reply(1), :repeat(5s)))

@@ -3,6 +3,7 @@ import tasks
 import test_tabs { css }
 import server/scenarios { wait }
 import ./helpers/crew { hire, logging, starting }
+import ./helpers/films { add_film, add_fox_and_shot }
 import ./helpers/paper_diary { Cast, Plan }
 import ./helpers/studio { open_studio }
 import ./main { play }
@@ -12,7 +13,7 @@ import ./schedule
 test "of two animators who reach for one puppet at once, one gets it" with scenarios {
   play(() => {
     crew = hire()
-    (fox, first) = crew.add_fox_and_shot()
+    (fox, first) = add_fox_and_shot(crew)
     tries = [(copy crew.ann, first), (copy crew.bo, crew.add_shot("020", [fox], 100))]
     simulate(only: [], () => {
       replies = tasks.map_index(2, i => tries[i].0.post_call(starting(tries[i].1, [fox])))
@@ -25,7 +26,7 @@ test "of two animators who reach for one puppet at once, one gets it" with scena
 test "a shot that a part won't last only starts for an animator who has been told" with scenarios {
   play(() => {
     crew = hire()
-    (fox, first) = crew.add_fox_and_shot()
+    (fox, first) = add_fox_and_shot(crew)
     second = crew.add_shot("020", [fox], 100)
     _ = crew.bo.send(logging(first, [fox], 401))
     expect crew.ann.send(starting(second, [fox])) fails e and e.message.contains("Look again")
@@ -38,7 +39,7 @@ test "a shot that a part won't last only starts for an animator who has been tol
 test "a shot that's on set can grow, but can't move, go or change its puppets" with scenarios {
   play(() => {
     crew = hire()
-    (fox, id) = crew.add_fox_and_shot()
+    (fox, id) = add_fox_and_shot(crew)
     crew.ann.send(starting(id, [fox]))
     plan = ShotPlan { code: "010", title: "", cast: [fox], frames: 100 }
     expect crew.producer.send(Server.shots.move(id, none)) fails e
@@ -55,7 +56,7 @@ test "an animator is warned before starting, and only they or a producer can put
     with scenarios, test_tabs {
   play(() => {
     crew = hire()
-    id = copy crew.add_film().shots[1]
+    id = copy add_film(crew).shots[1]
     tab = crew.ann.open_tab("/shots/{id}")
     tab.click("Start filming")
     expect tab.has_text(css("dialog"), "more than is left in Owl: Wing.")
@@ -76,7 +77,7 @@ test "an animator is warned before starting, and only they or a producer can put
 test "a shot that takes a part just to its allowance has no warning or flag" with scenarios {
   play(() => {
     crew = hire()
-    (fox, _) = crew.add_fox_and_shot()
+    (fox, _) = add_fox_and_shot(crew)
     id = crew.add_shot("020", [fox], 500)
     crew.ann.send(starting(id, [fox]))
     expect crew.ann.send(Server.schedule.running_order())[1].parts.is_empty()
@@ -87,7 +88,7 @@ test "a shot that's given other puppets while its start is on the way doesn't st
     with scenarios, test_tabs {
   play(() => {
     crew = hire()
-    ((fox, id), owl) = (crew.add_fox_and_shot(), crew.add_puppet("Owl"))
+    ((fox, id), owl) = (add_fox_and_shot(crew), crew.add_puppet("Owl"))
     tab = crew.ann.open_tab("/shots/{id}")
     tab.set_network(:late_request(5s))
     tab.click("Start filming")

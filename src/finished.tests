@@ -1,13 +1,14 @@
 import test_tabs { css }
 import server/scenarios { wait }
 import ./helpers/crew { hire, logging }
+import ./helpers/films { add_film }
 import ./main { play }
 
 test "the log has each shot once, newest first, and the producer hears of a dispute"
     with scenarios, test_tabs {
   play(() => {
     crew = hire()
-    film = crew.add_film()
+    film = add_film(crew)
     tab = crew.producer.open_tab("/log")
     expect tab.is_visible("Nothing has been logged")
     _ = crew.ann.send(logging(film.shots[0], [film.fox], 310))

@@ -2,8 +2,8 @@
 import calls { Edit }
 import test_tabs { BrowserTab, css }
 import server/scenarios { wait }
-import ./adding_frames { film_first_shot }
 import ./helpers/crew { Crew, logging, starting }
+import ./helpers/films { film_first_shot }
 import ./helpers/paper_diary { Event, Plan, first_day }
 import ./helpers/readings { called }
 import ./helpers/studio { open_studio }

@@ -2,8 +2,8 @@
 import tasks
 import test_tabs { BrowserTab, css }
 import server/scenarios { wait }
-import ./adding_frames { film_first_shot }
 import ./helpers/crew { adding, hire, logging }
+import ./helpers/films { add_fox_and_shot, film_first_shot }
 import ./helpers/paper_diary { Animator, FewFrames }
 import ./helpers/readings { counts_of, tally_of }
 import ./main { play }
@@ -140,7 +140,7 @@ type FewSteps = List<Step> where it.size <= 8
 fn follow(steps: [Step]) {
   play(() => {
     crew = hire()
-    (fox, id) = crew.add_fox_and_shot()
+    (fox, id) = add_fox_and_shot(crew)
     tabs = [copy crew.ann, copy crew.ann, copy crew.bo].map(it => it.open_tab("/shots/{id}"))
     var counted = Map<Animator, Int>()
     for step in steps {

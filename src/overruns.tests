@@ -3,6 +3,7 @@ import test_tabs { css }
 import server/scenarios { kill, start }
 import ./account { signed_in }
 import ./helpers/crew { hire, logging, starting }
+import ./helpers/films { add_owls_long_shots }
 import ./main { play }
 import ./schedule
 
@@ -72,7 +73,7 @@ test "only a shot that the margin takes over a fresh part's allowance is tight"
     with scenarios, test_tabs {
   play(() => {
     crew = hire()
-    _ = crew.add_owls_long_shots()
+    _ = add_owls_long_shots(crew)
     crew.set_margin(10)
     tab = crew.ann.open_tab("/")
     expect tab.texts(css(".slate, .flag"))
@@ -87,7 +88,7 @@ test "a tight shot starts with no warning, and its screen says that it's tight u
     with scenarios, test_tabs {
   play(() => {
     crew = hire()
-    id = copy crew.add_owls_long_shots()[1]
+    id = copy add_owls_long_shots(crew)[1]
     cast = crew.ann.send(Server.schedule.sheet(id)).shot.plan.cast
     crew.set_margin(10)
     tab = crew.ann.open_tab("/shots/{id}")

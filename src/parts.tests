@@ -1,6 +1,7 @@
 import test_tabs { css }
 import server/scenarios { wait }
 import ./helpers/crew { hire, logging }
+import ./helpers/films { add_film }
 import ./main { play }
 import ./repairs
 
@@ -61,7 +62,7 @@ test "a part's chart has a bar for each of its shots, and the repair between two
     with scenarios, test_tabs {
   play(() => {
     crew = hire()
-    tab = crew.ann.open_tab("/puppets/{crew.add_film().fox}")
+    tab = crew.ann.open_tab("/puppets/{add_film(crew).fox}")
     tail = ":not(.part-card) + .part-card"
     expect tab.texts(css("{tail} .code")) == ["Now", "010", "030", "040"]
     expect tab.texts(css("{tail} .total")) == ["100", "400", "250", "450"]
@@ -92,7 +93,7 @@ test "earlier wear can still be typed, if the part's first repair is recorded me
     with scenarios, test_tabs {
   play(() => {
     crew = hire()
-    film = crew.add_film()
+    film = add_film(crew)
     tab = crew.workshop.open_tab("/puppets/{film.fox}")
     tab.click("More for Tail")
     tab.click("Edit part")

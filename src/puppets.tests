@@ -2,6 +2,7 @@ import test_tabs { css }
 import server/scenarios
 import ./account { signed_in }
 import ./helpers/crew { hire, starting }
+import ./helpers/films { add_film }
 import ./main { play }
 
 test "a new studio has no puppets" with scenarios, test_tabs {
@@ -83,7 +84,7 @@ test "a puppet's card says where it is, and the shot that each repair has to com
     with scenarios, test_tabs {
   play(() => {
     crew = hire()
-    film = crew.add_film()
+    film = add_film(crew)
     crew.ann.send(starting(film.shots[0], [film.fox]))
     tab = crew.ann.open_tab("/puppets")
     expect tab.texts(css("article .badge, article .warning"))

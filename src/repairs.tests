@@ -2,6 +2,7 @@ import tasks
 import test_tabs { css }
 import server/scenarios { becomes_true }
 import ./helpers/crew { hire, logging, starting }
+import ./helpers/films { add_film }
 import ./main { play }
 import ./people
 import ./parts
@@ -10,7 +11,7 @@ import ./counts
 test "a repair that's recorded late leaves the wear of the shots since" with scenarios {
   play(() => {
     crew = hire()
-    film = crew.add_film()
+    film = add_film(crew)
     _ = crew.ann.send(logging(film.shots[3], [film.fox], 210))
     _ = crew.ann.send(logging(film.shots[1], [film.owl], 150))
     _ = crew.ann.send(logging(film.shots[0], [film.fox], 320))
@@ -28,7 +29,7 @@ test "a second count of a shot doesn't put its wear on a part that was repaired 
     with scenarios {
   play(() => {
     crew = hire()
-    film = crew.add_film()
+    film = add_film(crew)
     _ = crew.ann.send(logging(film.shots[0], [film.fox], 300))
     crew.workshop.send(Server.repairs.record(film.tail, 1, ""))
     _ = crew.bo.send(logging(film.shots[0], [film.fox], 310))
@@ -39,7 +40,7 @@ test "a second count of a shot doesn't put its wear on a part that was repaired 
 test "a repair that's recorded during a shot falls before it" with scenarios {
   play(() => {
     crew = hire()
-    film = crew.add_film()
+    film = add_film(crew)
     crew.ann.send(starting(film.shots[0], [film.fox]))
     expect crew.workshop.send(Server.repairs.choices(film.tail)).shot_on_set == "010"
     crew.workshop.send(Server.repairs.record(film.tail, 0, ""))
@@ -51,7 +52,7 @@ test "a repair that's recorded during a shot falls before it" with scenarios {
 test "a repair can't be put in a break that the puppet hasn't had" with scenarios {
   play(() => {
     crew = hire()
-    film = crew.add_film()
+    film = add_film(crew)
     _ = crew.ann.send(logging(film.shots[1], [film.owl], 150))
     for number in [-1, 1, 2] {
       expect crew.workshop.send(Server.repairs.record(film.tail, number, "")) fails e
@@ -84,7 +85,7 @@ test "the workshop isn't told that a repair is recorded, when a reopened shot to
 test "two people record one repair at once, and the second is told" with scenarios {
   play(() => {
     crew = hire()
-    recording = Server.repairs.record(crew.add_film().tail, 0, "")
+    recording = Server.repairs.record(add_film(crew).tail, 0, "")
     menders = [copy crew.workshop, people.invited("wyn", :workshop).0]
     simulate(only: [], () => {
       replies = tasks.map_index(2, i => menders[i].post_call(recording))
@@ -97,7 +98,7 @@ test "two people record one repair at once, and the second is told" with scenari
 test "a part's repairs are removed with it" with scenarios {
   play(() => {
     crew = hire()
-    film = crew.add_film()
+    film = add_film(crew)
     crew.workshop.send(Server.repairs.record(film.wing, 0, ""))
     wing = copy crew.workshop.send(Server.parts.of_puppet(film.owl))[0].part
     crew.workshop.send(Server.parts.remove(Seen.of(wing)))
@@ -109,7 +110,7 @@ test "a repair is recorded while a shot is being logged, and then taken back"
     with scenarios, test_tabs {
   play(() => {
     crew = hire()
-    film = crew.add_film()
+    film = add_film(crew)
     _ = crew.ann.send(logging(film.shots[0], [film.fox], 300))
     tab = crew.workshop.open_tab("/puppets/{film.fox}")
     tab.click("Record a repair of Tail")

@@ -1,6 +1,7 @@
 import test_tabs { BrowserTab, css, role }
 import server/scenarios { becomes_true, wait }
 import ./helpers/crew { hire, logging, starting }
+import ./helpers/films { add_film, add_fox_and_shot }
 import ./helpers/readings { breaks }
 import ./main { play }
 
@@ -10,7 +11,7 @@ test "the schedule shows each repair in its break, and flags the long shot"
     crew = hire()
     tab = crew.ann.open_tab("/")
     expect tab.is_visible("No shots to come")
-    _ = crew.add_film()
+    _ = add_film(crew)
     tab.reload()
     expect tab.texts(css(".slate")) == ["010", "020", "030", "040"]
     expect tab.texts(css(".cast")) == ["Fox", "Owl", "Fox and Owl", "Fox"]
@@ -27,7 +28,7 @@ test "a shot that runs short moves a repair, on a screen that's already open"
     with scenarios, test_tabs {
   play(() => {
     crew = hire()
-    film = crew.add_film()
+    film = add_film(crew)
     tab = crew.workshop.open_tab("/")
     _ = crew.ann.send(logging(film.shots[0], [film.fox], 150))
     expect becomes_true(15s, () => tab.texts(css(".slate")) == ["020", "030", "040"])
@@ -39,7 +40,7 @@ test "a shot that was started without its repair is at risk, and gets no call"
     with scenarios, test_tabs {
   play(() => {
     crew = hire()
-    film = crew.add_film()
+    film = add_film(crew)
     crew.ann.send(starting(film.shots[1], [film.owl], at_risk: ["Owl: Wing"]))
     tab = crew.workshop.open_tab("/")
     expect tab.texts(css(".on-set .slate")) == ["020"] and breaks(tab)[0] == "Repair before 030"
@@ -51,7 +52,7 @@ test "a shot that was started without its repair is at risk, and gets no call"
 test "a producer adds a shot, and is told if its number is taken" with scenarios, test_tabs {
   play(() => {
     crew = hire()
-    _ = crew.add_fox_and_shot()
+    _ = add_fox_and_shot(crew)
     tab = crew.producer.open_tab("/")
     tab.click("New shot")
     tab.type("Shot number", "010")
@@ -70,7 +71,7 @@ test "a producer moves a shot, which shows at once, and the repairs follow"
     with scenarios, test_tabs {
   play(() => {
     crew = hire()
-    _ = crew.add_film()
+    _ = add_film(crew)
     tab = crew.producer.open_tab("/")
     tab.set_network(:late_request(3s))
     tab.press_in("Move shot 030", "space")

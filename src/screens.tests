@@ -1,8 +1,9 @@
-// A studio in the middle of a film, to try all the screens on and to take pictures of.
+// How the screens are laid out, and that their open forms stay as they are.
 import test_tabs { BrowserTab, css }
 import server/scenarios { TestClient, wait }
-import ./adding_frames { film_first_shot }
+import ./helpers/busy_studio { busy_studio }
 import ./helpers/crew { Crew, hire, logging, starting }
+import ./helpers/films { add_film, film_first_shot }
 import ./helpers/paper_diary { first_day }
 import ./helpers/readings { above_log_form, always_above_log_form }
 import ./helpers/studio { open_studio }
@@ -11,64 +12,7 @@ import ./main { play }
 import ./people { invited }
 import ./puppets { PuppetDetails }
 import ./repairs
-import ./roles { Role }
-import ./parts
 import ./account
-
-pub data BusyStudio { crew: Crew, vodnik: Text, shots: List<Text> }
-
-pub fn busy_studio() -> BusyStudio {
-  crew = Crew {
-    workshop: person("marek", "Marek Dvořák", :workshop),
-    producer: person("hana", "Hana Veselá", :producer),
-    ann: person("tereza", "Tereza Malá", :animator),
-    bo: person("ondrej", "Ondřej Král", :animator),
-  }
-
-  vodnik = build(crew, "Vodník", "The water goblin. Aluminium wire, latex hands", [
-    ("Neck", 2_400, 900), ("Left elbow", 1_200, 350), ("Right elbow", 1_200, 80),
-    ("Fingers", 600, 0),
-  ])
-  liska = build(crew, "Liška", "The vixen. Felt over twisted copper", [
-    ("Tail", 900, 420), ("Front legs", 1_500, 300), ("Jaw", 3_000, 0),
-  ])
-  anicka = build(crew, "Anička", "The miller's daughter", [
-    ("Knees", 1_800, 1_100), ("Wrists", 800, 0), ("Spine", 4_000, 600),
-  ])
-  shots: List<Text> = [
-    crew.add_shot("010", [vodnik], 240, title: "Mist over the millpond"),
-    crew.add_shot("020", [anicka, liska], 180, title: "Anička carries the washing down"),
-    crew.add_shot("030", [vodnik], 300, title: "He counts his teacups"),
-    crew.add_shot("040", [liska], 216, title: "The vixen on the weir"),
-    crew.add_shot("050", [vodnik, anicka], 264, title: "A ribbon in the willows"),
-    crew.add_shot("060", [anicka], 120, title: "The footbridge gives way"),
-    crew.add_shot("070", [vodnik, liska], 720, title: "The chase through the reeds, in one take"),
-    crew.add_shot("075A", [], 96, title: "The mill wheel stops"),
-    crew.add_shot("080", [anicka, liska], 168, title: "Home by lantern light"),
-  ]
-
-  _ = crew.ann.send(logging(shots[0], [vodnik], 252))
-  _ = crew.bo.send(logging(shots[1], [anicka, liska], 174))
-  wait(3h)
-  _ = crew.ann.send(logging(shots[2], [vodnik], 312))
-  _ = crew.bo.send(logging(shots[2], [vodnik], 321))
-  elbow = copy crew.ann.send(Server.parts.of_puppet(vodnik))[2].part.id
-  crew.workshop.send(Server.repairs.record(elbow, 1, "New wire, twisted double"))
-  crew.bo.send(starting(shots[3], [liska]))
-  wait(2h)
-  BusyStudio { crew, vodnik, shots }
-}
-
-fn person(login: Str, full_name: Str, role: Role) -> TestClient {
-  invited(login, role, full_name: full_name).0
-}
-
-// Each part is a name, an allowance and the wear that it came with.
-fn build(crew: Crew, name: Str, note: Str, joints: [(Str, Int, Int)]) -> Text {
-  id = crew.workshop.send(Server.puppets.add(PuppetDetails { name, note }, none))
-  for (joint, allowance, worn) in joints { crew.add_part(id, joint, allowance, worn: worn) }
-  id
-}
 
 fn addresses(puppet_id: Str, shot_ids: [Text]) -> List<Text> {
   lists: List<Text> = ["/", "/?show=visits", "/calls", "/visits", "/puppets", "/log", "/people"]
@@ -104,7 +48,7 @@ test "at every width, a shot's warnings are above the log form, and the rest isn
   set_time_limit(3m)
   play(() => {
     crew = hire()
-    film = crew.add_film()
+    film = add_film(crew)
     crew.set_margin(50)
     tab = crew.ann.open_tab("/shots/{film.shots[2]}")
     expect always_above_log_form(tab) == [
@@ -154,7 +98,7 @@ test "the longest text that's accepted can be read on every screen" with scenari
   set_time_limit(3m)
   play(() => {
     (name, note) = ("M".repeat(60), "M".repeat(200))
-    crew = Crew { ..hire(), ann: person("long", "M".repeat(100), :admin) }
+    crew = Crew { ..hire(), ann: invited("long", :admin, full_name: "M".repeat(100)).0 }
     puppet = crew.workshop.send(Server.puppets.add(PuppetDetails { name, note }, none))
     part = crew.add_part(puppet, name, 999_999, worn: 1_000_000)
     shots = ["M", "N", "W"].map(

@@ -1,6 +1,7 @@
 import test_tabs { BrowserTab, css, role }
 import server/scenarios { wait }
 import ./helpers/crew { Crew, hire, logging, starting }
+import ./helpers/films { add_film, add_fox_and_shot }
 import ./main { play }
 import ./parts
 import ./puppets
@@ -68,7 +69,7 @@ test "a shot's screen projects each part, and follows the producer's edit"
     with scenarios, test_tabs {
   play(() => {
     crew = hire()
-    tab = crew.producer.open_tab("/shots/{crew.add_film().shots[2]}")
+    tab = crew.producer.open_tab("/shots/{add_film(crew).shots[2]}")
     expect tab.texts(css(".wear-meter .number")) == ["250 / 500", "550 / 2,000", "250 / 200"]
     expect tab.is_visible("Needs a repair first, since it arrives with 400")
       and tab.count(css(".flag")) == 1
@@ -89,7 +90,7 @@ test "a shot's screen projects each part, and follows the producer's edit"
 test "a finished shot can't be edited, moved or removed, even from an old screen" with scenarios {
   play(() => {
     crew = hire()
-    (fox, id) = crew.add_fox_and_shot()
+    (fox, id) = add_fox_and_shot(crew)
     plan = ShotPlan { code: "010", title: "", cast: [fox], frames: 100 }
     _ = crew.ann.send(logging(id, [fox], 120))
     recasting = Server.shots.update(id, Edit.of(plan, ShotPlan { ..plan, cast: [] }))
@@ -125,7 +126,7 @@ test "a change of puppets can be taken out of an edit, if the shot goes on set m
     with scenarios, test_tabs {
   play(() => {
     crew = hire()
-    ((fox, id), _) = (crew.add_fox_and_shot(), crew.add_puppet("Owl"))
+    ((fox, id), _) = (add_fox_and_shot(crew), crew.add_puppet("Owl"))
     tab = crew.producer.open_tab("/shots/{id}")
     tab.click("Edit shot")
     tab.type("Planned frames", "200")
@@ -178,7 +179,7 @@ test "however the field is left, a shot is saved with just the puppet that was n
 test "a name that's typed into an edit joins the shot's puppets, once" with scenarios, test_tabs {
   play(() => {
     crew = hire()
-    ((fox, id), owl) = (crew.add_fox_and_shot(), crew.add_puppet("Owl"))
+    ((fox, id), owl) = (add_fox_and_shot(crew), crew.add_puppet("Owl"))
     tab = crew.producer.open_tab("/shots/{id}")
     tab.click("Edit shot")
     for name in ["owl", "fox", " "] {

@@ -1,8 +1,8 @@
 // A puppet's name that's typed into a shot's form, and is still in its field when the form is sent.
 import test_tabs { BrowserTab, css, role }
 import server/scenarios { stored_rows }
-import ./adding_frames { film_first_shot }
 import ./helpers/crew { Crew, hire, logging }
+import ./helpers/films { film_first_shot }
 import ./helpers/readings { called }
 import ./main { play }
 import ./schedule

@@ -2,18 +2,12 @@ import calls { Seen }
 import tasks
 import test_tabs { BrowserTab, css, role }
 import server/scenarios { becomes_true, kill, start, wait }
-import ./helpers/crew { Crew, FoxFilm, hire, logging, starting, visiting }
+import ./helpers/crew { Crew, hire, logging, starting, visiting }
+import ./helpers/films { FoxFilm, film_until_first_visit }
 import ./helpers/readings { planned }
 import ./main { play }
 import ./parts
 import ./people { invited }
-
-fn film_first_shot() -> (Crew, FoxFilm) {
-  crew = hire()
-  film = crew.add_fox_film()
-  _ = crew.ann.send(logging(film.shots[0], [film.fox], 200))
-  (crew, film)
-}
 
 fn repaired(crew: Crew, film: FoxFilm) -> List<Text> {
   crew.ann.send(Server.repairs.of_puppet(film.fox)).map(it => it.part)
@@ -21,7 +15,7 @@ fn repaired(crew: Crew, film: FoxFilm) -> List<Text> {
 
 test "a visit gives each part an ordinary repair, which can be taken back alone" with scenarios {
   play(() => {
-    (crew, film) = film_first_shot()
+    (crew, film) = film_until_first_visit()
     later = "Fox before 050, after 040: Tail 600 due, Neck 600 early"
     expect planned(crew) == ["Fox before 020, free now: Tail 500 due, Neck 400 early", later]
     crew.workshop.send(visiting(film.fox, [film.tail, film.neck], 1, note: "New wire"))
@@ -41,7 +35,7 @@ test "a visit gives each part an ordinary repair, which can be taken back alone"
 
 test "a visit that's recorded late leaves the wear of the shots since" with scenarios {
   play(() => {
-    (crew, film) = film_first_shot()
+    (crew, film) = film_until_first_visit()
     _ = crew.ann.send(logging(film.shots[1], [film.fox], 210))
     breaks = crew.workshop.send(Server.visit_repairs.choices(film.fox)).breaks
     expect breaks.map(it => it.after_shot else "none") == ["020", "010", "none"]
@@ -56,7 +50,7 @@ test "a visit that's recorded late leaves the wear of the shots since" with scen
 
 test "only the workshop records a visit, of at least one part, and each part once" with scenarios {
   play(() => {
-    (crew, film) = film_first_shot()
+    (crew, film) = film_until_first_visit()
     for person in [copy crew.producer, copy crew.ann] {
       expect person.send(visiting(film.fox, [film.tail], 1)) fails e and e.kind is :forbidden
     }
@@ -73,7 +67,7 @@ test "only the workshop records a visit, of at least one part, and each part onc
 
 test "a visit that's refused names each part that's in the way, and saves none" with scenarios {
   play(() => {
-    (crew, film) = film_first_shot()
+    (crew, film) = film_until_first_visit()
     wing = crew.add_part(crew.add_puppet("Owl"), "Wing", 300, worn: 10)
     expect crew.workshop.send(visiting(film.fox, [film.tail, wing], 0)) fails e
       and e.message == "Nothing was saved. Wing is another puppet's part."
@@ -88,7 +82,7 @@ test "a visit that's refused names each part that's in the way, and saves none" 
 
 test "two people record visits that share a part, and only one visit is saved" with scenarios {
   play(() => {
-    (crew, film) = film_first_shot()
+    (crew, film) = film_until_first_visit()
     menders = [copy crew.workshop, invited("wyn", :workshop).0]
     recordings = [
       visiting(film.fox, [film.tail, film.neck], 1),
@@ -106,7 +100,7 @@ test "two people record visits that share a part, and only one visit is saved" w
 test "after a crash or a failed disk, a visit is saved whole or not at all, and never twice"
     with scenarios {
   play(() => {
-    (crew, film) = film_first_shot()
+    (crew, film) = film_until_first_visit()
     recording = visiting(film.fox, [film.tail, film.neck], 1)
     _ = simulate(() => crew.workshop.post_call(recording))
     kill()
@@ -127,7 +121,7 @@ fn ticks(tab: BrowserTab) -> List<Text> {
 test "the workshop records a free visit from the sheet, and a lost reply doesn't save it twice"
     with scenarios, test_tabs {
   play(() => {
-    (crew, film) = film_first_shot()
+    (crew, film) = film_until_first_visit()
     for person in [copy crew.producer, copy crew.ann] {
       for address in ["/visits", "/puppets/{film.fox}"] {
         expect not person.open_tab(address).screen().contains("Record")
@@ -153,7 +147,7 @@ test "the workshop records a free visit from the sheet, and a lost reply doesn't
 test "a visit's form names a part that someone else has repaired, and is saved without it"
     with scenarios, test_tabs {
   play(() => {
-    (crew, film) = film_first_shot()
+    (crew, film) = film_until_first_visit()
     tab = crew.workshop.open_tab("/puppets/{film.fox}")
     tab.click("Record a visit")
     invited("wyn", :workshop).0.send(Server.repairs.record(film.neck, 1, ""))
@@ -175,7 +169,7 @@ test "a visit's form names a part that someone else has repaired, and is saved w
 test "an open form names a part that's removed, and doesn't clear a shot that's logged"
     with scenarios, test_tabs {
   play(() => {
-    (crew, film) = film_first_shot()
+    (crew, film) = film_until_first_visit()
     crew.ann.send(starting(film.shots[1], [film.fox], at_risk: ["Fox: Tail"]))
     tab = crew.workshop.open_tab("/puppets/{film.fox}")
     tab.click("Record a visit")

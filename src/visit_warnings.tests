@@ -1,8 +1,8 @@
 // The visits that a coming shot's screen shows among its warnings.
 import test_tabs { css }
 import server/scenarios { wait }
-import ./adding_frames { film_first_shot }
 import ./helpers/crew { logging, visiting }
+import ./helpers/films { film_first_shot }
 import ./helpers/paper_diary { Diary, Event, PaperVisit, first_day }
 import ./helpers/readings { always_above_log_form, breaks }
 import ./helpers/studio { open_studio }

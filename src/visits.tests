@@ -2,9 +2,9 @@ import calls { Edit }
 import test_tabs { BrowserTab, css }
 import server/scenarios { becomes_true, wait }
 import ./account { signed_in }
-import ./adding_frames { film_first_shot }
 import ./call_sheet
 import ./helpers/crew { Crew, hire, logging, starting }
+import ./helpers/films { add_fox_film, add_owls_long_shots, film_first_shot }
 import ./helpers/readings { breaks, called, planned }
 import ./main { play }
 import ./rows { ShotPlan }
@@ -20,7 +20,7 @@ fn by_calls(crew: Crew) -> (Int, Int) {
 test "the fox has two visits where its calls take three" with scenarios {
   play(() => {
     crew = hire()
-    _ = crew.add_fox_film()
+    _ = add_fox_film(crew)
     expect planned(crew) == [
       "Fox before 020, after 010: Tail 500 due, Neck 400 early",
       "Fox before 050, after 040: Tail 600 due, Neck 600 early",
@@ -33,7 +33,7 @@ test "the fox has two visits where its calls take three" with scenarios {
 test "a margin moves the visits, and not the calls" with scenarios {
   play(() => {
     crew = hire()
-    _ = crew.add_fox_film()
+    _ = add_fox_film(crew)
     sheet = crew.ann.send(Server.call_sheet.current())
     crew.set_margin(10)
     expect planned(crew) == [
@@ -48,7 +48,7 @@ test "a margin moves the visits, and not the calls" with scenarios {
 test "a shot on set comes first, with the margin and with no visit before it" with scenarios {
   play(() => {
     crew = hire()
-    film = crew.add_fox_film()
+    film = add_fox_film(crew)
     crew.ann.send(starting(film.shots[1], [film.fox]))
     expect planned(crew) == [
       "Fox before 010, after 020: Tail 500 due, Neck 400 early",
@@ -64,7 +64,7 @@ test "two puppets are planned apart, and share a break in the order of their nam
     crew = hire()
     owl = crew.add_puppet("Owl")
     crew.add_part(owl, "Wing", 300)
-    film = crew.add_fox_film()
+    film = add_fox_film(crew)
     for id in film.shots[..2] {
       was = crew.producer.send(Server.schedule.sheet(id)).shot.plan
       change = Edit.of(was, ShotPlan { ..was, cast: [owl, film.fox] })
@@ -83,7 +83,7 @@ test "two puppets are planned apart, and share a break in the order of their nam
 test "a shot that's tight or too long has a visit on either side" with scenarios {
   play(() => {
     crew = hire()
-    _ = crew.add_owls_long_shots()
+    _ = add_owls_long_shots(crew)
     (margin, wear) = each((Margin(10), [500, 501, 552]), (Margin(0), [454, 455, 501]))
     crew.set_margin(margin)
     expect planned(crew) == [
@@ -104,7 +104,7 @@ test "the sheet shows each visit beside the calls' totals, and follows the log"
     crew = hire()
     tab = crew.ann.open_tab("/visits")
     expect tab.is_visible("No visits are planned") and not tab.is_visible("Set the margin")
-    film = crew.add_fox_film()
+    film = add_fox_film(crew)
     tab.reload()
     expect tab.texts(css(".stats dd"))
       == ["2", "The calls take 3", "4", "The calls take 3", "0%", "The calls have none"]
@@ -122,7 +122,7 @@ test "a producer sets the margin on the sheet, and is told of one that won't do"
     with scenarios, test_tabs {
   play(() => {
     crew = hire()
-    _ = crew.add_fox_film()
+    _ = add_fox_film(crew)
     tab = crew.producer.open_tab("/visits")
     tab.click("Set the margin")
     for (typed, wanted) in [
@@ -146,7 +146,7 @@ test "the schedule shows visits in place of calls, and they move as a producer r
     with scenarios, test_tabs {
   play(() => {
     crew = hire()
-    film = crew.add_fox_film()
+    film = add_fox_film(crew)
     crew.add_shot("080", [film.fox], 100)
     tab = crew.producer.open_tab("/")
     with_calls = breaks(tab)
@@ -175,7 +175,7 @@ test "the schedule shows visits in place of calls, and they move as a producer r
 test "a puppet's screen shows its next visit, if it has one" with scenarios, test_tabs {
   play(() => {
     crew = hire()
-    tab = crew.ann.open_tab("/puppets/{crew.add_fox_film().fox}")
+    tab = crew.ann.open_tab("/puppets/{add_fox_film(crew).fox}")
     expect cards(tab) == [
       "Next visit, before", "020", "After 010", "Tail", "Due", "500 / 600", "Neck", "Early",
       "400 / 900",
@@ -211,7 +211,7 @@ test "the sheet prints with its visits and its margin, and with no buttons"
     with scenarios, test_tabs {
   play(() => {
     crew = hire()
-    film = crew.add_fox_film()
+    film = add_fox_film(crew)
     _ = crew.ann.send(logging(film.shots[0], [film.fox], 200))
     tab = signed_in("admin").open_tab("/visits")
     (on_screen, buttons) = (cards(tab), css("main button"))

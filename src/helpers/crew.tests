@@ -106,65 +106,7 @@ pub fn Crew.set_margin(self, margin: Margin) {
   expect @producer.send(Server.overruns.set_margin(change)) == margin
 }
 
-// Adds a fox whose tail stands 500 frames, and its shot 010 of 100 frames. Returns both ids.
-pub fn Crew.add_fox_and_shot(self) -> (Text, Text) {
-  fox = @add_puppet("Fox")
-  @add_part(fox, "Tail", 500)
-  (fox, @add_shot("010", [fox], 100))
-}
-
 // The wear of each of the puppet's parts.
 pub fn Crew.wear(self, puppet_id: Str) -> List<Int> {
   @workshop.send(Server.parts.of_puppet(puppet_id)).map(listed => listed.forecast.wear)
-}
-
-pub data Film { fox: Text, owl: Text, tail: Text, wing: Text, shots: List<Text> }
-
-// The wear at the end of each shot is as below, and * marks a repair before it.
-//
-//   Shot  Frames  Fox's tail (500)  Fox's neck (2,000)  Owl's wing (200)
-//   now           100               0                   60
-//   010   300     400               300
-//   020   150                                           *150
-//   030   250     *250              550                 *250, too long
-//   040   200     450               750
-pub fn Crew.add_film(self) -> Film {
-  (owl, fox) = (@add_puppet("Owl"), @add_puppet("Fox"))
-  (tail, wing) = (@add_part(fox, "Tail", 500, worn: 100), @add_part(owl, "Wing", 200, worn: 60))
-  @add_part(fox, "Neck", 2_000)
-  shot_ids: List<Text> = [
-    @add_shot("010", [fox], 300),
-    @add_shot("020", [owl], 150),
-    @add_shot("030", [fox, owl], 250),
-    @add_shot("040", [fox], 200),
-  ]
-
-  Film { fox, owl, tail, wing, shots: shot_ids }
-}
-
-// Adds an owl whose fresh wing stands 500 frames. Returns the ids of its four shots, of which the
-// first two are a frame apart, on either side of what a margin of 10 leaves room for.
-pub fn Crew.add_owls_long_shots(self) -> List<Text> {
-  owl = @add_puppet("Owl")
-  @add_part(owl, "Wing", 500)
-  [
-    @add_shot("110", [owl], 454),
-    @add_shot("120", [owl], 455),
-    @add_shot("130", [owl], 501),
-    @add_shot("140", [owl], 10),
-  ]
-}
-
-pub data FoxFilm { fox: Text, tail: Text, neck: Text, spine: Text, shots: List<Text> }
-
-// The fox is alone in seven shots of 200 frames, 010 to 070. Its visits are before 020 and 050.
-pub fn Crew.add_fox_film(self) -> FoxFilm {
-  fox = @add_puppet("Fox")
-  FoxFilm {
-    fox,
-    tail: @add_part(fox, "Tail", 600, worn: 300),
-    neck: @add_part(fox, "Neck", 900, worn: 200),
-    spine: @add_part(fox, "Spine", 2_000),
-    shots: List.filled_by(7, i => @add_shot("0{i + 1}0", [fox], 200)),
-  }
 }
