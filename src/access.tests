@@ -2,10 +2,11 @@ import calls { Edit, Seen }
 import server/access_test { Customer }
 import server/scenarios { TestClient, anonymous }
 import server/two_worlds
-import ./account { joined, signed_in }
+import ./account { joined }
+import ./helpers/accounts { invited, signed_in }
 import ./helpers/crew { Crew, adding, logging, starting }
 import ./main { play }
-import ./people { invited }
+import ./people
 import ./rows { ShotPlan }
 import ./puppets
 import ./shots

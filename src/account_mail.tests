@@ -2,7 +2,7 @@ import test_tabs { BrowserTab }
 import server/scenarios {
   TestClient, anonymous, checkpoint, mail_relay_address, set_peer, start, wait,
 }
-import ./account { mailed_code, signed_in }
+import ./helpers/accounts { invited, mailed_code, signed_in }
 import ./main { play }
 import ./people
 import ./reset
@@ -58,7 +58,7 @@ fn invite_by_form(sender: TestClient) -> BrowserTab {
 test "a producer is told to hand over the link from the log, if no mail was sent"
     with scenarios, test_tabs {
   play(() => {
-    (producer, _) = people.invited("pia", :producer)
+    (producer, _) = invited("pia", :producer)
     expect invite_by_form(producer).is_visible("The invitation is on its way.")
 
     start(["SMTP=log"])

@@ -3,9 +3,9 @@ import calls { Seen }
 import tasks
 import test_tabs { BrowserTab, css }
 import server/scenarios { anonymous, kill, start, stored_rows, wait }
-import ./account { signed_in }
 import ./call_sheet
 import ./counts
+import ./helpers/accounts { signed_in }
 import ./helpers/crew { Crew, adding, hire, logging, starting }
 import ./helpers/films { Film, film_first_shot }
 import ./helpers/readings { called, counts_of, planned, tally_of }

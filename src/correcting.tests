@@ -3,9 +3,9 @@ import calls { Seen }
 import tasks
 import test_tabs { css }
 import server/scenarios { stored_rows, wait }
-import ./account { signed_in }
 import ./counts { Tally }
 import ./finished
+import ./helpers/accounts { signed_in }
 import ./helpers/crew { Crew, hire, logging }
 import ./helpers/films { film_two_shots }
 import ./helpers/readings { called, tally_of }

@@ -1,8 +1,7 @@
 // Compares People, and who can join, with a plain guest list. It's written from NOTES.md.
 import random { Rng }
 import server/scenarios
-import ./account { signed_in }
-import ./invitations { invite, joins_by }
+import ./helpers/accounts { invite, joins_by, signed_in }
 import ./main { play }
 import ./people
 import ./roles { Role }

@@ -2,27 +2,11 @@
 import tasks
 import test_tabs
 import server/scenarios { TestClient, anonymous, checkpoint, kill, set_peer, start, wait }
-import ./account { mailed_code, signed_in }
+import ./account
+import ./helpers/accounts { invite, invited, joins_by, signed_in }
 import ./main { play }
-import ./people { invited }
+import ./people
 import ./reset
-import ./roles { Role }
-
-// Returns the code in their link.
-pub fn invite(sender: TestClient, name: Str, role: Role) -> Text {
-  since = checkpoint()
-  _ = sender.send(Server.people.invite(name, "{name}@example.com", role))
-  mailed_code(name, since)
-}
-
-pub fn joins_by(code: Str) -> Bool {
-  anonymous().send(Server.reset.set_password(code, "a-password")) catch refusal {
-    expect refusal.code == "bad-link"
-    return false
-  }
-
-  true
-}
 
 fn names_in_people(staff: TestClient) -> List<Text> {
   staff.send(Server.people.list()).map(it => it.name).sorted()

@@ -1,7 +1,7 @@
 import tasks
 import test_tabs { css }
 import server/scenarios { kill, start }
-import ./account { signed_in }
+import ./helpers/accounts { signed_in }
 import ./helpers/crew { hire, logging, starting }
 import ./helpers/films { add_owls_long_shots }
 import ./main { play }

@@ -1,6 +1,6 @@
 import test_tabs { css }
 import server/scenarios
-import ./account { signed_in }
+import ./helpers/accounts { signed_in }
 import ./helpers/crew { hire, starting }
 import ./helpers/films { add_film }
 import ./main { play }

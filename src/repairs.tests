@@ -1,10 +1,10 @@
 import tasks
 import test_tabs { css }
 import server/scenarios { becomes_true }
+import ./helpers/accounts { invited }
 import ./helpers/crew { hire, logging, starting }
 import ./helpers/films { add_film }
 import ./main { play }
-import ./people
 import ./parts
 import ./counts
 
@@ -86,7 +86,7 @@ test "two people record one repair at once, and the second is told" with scenari
   play(() => {
     crew = hire()
     recording = Server.repairs.record(add_film(crew).tail, 0, "")
-    menders = [copy crew.workshop, people.invited("wyn", :workshop).0]
+    menders = [copy crew.workshop, invited("wyn", :workshop).0]
     simulate(only: [], () => {
       replies = tasks.map_index(2, i => menders[i].post_call(recording))
       expect replies.count(reply => reply.status() == 200) == 1

@@ -1,6 +1,7 @@
 // How the screens are laid out, and that their open forms stay as they are.
 import test_tabs { BrowserTab, css }
 import server/scenarios { TestClient, wait }
+import ./helpers/accounts { invited, signed_in }
 import ./helpers/busy_studio { busy_studio }
 import ./helpers/crew { Crew, hire, logging, starting }
 import ./helpers/films { add_film, film_first_shot }
@@ -9,10 +10,8 @@ import ./helpers/readings { above_log_form, always_above_log_form }
 import ./helpers/studio { open_studio }
 import ./long_shoot
 import ./main { play }
-import ./people { invited }
 import ./puppets { PuppetDetails }
 import ./repairs
-import ./account
 
 fn addresses(puppet_id: Str, shot_ids: [Text]) -> List<Text> {
   lists: List<Text> = ["/", "/?show=visits", "/calls", "/visits", "/puppets", "/log", "/people"]
@@ -23,7 +22,7 @@ test "every screen fits on a phone" with scenarios, test_tabs {
   set_time_limit(3m)
   play(() => {
     studio = busy_studio()
-    tab = account.signed_in("admin").open_tab("/")
+    tab = signed_in("admin").open_tab("/")
     tab.resize(360, 740)
     for address in addresses(studio.vodnik, studio.shots[2..5]) {
       tab.visit(address)

@@ -2,12 +2,12 @@ import calls { Seen }
 import tasks
 import test_tabs { BrowserTab, css, role }
 import server/scenarios { becomes_true, kill, start, wait }
+import ./helpers/accounts { invited }
 import ./helpers/crew { Crew, hire, logging, starting, visiting }
 import ./helpers/films { FoxFilm, film_until_first_visit }
 import ./helpers/readings { planned }
 import ./main { play }
 import ./parts
-import ./people { invited }
 
 fn repaired(crew: Crew, film: FoxFilm) -> List<Text> {
   crew.ann.send(Server.repairs.of_puppet(film.fox)).map(it => it.part)

@@ -1,8 +1,8 @@
 import calls { Edit }
 import test_tabs { BrowserTab, css }
 import server/scenarios { becomes_true, wait }
-import ./account { signed_in }
 import ./call_sheet
+import ./helpers/accounts { signed_in }
 import ./helpers/crew { Crew, hire, logging, starting }
 import ./helpers/films { add_fox_film, add_owls_long_shots, film_first_shot }
 import ./helpers/readings { breaks, called, planned }

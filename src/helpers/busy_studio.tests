@@ -1,9 +1,9 @@
 // A studio in the middle of a film, to try all the screens on and to take pictures of.
 import server/scenarios { wait }
 import ../parts
-import ../people { invited }
 import ../puppets { PuppetDetails }
 import ../repairs
+import ./accounts { invited }
 import ./crew { Crew, logging, starting }
 
 pub data BusyStudio { crew: Crew, vodnik: Text, shots: List<Text> }

@@ -4,13 +4,13 @@ import server/scenarios { TestClient }
 import ../counts { Filmed, Tally }
 import ../filming { Readiness }
 import ../parts { PartDetails }
-import ../people { invited }
 import ../puppets { PuppetDetails }
 import ../rows { Frames, Margin, ShotPlan }
 import ../schedule
 import ../shots { Correction }
 import ../visit_repairs { TickedPart }
 import ../overruns
+import ./accounts { invited }
 
 // Ann and Bo are the animators.
 pub data Crew { workshop: TestClient, producer: TestClient, ann: TestClient, bo: TestClient }
