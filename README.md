@@ -105,7 +105,7 @@ The proofs cover the server, from the request that it gets to the answer that it
 The store checks on every change that names are unique, that a puppet is on one set at a time, that no row points at one that has gone, and that only a producer or an admin sets someone else's name. The forecasts rely on two of those, since they'd leave out a puppet's second shot on set, or a part whose puppet had gone.
 
 ## What's only tested
-- That the other valid requests about shots, parts, repairs, visits and the margin are accepted, and the rest refused. `diary.tests` and `long_shoot.tests` compare the server's answer to each, and then its wear, calls, visits and flags, with a plain model in `paper_diary.tests`.
+- That the other valid requests about shots, parts, repairs, visits and the margin are accepted, and the rest refused. `diary.tests` compares the server's answer to each, and then its wear, calls, visits and flags, with a plain model in `paper_diary.tests`.
 - That no screen lists a part or a break twice, and the order of those. The call sheet's worn-out parts, and that they wait for a shot on set. How far off each break is, and which shot a repair waits for.
 - The puppet's name beside a part or a shot, which parts a warning names, which breaks the workshop is offered, the counts on a finished shot's screen, the list of finished shots, and the list of past repairs with the shot that each followed.
 - That the calls are as few as they can be.

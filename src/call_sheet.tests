@@ -3,8 +3,8 @@ import server/scenarios
 import ./helpers/crew { hire, logging, starting }
 import ./helpers/films { add_film }
 import ./helpers/paper_diary { Diary, first_day, puppet_of }
+import ./helpers/random_events
 import ./helpers/studio { open_studio }
-import ./long_shoot
 import ./main { play }
 
 test "the call sheet lists each break's repairs, and one that's recorded leaves it"
@@ -73,7 +73,7 @@ test "a worn-out part waits for its puppet's last shot to come off the set"
 test "all through a shoot, the workshop is offered just the repairs that are due and can be made now"
     with scenarios, test_tabs {
   set_time_limit(5m)
-  events = first_day + long_shoot.events_of(each(long_shoot.seeds))
+  events = first_day + random_events.of_seed(each(random_events.seeds))
   play(() => {
     var studio = open_studio(), diary = Diary {}
     tab = studio.crew.workshop.open_tab("/calls")

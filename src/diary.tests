@@ -6,6 +6,7 @@ import ./helpers/paper_diary {
   Animator, Cast, Diary, Event, Mending, PaperVisit, Rehearsal, ShotNumber, Ticks, first_day,
   puppet_of,
 }
+import ./helpers/random_events
 import ./helpers/studio { Studio, details, open_studio }
 import ./long_shots
 import ./main { play }
@@ -19,6 +20,11 @@ import ./visits { Visit }
 test "the server agrees with the diary after every event" (events: List<Event>) with scenarios {
   set_time_limit(5m)
   compare_after_each(events)
+}
+
+test "the server agrees with the diary all through a long shoot" with scenarios {
+  set_time_limit(5m)
+  compare_after_each(random_events.of_seed(each(random_events.seeds)))
 }
 
 test "either of a part's two repairs is taken back, and the other stays" with scenarios {
@@ -100,7 +106,7 @@ test "either animator logs a shot lower, the same or higher, and agrees to lower
   ])
 }
 
-pub fn compare_after_each(events: [Event]) {
+fn compare_after_each(events: [Event]) {
   play(() => {
     var studio = open_studio(), diary = Diary {}
     for event in first_day { expect studio.answer_to(event) == diary.note(event) }

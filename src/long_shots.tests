@@ -5,9 +5,9 @@ import server/scenarios { wait }
 import ./helpers/crew { Crew, logging, starting }
 import ./helpers/films { film_first_shot }
 import ./helpers/paper_diary { Event, Plan, first_day }
+import ./helpers/random_events
 import ./helpers/readings { called }
 import ./helpers/studio { open_studio }
-import ./long_shoot
 import ./main { play }
 import ./repairs
 import ./rows { ShotPlan }
@@ -91,7 +91,7 @@ test "all through a shoot, both sheets have just the Schedule's flags, in its or
 
   // A shot on set heads the Schedule, though it's after another in the running order.
   opening: List<Event> = [:edit_shot(4, Plan { cast: :first, frames: 11 }), :start(4, :ann)]
-  events = first_day + opening + long_shoot.events_of(each(long_shoot.seeds))
+  events = first_day + opening + random_events.of_seed(each(random_events.seeds))
   play(() => {
     var studio = open_studio()
     tab = studio.crew.workshop.open_tab("/")

@@ -6,9 +6,9 @@ import ./helpers/busy_studio { busy_studio }
 import ./helpers/crew { Crew, hire, logging, starting }
 import ./helpers/films { add_film, film_first_shot }
 import ./helpers/paper_diary { first_day }
+import ./helpers/random_events
 import ./helpers/readings { above_log_form, always_above_log_form }
 import ./helpers/studio { open_studio }
-import ./long_shoot
 import ./main { play }
 import ./puppets { PuppetDetails }
 import ./repairs
@@ -129,7 +129,7 @@ test "the longest text that's accepted can be read on every screen" with scenari
 
 test "an open form keeps its fields, whatever the rest of the crew does" with scenarios, test_tabs {
   set_time_limit(5m)
-  events = long_shoot.events_of(each(long_shoot.seeds))
+  events = random_events.of_seed(each(random_events.seeds))
   play(() => {
     var studio = open_studio()
     for event in first_day { expect studio.answer_to(event) == :done }

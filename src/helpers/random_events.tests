@@ -1,25 +1,18 @@
-// Generated lists of events are short, and seldom get as far as a part's second repair. So these
-// compare the server with the diary over long shoots too.
+// Long runs of the paper diary's events. A list that's generated for a test's parameter is short,
+// and seldom gets as far as a part's second repair.
 import random { Rng }
-import server/scenarios
-import ./diary { compare_after_each }
-import ./helpers/paper_diary {
+import ./paper_diary {
   Animator, Answer, Cast, Diary, Event, Limits, Person, Plan, ShotNumber, Ticks, first_day,
 }
 
 pub const seeds = [1, 2, 3, 4, 6]
-
-test "the server agrees with the diary all through a long shoot" with scenarios {
-  set_time_limit(5m)
-  compare_after_each(events_of(each(seeds)))
-}
 
 test "the long shoots get every answer that each kind of event can have" {
   var answered = Set<(Kind, Answer)>()
   for seed in seeds {
     var diary = Diary {}
     for event in first_day { _ = diary.note(event) }
-    for (kind, event) in long_shoot(seed) { answered.add((kind, diary.note(event))) }
+    for (kind, event) in with_kinds(seed) { answered.add((kind, diary.note(event))) }
   }
 
   for kind in Kind.all {
@@ -50,9 +43,9 @@ table Kind    | weight: Int | answer_count: Int {
   visit       | 6           | 2
 }
 
-pub fn events_of(seed: Int) -> List<Event> { long_shoot(seed).map(((_, event)) => event) }
+pub fn of_seed(seed: Int) -> List<Event> { with_kinds(seed).map(((_, event)) => event) }
 
-fn long_shoot(seed: Int) -> List<(Kind, Event)> {
+fn with_kinds(seed: Int) -> List<(Kind, Event)> {
   kinds = Kind.all.flat_map(kind => List.filled(kind.weight, kind))
   var rng = random.new(seed), events = List<(Kind, Event)>()
   for _ in 0..250 {
