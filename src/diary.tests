@@ -3,8 +3,8 @@ import server/scenarios
 import ./call_sheet
 import ./finished
 import ./helpers/paper_diary {
-  Animator, Cast, Diary, Event, Mending, PaperVisit, Rehearsal, ShotNumber, Ticks, first_day,
-  puppet_of,
+  Animator, Cast, Diary, Event, IfLower, Mending, NewFramesBox, PaperVisit, Rehearsal, ShotNumber,
+  Ticks, first_day, puppet_of,
 }
 import ./helpers/random_events
 import ./helpers/studio { Studio, details, open_studio }
@@ -29,9 +29,9 @@ test "the server agrees with the diary all through a long shoot" with scenarios 
 
 test "either of a part's two repairs is taken back, and the other stays" with scenarios {
   compare_after_each([
-    :log(0, :ann, 4, false),
-    :log(1, :bo, 7, false),
-    :log(4, :ann, 2, false),
+    :log(0, :ann, 4, :keep_it),
+    :log(1, :bo, 7, :keep_it),
+    :log(4, :ann, 2, :keep_it),
     :repair(1, 0),
     :repair(1, 1),
     :take_back(1, each(0, 1)),
@@ -41,13 +41,13 @@ test "either of a part's two repairs is taken back, and the other stays" with sc
 
 test "repairs outlast the shots that they followed, which are then filmed again" with scenarios {
   compare_after_each([
-    :log(0, :ann, 4, false),
+    :log(0, :ann, 4, :keep_it),
     :repair(1, 0),
-    :log(1, :bo, 7, false),
+    :log(1, :bo, 7, :keep_it),
     :repair(1, 1),
     :reopen(0),
     :reopen(1),
-    :log(0, :bo, 3, false),
+    :log(0, :bo, 3, :keep_it),
     :take_back(1, 1),
     :take_back(1, 0),
   ])
@@ -57,9 +57,9 @@ test "any shot is given any puppets, among repairs and while both puppets are on
     with scenarios {
   set_time_limit(2m)
   compare_after_each([
-    :log(0, :ann, 4, false),
-    :log(1, :bo, 7, false),
-    :log(2, :ann, 2, false),
+    :log(0, :ann, 4, :keep_it),
+    :log(1, :bo, 7, :keep_it),
+    :log(2, :ann, 2, :keep_it),
     :repair(0, 0),
     :repair(2, 1),
     :start(3, :bo),
@@ -73,8 +73,8 @@ test "any parts are ticked, in a break before, at or after one's last repair" wi
   set_time_limit(2m)
   choices: List<ShotNumber?> = [none, 0, 1, 4]
   compare_after_each([
-    :log(0, :ann, 4, false),
-    :log(1, :bo, 7, false),
+    :log(0, :ann, 4, :keep_it),
+    :log(1, :bo, 7, :keep_it),
     :repair(0, 0),
     :visit(each(Ticks.all), each(choices)),
   ])
@@ -84,15 +84,15 @@ test "either animator adds frames to any shot, among repairs and counts that dif
     with scenarios {
   set_time_limit(2m)
   compare_after_each([
-    :log(0, :ann, 4, false),
-    :log(1, :bo, 7, false),
-    :log(1, :ann, 5, false),
-    :log(2, :ann, 2, false),
+    :log(0, :ann, 4, :keep_it),
+    :log(1, :bo, 7, :keep_it),
+    :log(1, :ann, 5, :keep_it),
+    :log(2, :ann, 2, :keep_it),
     :repair(0, 0),
-    :add_frames(each(0, 1, 2), each(Animator.all), 3, each(false, true)),
+    :add_frames(each(0, 1, 2), each(Animator.all), 3, each(NewFramesBox.all)),
     :repair(2, 1),
-    :add_frames(1, :bo, 1, true),
-    :add_frames(2, :ann, 1, false),
+    :add_frames(1, :bo, 1, :box_ticked),
+    :add_frames(2, :ann, 1, :box_unticked),
   ])
 }
 
@@ -100,9 +100,9 @@ test "either animator logs a shot lower, the same or higher, and agrees to lower
     with scenarios {
   set_time_limit(2m)
   compare_after_each([
-    :log(1, :ann, 7, false),
-    :log(1, :bo, 5, false),
-    :log(1, each(Animator.all), each(4, 5, 6, 7), each(false, true)),
+    :log(1, :ann, 7, :keep_it),
+    :log(1, :bo, 5, :keep_it),
+    :log(1, each(Animator.all), each(4, 5, 6, 7), each(IfLower.all)),
   ])
 }
 

@@ -4,7 +4,7 @@ import test_tabs { BrowserTab, css }
 import server/scenarios { wait }
 import ./helpers/crew { adding, hire, logging }
 import ./helpers/films { add_fox_and_shot, film_first_shot }
-import ./helpers/paper_diary { Animator, FewFrames }
+import ./helpers/paper_diary { Animator, FewFrames, IfLower }
 import ./helpers/readings { counts_of, tally_of }
 import ./main { play }
 
@@ -130,10 +130,7 @@ test "a whole count doesn't undo frames that its animator adds at the same momen
 type Device = anns_desk | anns_phone | bos_desk
 
 // Until a pause, the counts that a screen shows may be out of date.
-type Step =
-  | log(Device, FewFrames, Bool)  // and whether they'd accept, if they're asked
-  | add(Animator, FewFrames)
-  | pause
+type Step = log(Device, FewFrames, IfLower) | add(Animator, FewFrames) | pause
 
 type FewSteps = List<Step> where it.size <= 8
 
@@ -145,16 +142,16 @@ fn follow(steps: [Step]) {
     var counted = Map<Animator, Int>()
     for step in steps {
       match step {
-        :log(device, frames, accepts) => {
+        :log(device, frames, if_lower) => {
           (tab, animator) =
             (tabs[Int(device)], if device == :bos_desk { Animator.bo } else { :ann })
           own = counted.get(animator) else 0
           expect log_on(tab, frames) == if frames < own { [question(own, frames)] } else { [] }
           if frames < own {
-            tab.click(if accepts { "Lower my count" } else { "Cancel" })
+            tab.click(if if_lower == :lower_it { "Lower my count" } else { "Cancel" })
           }
 
-          if frames >= own or accepts { counted[animator] = frames }
+          if frames >= own or if_lower == :lower_it { counted[animator] = frames }
         }
         :add(animator, extra) => {
           highest = counted.values().max() else continue
@@ -181,11 +178,11 @@ test "an animator is asked just when their own count would fall, and it only fal
 
 test "a screen that's out of date asks about the count that's saved" with scenarios, test_tabs {
   follow([
-    :log(:anns_desk, 8, true),
-    :log(:anns_phone, 3, false),
+    :log(:anns_desk, 8, :lower_it),
+    :log(:anns_phone, 3, :keep_it),
     :add(:ann, 4),
-    :log(:anns_phone, 10, true),
-    :log(:anns_desk, 2, true),
-    :log(:anns_phone, 5, false),
+    :log(:anns_phone, 10, :lower_it),
+    :log(:anns_desk, 2, :lower_it),
+    :log(:anns_phone, 5, :keep_it),
   ])
 }

@@ -42,8 +42,8 @@ test "with any margin and at any stage, a shot's screen has just the diary's vis
   stages: List<List<Event>> = [
     [],
     [:start(1, :ann)],
-    [:log(1, :ann, 5, false)],
-    [:log(2, :bo, 3, false), :move(3, 0), :start(4, :ann)],
+    [:log(1, :ann, 5, :keep_it)],
+    [:log(2, :bo, 3, :keep_it), :move(3, 0), :start(4, :ann)],
   ]
   events = first_day + stages[each(0..stages.size)] + [:set_margin(each(0, 10, 100))]
   play(() => {

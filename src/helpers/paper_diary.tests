@@ -36,6 +36,12 @@ pub fn Ticks.parts(self) -> List<Int> {
   }
 }
 
+// What an animator does if they're asked whether to lower their count.
+pub type IfLower = lower_it | keep_it
+
+// Whether an animator ticks that their extra frames aren't in someone else's count.
+pub type NewFramesBox = box_ticked | box_unticked
+
 pub data Plan { cast: Cast, frames: FewFrames }
 pub data Limits { allowance: FewFrames, earlier_wear: LittleWear }
 
@@ -46,8 +52,8 @@ pub type Event =
   | move(ShotNumber, ShotNumber?)  // before that shot, or else last
   | start(ShotNumber, Animator)
   | put_back(ShotNumber, Person)
-  | log(ShotNumber, Animator, FewFrames, Bool)  // and whether they agree to lower their count
-  | add_frames(ShotNumber, Animator, FewFrames, Bool)  // and whether they're said to be new
+  | log(ShotNumber, Animator, FewFrames, IfLower)
+  | add_frames(ShotNumber, Animator, FewFrames, NewFramesBox)
   | settle(ShotNumber, FewFrames)
   | correct(ShotNumber, Cast)
   | reopen(ShotNumber)
@@ -108,8 +114,8 @@ pub fn Diary.note(edit self, event: Event) -> Answer {
       if @is_coming(shot) and @plans[shot].cast.puppets().all(it => @shot_on_set(it) is none) =>
         @on_set[shot] = animator
     :put_back(shot, person) => return @put_back(shot, person)
-    :log(shot, animator, frames, agrees) if not @settled.has(shot) => {
-      if @counted.get((shot, animator)) is some(own) and frames < own and not agrees {
+    :log(shot, animator, frames, if_lower) if not @settled.has(shot) => {
+      if @counted.get((shot, animator)) is some(own) and frames < own and if_lower == :keep_it {
         return :invalid
       }
 
@@ -117,8 +123,8 @@ pub fn Diary.note(edit self, event: Event) -> Answer {
       @on_set.retain((other, _) => other != shot)
       if not @is_filmed(shot) { @entries.push(:filmed(shot)) }
     }
-    :add_frames(shot, animator, extra, are_new) if @is_filmed(shot) and not @settled.has(shot) =>
-      return @add_frames(shot, animator, extra, are_new)
+    :add_frames(shot, animator, extra, box) if @is_filmed(shot) and not @settled.has(shot) =>
+      return @add_frames(shot, animator, extra, box == :box_ticked)
     :settle(shot, frames) if @is_filmed(shot) => @settled[shot] = frames
     :correct(shot, cast) if @is_filmed(shot) => @plans[shot].cast = cast
     :reopen(shot) if @entries.find(:filmed(shot)) is some(at) => {

@@ -2,7 +2,8 @@
 // and seldom gets as far as a part's second repair.
 import random { Rng }
 import ./paper_diary {
-  Animator, Answer, Cast, Diary, Event, Limits, Person, Plan, ShotNumber, Ticks, first_day,
+  Animator, Answer, Cast, Diary, Event, IfLower, Limits, NewFramesBox, Person, Plan, ShotNumber,
+  Ticks, first_day,
 }
 
 pub const seeds = [1, 2, 3, 4, 6]
@@ -70,8 +71,8 @@ fn draw(edit rng: Rng, kind: Kind) -> Event {
     :move => :move(shot, other_shot)
     :start => :start(shot, animator)
     :put_back => :put_back(shot, people[rng.below(4)])
-    :log => :log(shot, animator, frames, rng.below(2) == 0)
-    :add_frames => :add_frames(shot, animator, frames, rng.below(2) == 0)
+    :log => :log(shot, animator, frames, IfLower.all[rng.below(2)])
+    :add_frames => :add_frames(shot, animator, frames, NewFramesBox.all[rng.below(2)])
     :settle => :settle(shot, frames)
     :correct => :correct(shot, plan.cast)
     :reopen => :reopen(shot)

@@ -60,20 +60,20 @@ fn Studio.send(edit self, event: Event) {
       @client(:animator(animator)).send(Server.filming.start(seen))
     }
     :put_back(shot, person) => @client(person).send(Server.filming.put_back(Seen.of(@on_set(shot))))
-    :log(shot, animator, frames, agrees) => {
+    :log(shot, animator, frames, if_lower) => {
       is_first = @sheet(shot)?.tally is none
       own = @tally(shot).counts.first_where(it => it.animator == animator.name)?.frames
       call = logging(
         @shot_ids[shot],
         @plan(shot).cast,
         frames,
-        in_place_of: if agrees { own } else { none },
+        in_place_of: if if_lower == :lower_it { own } else { none },
       )
       _ = @client(:animator(animator)).send(call)
       if is_first { @logged.push(shot) }
     }
-    :add_frames(shot, animator, extra, are_new) => {
-      on_top_of = if are_new { some(@tally(shot).frames) } else { none }
+    :add_frames(shot, animator, extra, box) => {
+      on_top_of = if box == :box_ticked { some(@tally(shot).frames) } else { none }
       call = adding(@shot_ids[shot], @plan(shot).cast, extra, on_top_of: on_top_of)
       _ = @client(:animator(animator)).send(call)
     }
