@@ -53,10 +53,7 @@ test "a producer adds a shot, and is told if its number is taken" with scenarios
   play(() => {
     crew = hire()
     _ = add_fox_and_shot(crew)
-    tab = crew.producer.open_tab("/")
-    tab.click("New shot")
-    tab.type("Shot number", "010")
-    tab.type("Planned frames", "401")
+    tab = crew.begin_new_shot("010", 401)
     tab.type("Puppets in the shot", "fo")
     tab.click(role(:option, "Fox"))
     tab.press_in("Shot number", "enter")

@@ -1,22 +1,13 @@
-import test_tabs { BrowserTab, css, role }
+import test_tabs { css, role }
 import server/scenarios { wait }
 import ./helpers/crew { Crew, hire, logging, starting }
 import ./helpers/films { add_film, add_fox_and_shot }
 import ./main { play }
 import ./parts
 import ./puppets
-import ./schedule
 
 fn order_for(crew: Crew, puppet_id: Str) -> List<Text> {
   crew.ann.send(Server.parts.of_puppet(puppet_id))[0].forecast.coming.map(it => it.shot.code)
-}
-
-fn begin_new_shot(crew: Crew) -> BrowserTab {
-  tab = crew.producer.open_tab("/")
-  tab.click("New shot")
-  tab.type("Shot number", "010")
-  tab.type("Planned frames", "100")
-  tab
 }
 
 test "a shot moves before another or to the end, and a new one goes last" with scenarios {
@@ -111,7 +102,7 @@ test "a puppet that's removed while it's in a new shot's form can be taken out o
   play(() => {
     crew = hire()
     fox = crew.add_puppet("Fox")
-    tab = begin_new_shot(crew)
+    tab = crew.begin_new_shot("010", 100)
     tab.type("Puppets in the shot", "fo")
     tab.click(role(:option, "Fox"))
     crew.workshop.send(Server.puppets.remove(Seen.of(crew.ann.send(Server.puppets.one(fox)))))
@@ -139,55 +130,5 @@ test "a change of puppets can be taken out of an edit, if the shot goes on set m
     tab.press_in("Remove: Owl", "enter")
     tab.press_in("Shot number", "enter")
     expect tab.is_visible("On set with ann · 200 frames planned")
-  })
-}
-
-test "a puppet whose name is typed is in the shot, though it wasn't picked from the list"
-    with scenarios, test_tabs {
-  play(() => {
-    crew = hire()
-    crew.add_puppet("Fox")
-    tab = begin_new_shot(crew)
-    tab.type("Puppets in the shot", "Fox")
-    tab.click("Add shot")
-    expect tab.texts(css(".cast")) == ["Fox"]
-  })
-}
-
-test "however the field is left, a shot is saved with just the puppet that was named, or not at all"
-    with scenarios, test_tabs {
-  set_time_limit(3m)
-  play(() => {
-    crew = hire()
-    for name in ["Arctic fox", "Fox", "Fox, wet", "Liška", "Liska"] { crew.add_puppet(name) }
-    cases: List<(Text, List<Text>)> = [
-      ("Fox", ["Fox"]),
-      ("Fox, wet", ["Fox, wet"]),
-      (" LIŠKA ", ["Liška"]),
-      ("Fix", []),
-    ]
-    (typed, casts) = cases[each(0..cases.size)]
-    tab = begin_new_shot(crew)
-    tab.type("Puppets in the shot", typed)
-    tab.press(each("enter", "tab"))
-    tab.press_in("Shot number", "enter")
-    expect tab.texts(css(".cast")) == casts
-    expect tab.screen().contains("(not listed)") == casts.is_empty()
-  })
-}
-
-test "a name that's typed into an edit joins the shot's puppets, once" with scenarios, test_tabs {
-  play(() => {
-    crew = hire()
-    ((fox, id), owl) = (add_fox_and_shot(crew), crew.add_puppet("Owl"))
-    tab = crew.producer.open_tab("/shots/{id}")
-    tab.click("Edit shot")
-    for name in ["owl", "fox", " "] {
-      tab.type("Puppets in the shot", name)
-      tab.press("tab")
-    }
-
-    tab.press_in("Shot number", "enter")
-    expect crew.ann.send(Server.schedule.sheet(id)).shot.plan.cast == [fox, owl]
   })
 }

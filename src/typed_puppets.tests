@@ -1,31 +1,73 @@
-// A puppet's name that's typed into a shot's form, and is still in its field when the form is sent.
+// A puppet's name that's typed into a shot's form, and isn't picked from the list.
 import test_tabs { BrowserTab, css, role }
 import server/scenarios { stored_rows }
 import ./helpers/crew { Crew, hire, logging }
-import ./helpers/films { film_first_shot }
+import ./helpers/films { add_fox_and_shot, film_first_shot }
 import ./helpers/readings { called }
 import ./main { play }
 import ./schedule
 
 const field = "Puppets in the shot"
 
-fn begin_shot_050(crew: Crew) -> BrowserTab {
-  tab = crew.producer.open_tab("/")
-  tab.click("New shot")
-  tab.type("Shot number", "050")
-  tab.type("Planned frames", "500")
-  tab
-}
-
 fn cast_of(crew: Crew, id: Str) -> List<Text> {
   crew.ann.send(Server.schedule.sheet(id)).shot.plan.cast
+}
+
+test "a puppet whose name is typed is in the shot, though it wasn't picked from the list"
+    with scenarios, test_tabs {
+  play(() => {
+    crew = hire()
+    crew.add_puppet("Fox")
+    tab = crew.begin_new_shot("010", 100)
+    tab.type(field, "Fox")
+    tab.click("Add shot")
+    expect tab.texts(css(".cast")) == ["Fox"]
+  })
+}
+
+test "however the field is left, a shot is saved with just the puppet that was named, or not at all"
+    with scenarios, test_tabs {
+  set_time_limit(3m)
+  play(() => {
+    crew = hire()
+    for name in ["Arctic fox", "Fox", "Fox, wet", "Liška", "Liska"] { crew.add_puppet(name) }
+    cases: List<(Text, List<Text>)> = [
+      ("Fox", ["Fox"]),
+      ("Fox, wet", ["Fox, wet"]),
+      (" LIŠKA ", ["Liška"]),
+      ("Fix", []),
+    ]
+    (typed, casts) = cases[each(0..cases.size)]
+    tab = crew.begin_new_shot("010", 100)
+    tab.type(field, typed)
+    tab.press(each("enter", "tab"))
+    tab.press_in("Shot number", "enter")
+    expect tab.texts(css(".cast")) == casts
+    expect tab.screen().contains("(not listed)") == casts.is_empty()
+  })
+}
+
+test "a name that's typed into an edit joins the shot's puppets, once" with scenarios, test_tabs {
+  play(() => {
+    crew = hire()
+    ((fox, id), owl) = (add_fox_and_shot(crew), crew.add_puppet("Owl"))
+    tab = crew.producer.open_tab("/shots/{id}")
+    tab.click("Edit shot")
+    for name in ["owl", "fox", " "] {
+      tab.type(field, name)
+      tab.press("tab")
+    }
+
+    tab.press_in("Shot number", "enter")
+    expect cast_of(crew, id) == [fox, owl]
+  })
 }
 
 test "a new shot has the puppet that's typed, after Escape and Enter or Shift+Enter"
     with scenarios, test_tabs {
   play(() => {
     (crew, _) = film_first_shot()
-    tab = begin_shot_050(crew)
+    tab = crew.begin_new_shot("050", 500)
     tab.type(field, "Fox")
     for key in each("escape enter", "shift+enter").words() { tab.press(key) }
     expect tab.texts(css(".cast")) == ["Fox", "Fox", "Fox", "Fox"]
@@ -37,7 +79,7 @@ test "a name that's no puppet's is marked by those keys, and the shot isn't save
     with scenarios, test_tabs {
   play(() => {
     (crew, _) = film_first_shot()
-    tab = begin_shot_050(crew)
+    tab = crew.begin_new_shot("050", 500)
     tab.type(field, "Fo")
     for key in each("escape enter", "shift+enter").words() { tab.press(key) }
     expect tab.screen().contains("Fo (not listed)") and tab.is_visible("Add shot")
@@ -89,7 +131,7 @@ test "however any form is sent, the shot is saved with the puppet that's typed, 
     _ = crew.ann.send(logging(finished, [fox], 200))
     form = each(Form.all)
     tab = match form {
-      :adding => begin_shot_050(crew)
+      :adding => crew.begin_new_shot("050", 500)
       :editing => crew.producer.open_tab("/shots/{coming}")
       :correcting => crew.producer.open_tab("/shots/{finished}")
     }

@@ -1,5 +1,6 @@
 // A studio's people, and short ways for a scene to have them do their jobs.
 import calls { Edit, Seen }
+import test_tabs { BrowserTab }
 import server/scenarios { TestClient }
 import ../counts { Filmed, Tally }
 import ../filming { Readiness }
@@ -46,6 +47,15 @@ pub fn Crew.add_shot(
   title: Str = "",
 ) -> ignorable Text {
   @producer.send(Server.shots.add(ShotPlan { code, title, cast, frames }))
+}
+
+// Returns the producer's tab, with "New shot" open and filled in but for its puppets.
+pub fn Crew.begin_new_shot(self, code: Str, frames: Int) -> BrowserTab {
+  tab = @producer.open_tab("/")
+  tab.click("New shot")
+  tab.type("Shot number", code)
+  tab.type("Planned frames", "{frames}")
+  tab
 }
 
 pub fn starting(id: Str, cast: List<Text>, at_risk: List<Text> = []) -> calls.ExportCall<()> {
