@@ -1,6 +1,7 @@
-import test_tabs { BrowserTab, open_tab }
-import server/scenarios { Reply, TestClient, anonymous, as_user, checkpoint }
+import test_tabs { BrowserTab, css, open_tab }
+import server/scenarios { Reply, TestClient, anonymous, as_user, becomes_true, checkpoint }
 import ./helpers/accounts { invited, mailed_code, sign_in_by_form }
+import ./helpers/films { film_first_shot }
 import ./main { play }
 
 // `Server.FILE.NAME(…)` makes the call that the page would. A client's `send` sends it and returns
@@ -54,5 +55,33 @@ test "nobody joins without the code that was mailed to their address" with scena
     refusal = if anyone_may_join { "That code is wrong" } else { "You need an invitation" }
     expect post_join("bo", code).contains(refusal)
     expect anonymous().send(Server.account.sign_in("bo@example.com", "a-password")) fails _
+  })
+}
+
+test "a visitor gets the sign-in form, and can't join" with scenarios, test_tabs {
+  play(() => {
+    _ = film_first_shot()
+    tab = anonymous().open_tab("/calls")
+    expect tab.is_visible("New to the studio? Ask your producer for an invitation.")
+    expect tab.texts(css("button, a")) == ["Sign in", "Forgot your password?"]
+    reply = post_join("cy", none)
+    expect reply.status() == 403 and reply.text_at("message") == "You need an invitation to join."
+  })
+}
+
+test "a session that ends hides the film, and what was typed is there after signing in"
+    with scenarios, test_tabs {
+  play(() => {
+    (crew, film) = film_first_shot()
+    tab = crew.ann.open_tab("/shots/{film.shots[1]}")
+    tab.type("Actual frames", "190")
+    expect crew.ann.post("/_calls/sign_out", "").status() == 204
+    expect becomes_true(1m, () => tab.is_visible("Your session has ended."))
+    for secret in ["020", "Fox", "Tail", "190"] {
+      expect not tab.screen().contains(secret) and not tab.title().contains(secret)
+    }
+
+    sign_in_by_form(tab, "ann", "a-password")
+    expect tab.value("Actual frames") == "190"
   })
 }

@@ -286,6 +286,24 @@ test "a second animator ticks that their frames are new, and again if the count 
   })
 }
 
+test "an animator who logged the same count adds to it with no box, which the other then gets"
+    with scenarios, test_tabs {
+  play(() => {
+    (crew, film) = film_first_shot()
+    (ann, bo) =
+      (crew.ann.open_tab("/shots/{film.shots[0]}"), crew.bo.open_tab("/shots/{film.shots[0]}"))
+    bo.type("Actual frames", "200")
+    bo.click("Log frames")
+    expect bo.is_visible("Someone else logged this too. It counts once, as 200 frames.")
+    expect not bo.is_visible(css("input[type=checkbox]"))
+
+    add_on(bo, "10")
+    expect crew.wear(film.fox) == [210, 410]
+    wait(15s)
+    expect ann.is_visible("They aren't among the 210 that someone else logged")
+  })
+}
+
 test "frames are added once, whatever the network does" with scenarios, test_tabs {
   play(() => {
     (crew, film) = film_first_shot()

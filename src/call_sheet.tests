@@ -1,7 +1,7 @@
 import test_tabs { css }
 import server/scenarios
 import ./helpers/crew { hire, logging, starting }
-import ./helpers/films { add_film }
+import ./helpers/films { add_film, film_first_shot }
 import ./helpers/paper_diary { Diary, first_day, puppet_of }
 import ./helpers/random_events
 import ./helpers/studio { open_studio }
@@ -86,6 +86,23 @@ test "all through a shoot, the workshop is offered just the repairs that are due
         is_offered = tab.is_visible("Record a repair of {puppet_of[part]}: {part}")
         expect (event, part, is_offered) == (event, part, diary.is_for_the_bench(part))
       }
+    }
+  })
+}
+
+test "the next shot's calls are free now, and print with no buttons" with scenarios, test_tabs {
+  play(() => {
+    (crew, film) = film_first_shot()
+    for id in film.shots[1..3] { _ = crew.ann.send(logging(id, [film.fox], 200)) }
+    tab = crew.workshop.open_tab("/calls")
+    for is_printing in [false, true] {
+      tab.set_printing(is_printing)
+      expect tab.texts(css(".slate, .due, .part-name, .number, .status")) == [
+        "040", "Next shot", "Fox: Tail", "600 / 600", "Free now", "Fox: Neck", "800 / 900",
+        "Free now",
+      ]
+      expect tab.texts(css("main button"))
+        == if is_printing { [] } else { ["Print", "Record", "Record"] }
     }
   })
 }

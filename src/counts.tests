@@ -1,7 +1,7 @@
 import tasks
 import test_tabs { css }
 import server/scenarios { becomes_true, kill, start, wait }
-import ./helpers/crew { hire, logging }
+import ./helpers/crew { adding, hire, logging }
 import ./helpers/films { add_fox_and_shot }
 import ./main { play }
 
@@ -66,6 +66,25 @@ test "wear isn't put on puppets that the animator didn't see in the shot" with s
     (_, shot) = add_fox_and_shot(crew)
     expect crew.ann.send(logging(shot, [], 120)) fails e
       and e.message.contains("puppets have changed")
+  })
+}
+
+test "a whole count and extra frames are each refused in their own words, and their own order"
+    with scenarios {
+  play(() => {
+    crew = hire()
+    (fox, shot) = add_fox_and_shot(crew)
+    tally = crew.ann.send(logging(shot, [fox], 120))
+    expect crew.ann.send(adding(shot, [], 5)) fails e
+      and e.message == "This shot's puppets have changed. Check them before you add frames."
+
+    crew.producer.send(Server.counts.settle(Seen.of(tally), 125))
+    expect crew.ann.send(adding(shot, [], 5)) fails e
+      and e.message == "This shot has been settled at 125 frames, so no more can be added."
+    expect crew.ann.send(logging(shot, [], 100)) fails e
+      and e.message == "This shot's puppets have changed. Check them before you log it."
+    expect crew.ann.send(logging(shot, [fox], 100)) fails e
+      and e.message == "A producer has already settled this shot at 125 frames."
   })
 }
 

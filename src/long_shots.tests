@@ -69,6 +69,35 @@ test "both sheets name it while the part is worn, repaired and on set, and stop 
   })
 }
 
+test "a shot that's too long for two puppets is flagged in the order of their names"
+    with scenarios, test_tabs {
+  play(() => {
+    (crew, film) = film_first_shot()
+    crew.add_shot("050", [film.owl, film.fox], 700)
+    tab = crew.producer.open_tab("/")
+    expect tab.texts(css(".stats :is(dt, dd)"))[4..]
+      == ["Repairs called", "3", "Shots too long", "1"]
+    expect tab.texts(css(".flag")) == [
+      "Too long. Fox: Tail can stand only 600 frames, even when fresh.",
+      "Too long. Owl: Wing can stand only 300 frames, even when fresh.",
+    ]
+
+    sheets = open_sheets(crew)
+    expect flags_on(sheets) == [
+      "Too long. Shot 050 has 700 frames, and Fox: Tail can stand only 600, even when fresh.",
+      "Too long. Shot 050 has 700 frames, and Owl: Wing can stand only 300, even when fresh.",
+    ]
+    expect sheets[0].texts(css(".slate, .part-name, .part-name + small")) == [
+      "040",
+      "Fox: Tail",
+      "Fox: Neck",
+      "050",
+      "Fox: Tail",
+      "The shot is too long even for a fresh one",
+    ]
+  })
+}
+
 // Reads the Schedule from top to bottom, and words each "Too long" flag as a sheet would.
 fn flags_of_schedule(tab: BrowserTab) -> List<Text> {
   var flags = List<Text>(), shot = ""

@@ -2,7 +2,7 @@ import test_tabs { css }
 import server/scenarios
 import ./helpers/accounts { signed_in }
 import ./helpers/crew { hire, starting }
-import ./helpers/films { add_film }
+import ./helpers/films { add_film, film_first_shot }
 import ./main { play }
 
 test "a new studio has no puppets" with scenarios, test_tabs {
@@ -89,5 +89,21 @@ test "a puppet's card says where it is, and the shot that each repair has to com
     tab = crew.ann.open_tab("/puppets")
     expect tab.texts(css("article .badge, article .warning"))
       == ["On set in 010", "Repair before 030", "Repair before 020"]
+  })
+}
+
+test "a double that's added by the form has fresh parts, and nothing to repair"
+    with scenarios, test_tabs {
+  play(() => {
+    (crew, film) = film_first_shot()
+    tab = crew.workshop.open_tab("/puppets")
+    tab.click("New puppet")
+    tab.type("Name", "Fox B")
+    tab.type("Parts", "Same as Fox, but fresh")
+    tab.click("Add puppet")
+    expect tab.texts(css("h1, .part-card :is(h2, .number)"))
+      == ["Fox B", "Tail", "0 / 600", "Neck", "0 / 900"]
+    expect tab.is_visible("No visit is planned.") and not tab.screen().contains("Record")
+    expect crew.wear(film.fox) == [200, 400]
   })
 }

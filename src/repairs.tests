@@ -3,7 +3,8 @@ import test_tabs { css }
 import server/scenarios { becomes_true }
 import ./helpers/accounts { invited }
 import ./helpers/crew { hire, logging, starting }
-import ./helpers/films { add_film }
+import ./helpers/films { add_film, film_first_shot }
+import ./helpers/readings { called }
 import ./main { play }
 import ./parts
 import ./counts
@@ -126,5 +127,21 @@ test "a repair is recorded while a shot is being logged, and then taken back"
     tab.click("Take back the repair of Tail")
     tab.click("Take back")
     expect tab.texts(css(".part-card .number"))[0] == "440 / 500"
+  })
+}
+
+test "a repair is recorded as before the puppet's first shot, while its second is on set"
+    with scenarios, test_tabs {
+  play(() => {
+    (crew, film) = film_first_shot()
+    crew.ann.send(starting(film.shots[1], [film.fox]))
+    tab = crew.workshop.open_tab("/puppets/{film.fox}")
+    tab.click("Record a repair of Neck")
+    expect tab.screen().contains("all of shot 020 will count against the fresh part.")
+    tab.type("When was it repaired?", "Before its first shot, with 200 frames since")
+    tab.click("Record repair")
+    expect crew.wear(film.fox) == [200, 200] and called(crew) == ["Tail before 040"]
+    expect tab.texts(css("thead th"))[..2] == ["Part", "After shot"]
+    expect tab.texts(css("tbody td"))[..2] == ["Neck", "Before any"]
   })
 }

@@ -1,7 +1,7 @@
 import test_tabs { css, role }
 import server/scenarios { wait }
 import ./helpers/crew { Crew, hire, logging, starting }
-import ./helpers/films { add_film, add_fox_and_shot }
+import ./helpers/films { add_film, add_fox_and_shot, film_first_shot }
 import ./main { play }
 import ./parts
 import ./puppets
@@ -130,5 +130,23 @@ test "a change of puppets can be taken out of an edit, if the shot goes on set m
     tab.press_in("Remove: Owl", "enter")
     tab.press_in("Shot number", "enter")
     expect tab.is_visible("On set with ann · 200 frames planned")
+  })
+}
+
+test "a shot on set that's made a frame too much for a worn part is at risk, and not too long"
+    with scenarios, test_tabs {
+  play(() => {
+    (crew, film) = film_first_shot()
+    crew.ann.send(starting(film.shots[1], [film.fox]))
+    tab = crew.producer.open_tab("/shots/{film.shots[1]}")
+    tab.click("Edit shot")
+    expect not tab.is_visible("Puppets in the shot")
+    tab.type("Planned frames", "401")
+    tab.click("Save")
+    expect tab.texts(css(".flag")) == ["At risk. Fox: Tail will go 1 frame over its allowance."]
+
+    tab.visit("/calls")
+    expect tab.texts(css(".flag, .slate, .part-name, .status"))
+      == ["030", "Fox: Tail", "After 020", "Fox: Neck", "After 020"]
   })
 }
