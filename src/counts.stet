@@ -40,13 +40,12 @@ pub fn tally(db: State, id: Str, saved: ShotLog) -> Tally {
 }
 
 export query own_count(user: User, db: State, id: Text) -> Frames? {
-  access.shot(db, user, id, :animate)
-    .log()?.counts
-    .first_where(it => it.animator_id == user.id)?.frames
+  access.shot(db, user, id, :animate).log()?.count_by(user.id)
 }
 
-// This takes any number of frames, however worn the parts are, since the filming has happened. To
-// lower their own count, the animator gives it as `in_place_of`, to say that they've been asked.
+// This takes any number of frames, however worn the parts are, since the filming has happened.
+// `in_place_of` is the animator's own count as the caller last read it, and a lower one is refused
+// unless that's still what's saved. Asking the animator first is up to the page.
 export mutation log(
   user: User,
   edit db: State,
@@ -67,7 +66,7 @@ export mutation log(
   claim if fails { identical(db, old db) }
 
   // The harm to avoid is a slip that takes away wear. So each count is still there, and no lower,
-  // unless it's the one that this animator was asked about.
+  // unless it's this animator's own, and the request names it.
   claim every was in counts_of(old db, seen.value.id) {
     (was.animator_id == user.id and in_place_of == was.frames)
       or any it in counts_of(db, seen.value.id) {
@@ -87,20 +86,12 @@ export mutation log(
 
   id = seen.value.id
   shot = access.shot(db, user, id, :animate)
-  seen.check_unchanged(
-    Filmed { id, cast: shot.plan.cast },
-    message: "This shot's puppets have changed. Check them before you log it.",
-  )
-  if shot.log()?.settled is some(settled) {
-    fail calls.invalid("A producer has already settled this shot at {settled} frames.")
-  }
-
-  for own in shot.log()?.counts else [] {
-    if own.animator_id == user.id and frames < own.frames and in_place_of != own.frames {
-      fail calls.invalid(
-        "Your count of this shot is {own.frames}, and {frames} would lower it. If that's right, log it again."
-      )
-    }
+  check_cast_is_as_seen(shot, seen, :whole_count)
+  check_not_settled(shot, :whole_count)
+  if shot.log()?.count_by(user.id) is some(own) and frames < own and in_place_of != own {
+    fail calls.invalid(
+      "Your count of this shot is {own}, and {frames} would lower it. If that's right, log it again."
+    )
   }
 
   count = Count { animator_id: user.id, frames }
@@ -111,7 +102,7 @@ export mutation log(
     ShotLog { number: db.last_log_number, logged_at: now, counts: [count] }
   }
 
-  db.shots.put(id, Shot { ..shot, stage: :finished(saved) })
+  save_log(edit db, id, shot, saved)
   tally(db, id, saved)
 }
 
@@ -128,15 +119,13 @@ export mutation add_frames(
   extra: Frames,
   on_top_of: Frames?,
 ) -> Tally {
-  spec shot_id = seen.value.id
-
   claim if fails { identical(db, old db) }
 
   // The shot comes to the sum, which is saved as this animator's count. Nothing else changes.
   claim if succeeds {
-    (old db).shots.row(shot_id) is some(was)
+    (old db).shots.row(seen.value.id) is some(was)
       and was.log() is some(before)
-      and db.shots.row(shot_id)?.log() is some(after)
+      and db.shots.row(seen.value.id)?.log() is some(after)
       and after.frames() == before.frames() + extra
       and result.frames == after.frames()
       and after.counts.filter(it => it.animator_id == user.id)
@@ -145,20 +134,20 @@ export mutation add_frames(
         == before.counts.filter(it => it.animator_id != user.id)
       and (after.number, after.logged_at, after.settled)
         == (before.number, before.logged_at, before.settled)
-      and db.shots.row(shot_id) == Shot { ..was, stage: :finished(after) }
-      and db.shots.differs_only_at(old db.shots, shot_id)
+      and db.shots.row(seen.value.id) == Shot { ..was, stage: :finished(after) }
+      and db.shots.differs_only_at(old db.shots, seen.value.id)
       and identical(db, State { ..old db, shots: db.shots })
   }
 
   // No part that was moved misses the frames, and no other part's wear changes.
   claim if succeeds {
-    every part_id: Text { wears_by(old db, db, shot_id, part_id, extra) }
+    every part_id: Text { wears_by(old db, db, seen.value.id, part_id, extra) }
   }
 
   // Nothing else can stop frames from being added, and least of all a worn part.
   claim succeeds
     == (access.may(user, :animate)
-      and (old db).shots.row(shot_id) is some(found)
+      and (old db).shots.row(seen.value.id) is some(found)
       and found.plan.cast == seen.value.cast
       and found.log() is some(kept)
       and kept.settled is none
@@ -173,16 +162,10 @@ export mutation add_frames(
   earlier = shot.log() else fail calls.invalid(
     "Shot {shot.plan.code} isn't finished, or has been reopened. Log its whole count instead."
   )
-  counted = earlier.frames()
-  if earlier.settled is not none {
-    fail calls.invalid("This shot has been settled at {counted} frames, so no more can be added.")
-  }
-
-  seen.check_unchanged(
-    Filmed { id, cast: shot.plan.cast },
-    message: "This shot's puppets have changed. Check them before you add frames.",
-  )
+  check_not_settled(shot, :extra_frames)
+  check_cast_is_as_seen(shot, seen, :extra_frames)
   check_no_repair_since(db, shot.plan.cast, earlier.number)
+  counted = earlier.frames()
   frames = Frames.of(Int(counted) + extra) else fail calls.invalid(
     "This shot has {counted} frames, and can't come to more than 1,000,000.",
     field: "extra",
@@ -194,12 +177,40 @@ export mutation add_frames(
   }
 
   saved = earlier.with_count(Count { animator_id: user.id, frames })
-  db.shots.put(id, Shot { ..shot, stage: :finished(saved) })
+  prove saved.frames() == frames
+  save_log(edit db, id, shot, saved)
   prove every part_id: Text { wears_by(old db, db, id, part_id, extra) } by {
     shots.changes_only_its_term(old db, db, id, part_id)
   }
 
   tally(db, id, saved)
+}
+
+// The two ways for an animator to enter frames, which are refused in different words.
+type Entry = whole_count | extra_frames
+
+fn check_cast_is_as_seen(shot: Shot, seen: Seen<Filmed>, entry: Entry) {
+  next_step = match entry {
+    :whole_count => "log it"
+    :extra_frames => "add frames"
+  }
+
+  seen.check_unchanged(
+    Filmed { id: seen.value.id, cast: shot.plan.cast },
+    message: "This shot's puppets have changed. Check them before you {next_step}.",
+  )
+}
+
+fn check_not_settled(shot: Shot, entry: Entry) {
+  frames = shot.log()?.settled else return
+  fail calls.invalid(match entry {
+    :whole_count => "A producer has already settled this shot at {frames} frames."
+    :extra_frames => "This shot has been settled at {frames} frames, so no more can be added."
+  })
+}
+
+fn save_log(edit db: State, id: Str, shot: Shot, saved: ShotLog) {
+  db.shots.put(id, Shot { ..shot, stage: :finished(saved) })
 }
 
 // Added frames take the shot's place in the log, so they wouldn't wear a part that's been repaired
@@ -244,7 +255,7 @@ export mutation settle(user: User, edit db: State, seen: Seen<Tally>, frames: Fr
 
   shot = access.shot(db, user, seen.value.id, :produce)
   settled = ShotLog { ..log_as_seen(db, shot, seen), settled: frames }
-  db.shots.put(seen.value.id, Shot { ..shot, stage: :finished(settled) })
+  save_log(edit db, seen.value.id, shot, settled)
 }
 
 // For a shot that was logged by mistake. It loses its counts, and is to come again.

@@ -1,6 +1,7 @@
 // The forecast shot by shot, for the running order and for one shot's sheet.
 part proofs/schedule
 
+import json { Json }
 import server/backend { User }
 import ./access
 import ./counts { Tally }
@@ -29,15 +30,18 @@ pub data ScheduledShot {
   tight: List<PartInShot>,
 }
 
-// Only a coming shot has `readiness`, and only a finished one has a `tally`. `is_own_count` says
-// that the user has logged the number that counts.
+// Only a coming shot has `readiness`, and only a finished one has a `tally`.
 pub data ShotSheet {
   shot: ScheduledShot,
   readiness: Readiness?,
   tally: Tally?,
-  is_own_count: Bool,
+  // Whether the user has logged the very number that counts.
+  is_agreed_by_user: Bool,
   may_put_back: Bool,
 }
+
+// A page that was opened before a deploy still reads the field by its earlier name.
+pub ShotSheet is Json { is_agreed_by_user as "is_own_count" }
 
 pub fn PartInShot.new(part: PartForecast, step: Step) -> PartInShot {
   // The claims and the code both call this, so only these would notice a slip in it.
@@ -113,7 +117,7 @@ export query sheet(user: User, db: State, id: Text) -> ShotSheet {
     shot,
     readiness: if saved.stage is :coming { filming.readiness(db, id, saved) } else { none },
     tally: saved.log().map(log => counts.tally(db, id, log)),
-    is_own_count: saved.log()?.is_agreed_by(user.id) == true,
+    is_agreed_by_user: saved.log()?.is_agreed_by(user.id) == true,
     may_put_back: access.may_put_back(user, saved),
   }
 }

@@ -30,10 +30,15 @@ pub fn ShotLog.is_disputed(self) -> Bool {
   @settled is none and @counts.any(count => count.frames != @counts[0].frames)
 }
 
-// Whether this animator has logged the very number that counts.
-pub fn ShotLog.is_agreed_by(self, animator_id: Str) -> Bool {
-  @counts.has(Count { animator_id, frames: @frames() })
+// This animator's own count, if they've logged one.
+pub fn ShotLog.count_by(self, animator_id: Str) -> Frames? {
+  require @has_one_count_each()  // No change can save a second, by `State.rules`.
+
+  @counts.first_where(count => count.animator_id == animator_id)?.frames
 }
+
+// Whether this animator has logged the very number that counts.
+pub fn ShotLog.is_agreed_by(self, animator_id: Str) -> Bool { @count_by(animator_id) == @frames() }
 
 pub fn ShotLog.has_one_count_each(self) -> Bool {
   every j in 0..@counts.size {

@@ -23,6 +23,7 @@ pub view LogForm(shot: ScheduledShot, is_logged: Bool) {
       return none
     }
 
+    // Their count is sent even if they weren't asked, and then makes no difference.
     await Server.counts.log(@decision.seen, frames, own_count)
   }
 
@@ -98,7 +99,7 @@ pub view AddFramesForm(sheet: ShotSheet) {
     <p class="muted">{where_frames_go(sheet.tally)}</p>
     <Field label="Extra frames" name="extra" inputmode="numeric" required autocomplete="off"/>
     // A tick is about one count, so it's cleared when that changes.
-    if @takes_frames and not sheet.is_own_count and sheet.tally is some(tally) {
+    if @takes_frames and not sheet.is_agreed_by_user and sheet.tally is some(tally) {
       <label key={tally.frames}>
         <input type="checkbox" name="on_top_of" value="{tally.frames}" data-never-store=""/>
         "They aren't among the {tally.frames.with_commas()} that someone else logged"
