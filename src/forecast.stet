@@ -1,5 +1,6 @@
-// Follows each part from its wear today through the shots to come. Every screen's figures come from
-// here, so the screens can't disagree.
+// Follows each part from its wear today through the shots to come. Every screen's wear and calls
+// come from here, so the screens can't disagree. The "Too long" flags on the workshop's sheets need
+// no wear, so long_shots.stet finds them without a forecast, by the same `planner.is_too_long`.
 part proofs/forecast
 
 import extra/text_order
@@ -195,7 +196,7 @@ fn appearance_on_set(worn: Int, allowance: Frames, shots: [(Text, Shot)]) -> App
   frames = shot.plan.frames
   step = Step {
     is_repaired_first: false,
-    is_too_long: frames > allowance,
+    is_too_long: planner.is_too_long(allowance, frames),
     wear_at_break: worn,
     wear_at_end: worn + frames,
   }

@@ -1,7 +1,7 @@
 // What a forecast has to say, given the saved rows. Only claims use this. It reads whole tables,
 // and uses none of the indexes, sorts or sums that forecast.stet does.
 import ./forecast { Appearance, PartForecast, ShotLabel }
-import ./rows { Part, Shot }
+import ./rows { Part, Shot, ShotPlan }
 import ./state { State }
 
 // Whether this follows a saved part from its wear today, through its shot on set, and then through
@@ -106,6 +106,12 @@ pub spec fn is_on_set(db: State, shot_id: Text) -> Bool {
 
 pub spec fn is_in_shot(db: State, puppet_id: Text, shot_id: Text) -> Bool {
   db.shots.row(shot_id) is some(shot) and shot.plan.cast.has(puppet_id)
+}
+
+// Whether the part is in the shot, and couldn't stand its planned frames even when fresh.
+pub spec fn is_too_long_for(db: State, plan: ShotPlan, part_id: Text) -> Bool {
+  part = db.parts.row(part_id) else return false
+  db.puppets.has(part.puppet_id) and plan.cast.has(part.puppet_id) and plan.frames > part.allowance
 }
 
 // The store keeps a puppet to one set at a time, so there's no other to choose.

@@ -3,9 +3,9 @@
 import server/backend { User }
 import ./access
 import ./forecast { PuppetLabel, ShotLabel }
-import ./forecast_spec { is_coming, is_on_set }
+import ./forecast_spec { is_coming, is_on_set, is_too_long_for }
+import ./planner { is_too_long }
 import ./rows { Frames, Shot }
-import ./schedule { is_too_long_for }
 import ./state { State }
 
 pub data PartLimit { key id: Text, name: Text, puppet: PuppetLabel, allowance: Frames }
@@ -74,7 +74,7 @@ fn flags_of(db: State, id: Str, shot: Shot, parts: [PartLimit]) -> List<TooLong>
 
   frames = shot.plan.frames
   parts
-    .filter(part => frames > part.allowance and shot.plan.cast.has(part.puppet.id))
+    .filter(part => is_too_long(part.allowance, frames) and shot.plan.cast.has(part.puppet.id))
     .map(part => TooLong { shot: ShotLabel(id, shot), frames, part })
 }
 
@@ -90,7 +90,6 @@ fn limits_of(db: State, puppet: PuppetLabel) -> List<PartLimit> {
   saved.map(((id, part)) => PartLimit { id, name: part.name, puppet, allowance: part.allowance })
 }
 
-// The Schedule's claims go by `is_too_long_for` too.
 spec fn is_flagged(db: State, shot_id: Text, part_id: Text) -> Bool {
   shot = db.shots.row(shot_id) else return false
   (is_coming(db, shot_id) or is_on_set(db, shot_id)) and is_too_long_for(db, shot.plan, part_id)

@@ -2,6 +2,7 @@
 import calls { Edit }
 import server/backend { User }
 import ./access
+import ./planner { is_too_long }
 import ./rows { Frames, Margin }
 import ./state { State }
 import ./visit_spec { with_margin }
@@ -23,5 +24,5 @@ pub fn padded(frames: Frames, percent: Margin) -> Int {
 
 // Whether a fresh part stands the shot as it's planned, but not with the margin.
 pub fn is_tight(allowance: Int, frames: Frames, percent: Margin) -> Bool {
-  frames <= allowance < padded(frames, percent)
+  not is_too_long(allowance, frames) and is_too_long(allowance, padded(frames, percent))
 }

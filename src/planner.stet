@@ -11,6 +11,9 @@ pub data Step {
   wear_at_end: Int,
 }
 
+// Every "Too long" flag is decided here: even a fresh part wouldn't last a shot of this length.
+pub fn is_too_long(allowance: Int, frames: Int) -> Bool { frames > allowance }
+
 // Whether a part has to be repaired before a shot of this length. Repairing a fresh part wouldn't
 // help, however long the shot is.
 pub fn needs_repair(wear: Int, allowance: Frames, frames: Int) -> Bool {
@@ -45,7 +48,7 @@ pub fn project(wear: Int, allowance: Frames, shots: [Frames]) -> List<Step> {
     wear_at_end: Int = if is_repaired_first { frames } else { carried + frames }
     steps.push(Step {
       is_repaired_first,
-      is_too_long: frames > allowance,
+      is_too_long: is_too_long(allowance, frames),
       wear_at_break: carried,
       wear_at_end,
     })

@@ -8,8 +8,8 @@ import ./counts { Tally }
 import ./filming { OnSet, Readiness }
 import ./forecast { Appearance, PartForecast, PuppetLabel }
 import ./forecast_spec {
-  appearances_of, is_coming, is_forecast_of_cast, is_in_running_order, is_on_set, is_whole_forecast,
-  position_of,
+  appearances_of, is_coming, is_forecast_of_cast, is_in_running_order, is_on_set, is_too_long_for,
+  is_whole_forecast, position_of,
 }
 import ./overruns
 import ./planner { Step }
@@ -196,11 +196,6 @@ spec fn has_warnings(db: State, shot: ScheduledShot) -> Bool {
       db.parts.row(it.id) is some(part) and shot.plan.frames > part.allowance
     }
   }
-}
-
-pub spec fn is_too_long_for(db: State, plan: ShotPlan, part_id: Text) -> Bool {
-  part = db.parts.row(part_id) else return false
-  db.puppets.has(part.puppet_id) and plan.cast.has(part.puppet_id) and plan.frames > part.allowance
 }
 
 // Whether `listed` is the parts that this forecast repairs before the shot, or takes over their
