@@ -2,7 +2,6 @@ import calls { Edit, Seen }
 import server/access_test { Customer }
 import server/scenarios { TestClient, anonymous }
 import server/two_worlds
-import ./account { joined }
 import ./helpers/accounts { invited, signed_in }
 import ./helpers/crew { Crew, adding, logging, starting }
 import ./main { play }
@@ -97,7 +96,7 @@ const for_producers = """
 
 // This is called for each of two users, on one server.
 fn set_up_users(name: Str) -> Customer {
-  (animator, signed_out, admin) = (joined(name), joined("old-{name}"), signed_in("admin"))
+  (animator, signed_out, admin) = (invited(name).0, invited("old-{name}").0, signed_in("admin"))
   expect signed_out.post("/_calls/sign_out", "").status() == 204
   (producer, _) = invited("producer-{name}", :producer)
   (workshop, _) = invited("workshop-{name}", :workshop)

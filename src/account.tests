@@ -1,41 +1,24 @@
-import test_tabs { BrowserTab, css, open_tab }
-import server/scenarios { Reply, TestClient, anonymous, as_user, becomes_true, checkpoint }
-import ./helpers/accounts { invited, mailed_code, sign_in_by_form }
+import json
+import test_tabs { css, open_tab }
+import server/scenarios { Reply, anonymous, becomes_true }
+import ./helpers/accounts { invited, sign_in_by_form }
 import ./helpers/films { film_first_shot }
 import ./main { play }
 
-// `Server.FILE.NAME(…)` makes the call that the page would. A client's `send` sends it and returns
-// the result, or fails as it would on the page. `post_call` returns the whole reply.
-pub fn joined(name: Str) -> TestClient {
-  if not anyone_may_join { return invited(name).0 }
-  since = checkpoint()
-  _ = post_join(name, none)
-  as_user(name).with_login(post_join(name, mailed_code(name, since)))
-}
-
+// The page has no such request, so it's written out as any other caller would send it.
 fn post_join(name: Str, code: Text?) -> Reply {
-  anonymous().post_call(Server.account.join(name, "{name}@example.com", "a-password", code))
-}
-
-pub fn join_by_form(tab: BrowserTab, name: Str) {
-  if not anyone_may_join {
-    _ = invited(name)
-    return sign_in_by_form(tab, name, "a-password")
-  }
-
-  tab.click("Create an account")
-  tab.type("Email", "{name}@example.com")
-  tab.type("Name", name)
-  tab.type("Password", "a-password")
-  since = checkpoint()
-  tab.click("Join")
-  tab.type("Code", mailed_code(name, since))
-  tab.click("Join")
+  body = json.fill(
+    `{"name": ?, "email": ?, "password": "a-password", "code": ?}`,
+    name,
+    "{name}@example.com",
+    code,
+  )
+  anonymous().post("/_calls/account/join", body)
 }
 
 test "signing in takes the right password, which its owner can change" with scenarios, test_tabs {
   play(() => {
-    (_, tab) = (joined("ann"), open_tab("/"))
+    (_, tab) = (invited("ann"), open_tab("/"))
     sign_in_by_form(tab, "ann", "a-wrong-one")
     expect tab.is_visible("Those details don't match an account.")
     sign_in_by_form(tab, "ann", "a-password")
@@ -47,13 +30,10 @@ test "signing in takes the right password, which its owner can change" with scen
   })
 }
 
-test "nobody joins without the code that was mailed to their address" with scenarios {
+test "a request to join is refused, with a code or without" with scenarios {
   play(() => {
-    since = checkpoint()
-    _ = post_join("ann", none)
-    code = if anyone_may_join { mailed_code("ann", since) } else { "" }
-    refusal = if anyone_may_join { "That code is wrong" } else { "You need an invitation" }
-    expect post_join("bo", code).contains(refusal)
+    reply = post_join("bo", each(none, some(Text(""))))
+    expect reply.status() == 403 and reply.text_at("message") == "You need an invitation to join."
     expect anonymous().send(Server.account.sign_in("bo@example.com", "a-password")) fails _
   })
 }

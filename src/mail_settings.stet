@@ -5,10 +5,7 @@
 //   what `stet build` makes doesn't.
 // - SMTP_LOGIN: user:password@HOST, if the relay needs a login.
 // - MAIL_FROM: the sender's address.
-// - SITE_URL: where links lead, if a mail has any, such as https://app.example.com. To use it in
-//   place of HOSTS as well, pass it as `public_url` in `http.Config`.
-//
-// To have the server refuse to start without them, call `mailer` in main too.
+// - SITE_URL: where a mail's links lead, such as https://app.example.com.
 import error
 import settings
 import smtp
@@ -27,7 +24,7 @@ pub fn mailer() -> Mailer {
   Mailer { relay, sender: address }
 }
 
-// Start a link with this, as in "{site_url}/items/{id}", which escapes the values.
+// Start a link with this, as in "{site_url}/reset#{code}", which escapes the values.
 pub fn site_url() -> Href {
   url = settings.url("SITE_URL") catch invalid { fail error.other("mail: {invalid}") }
   if url is some(public_url) { return "{public_url}" }

@@ -45,7 +45,6 @@ pub fn add(edit router: backend.Router) {
   visit_repairs.add_routes(edit router)
   visits.add_routes(edit router)
   backend.add_sign_out(edit router, database)
-  router.background(() => account_mail.send_codes(database))
   router.background(() => account_mail.send_links(database))
 }
 
