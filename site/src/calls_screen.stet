@@ -8,7 +8,7 @@ import ../../src/repairs { RepairChoices }
 import ./controls { Empty }
 import ./layout { Studio }
 import ./repair_form { RepairDialog }
-import ./shot_row { LongShots }
+import ./warnings { LongShots }
 import ./wear_meter { WearMeter }
 
 view CallsScreen() at "/calls" in Studio {

@@ -7,7 +7,7 @@ import ../../src/visits { Visit }
 import ./layout { Studio }
 import ./shot_actions { CorrectButton, PutBackButton, ShotMenu, StartButton }
 import ./shot_counts { AddFramesForm, LogForm, TallyCard }
-import ./shot_row { Flags, RepairBreak, VisitBreak }
+import ./warnings { Flags, RepairBreak, VisitBreak }
 import ./wear_meter { WearMeter }
 
 view ShotScreen(id: Text) at "/shots/{id}" in Studio {
@@ -67,11 +67,7 @@ view ShotScreen(id: Text) at "/shots/{id}" in Studio {
 }
 
 view Warnings(sheet: ShotSheet, planned: List<Visit>, margin: Margin) {
-  live repairs = sheet.shot.parts.filter(part => part.step.is_repaired_first)
-
-  if not @repairs.is_empty() {
-    <RepairBreak code={sheet.shot.plan.code} repairs={@repairs}/>
-  }
+  <RepairBreak shot={sheet.shot}/>
   for visit in planned key visit.puppet.id {
     <VisitBreak visit={visit} note="It allows for the margin of {margin}%."/>
   }

@@ -12,8 +12,8 @@ import ../../src/visits { VisitSheet }
 import ./controls { Empty, Field, FormButtons, FormDialog }
 import ./layout { Studio }
 import ./repair_form { VisitDialog }
-import ./shot_row { LongShots }
 import ./visit_card { VisitCard }
+import ./warnings { LongShots }
 
 view VisitsScreen() at "/visits" in Studio {
   live me = await Server.account.me()
