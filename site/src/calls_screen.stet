@@ -10,6 +10,7 @@ import ./layout { Studio }
 import ./repair_form { RepairDialog }
 import ./warnings { LongShots }
 import ./wear_meter { WearMeter }
+import ./work_card { ShotAhead, WorkCard, WorkRow, WorkTime }
 
 view CallsScreen() at "/calls" in Studio {
   live me = await Server.account.me()
@@ -34,38 +35,30 @@ view CallsScreen() at "/calls" in Studio {
     </Empty>
   }
   for pause in @sheet.breaks key pause.before.id {
-    <article class="card stack break">
-      <BreakHeading pause={pause}/>
-      <ul>
-        for call in pause.calls key call.part.id {
-          <CallRow
-            call={call}
-            may_mend={@me.may_mend}
-            on.repair={await begin_repair(call.part.id)}
-          />
-        }
-      </ul>
-    </article>
+    <WorkCard class="break">
+      view heading() { <BreakHeading pause={pause}/> }
+      for call in pause.calls key call.part.id {
+        <CallRow call={call} may_mend={@me.may_mend} on.repair={await begin_repair(call.part.id)}/>
+      }
+    </WorkCard>
   }
   if not @sheet.worn_out.is_empty() {
-    <article class="card stack worn-out">
-      <h2>"Worn out, with no shot to come"</h2>
-      <ul>
-        for part in @sheet.worn_out {
-          <li>
-            <PartName puppet={part.puppet} part={part.name}/>
-            <WearMeter name="Now" wear={part.wear} allowance={part.allowance}/>
-            <RepairTime
-              puppet={part.puppet}
-              part={part.name}
-              waits_for={part.on_set?.shot}
-              may_mend={@me.may_mend}
-              on.repair={await begin_repair(part.id)}
-            />
-          </li>
-        }
-      </ul>
-    </article>
+    <WorkCard class="worn-out">
+      view heading() { <h2>"Worn out, with no shot to come"</h2> }
+      for part in @sheet.worn_out {
+        <WorkRow>
+          <PartName puppet={part.puppet} part={part.name}/>
+          <WearMeter name="Now" wear={part.wear} allowance={part.allowance}/>
+          <RepairTime
+            puppet={part.puppet}
+            part={part.name}
+            waits_for={part.on_set?.shot}
+            may_mend={@me.may_mend}
+            on.repair={await begin_repair(part.id)}
+          />
+        </WorkRow>
+      }
+    </WorkCard>
   }
   if @repairing is some(choices) {
     <RepairDialog choices={choices} on.close={@repairing = none}/>
@@ -75,8 +68,7 @@ view CallsScreen() at "/calls" in Studio {
 view BreakHeading(pause: Break) {
   <div class="row">
     <h2>"Before"</h2>
-    <a class="slate" href="/shots/{pause.before.id}">{pause.before.code}</a>
-    <span>{pause.before.title}</span>
+    <ShotAhead shot={pause.before}/>
     if pause.frames_ahead == 0 {
       <span class="due badge warning end">"Next shot"</span>
     } else {
@@ -88,7 +80,7 @@ view BreakHeading(pause: Break) {
 view CallRow(call: Call, may_mend: Bool, on.repair) {
   live part = call.part
 
-  <li>
+  <WorkRow>
     <div>
       <PartName puppet={@part.puppet} part={@part.name}/>
       if @part.step.is_too_long {
@@ -103,29 +95,21 @@ view CallRow(call: Call, may_mend: Bool, on.repair) {
       may_mend={may_mend}
       on.repair={await on.repair()}
     />
-  </li>
+  </WorkRow>
 }
 
 view PartName(puppet: PuppetLabel, part: Str) {
   <a class="part-name" href="/puppets/{puppet.id}">"{puppet.name}: " <strong>{part}</strong></a>
 }
 
-// The shot that a repair has to wait for, or if there's none, the button that records it.
 view RepairTime(puppet: PuppetLabel, part: Str, waits_for: ShotLabel?, may_mend: Bool, on.repair) {
   <div class="when">
-    if waits_for is some(shot) {
-      <span class="status">"After {shot.code}"</span>
-    } else {
-      <span class="status success">"Free now"</span>
-      if may_mend {
-        <button
-          class="small"
-          aria-label="Record a repair of {puppet.name}: {part}"
-          on.click={await on.repair()}
-        >
-          <Icon name={icons.wrench}/>"Record"
-        </button>
-      }
-    }
+    <WorkTime
+      waits_for={waits_for}
+      may_record={may_mend}
+      button_label="Record a repair of {puppet.name}: {part}"
+      icon={icons.wrench}
+      on.record={await on.repair()}
+    />
   </div>
 }
