@@ -3,6 +3,10 @@ import icons { Icon }
 import widgets/dialog
 import widgets/menus
 
+// A form that `edits` has to have a key, so that it starts afresh for another record. This is for
+// one that's never given another.
+pub const only_record = 1
+
 // An input and its label. If what's typed is refused, Stet puts the reason after the label, inside
 // the div.
 pub view Field(label: Str, hint: Str = "", ...input) {

@@ -145,10 +145,10 @@ pub view TallyCard(tally: Tally, cast: List<PuppetLabel>, may_produce: Bool) {
       }
     </ul>
   </article>
-  if may_produce { <Corrections tally={tally}/> }
+  if may_produce { <SettleOrReopenForm tally={tally}/> }
 }
 
-view Corrections(tally: Tally) {
+view SettleOrReopenForm(tally: Tally) {
   live decision = calls.deciding_on(tally)
 
   fn reopen() {

@@ -5,7 +5,7 @@ import ../../src/rows { ShotPlan }
 import ../../src/schedule { ScheduledShot }
 import ../../src/shots { Correction }
 import ./cast_form { CastForm }
-import ./controls { Field, FormDialog }
+import ./controls { Field, FormDialog, only_record }
 
 pub view NewShotDialog(on.close) {
   var draft = Draft<ShotPlan>.blank()
@@ -13,7 +13,7 @@ pub view NewShotDialog(on.close) {
   <FormDialog title="Add a shot" on.close={on.close()}>
     <CastForm
       edits={edit @draft}
-      key={1}
+      key={only_record}
       cast={edit @draft.cast}
       submit="Add shot"
       on.submit={

@@ -9,7 +9,7 @@ import ../../src/puppets
 import ../../src/rows { Margin }
 import ../../src/visit_repairs { VisitChoices }
 import ../../src/visits { VisitSheet }
-import ./controls { Empty, Field, FormButtons, FormDialog }
+import ./controls { Empty, Field, FormButtons, FormDialog, only_record }
 import ./layout { Studio }
 import ./repair_form { VisitDialog }
 import ./visit_card { VisitCard }
@@ -93,7 +93,7 @@ view MarginDialog(margin: Margin, on.close) {
   <FormDialog title="Room for overruns" on.close={on.close()}>
     <form
       edits={edit @draft}
-      key={1}
+      key={only_record}
       on.submit={
         await Server.overruns.set_margin(form)
         on.close()
