@@ -36,9 +36,8 @@ Visits, each of which is one puppet's repairs in one break:
 - A visit's repairs are saved all together or not at all, and only once.
 
 ## Other rules
-People, names and numbers:
+People and names:
 - From the top, the roles are admin, producer, workshop and animator. A producer can invite or disable animators and workshop people. Only an admin invites producers and admins, or changes the role of someone who has joined.
-- Frames are whole numbers from 1 to 1,000,000, even with added frames. A part's earlier wear may also be 0.
 - Shot numbers, puppets' names, and the names of one puppet's parts are unique, whatever their case.
 
 Parts and repairs:
