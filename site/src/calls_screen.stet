@@ -2,7 +2,7 @@
 import icons { Icon }
 import ../../src/account
 import ../../src/call_sheet { Break, Call }
-import ../../src/forecast { PuppetLabel, ShotLabel }
+import ../../src/forecast { PuppetLabel }
 import ../../src/long_shots
 import ../../src/repairs { RepairChoices }
 import ./controls { Empty }
@@ -10,7 +10,7 @@ import ./layout { Studio }
 import ./repair_form { RepairDialog }
 import ./warnings { LongShots }
 import ./wear_meter { WearMeter }
-import ./work_card { ShotAhead, WorkCard, WorkRow, WorkTime }
+import ./work_card { ShotAhead, WorkCard, WorkTime }
 
 view CallsScreen() at "/calls" in Studio {
   live me = await Server.account.me()
@@ -46,17 +46,19 @@ view CallsScreen() at "/calls" in Studio {
     <WorkCard class="worn-out">
       view heading() { <h2>"Worn out, with no shot to come"</h2> }
       for part in @sheet.worn_out {
-        <WorkRow>
+        <li>
           <PartName puppet={part.puppet} part={part.name}/>
           <WearMeter name="Now" wear={part.wear} allowance={part.allowance}/>
-          <RepairTime
-            puppet={part.puppet}
-            part={part.name}
-            waits_for={part.on_set?.shot}
-            may_mend={@me.may_mend}
-            on.repair={await begin_repair(part.id)}
-          />
-        </WorkRow>
+          <div class="when">
+            <WorkTime
+              waits_for={part.on_set?.shot}
+              may_record={@me.may_mend}
+              button_label={record_label(part.puppet, part.name)}
+              icon={icons.wrench}
+              on.record={await begin_repair(part.id)}
+            />
+          </div>
+        </li>
       }
     </WorkCard>
   }
@@ -80,7 +82,7 @@ view BreakHeading(pause: Break) {
 view CallRow(call: Call, may_mend: Bool, on.repair) {
   live part = call.part
 
-  <WorkRow>
+  <li>
     <div>
       <PartName puppet={@part.puppet} part={@part.name}/>
       if @part.step.is_too_long {
@@ -88,28 +90,22 @@ view CallRow(call: Call, may_mend: Bool, on.repair) {
       }
     </div>
     <WearMeter name="By then" wear={@part.step.wear_at_break} allowance={@part.allowance}/>
-    <RepairTime
-      puppet={@part.puppet}
-      part={@part.name}
-      waits_for={call.waits_for}
-      may_mend={may_mend}
-      on.repair={await on.repair()}
-    />
-  </WorkRow>
+    <div class="when">
+      <WorkTime
+        waits_for={call.waits_for}
+        may_record={may_mend}
+        button_label={record_label(@part.puppet, @part.name)}
+        icon={icons.wrench}
+        on.record={await on.repair()}
+      />
+    </div>
+  </li>
 }
 
 view PartName(puppet: PuppetLabel, part: Str) {
   <a class="part-name" href="/puppets/{puppet.id}">"{puppet.name}: " <strong>{part}</strong></a>
 }
 
-view RepairTime(puppet: PuppetLabel, part: Str, waits_for: ShotLabel?, may_mend: Bool, on.repair) {
-  <div class="when">
-    <WorkTime
-      waits_for={waits_for}
-      may_record={may_mend}
-      button_label="Record a repair of {puppet.name}: {part}"
-      icon={icons.wrench}
-      on.record={await on.repair()}
-    />
-  </div>
+fn record_label(puppet: PuppetLabel, part: Str) -> Text {
+  "Record a repair of {puppet.name}: {part}"
 }

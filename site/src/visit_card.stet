@@ -2,7 +2,7 @@
 import icons
 import ../../src/visits { Visit, VisitPart }
 import ./wear_meter { WearMeter }
-import ./work_card { ShotAhead, WorkCard, WorkRow, WorkTime }
+import ./work_card { ShotAhead, WorkCard, WorkTime }
 
 // `children` is the heading, which goes on with the shot that the visit is before.
 pub view VisitCard(visit: Visit, may_record: Bool, note: Str = "", children: view(), on.record) {
@@ -28,13 +28,13 @@ pub view VisitCard(visit: Visit, may_record: Bool, note: Str = "", children: vie
 }
 
 view PartRow(part: VisitPart) {
-  <WorkRow>
+  <li>
     <div class="row">
       <strong class="part-name">{part.name}</strong>
       <span class="badge" class.warning={part.is_due}>{urgency(part)}</span>
     </div>
     <WearMeter name="By then" wear={part.wear} allowance={part.allowance}/>
-  </WorkRow>
+  </li>
 }
 
 fn urgency(part: VisitPart) -> Str {

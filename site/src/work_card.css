@@ -4,7 +4,7 @@ a.slate { text-decoration: none }
 ul { margin: 0; padding: 0; list-style: none }
 
 /* Each kind of card sets its rows' --row-columns and --row-padding. */
-li {
+ul > :global(li) {
   display: grid;
   grid-template-columns: var(--row-columns);
   gap: .5rem 2rem;
@@ -15,7 +15,7 @@ li {
 }
 
 @media screen and (max-width: 60rem) {
-  li { grid-template-columns: minmax(0, 1fr) }
+  ul > :global(li) { grid-template-columns: minmax(0, 1fr) }
 }
 
 @media print {

@@ -2,15 +2,13 @@
 import icons { Icon }
 import ../../src/forecast { ShotLabel }
 
-// `children` is a `WorkRow` for each part.
+// `children` is an <li> for each part. A view around each would slow a sheet of thousands.
 pub view WorkCard(heading: view(), children: view(), ...article) {
   <article class="card stack" ...>
     heading()
     <ul>children()</ul>
   </article>
 }
-
-pub view WorkRow(children: view(), ...li) {<li ...>children()</li>}
 
 // The shot that the work has to come before.
 pub view ShotAhead(shot: ShotLabel) {
